@@ -1,0 +1,104 @@
+// Keys and chords as they sound, and the rule for which chord fits which key.
+// How they're written down is in spelling.stet.
+
+// A note in any octave, as the number of semitones above C.
+pub type Pitch = Int where 0 <= it < 12
+
+// A step of a scale, where 0 is the tonic.
+pub type Degree = Int where 0 <= it < 7
+
+// A place on the circle of fifths, read as a clock. C major and A minor are at 0.
+pub type Hour = Int where 0 <= it < 12
+
+pub type Mode = major | minor
+
+// The columns are semitones above the chord's root.
+pub table Quality | third: Pitch | fifth: Pitch {
+  major           | 4            | 7
+  minor           | 3            | 7
+  diminished      | 3            | 6
+}
+
+pub data Chord { root: Pitch, quality: Quality }
+
+pub fn Chord.pitches(self) -> [Pitch; 3] {
+  [@root, (@root + @quality.third) % 12, (@root + @quality.fifth) % 12]
+}
+
+pub data Key { hour: Hour, mode: Mode }
+
+pub const all_keys: List<Key> =
+  List.filled_by(24, i => Key { hour: i % 12, mode: if i < 12 { :major } else { :minor } })
+
+pub fn Key.tonic(self) -> Pitch {
+  (@hour * 7 + if @mode == :major { 0 } else { 9 }) % 12
+}
+
+// A minor key has the natural minor scale, which is the one that its signature gives.
+table semitones_above_tonic(mode: Mode, degree: Degree) -> Pitch {
+  _      | 0 => 0
+  _      | 1 => 2
+  :major | 2 => 4
+  :minor | 2 => 3
+  _      | 3 => 5
+  _      | 4 => 7
+  :major | 5 => 9
+  :minor | 5 => 8
+  :major | _ => 11
+  :minor | _ => 10
+}
+
+pub fn Key.pitch(self, degree: Degree) -> Pitch {
+  (@tonic() + semitones_above_tonic(@mode, degree)) % 12
+}
+
+// The claims define a key's notes without the table of scales, so that a slip in either shows.
+// They're seven fifths in a row, which at hour 0 are F C G D A E B.
+pub spec fn is_note_of(key: Key, pitch: Pitch) -> Bool { (pitch * 7 + 13 - key.hour) % 12 < 7 }
+
+pub spec fn has_all_notes(key: Key, chord: Chord) -> Bool {
+  notes = chord.pitches()
+  is_note_of(key, notes[0]) and is_note_of(key, notes[1]) and is_note_of(key, notes[2])
+}
+
+// The part that a chord plays in a key, such as the chord on the fifth step of C major.
+pub data Role { key: Key, degree: Degree }
+
+table quality_on(mode: Mode, degree: Degree) -> Quality {
+  :major | 0 or 3 or 4 => :major
+  :major | 6           => :diminished
+  :minor | 2 or 5 or 6 => :major
+  :minor | 1           => :diminished
+  _      | _           => :minor
+}
+
+pub fn Role.chord(self) -> Chord {
+  claim has_all_notes(@key, result)
+
+  Chord { root: @key.pitch(@degree), quality: quality_on(@key.mode, @degree) }
+}
+
+pub fn Key.role(self, degree: Degree) -> Role { Role { key: self, degree } }
+
+pub fn Key.roles(self) -> List<Role> { List.filled_by(7, degree => @role(degree)) }
+
+// A chord has a role in a key exactly when all of its notes belong to that key.
+pub fn Key.role_of(self, chord: Chord) -> Role? {
+  claim (result is not none) == has_all_notes(self, chord)
+  claim if result is some(role) { role.key == self and role.chord() == chord }
+
+  for degree in 0..7 {
+    if @role(degree).chord() == chord { return @role(degree) }
+  }
+
+  none
+}
+
+pub fn Key.has(self, chord: Chord) -> Bool {
+  claim result == has_all_notes(self, chord)
+
+  @role_of(chord) is not none
+}
+
+// The shorter way round the circle to another key, in hours. Clockwise is positive.
+pub fn Key.hours_to(self, other: Key) -> Int { (other.hour - @hour + 17) % 12 - 5 }

@@ -1,0 +1,26 @@
+const c_major = Key { hour: 0, mode: :major }
+const e_minor = Key { hour: 1, mode: :minor }
+
+expect c_major.roles().map(role => role.chord().root) == [0, 2, 4, 5, 7, 9, 11]
+expect e_minor.roles().map(role => role.chord().root) == [4, 6, 7, 9, 11, 0, 2]
+
+test "one chord has a different role in each key" {
+  a_minor = Chord { root: 9, quality: :minor }
+  expect c_major.role_of(a_minor)?.degree == 5
+  expect e_minor.role_of(a_minor)?.degree == 3
+}
+
+test "two notes out of three aren't enough" {
+  expect not c_major.has(Chord { root: 2, quality: :major })
+  expect not e_minor.has(Chord { root: 11, quality: :major })
+}
+
+test "a major or minor chord fits six keys, and a diminished one fits two" (chord: Chord) {
+  expect all_keys.count(key => key.has(chord)) == if chord.quality == :diminished { 2 } else { 6 }
+}
+
+test "hours are counted the shorter way round" {
+  expect c_major.hours_to(e_minor) == 1
+  expect e_minor.hours_to(Key { hour: 10, mode: :major }) == -3
+  expect c_major.hours_to(Key { hour: 6, mode: :major }) == 6
+}
