@@ -1,0 +1,41 @@
+fn scale(signature: Signature, mode: Mode) -> Text {
+  List.filled_by(7, degree => WrittenKey { signature, mode }.note(degree).name()).join(" ")
+}
+
+expect scale(0, :major) == "C D E F G A B"
+expect scale(-1, :major) == "F G A B♭ C D E"
+expect scale(6, :major) == "F♯ G♯ A♯ B C♯ D♯ E♯"
+expect scale(-6, :major) == "G♭ A♭ B♭ C♭ D♭ E♭ F"
+expect scale(7, :minor) == "A♯ B♯ C♯ D♯ E♯ F♯ G♯"
+expect scale(-7, :minor) == "A♭ B♭ C♭ D♭ E♭ F♭ G♭"
+
+fn tonics(mode: Mode) -> Text {
+  List.filled_by(15, i => WrittenKey { signature: i - 7, mode }.note(0).name()).join(" ")
+}
+
+expect tonics(:major) == "C♭ G♭ D♭ A♭ E♭ B♭ F C G D A E B F♯ C♯"
+expect tonics(:minor) == "A♭ E♭ B♭ F C G D A E B F♯ C♯ G♯ D♯ A♯"
+
+test "a key's chords have their usual names and numerals" {
+  d_major = Key { hour: 2, mode: :major }.roles()
+  expect d_major.map(role => Spelling {}.chord_name(role)).join(" ") == "D Em F♯m G A Bm C♯°"
+  expect d_major.map(numeral).join(" ") == "I ii iii IV V vi vii°"
+
+  c_minor = Key { hour: 9, mode: :minor }.roles()
+  expect c_minor.map(role => Spelling {}.chord_name(role)).join(" ") == "Cm D° E♭ Fm Gm A♭ B♭"
+  expect c_minor.map(numeral).join(" ") == "i ii° III iv v VI VII"
+}
+
+test "one chord is spelled two ways where the sharp keys meet the flat keys" {
+  in_b = Key { hour: 5, mode: :major }.role(4)
+  in_d_flat = Key { hour: 7, mode: :major }.role(3)
+  expect in_b.chord() == in_d_flat.chord()
+  expect Spelling {}.note_names(in_b) == "F♯ A♯ C♯"
+  expect Spelling {}.note_names(in_d_flat) == "G♭ B♭ D♭"
+}
+
+test "the notes that keep a chord out of a key are named" {
+  b_chord = Key { hour: 4, mode: :major }.role(4)
+  outside = Spelling {}.notes_outside(b_chord, Key { hour: 0, mode: :major })
+  expect outside.map(note => note.name()) == ["D♯", "F♯"]
+}
