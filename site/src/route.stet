@@ -1,0 +1,101 @@
+// Finds the way from one key to another with the fewest key changes.
+import ./harmony { Chord, Degree, Key, Mode, Role, has_all_notes }
+
+// One key change. `from` and `to` are the same chord, in the old key and in the new one.
+pub data Pivot { from: Role, to: Role }
+
+fn hours_apart(a: Key, b: Key) -> Int { a.hours_to(b).abs() }
+
+// A shared chord reaches two hours round the circle at most.
+pub fn fewest_changes(from: Key, to: Key) -> Int {
+  if from == to { 0 } else { max(1, (hours_apart(from, to) + 1) / 2) }
+}
+
+fn next_key(from: Key, to: Key) -> Key {
+  require from != to
+  claim hours_apart(from, result) <= 2
+  claim fewest_changes(result, to) == fewest_changes(from, to) - 1
+
+  if hours_apart(from, to) <= 2 { return to }
+  Key { hour: (from.hour + if from.hours_to(to) > 0 { 2 } else { 10 }) % 12, mode: from.mode }
+}
+
+// The best pivot is one that leads on to the new key's cadence, as ii and IV do in a major key.
+fn pivot_degrees(mode: Mode) -> [Degree; 4] {
+  if mode == :major { [1, 3, 5, 2] } else { [3, 5, 2, 4] }
+}
+
+spec fn fits(from: Key, to: Key, degree: Degree) -> Bool {
+  has_all_notes(from, to.role(degree).chord())
+}
+
+fn pivot_between(from: Key, to: Key) -> Pivot {
+  require hours_apart(from, to) <= 2
+  claim result.from.key == from and result.to.key == to
+  claim result.from.chord() == result.to.chord()
+  claim never panics
+
+  degrees = pivot_degrees(to.mode)
+  prove fits(from, to, degrees[0]) or fits(from, to, degrees[3])
+  for degree in degrees {
+    new_role = to.role(degree)
+    if from.role_of(new_role.chord()) is some(old_role) {
+      return Pivot { from: old_role, to: new_role }
+    }
+  }
+
+  panic("keys within two hours of each other share a chord")
+}
+
+// Each pivot leaves the key that the one before it reached, by a chord that both of its keys have.
+spec fn leads(pivots: [Pivot], from: Key, to: Key) -> Bool {
+  first = pivots.first() else return from == to
+  first.from.key == from
+    and first.from.chord() == first.to.chord()
+    and leads(pivots[1..], first.to.key, to)
+}
+
+pub fn shortest(from: Key, to: Key) -> List<Pivot> {
+  claim leads(result, from, to)
+  claim result.size == fewest_changes(from, to)
+  decreases fewest_changes(from, to)
+
+  if from == to { return [] }
+  next = next_key(from, to)
+  [pivot_between(from, next)] + shortest(next, to)
+}
+
+proof fn keys_that_share_are_near(a: Key, b: Key, chord: Chord) {
+  require has_all_notes(a, chord) and has_all_notes(b, chord)
+  claim hours_apart(a, b) <= 2
+}
+
+proof fn needs_fewest_changes(pivots: [Pivot], from: Key, to: Key) {
+  require leads(pivots, from, to)
+  claim pivots.size >= fewest_changes(from, to)
+
+  if pivots.first() is some(first) {
+    keys_that_share_are_near(from, first.to.key, first.to.chord())
+    needs_fewest_changes(pivots[1..], first.to.key, to)
+  }
+}
+
+// No way through shared chords has fewer key changes than the one that's suggested.
+pub proof fn nothing_is_shorter(other: [Pivot], from: Key, to: Key) {
+  require leads(other, from, to)
+  claim shortest(from, to).size <= other.size
+
+  needs_fewest_changes(other, from, to)
+}
+
+// One chord to play. `next_role` is the same chord in the next key, if this step changes key.
+pub data Step { role: Role, next_role: Role? = none }
+
+// The pivots, and then a cadence, without which the ear wouldn't know that it had arrived.
+// That's V I in a major key, and VII i in a minor one.
+pub fn steps(from: Key, to: Key) -> List<Step> {
+  var chords = shortest(from, to).map(pivot => Step { role: pivot.from, next_role: pivot.to })
+  chords.push(Step { role: to.role(if to.mode == :major { 4 } else { 6 }) })
+  chords.push(Step { role: to.role(0) })
+  chords
+}
