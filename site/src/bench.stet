@@ -1,0 +1,80 @@
+// The two keys that are in play, and how a chord leads from one into the other.
+import ./harmony { Chord, Key, Role, all_keys, has_all_notes }
+
+pub data Bench {
+  home: Key,
+  neighbor: Key,
+  // Whether the neighbor is the key that the song has just left.
+  has_crossed: Bool = false,
+  // The chord that was just played, in the key that it was heard in.
+  held: Role? = none,
+}
+
+pub fn Bench.new(home: Key) -> Bench {
+  Bench { home, neighbor: Key { ..home, hour: (home.hour + 1) % 12 } }
+}
+
+// The way to the neighbor is open while the held chord fits both keys.
+pub fn Bench.is_open(self) -> Bool {
+  @held is some(held) and @home.has(held.chord()) and @neighbor.has(held.chord())
+}
+
+// The chords that would take the song through an open way.
+pub fn Bench.ways_through(self) -> List<Role> {
+  if not @is_open() { return [] }
+  @neighbor.roles().filter(role => not @home.has(role.chord()))
+}
+
+pub fn all_roles(chord: Chord) -> List<Role> { all_keys.filter_map(key => key.role_of(chord)) }
+
+// The chord's role in the best key to show beside home. A relative key comes last, since it has no
+// new chords to offer, and the present neighbor stays if it can, so that the bench is calm.
+fn Bench.role_elsewhere(self, chord: Chord, next_key: Key?) -> Role {
+  all_roles(chord)
+      .filter(role => role.key != @home)
+      .min_by(
+        role => (
+          next_key != role.key,
+          role.key.hour == @home.hour,
+          role.key != @neighbor,
+          role.key.mode != @home.mode,
+          @home.hours_to(role.key).abs(),
+        )
+      )
+    else panic("every chord fits at least two keys")
+}
+
+// The role that a chord would be heard in if it were played now.
+pub fn Bench.hear(self, chord: Chord) -> Role {
+  @home.role_of(chord) else @neighbor.role_of(chord) else @role_elsewhere(chord, none)
+}
+
+pub fn Bench.cross(self, to: Key, held: Role) -> Bench {
+  Bench { home: to, neighbor: @home, has_crossed: true, held }
+}
+
+// `next_key` is where a route would go from here.
+pub fn Bench.after(self, chord: Chord, next_key: Key? = none) -> Bench {
+  // The key changes only after a chord that both keys have, and on one that only the new key has.
+  claim if result.home != @home {
+    @held is some(pivot)
+      and has_all_notes(@home, pivot.chord())
+      and has_all_notes(result.home, pivot.chord())
+      and has_all_notes(result.home, chord)
+      and not has_all_notes(@home, chord)
+  }
+
+  held = @hear(chord)
+  if @home.has(chord) {
+    neighbor = @role_elsewhere(chord, next_key).key
+    return Bench {
+      home: @home,
+      neighbor,
+      has_crossed: @has_crossed and neighbor == @neighbor,
+      held,
+    }
+  }
+
+  if @is_open() and @neighbor.has(chord) { return @cross(@neighbor, held) }
+  Bench { home: @home, neighbor: held.key, held }
+}

@@ -1,0 +1,110 @@
+// The chords that have been played, the key that they've led to, and the route being followed.
+import ./bench { Bench }
+import ./harmony { Chord, Key, Role, has_all_notes }
+import ./route { Step }
+import ./spelling { Spelling }
+
+pub const recent_count = 8
+
+// A route, of which `done` steps have been played.
+pub data Trip { from: Key, to: Key, done: Size = 0 }
+
+pub fn Trip.steps(self) -> List<Step> { route.steps(@from, @to) }
+
+// A chord that was played, and the bench as it left it, so that playback can show it again.
+pub data Bar { role: Role, bench: Bench }
+
+pub data Song {
+  bars: List<Bar> = [],
+  bench: Bench = Bench(Key { hour: 0, mode: :major }),
+  trip: Trip? = none,
+  spelling: Spelling = Spelling {},
+}
+
+// The step of the route that's to be played next.
+pub fn Song.cue(self) -> Step? {
+  trip = try @trip
+  trip.steps().get(trip.done)
+}
+
+pub fn Song.is_cue(self, chord: Chord) -> Bool {
+  @cue() is some(step) and step.role.chord() == chord
+}
+
+pub fn Song.destination(self) -> Key? {
+  if @cue() is none { none } else { @trip?.to }
+}
+
+pub fn Song.play(edit self, chord: Chord) {
+  if @cue() is some(step) and step.role.chord() == chord { @follow(step) } else { @wander(chord) }
+  @bars.push(Bar { role: @bench.held else panic("a chord was just played"), bench: @bench })
+}
+
+fn Song.follow(edit self, step: Step) {
+  @bench.held = step.role
+  if step.next_role is some(next) { @bench = @bench.cross(next.key, step.role) }
+  if edit @trip is some(trip) { trip.done += 1 }
+}
+
+// Plays a chord that isn't on the route. If that changes the key, the route starts over from there.
+fn Song.wander(edit self, chord: Chord) {
+  old_home = @bench.home
+  @bench = @bench.after(chord, next_key: @cue()?.next_role?.key)
+  to = @destination() else {
+    @trip = none
+    return
+  }
+
+  if @bench.home == old_home { return }
+  @trip = Trip { from: @bench.home, to }
+
+  // The chord that led into the destination may also be the start of its cadence.
+  if @bench.home == to and @is_cue(chord) { @trip = Trip { from: to, to, done: 1 } }
+}
+
+// Heading for the key that the song is already in just ends the trip.
+pub fn Song.head_for(edit self, to: Key) {
+  from = @bench.home
+  @trip = none
+  first = route.shortest(from, to).first() else return
+  @trip = Trip { from, to }
+  @bench = Bench { home: from, neighbor: first.to.key }
+}
+
+// Changes key with no chord in between, and keeps the destination.
+pub fn Song.jump_to(edit self, home: Key) {
+  if home == @bench.home { return }
+  to = @destination() else home
+  @bench = Bench(home)
+  @head_for(to)
+}
+
+// Puts another key that the held chord fits on the bench.
+pub fn Song.compare_with(edit self, neighbor: Key) {
+  if neighbor == @bench.home or neighbor == @bench.neighbor { return }
+  @bench = Bench { ..@bench, neighbor, has_crossed: false }
+}
+
+pub fn Song.recent_chords(self) -> List<Chord> {
+  @bars[max(0, @bars.size - recent_count)..].map(bar => bar.role.chord())
+}
+
+// The shards on a key's pot.
+pub fn assemble(key: Key, recent: [Chord]) -> List<Role> {
+  // Nothing joins a pot unless it was played, and all its notes belong to the key.
+  claim every role in result {
+    role.key == key and has_all_notes(key, role.chord()) and recent.has(role.chord())
+  }
+
+  // No recent chord is left off a pot that it belongs to.
+  claim every chord in recent {
+    if key.role_of(chord) is some(role) { result.has(role) }
+  }
+
+  var shards = List<Role>()
+  for chord in recent {
+    if key.role_of(chord) is some(role) and not shards.has(role) { shards.push(role) }
+  }
+
+  shards
+}

@@ -1,0 +1,95 @@
+import ./harmony { all_keys }
+
+fn key_named(name: Str) -> Key {
+  all_keys.first_where(key => Spelling {}.key_name(key) == name) else panic("no such key")
+}
+
+fn play_all(edit song: Song, names: Str) {
+  roles = all_keys.flat_map(key => key.roles())
+  for name in names.words() {
+    role = roles.first_where(it => Spelling {}.chord_name(it) == name) else panic("no such chord")
+    song.play(role.chord())
+  }
+}
+
+fn song_of(names: Str, heading_for: Str = "C major") -> Song {
+  var song = Song {}
+  song.head_for(key_named(heading_for))
+  play_all(edit song, names)
+  song
+}
+
+fn keys_after(names: Str) -> Text {
+  after = song_of(names).bench
+  "{Spelling {}.key_name(after.home)}, {Spelling {}.key_name(after.neighbor)}"
+}
+
+fn names_of(roles: [Role]) -> Text { roles.map(role => Spelling {}.chord_name(role)).join(" ") }
+
+fn still_to_play(song: Song) -> Text {
+  trip = song.trip else return "no trip"
+  names_of(trip.steps()[trip.done..].map(step => step.role))
+}
+
+expect keys_after("C Am") == "C major, G major"
+expect keys_after("F Am") == "C major, F major"
+expect keys_after("B°") == "C major, A minor"
+expect keys_after("B° G") == "C major, G major"
+expect keys_after("C Am D") == "G major, C major"
+expect keys_after("C Am D G F") == "C major, G major"
+
+test "a foreign chord with no shared chord before it doesn't change the key" {
+  expect keys_after("D") == "C major, G major"
+  expect keys_after("C E E A") == "C major, A major"
+}
+
+test "a pot has only the last eight chords" {
+  on_g = assemble(key_named("G major"), song_of("Em Am F C C Dm C C").recent_chords())
+  expect names_of(on_g) == "Em Am C"
+  later = assemble(key_named("G major"), song_of("Em Am F C C Dm C C G").recent_chords())
+  expect names_of(later) == "Am C G"
+}
+
+test "other chords of the key leave a route as it was" {
+  expect still_to_play(song_of("F Em D G", heading_for: "E major")) == "F♯m B E"
+}
+
+test "a wrong turn gets a new route" {
+  expect still_to_play(song_of("F B♭", heading_for: "E major")) == "Am Bm F♯m B E"
+}
+
+test "arriving another way leaves only the cadence" {
+  expect still_to_play(song_of("C Bm", heading_for: "G major")) == "D G"
+  expect still_to_play(song_of("C D", heading_for: "G major")) == "G"
+}
+
+test "a finished trip goes at the next chord" {
+  expect still_to_play(song_of("Am D G", heading_for: "G major")) == ""
+  expect still_to_play(song_of("Am D G G", heading_for: "G major")) == "no trip"
+}
+
+type Move = play(Chord) | follow | head_for(Key) | jump_to(Key) | compare_with(Key)
+
+test "whatever is done, the rest of the route starts at home and is a shortest one" (
+  moves: List<Move>,
+) {
+  var song = Song {}
+  for move in moves {
+    match move {
+      :play(chord) => {
+        song.play(chord)
+        expect song.recent_chords().last() == chord
+      }
+      :follow => if song.cue() is some(step) { song.play(step.role.chord()) }
+      :head_for(key) => song.head_for(key)
+      :jump_to(key) => song.jump_to(key)
+      :compare_with(key) => song.compare_with(key)
+    }
+
+    expect song.bench.home != song.bench.neighbor
+    trip = song.trip else continue
+    changes = trip.steps()[trip.done..].count(step => step.next_role is not none)
+    expect changes == route.fewest_changes(song.bench.home, trip.to)
+    expect (song.cue()?.role.key else trip.to) == song.bench.home
+  }
+}
