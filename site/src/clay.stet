@@ -1,0 +1,79 @@
+// The drawings of shards and pots, which the wheel, the bench and the tray share.
+import ./harmony { Chord, Key, Role }
+import ./pottery
+import ./studio
+
+// The page draws this once, and every other drawing refers to it. The paint is laid out over a
+// whole pot, so its bands run on from one shard to the next.
+pub view Paints() {
+  <svg class="paints" aria-hidden="true">
+    <defs>
+      <radialGradient id="roundness" gradientUnits="userSpaceOnUse" cx="42" cy="40" r="84">
+        <stop offset="0" stop-color="#fff" stop-opacity="0.3"/>
+        <stop offset="0.4" stop-color="#fff" stop-opacity="0"/>
+        <stop offset="0.5" stop-color="#200c04" stop-opacity="0"/>
+        <stop offset="1" stop-color="#200c04" stop-opacity="0.26"/>
+      </radialGradient>
+      <radialGradient id="lamplight">
+        <stop offset="0" stop-color="#ffd78a" stop-opacity="0.5"/>
+        <stop offset="1" stop-color="#ffd78a" stop-opacity="0"/>
+      </radialGradient>
+      <pattern id="paint" patternUnits="userSpaceOnUse" x="-60" y="-60" width="120" height="120">
+        <path class="band" d="M0 6H120M0 114H120"/>
+        <path class="slip" d="M0 31Q60 40 120 31M0 33.5Q60 42.5 120 33.5M0 87Q60 97 120 87"/>
+        <path class="slip" d="M0 64{"l3-3.5l3 3.5".repeat(20)}"/>
+        <path class="slip dots" d="M0 90Q60 100 120 90"/>
+        <rect width="120" height="120" fill="url(#roundness)"/>
+      </pattern>
+    </defs>
+  </svg>
+}
+
+// A shard, in its place in a pot.
+pub view Shard(chord: Chord) {
+  live outline = pottery.shape_of(chord).outline
+  live glaze = pottery.glaze(chord)
+
+  <path d={@outline} fill="oklch({@glaze.lightness} {@glaze.chroma} {@glaze.hue})"/>
+  <path class="painted" d={@outline} fill="url(#paint)"/>
+}
+
+view ShardName(role: Role) {
+  live center = pottery.shape_of(role.chord()).center
+
+  <text class="shard-name" x={@center.x} y={@center.y}>{studio.spelling.chord_name(role)}</text>
+}
+
+// A shard by itself, around the origin, with its broken edge showing.
+pub view LooseShard(role: Role) {
+  live shape = pottery.shape_of(role.chord())
+
+  <g class="loose" transform="translate({-@shape.center.x} {-@shape.center.y})">
+    <path class="broken-edge" d={@shape.outline} transform="translate(0.8 2.4)"/>
+    <Shard chord={role.chord()}/>
+    <ShardName role={role}/>
+  </g>
+}
+
+pub view ShardIcon(role: Role) {
+  <svg class="shard-icon" viewBox="-32 -25 64 52"><LooseShard role={role}/></svg>
+}
+
+// A key's pot, with the recent chords that belong to it. Only major keys have handles.
+pub view Pot(of: Key, shards: [Role], has_names: Bool = false) {
+  <g class="pot" class.whole={shards.size == 7}>
+    <ellipse class="shadow" cy="56" rx="36" ry="4"/>
+    if of.mode == :major {
+      <path class="handles" d="M-22-45C-46-58-60-42-46-21M22-45C46-58 60-42 46-21"/>
+    }
+    <path class="bare" d={pottery.silhouette}/>
+    <path class="cracks" d={pottery.cracks}/>
+    for role in shards key role.chord() {
+      <g class="placed" data-chord={studio.spelling.chord_name(role)}>
+        <Shard chord={role.chord()}/>
+        if has_names { <ShardName role={role}/> }
+      </g>
+    }
+    <ellipse class="mouth" cy="-56" rx="29" ry="3.2"/>
+  </g>
+}

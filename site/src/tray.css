@@ -1,0 +1,37 @@
+.tray {
+  grid-area: tray;
+  position: relative;
+  padding: 10px 16px 8px;
+  border: 1px solid var(--line);
+  border-radius: 16px;
+  background: linear-gradient(#1c1410, #2b1f18);
+  box-shadow: inset 0 4px 14px #0008;
+}
+
+h2 { margin: 0 0 2px; color: var(--faded); font: 400 0.82rem/1.5 var(--font-sans); }
+.nearby { display: grid; grid-template-columns: minmax(0, 7fr) minmax(0, 5fr); gap: 16px; }
+.shards { display: grid; grid-template-columns: repeat(7, minmax(0, 1fr)); }
+.through { display: grid; padding-left: 16px; border-left: 1px dashed var(--line); outline: none; }
+.through h2 { color: var(--gold); }
+.through .shards { grid-template-columns: repeat(5, minmax(0, 1fr)); }
+.through .shard { animation: appear 0.4s; }
+.through p { place-self: center; max-width: 19rem; margin: 0; color: var(--faded); text-align: center; }
+
+.shard {
+  position: relative;
+  display: grid;
+  grid-template-columns: minmax(0, 88px);
+  justify-content: center;
+  justify-items: center;
+  gap: 0;
+  padding: 0 0 2px;
+  border-radius: 10px;
+  background: none;
+  line-height: 1.2;
+  white-space: nowrap;
+  cursor: pointer;
+  touch-action: manipulation;
+}
+
+.numeral { font: 600 0.95rem/1.2 var(--font-heading); }
+.notes { color: var(--faded); font-size: 0.75rem; word-spacing: 0.15em; }

@@ -1,0 +1,67 @@
+.wheel {
+  grid-area: wheel;
+  position: relative;
+  container-type: inline-size;
+  place-self: center;
+  width: 100%;
+  aspect-ratio: 1;
+}
+
+.dial { position: absolute; inset: 0; width: 100%; height: 100%; }
+.wheel-head { fill: #ffffff05; stroke: var(--line); }
+.groove { fill: none; stroke: #ffffff0b; }
+
+.thread {
+  stroke: var(--cream);
+  stroke-opacity: 0.2;
+  stroke-dasharray: 1;
+  animation: draw 0.5s ease-out;
+}
+
+.key {
+  --flight: 1.5;
+  position: absolute;
+  display: grid;
+  grid-template-columns: 100%;
+  justify-items: center;
+  gap: 0;
+  width: 11.5%;
+  padding: 0;
+  translate: -50% -50%;
+  border-radius: 12px;
+  background: none;
+  color: var(--faded);
+  cursor: pointer;
+}
+
+.key.minor { --flight: 2; width: 8.6%; }
+.key svg { width: 100%; height: auto; pointer-events: none; transition: scale 0.2s; }
+.key:hover { --rim: var(--cream); color: var(--cream); }
+.key:hover svg { scale: 1.08; }
+
+.name {
+  padding: 0 0.5em;
+  border-radius: 1em;
+  font-size: max(9px, 2cqw);
+  line-height: 1.4;
+  white-space: nowrap;
+}
+
+.minor .name { font-size: max(8.5px, 1.8cqw); }
+.home { --rim: var(--cream); }
+.home .name { background: var(--cream); color: var(--ink); font-weight: 600; }
+
+.numeral {
+  position: absolute;
+  top: -0.3em;
+  left: 72%;
+  min-width: 1.6em;
+  padding: 0 0.3em;
+  border: 1px solid var(--faded);
+  border-radius: 1em;
+  background: var(--ink);
+  color: var(--cream);
+  font: 600 max(9px, 2.1cqw) / 1.45 var(--font-heading);
+  text-align: center;
+  white-space: nowrap;
+}
