@@ -81,8 +81,12 @@ pub fn Song.jump_to(edit self, home: Key) {
 
 // Puts another key that the held chord fits on the bench.
 pub fn Song.compare_with(edit self, neighbor: Key) {
-  if neighbor == @bench.home or neighbor == @bench.neighbor { return }
-  @bench = Bench { ..@bench, neighbor, has_crossed: false }
+  chord = @bench.held?.chord() else return
+  there = neighbor.role_of(chord) else return
+  home = @bench.home
+  if neighbor != home {
+    @bench = Bench { home, neighbor, held: home.role_of(chord) else there }
+  }
 }
 
 pub fn Song.recent_chords(self) -> List<Chord> {

@@ -1,0 +1,69 @@
+.bench {
+  grid-area: bench;
+  display: grid;
+  grid-template-columns: repeat(3, minmax(0, 1fr));
+  place-self: center;
+  width: 100%;
+  max-width: max(560px, (100dvh - 590px) * 3.3);
+  text-align: center;
+}
+
+p, h2 { margin: 0; }
+.scene { position: relative; grid-column: 1 / -1; }
+.scene > svg { display: block; width: 100%; pointer-events: none; }
+.standing { animation: appear 0.5s; }
+
+.socket {
+  fill: none;
+  stroke: #fff4d6;
+  stroke-width: 1.5;
+  stroke-linejoin: round;
+  filter: drop-shadow(0 0 2.5px var(--gold));
+  animation: appear 0.8s;
+}
+
+.way { fill: none; stroke: var(--gold); stroke-width: 1.6; stroke-linecap: round; stroke-dasharray: 0 5; }
+
+.hovering {
+  position: absolute;
+  top: 50%;
+  left: 50%;
+  display: block;
+  width: 22%;
+  padding: 0;
+  translate: -50% -50%;
+  background: none;
+  cursor: pointer;
+}
+
+.hovering span { display: block; animation: rise 0.45s ease-out, hover 2.4s 0.45s ease-in-out infinite alternate; }
+.twice span { filter: drop-shadow(0 0 16px #f3c56b80); }
+
+.verdict { padding: 0 8px; font: italic 1.08rem/1.3 var(--font-heading); text-wrap: balance; }
+
+.label { display: grid; justify-items: center; align-content: start; }
+.label h2 { padding: 0 0.6em; border-radius: 1em; font-size: 1.05rem; line-height: 1.4; letter-spacing: 0; }
+.home h2 { background: var(--cream); color: var(--ink); }
+.role { height: 2rem; color: var(--faded); line-height: 2rem; }
+.role b { color: var(--gold); font: 600 1.6rem/2rem var(--font-heading); }
+
+.scale { display: flex; gap: 2px; margin: 0; padding: 0; list-style: none; }
+.scale li { width: 1.9em; margin: 0; border-radius: 5px; color: var(--faded); font-size: 0.8rem; }
+.scale .sounding { background: #f3c56b2e; color: var(--gold); font-weight: 700; }
+
+.others {
+  grid-column: 1 / -1;
+  display: flex;
+  flex-wrap: wrap;
+  align-items: center;
+  justify-content: center;
+  gap: 6px;
+  min-height: 28px;
+  margin-top: 10px;
+  color: var(--faded);
+  font-size: 0.82rem;
+  outline: none;
+}
+
+@keyframes rise { from { opacity: 0; translate: 0 70%; rotate: -25deg; scale: 0.6; } }
+@keyframes hover { to { translate: 0 -6%; rotate: 3deg; } }

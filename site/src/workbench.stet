@@ -1,0 +1,118 @@
+// The close-up: two pots, and the shard that hovers between them.
+import ./bench { Bench }
+import ./clay { Pot, ShardIcon }
+import ./harmony { Key, Role }
+import ./pottery
+import ./song
+import ./spelling { Spelling, numeral, role_name }
+import ./studio
+
+// How far each pot stands from the middle of the drawing.
+const pot_offset = 140.0
+
+pub view Workbench() {
+  live now = studio.current.bench
+
+  // The song always travels from left to right.
+  live left = if @now.has_crossed { @now.neighbor } else { @now.home }
+  live right = if @now.has_crossed { @now.home } else { @now.neighbor }
+
+  // Until a shard is played, the bench offers one.
+  live shard = @now.held else studio.current.cue()?.role else @now.home.role(0)
+
+  <section class="bench" aria-label="Workbench">
+    <div class="scene">
+      <svg viewBox="-210 -63 420 126" aria-hidden="true">
+        <StandingPot of={@left} x={-pot_offset} shard={@shard} key={@left}/>
+        <StandingPot of={@right} x={pot_offset} shard={@shard} key={@right}/>
+      </svg>
+      <button
+        class="plain hovering"
+        class.twice={@left.has(@shard.chord()) and @right.has(@shard.chord())}
+        aria-label="Play the hovering {studio.spelling.chord_name(@shard)}"
+        on.click={studio.play(@shard.chord())}
+      >
+        <span key={@shard.chord()}><ShardIcon role={@shard}/></span>
+      </button>
+    </div>
+    <Label of={@left} shard={@shard}/>
+    <p class="verdict" role="status">{verdict(@now, @shard, studio.spelling)}</p>
+    <Label of={@right} shard={@shard}/>
+    <OtherFits now={@now}/>
+  </section>
+}
+
+view StandingPot(of: Key, x: F64, shard: Role) {
+  live shape = pottery.shape_of(shard.chord())
+
+  <g class="standing" transform="translate({x} 0)" style.--from-x="{-x}px">
+    if of == studio.current.bench.home { <circle r="82" fill="url(#lamplight)"/> }
+    <Pot of={of} shards={song.assemble(of, studio.recent)} has_names={true}/>
+    if of.has(shard.chord()) {
+      <path class="way" d="M{-x * 0.72} -2Q{-x * 0.56} -12 {-x * 0.4} -2"/>
+      <path class="socket" d={@shape.outline} key={shard.chord()}/>
+    }
+  </g>
+}
+
+// A key's name, the shard's role in it, and its scale with the shard's notes picked out.
+view Label(of: Key, shard: Role) {
+  live written = studio.spelling.written(of)
+
+  <div class="label" class.home={of == studio.current.bench.home}>
+    <h2>{@written.name()}</h2>
+    <p class="role">
+      if of.role_of(shard.chord()) is some(role) {
+        <b>{numeral(role)}</b>
+        " {role_name(role)}"
+      } else {
+        "doesn’t fit"
+      }
+    </p>
+    <ol class="scale" aria-label="Notes of {@written.name()}">
+      for degree in 0..7 {
+        <li class.sounding={shard.chord().pitches().has(of.pitch(degree))}>
+          {@written.note(degree).name()}
+        </li>
+      }
+    </ol>
+  </div>
+}
+
+view OtherFits(now: Bench) {
+  live others = (now.held.map(held => bench.all_roles(held.chord())) else []).filter(
+    role => role.key != now.home and role.key != now.neighbor
+  )
+
+  <div class="others" tabindex="-1">
+    if not @others.is_empty() { <span>"It’s also"</span> }
+    for role in @others key role.key {
+      <button class="chip" on.click={studio.compare_with(role.key)}>
+        <b>{numeral(role)}</b>
+        " in {studio.spelling.key_name(role.key)}"
+      </button>
+    }
+  </div>
+}
+
+fn verdict(now: Bench, shard: Role, names: Spelling) -> Text {
+  name = names.chord_name(shard)
+  home = names.key_name(now.home)
+  if now.held is none { return "Play {name}, and watch it fit both pots." }
+
+  other = if shard.key == now.home { now.neighbor } else { now.home }
+  if other.role_of(shard.chord()) is some(role) {
+    other_name = names.chord_name(role)
+    subject = if other_name == name { name } else { "{name}, also written {other_name}," }
+    if now.has_crossed {
+      return "{subject} fits both pots. You’ve crossed into {home}."
+    }
+
+    return "{subject} fits both pots, so it opens a way to {names.key_name(other)}."
+  }
+
+  missing = names.notes_outside(shard, other).map(note => note.name()).join(" or ")
+  reason = "{names.key_name(other)} has no {missing}"
+  if now.has_crossed { return "{reason}, so {name} settles you in {home}." }
+  "{reason}, so {name} is only a visitor."
+}

@@ -1,0 +1,44 @@
+import test_tabs { css, open_tab }
+import ./helpers { listed, play }
+
+with test_tabs
+
+test "a shard that fits two pots hovers between them with its role in each" {
+  tab = open_tab("/")
+  play(tab, "Am")
+  expect listed(tab, ".hovering.twice") == "Am"
+  expect listed(tab, ".label h2") == "C major, G major"
+  expect listed(tab, ".role") == "vi submediant, ii supertonic"
+  expect listed(tab, ".scale") == "C D E F G A B, G A B C D E F♯"
+  expect listed(tab, ".sounding") == "C, E, A, A, C, E"
+  expect listed(tab, ".verdict") == "Am fits both pots, so it opens a way to G major."
+  expect tab.count(css(".socket")) == 2
+}
+
+test "a shard that only the new key has stays off the old pot" {
+  tab = open_tab("/")
+  play(tab, "F G D")
+  expect listed(tab, ".role") == "doesn’t fit, V dominant"
+  expect listed(tab, ".label.home h2") == "G major"
+  expect listed(tab, ".standing .shard-name") == "F, G, G, D"
+  expect listed(tab, ".verdict") == "C major has no F♯, so D settles you in G major."
+  expect tab.count(css(".socket")) == 1 and tab.count(css(".twice")) == 0
+}
+
+test "any other key that the shard fits can be put on the bench" {
+  tab = open_tab("/")
+  tab.click("Play the hovering C")
+  expect listed(tab, ".others button")
+    == "V in F major, III in A minor, VI in E minor, VII in D minor"
+  tab.click("VII in D minor")
+  expect listed(tab, ".role") == "I tonic, VII subtonic"
+  play(tab, "Gm")
+  expect listed(tab, ".label.home h2") == "D minor"
+}
+
+test "the bench still tells the truth about the shard that has just crossed over" {
+  tab = open_tab("/")
+  play(tab, "G D")
+  tab.click("IV in A major")
+  expect listed(tab, ".verdict") == "D fits both pots, so it opens a way to A major."
+}
