@@ -1,12 +1,16 @@
 import ./clay { Paints }
+import ./header { Header }
+import ./synth { Speaker, Synth }
 import ./tray { Tray }
 import ./wheel { Wheel }
 import ./workbench { Workbench }
 
+with Speaker = Synth {}
+
 view Page() {
   <main class="studio dark">
     <Paints/>
-    <h1>"Chords That Fit Twice"</h1>
+    <Header/>
     <Workbench/>
     <Tray/>
     <Wheel/>

@@ -1,4 +1,11 @@
 import test_tabs { BrowserTab, css }
+import ./synth { Instrument, Speaker }
+
+pub data QuietSpeaker {}
+
+pub QuietSpeaker is Speaker {
+  fn sound(self, _frequencies: [F64], _instrument: Instrument) {}
+}
 
 pub fn play(tab: BrowserTab, chords: Str) {
   for name in chords.words() { tab.click("Play {name}") }

@@ -1,12 +1,24 @@
 // The page's state, and everything that changes it.
 import ./harmony { Chord, Key }
 import ./song { Song }
+import ./synth { Instrument, Speaker }
+import ./voicing
 
 pub var current = Song {}
+pub var instrument = Instrument.piano
 
 pub live spelling = @current.spelling
 pub live recent = @current.recent_chords()
 
-pub fn play(chord: Chord) { @current.play(chord) }
+pub fn play(chord: Chord) {
+  @current.play(chord)
+  sound(chord)
+}
+
+fn sound(chord: Chord) {
+  Speaker.sound(voicing.voice(chord).sorted().map(voicing.hertz), @instrument)
+}
+
+pub fn choose_instrument(chosen: Instrument) { @instrument = chosen }
 
 pub fn compare_with(neighbor: Key) { @current.compare_with(neighbor) }

@@ -1,7 +1,8 @@
 import test_tabs { open_tab }
-import ./helpers { listed, play }
+import ./helpers { QuietSpeaker, listed, play }
+import ./synth { Speaker }
 
-with test_tabs
+with test_tabs, Speaker = QuietSpeaker {}
 
 test "a shared chord brings out the neighbor's shards, and one of those crosses over" {
   tab = open_tab("/")

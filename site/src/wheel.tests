@@ -1,7 +1,8 @@
 import test_tabs { css, open_tab }
-import ./helpers { listed, play, shards_on }
+import ./helpers { QuietSpeaker, listed, play, shards_on }
+import ./synth { Speaker }
 
-with test_tabs
+with test_tabs, Speaker = QuietSpeaker {}
 
 test "every key starts as an empty pot" {
   tab = open_tab("/")

@@ -1,7 +1,8 @@
 import test_tabs { css, open_tab }
-import ./helpers { listed, play }
+import ./helpers { QuietSpeaker, listed, play }
+import ./synth { Speaker }
 
-with test_tabs
+with test_tabs, Speaker = QuietSpeaker {}
 
 test "a shard that fits two pots hovers between them with its role in each" {
   tab = open_tab("/")
