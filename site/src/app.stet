@@ -1,5 +1,6 @@
 import ./clay { Paints }
 import ./header { Header }
+import ./itinerary { Itinerary }
 import ./synth { Speaker, Synth }
 import ./tray { Tray }
 import ./wheel { Wheel }
@@ -12,6 +13,7 @@ view Page() {
     <Paints/>
     <Header/>
     <Workbench/>
+    <Itinerary/>
     <Tray/>
     <Wheel/>
   </main>

@@ -10,9 +10,7 @@ pub data Bench {
   held: Role? = none,
 }
 
-pub fn Bench.new(home: Key) -> Bench {
-  Bench { home, neighbor: Key { ..home, hour: (home.hour + 1) % 12 } }
-}
+pub fn Bench.new(home: Key) -> Bench { Bench { home, neighbor: home.turned(1) } }
 
 // The way to the neighbor is open while the held chord fits both keys.
 pub fn Bench.is_open(self) -> Bool {

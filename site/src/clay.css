@@ -36,3 +36,9 @@
     rotate: 40deg;
   }
 }
+
+/* This is the shard that a route asks for next. */
+:global(.cue) .shard-icon { filter: drop-shadow(0 0 9px var(--gold)); animation: beckon 0.9s infinite alternate; }
+:global(.cue) .painted { stroke: #fff4d6; stroke-width: 1.6; }
+
+@keyframes beckon { to { filter: drop-shadow(0 0 3px var(--gold)); } }

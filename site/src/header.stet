@@ -1,4 +1,6 @@
 // The title, and the settings beside it.
+import ./harmony { Key, Mode }
+import ./spelling { WrittenKey }
 import ./studio
 import ./synth { Instrument }
 
@@ -8,6 +10,18 @@ pub view Header() {
       <h1>"Chords That Fit " <em>"Twice"</em></h1>
       <p>"Every key is a pot. Every chord is a shard."</p>
     </hgroup>
+    <KeyPicker
+      label="Playing in"
+      chosen={studio.current.bench.home}
+      on.choose={if value is some(home) { studio.choose_home(home) }}
+    />
+    <KeyPicker
+      label="Heading for"
+      chosen={studio.current.destination()}
+      blank="Nowhere yet"
+      barred={studio.current.bench.home}
+      on.choose={if value is some(to) { studio.choose_destination(to) } else { studio.end_trip() }}
+    />
     <label>
       "Sound"
       <select value={studio.instrument} on.change={studio.choose_instrument(value)}>
@@ -15,4 +29,39 @@ pub view Header() {
       </select>
     </label>
   </header>
+}
+
+// In the order of their tonics, which is easier to search than the circle of fifths.
+fn written_keys(mode: Mode) -> List<WrittenKey> {
+  List
+    .filled_by(15, i => WrittenKey { signature: i - 7, mode })
+    .sorted_by(it => (Int(it.note(0).letter), it.note(0).accidental.semitones))
+}
+
+fn key_named(name: Str) -> WrittenKey? {
+  Mode.all.flat_map(written_keys).first_where(it => it.name() == name)
+}
+
+view KeyPicker(
+  label: Str,
+  chosen: Key?,
+  blank: Str = "",
+  barred: Key? = none,
+  on.choose: WrittenKey?,
+) {
+  live name = chosen.map(it => studio.spelling.key_name(it)) else ""
+
+  <label>
+    {label}
+    <select value={@name} on.change={on.choose(key_named(value))}>
+      if not blank.is_empty() { <option value="">{blank}</option> }
+      for mode in Mode.all {
+        <optgroup label={mode.name}>
+          for it in written_keys(mode) key it {
+            <option value={it.name()} disabled={barred == it.key()}>{it.name()}</option>
+          }
+        </optgroup>
+      }
+    </select>
+  </label>
 }

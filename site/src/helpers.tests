@@ -13,7 +13,7 @@ pub fn play(tab: BrowserTab, chords: Str) {
 
 // The shards that the wheel draws on a key's pot.
 pub fn shards_on(tab: BrowserTab, key: Str) -> Text {
-  shards = ".wheel [aria-label='{key}'] .placed"
+  shards = ".wheel [aria-label='Go to {key}'] .placed"
   List
     .filled_by(
       tab.count(css(shards)),

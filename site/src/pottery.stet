@@ -137,8 +137,8 @@ pub data Glaze { lightness: F64, chroma: F64, hue: Int }
 pub fn glaze(chord: Chord) -> Glaze {
   hue = (52 + 30 * hour_of(chord)) % 360
   match chord.quality {
-    :major => Glaze { lightness: 0.75, chroma: 0.11, hue }
-    :minor => Glaze { lightness: 0.65, chroma: 0.115, hue }
+    :major => Glaze { lightness: 0.75, chroma: 0.095, hue }
+    :minor => Glaze { lightness: 0.65, chroma: 0.1, hue }
     :diminished => Glaze { lightness: 0.72, chroma: 0.04, hue }
   }
 }

@@ -17,7 +17,7 @@ fn next_key(from: Key, to: Key) -> Key {
   claim fewest_changes(result, to) == fewest_changes(from, to) - 1
 
   if hours_apart(from, to) <= 2 { return to }
-  Key { hour: (from.hour + if from.hours_to(to) > 0 { 2 } else { 10 }) % 12, mode: from.mode }
+  from.turned(if from.hours_to(to) > 0 { 2 } else { 10 })
 }
 
 // The best pivot is one that leads on to the new key's cadence, as ii and IV do in a major key.

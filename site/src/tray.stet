@@ -38,6 +38,7 @@ view NearbyShards() {
 view ShardButton(role: Role) {
   <button
     class="plain shard"
+    class.cue={studio.current.is_cue(role.chord())}
     aria-label="Play {studio.spelling.chord_name(role)}"
     on.click={studio.play(role.chord())}
   >

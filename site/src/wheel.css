@@ -10,6 +10,7 @@
 .dial { position: absolute; inset: 0; width: 100%; height: 100%; }
 .wheel-head { fill: #ffffff05; stroke: var(--line); }
 .groove { fill: none; stroke: #ffffff0b; }
+.hint { fill: var(--faded); font: italic 21px var(--font-heading); text-anchor: middle; }
 
 .thread {
   stroke: var(--cream);
@@ -48,6 +49,9 @@
 }
 
 .minor .name { font-size: max(8.5px, 1.8cqw); }
+.on-route { --rim: var(--gold); color: var(--gold); }
+.on-route svg { filter: drop-shadow(0 0 6px #f3c56b90); }
+.on-route .name { background: var(--ink); font-weight: 600; }
 .home { --rim: var(--cream); }
 .home .name { background: var(--cream); color: var(--ink); font-weight: 600; }
 
@@ -64,4 +68,26 @@
   font: 600 max(9px, 2.1cqw) / 1.45 var(--font-heading);
   text-align: center;
   white-space: nowrap;
+}
+
+.leg {
+  fill: none;
+  stroke: var(--gold);
+  stroke-width: 3;
+  stroke-linejoin: round;
+  stroke-dasharray: 1;
+  filter: drop-shadow(0 0 6px var(--gold));
+  animation: draw 0.7s ease-out;
+}
+
+.pivot {
+  position: absolute;
+  padding: 0 0.5em;
+  translate: -50% -50%;
+  border-radius: 1em;
+  background: var(--gold);
+  color: var(--ink);
+  font: 700 max(10px, 2.4cqw) / 1.3 var(--font-heading);
+  pointer-events: none;
+  animation: appear 0.7s;
 }

@@ -1,0 +1,105 @@
+// The route to the destination, as a row of shards to play.
+import icons { Icon }
+import ./clay { ShardIcon }
+import ./harmony { Key, Role }
+import ./route { Step }
+import ./song { Trip }
+import ./spelling { numeral }
+import ./studio
+
+pub view Itinerary() {
+  <section id="route" class="route" aria-label="Route" tabindex="-1">
+    if studio.current.trip is some(trip) { <Steps trip={trip}/> } else { <Suggestions/> }
+  </section>
+}
+
+// Key changes that songwriters often reach for, as hours clockwise from home.
+fn suggestions(home: Key) -> List<(Text, Key)> {
+  [
+    ("Lift it a whole step", home.turned(2)),
+    ("Lift it a half step", home.turned(7)),
+    match home.mode {
+      :major => ("Darken it", Key { ..home.turned(9), mode: :minor })
+      :minor => ("Brighten it", Key { ..home.turned(3), mode: :major })
+    },
+    ("Go to the far side", home.turned(6)),
+  ]
+}
+
+view Suggestions() {
+  live home = studio.current.bench.home
+
+  <h2>"Stuck in {studio.spelling.key_name(@home)}?"</h2>
+  <p>"Choose any pot on the wheel, and the shortest way there lights up. Or try one of these."</p>
+  <div class="suggestions">
+    for (reason, to) in suggestions(@home) key to {
+      <button
+        class="plain suggestion"
+        aria-label="{reason}: {studio.spelling.key_name(to)}"
+        on.click={studio.head_for(to)}
+      >
+        <small>{reason}</small>
+        <b>{studio.spelling.key_name(to)}</b>
+      </button>
+    }
+  </div>
+}
+
+view Steps(trip: Trip) {
+  live steps = trip.steps()
+  live changes =
+    @steps.count(step => step.next_role is not none).with_noun("key change", "key changes")
+  live to = studio.spelling.key_name(trip.to)
+  live has_arrived = trip.done >= @steps.size
+
+  <header>
+    <hgroup aria-live="polite">
+      <h2 class.arrived={@has_arrived}>
+        if @has_arrived { "You’ve arrived in {@to}" } else { "The way to {@to}" }
+      </h2>
+      <p>"{@changes} from {studio.spelling.key_name(trip.from)}, the fewest possible"</p>
+    </hgroup>
+    <button class="ghost icon small" aria-label="Put the route away" on.click={studio.end_trip()}>
+      <Icon name={icons.x}/>
+    </button>
+  </header>
+  <ol>
+    for i, step in @steps key i {
+      <li class.done={i < trip.done}><StepButton step={step} is_next={i == trip.done}/></li>
+    }
+  </ol>
+}
+
+// Only the next step goes into the song. The others can be listened to without losing one's place.
+view StepButton(step: Step, is_next: Bool) {
+  live name = studio.spelling.chord_name(step.role)
+
+  <button
+    class="plain step"
+    class.cue={is_next}
+    aria-label={if is_next { "Play the next step, {@name}" } else { "Listen to {@name}" }}
+    on.click={
+      if is_next { studio.play(step.role.chord()) } else { studio.sound(step.role.chord()) }
+    }
+  >
+    <span class="piece"><ShardIcon role={step.role}/></span>
+    <RoleLine role={step.role} shard_name={@name}/>
+    if step.next_role is some(next) {
+      <RoleLine role={next} shard_name={@name}/>
+    } else {
+      <small>
+        if step.role.degree == 0 { "home" } else { "leads home" }
+      </small>
+    }
+  </button>
+}
+
+view RoleLine(role: Role, shard_name: Str) {
+  live name = studio.spelling.chord_name(role)
+
+  <small class="role-line">
+    <b>{numeral(role)}</b>
+    " in {studio.spelling.key_name(role.key)}"
+    if @name != shard_name { ", as {@name}" }
+  </small>
+}

@@ -1,0 +1,88 @@
+import test_tabs { css, open_tab }
+import ./helpers { QuietSpeaker, listed, play }
+import ./synth { Speaker }
+
+with test_tabs, Speaker = QuietSpeaker {}
+
+test "choosing a distant pot lights a route, and playing it arrives there" {
+  tab = open_tab("/")
+  tab.click("Go to E major")
+  expect listed(tab, ".route hgroup")
+    == "The way to E major 2 key changes from C major, the fewest possible"
+  expect listed(tab, ".route .shard-name") == "Em, F♯m, B, E"
+  expect listed(tab, ".role-line")
+    == "iii in C major, ii in D major, iii in D major, ii in E major, V in E major, I in E major"
+  expect listed(tab, ".wheel .on-route .name") == "C major, D major, E major"
+  expect listed(tab, ".wheel .pivot") == "Em, F♯m"
+  expect tab.attribute(css(".leg:first-of-type"), "d")
+    == "M0.0 -286.0L0.0 -228.0A228.0 228.0 0 0 1 197.5 -114.0L247.7 -143.0"
+
+  for name in ["Em", "F♯m", "B", "E"] {
+    expect listed(tab, ".route h2") == "The way to E major"
+    expect listed(tab, ".tray .cue .shard-name") == name
+    play(tab, name)
+  }
+
+  expect listed(tab, ".route h2") == "You’ve arrived in E major"
+  expect listed(tab, ".wheel .home .name") == "E major"
+  expect tab.count(css(".cue")) == 0
+}
+
+test "a pivot between sharps and flats is given both its names" {
+  tab = open_tab("/")
+  tab.type("Playing in", "B major")
+  tab.type("Heading for", "D♭ major")
+  expect tab.texts(css(".role-line"))[1] == "ii in D♭ major, as E♭m"
+  tab.click("Play the next step, D♯m")
+  expect listed(tab, ".standing .shard-name") == "D♯m, E♭m"
+  expect listed(tab, ".verdict")
+    == "D♯m, also written E♭m, fits both pots. You’ve crossed into D♭ major."
+}
+
+test "a key with two names goes by the one that she chose" {
+  tab = open_tab("/")
+  tab.type("Playing in", "E♭ minor")
+  expect listed(tab, ".own .shard-name") == "E♭m, F°, G♭, A♭m, B♭m, C♭, D♭"
+  expect tab.is_visible("Go to G♭ major")
+  tab.type("Playing in", "D♯ minor")
+  expect listed(tab, ".own .shard-name") == "D♯m, E♯°, F♯, G♯m, A♯m, B, C♯"
+}
+
+test "a step that's pressed out of turn is heard, and nothing more" {
+  tab = open_tab("/")
+  tab.click("Go to E major")
+  tab.click("Listen to B")
+  expect Speaker.sound.calls.size == 1 and tab.count(css(".placed")) == 0
+  expect listed(tab, ".route .cue .shard-name") == "Em"
+}
+
+test "a route can be changed or put away halfway" {
+  tab = open_tab("/")
+  tab.click("Go to E major")
+  play(tab, "Em")
+  tab.click("Go to E major")
+  expect listed(tab, ".route .done .shard-name") == "Em"
+  tab.click("Go to F major")
+  expect listed(tab, ".route .shard-name") == "Em, Dm, C, F"
+  expect tab.value("Heading for") == "F major"
+  tab.click("Put the route away")
+  expect listed(tab, ".route h2") == "Stuck in D major?" and tab.count(css(".leg")) == 0
+}
+
+test "picking another key to play in finds the route from there" {
+  tab = open_tab("/")
+  tab.click("Go to E major")
+  tab.type("Playing in", "A major")
+  expect listed(tab, ".route .shard-name") == "F♯m, B, E"
+  tab.type("Playing in", "E major")
+  expect listed(tab, ".route h2") == "Stuck in E major?"
+}
+
+test "the suggestions go where they say" {
+  tab = open_tab("/")
+  expect listed(tab, ".suggestion b") == "D major, D♭ major, C minor, F♯ major"
+  tab.type("Playing in", "E minor")
+  expect listed(tab, ".suggestion b") == "F♯ minor, F minor, E major, B♭ minor"
+  tab.click("Brighten it: E major")
+  expect listed(tab, ".route h2") == "The way to E major"
+}
