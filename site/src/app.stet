@@ -1,6 +1,8 @@
+import widgets/toasts
 import ./clay { Paints }
 import ./header { Header }
 import ./itinerary { Itinerary }
+import ./shelf { Shelf }
 import ./synth { Speaker, Synth }
 import ./tray { Tray }
 import ./wheel { Wheel }
@@ -15,6 +17,8 @@ view Page() {
     <Workbench/>
     <Itinerary/>
     <Tray/>
+    <Shelf/>
     <Wheel/>
+    <toasts.ToastList/>
   </main>
 }

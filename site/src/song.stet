@@ -64,6 +64,7 @@ fn Song.wander(edit self, chord: Chord) {
 
 // Heading for the key that the song is already in just ends the trip.
 pub fn Song.head_for(edit self, to: Key) {
+  if @destination() == to { return }
   from = @bench.home
   @trip = none
   first = route.shortest(from, to).first() else return
@@ -76,6 +77,7 @@ pub fn Song.jump_to(edit self, home: Key) {
   if home == @bench.home { return }
   to = @destination() else home
   @bench = Bench(home)
+  @trip = none
   @head_for(to)
 }
 

@@ -1,4 +1,6 @@
 // The page's state, and everything that changes it.
+import extra/undo
+import ./bench { Bench }
 import ./harmony { Chord, Key }
 import ./song { Song }
 import ./spelling { WrittenKey }
@@ -7,12 +9,25 @@ import ./voicing
 
 pub var current = Song {}
 pub var instrument = Instrument.piano
+var history = undo.History<Song>.new(max_steps: 200)
 
 pub live spelling = @current.spelling
 pub live recent = @current.recent_chords()
+pub live can_undo = @history.can_undo()
+
+// Every change to the song goes through here, so that it can be undone.
+fn change(make_change: fn(edit Song)) {
+  var changed = @current
+  make_change(edit changed)
+  if changed == @current { return }
+  @history.record(@current)
+  @current = changed
+}
+
+pub fn take_back() { @history.undo(edit @current) }
 
 pub fn play(chord: Chord) {
-  @current.play(chord)
+  change(it => it.play(chord))
   sound(chord)
 }
 
@@ -22,20 +37,26 @@ pub fn sound(chord: Chord) {
 
 pub fn choose_instrument(chosen: Instrument) { @instrument = chosen }
 
-pub fn compare_with(neighbor: Key) { @current.compare_with(neighbor) }
+pub fn compare_with(neighbor: Key) { change(it => it.compare_with(neighbor)) }
 
-pub fn head_for(to: Key) {
-  if @current.destination() != to { @current.head_for(to) }
-}
+pub fn head_for(to: Key) { change(it => it.head_for(to)) }
 
-pub fn end_trip() { @current.trip = none }
+pub fn end_trip() { change(it => it.trip = none) }
 
 pub fn choose_destination(to: WrittenKey) {
-  head_for(to.key())
-  @current.spelling.adopt(to)
+  change(it => {
+    it.head_for(to.key())
+    it.spelling.adopt(to)
+  })
 }
 
 pub fn choose_home(home: WrittenKey) {
-  @current.jump_to(home.key())
-  @current.spelling.adopt(home)
+  change(it => {
+    it.jump_to(home.key())
+    it.spelling.adopt(home)
+  })
+}
+
+pub fn clear() {
+  change(it => it = Song { bench: Bench(it.bench.home), spelling: it.spelling })
 }

@@ -1,0 +1,35 @@
+.shelf { grid-area: song; display: flex; align-items: center; gap: 4px 14px; min-width: 0; }
+
+.song {
+  position: relative;
+  display: flex;
+  flex: 1;
+  align-items: center;
+  gap: 14px;
+  min-width: 0;
+  height: 54px;
+  overflow: auto hidden;
+  scrollbar-width: thin;
+}
+
+p { margin: 0; color: var(--faded); }
+.passage { display: flex; flex: none; align-items: center; gap: 4px; }
+
+h2 {
+  position: sticky;
+  left: 0;
+  margin: 0;
+  padding: 0 8px;
+  border-radius: 8px;
+  background: var(--ink);
+  font: italic 400 0.95rem/40px var(--font-heading);
+  white-space: nowrap;
+}
+
+ol { display: flex; gap: 4px; margin: 0; padding: 0; list-style: none; }
+li { display: grid; min-width: 42px; margin: 0; padding: 2px 7px; border: 1px solid var(--line); border-radius: 8px; text-align: center; white-space: nowrap; }
+b { font: 600 0.95rem/1.2 var(--font-heading); }
+small { color: var(--faded); font-size: 0.72rem; line-height: 1.2; }
+.turning { border-color: var(--gold); }
+.turning small { color: var(--gold); }
+.tools { display: flex; }

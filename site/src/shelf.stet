@@ -1,0 +1,61 @@
+// The song so far, and the buttons that act on it.
+import icons { Icon }
+import widgets/toasts
+import ./chart { Passage }
+import ./studio
+
+action copy_chart() {
+  skip if running
+
+  if await Clipboard.write(chart.as_text(studio.current.bars, studio.spelling)) {
+    toasts.show("Copied the chord chart.")
+  } else {
+    toasts.show("This browser wouldn’t copy it.", kind: :error)
+  }
+}
+
+pub view Shelf() {
+  live bars = studio.current.bars
+
+  task keep_in_view {
+    restart on @bars.size
+
+    await next_draw()
+    Window.scroll("song", 1_000_000, 0)
+  }
+
+  <section class="shelf" aria-label="Your song">
+    <div id="song" class="song" tabindex="0" role="group" aria-label="Chord chart">
+      if @bars.is_empty() { <p>"The chords that you play are written down here."</p> }
+      for i, passage in chart.passages(@bars) key i { <PassageRow passage={passage}/> }
+    </div>
+    <div class="tools">
+      <button class="ghost small" disabled={not studio.can_undo} on.click={studio.take_back()}>
+        <Icon name={icons.undo_2}/>
+        "Undo"
+      </button>
+      <button class="ghost small" disabled={@bars.is_empty()} on.click={copy_chart()}>
+        <Icon name={icons.clipboard_copy}/>
+        "Copy"
+      </button>
+      <button class="ghost small" disabled={@bars.is_empty()} on.click={studio.clear()}>
+        <Icon name={icons.eraser}/>
+        "Clear"
+      </button>
+    </div>
+  </section>
+}
+
+view PassageRow(passage: Passage) {
+  <div class="passage">
+    <h2>{studio.spelling.key_name(passage.key)}</h2>
+    <ol>
+      for entry in passage.entries {
+        <li class.turning={entry.next_role is not none}>
+          <b>{studio.spelling.chord_name(entry.role)}</b>
+          <small>{passage.analysis(entry)}</small>
+        </li>
+      }
+    </ol>
+  </div>
+}

@@ -1,0 +1,40 @@
+import test_tabs { css, open_tab }
+import ./helpers { QuietSpeaker, listed, play, shards_on }
+import ./synth { Speaker }
+
+with test_tabs, Speaker = QuietSpeaker {}
+
+test "the chart marks each pivot, whether it was found by ear or by a route" {
+  tab = open_tab("/")
+  play(tab, "C Am D G")
+  tab.click("Go to A major")
+  play(tab, "Bm E A")
+  expect listed(tab, ".song h2") == "C major, G major, A major"
+  expect listed(tab, ".song b") == "C, Am, D, G, Bm, E, A"
+  expect listed(tab, ".song small") == "I, vi = ii, V, I, iii = ii, V, I"
+  tab.click("Copy")
+  expect tab.copied() == """
+    C major: C (I) | Am (vi = ii)
+    G major: D (V) | G (I) | Bm (iii = ii)
+    A major: E (V) | A (I)
+    """
+}
+
+test "undoing a pivot goes back to the old key and the old place on the route" {
+  tab = open_tab("/")
+  expect tab.is_disabled("Undo") and tab.is_disabled("Copy") and tab.is_disabled("Clear")
+  tab.click("Go to E major")
+  play(tab, "Em")
+  tab.click("Undo")
+  expect tab.value("Playing in") == "C major"
+  expect listed(tab, ".tray .cue .shard-name") == "Em" and shards_on(tab, "D major") == ""
+}
+
+test "clearing empties the pots and keeps the key, and can be undone" {
+  tab = open_tab("/")
+  play(tab, "Am D")
+  tab.click("Clear")
+  expect tab.count(css(".placed")) == 0 and tab.value("Playing in") == "G major"
+  tab.click("Undo")
+  expect listed(tab, ".song b") == "Am, D"
+}
