@@ -1,4 +1,5 @@
 // The two keys that are in play, and how a chord leads from one into the other.
+import json { Json }
 import ./harmony { Chord, Key, Role, all_keys, has_all_notes }
 
 pub data Bench {
@@ -9,6 +10,8 @@ pub data Bench {
   // The chord that was just played, in the key that it was heard in.
   held: Role? = none,
 }
+
+pub Bench is Json
 
 pub fn Bench.new(home: Key) -> Bench { Bench { home, neighbor: home.turned(1) } }
 

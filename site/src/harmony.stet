@@ -1,5 +1,6 @@
 // Keys and chords as they sound, and the rule for which chord fits which key.
 // How they're written down is in spelling.stet.
+import json { Json }
 
 // A note in any octave, as the number of semitones above C.
 pub type Pitch = Int where 0 <= it < 12
@@ -11,6 +12,7 @@ pub type Degree = Int where 0 <= it < 7
 pub type Hour = Int where 0 <= it < 12
 
 pub type Mode = major | minor
+pub Mode is Json
 
 // The columns are semitones above the chord's root.
 pub table Quality | third: Pitch | fifth: Pitch {
@@ -26,6 +28,7 @@ pub fn Chord.pitches(self) -> [Pitch; 3] {
 }
 
 pub data Key { hour: Hour, mode: Mode }
+pub Key is Json
 
 pub const all_keys: List<Key> =
   List.filled_by(24, i => Key { hour: i % 12, mode: if i < 12 { :major } else { :minor } })
@@ -63,6 +66,7 @@ pub spec fn has_all_notes(key: Key, chord: Chord) -> Bool {
 
 // The part that a chord plays in a key, such as the chord on the fifth step of C major.
 pub data Role { key: Key, degree: Degree }
+pub Role is Json
 
 table quality_on(mode: Mode, degree: Degree) -> Quality {
   :major | 0 or 3 or 4 => :major

@@ -1,4 +1,5 @@
 // The chords that have been played, the key that they've led to, and the route being followed.
+import json { Json }
 import ./bench { Bench }
 import ./harmony { Chord, Key, Role, has_all_notes }
 import ./route { Step }
@@ -8,11 +9,13 @@ pub const recent_count = 8
 
 // A route, of which `done` steps have been played.
 pub data Trip { from: Key, to: Key, done: Size = 0 }
+pub Trip is Json
 
 pub fn Trip.steps(self) -> List<Step> { route.steps(@from, @to) }
 
 // A chord that was played, and the bench as it left it, so that playback can show it again.
 pub data Bar { role: Role, bench: Bench }
+pub Bar is Json
 
 pub data Song {
   bars: List<Bar> = [],
@@ -20,6 +23,8 @@ pub data Song {
   trip: Trip? = none,
   spelling: Spelling = Spelling {},
 }
+
+pub Song is Json
 
 // The step of the route that's to be played next.
 pub fn Song.cue(self) -> Step? {

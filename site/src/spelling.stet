@@ -1,5 +1,6 @@
 // How keys, notes and chords are written. A note or a chord has no name of its own here: the only
 // way to get one is to say which key it appears in.
+import json { Json }
 import ./harmony { Degree, Hour, Key, Mode, Quality, Role }
 
 // `sharp_order` is the letter's place in a key signature's sharps. Flats come in the reverse order.
@@ -66,6 +67,7 @@ pub fn WrittenKey.name(self) -> Text { "{@note(0).name()} {@mode.name}" }
 
 // Which name is in use at each of the three hours of the circle that have two.
 pub data Spelling { has_c_flat: Bool = false, has_g_flat: Bool = false, has_d_flat: Bool = true }
+pub Spelling is Json
 
 fn Spelling.uses_flats(self, hour: Hour) -> Bool {
   match hour {

@@ -1,4 +1,5 @@
 // The page's state, and everything that changes it.
+import storage
 import extra/undo
 import ./bench { Bench }
 import ./harmony { Chord, Key }
@@ -7,8 +8,12 @@ import ./spelling { WrittenKey }
 import ./synth { Instrument, Speaker }
 import ./voicing
 
-pub var current = Song {}
-pub var instrument = Instrument.piano
+live saved_song = storage.slot("song", Song {}, on.outside_change: follow_other_tab())
+live saved_instrument = storage.slot("instrument", Instrument.piano)
+
+// This is a copy of what's saved, so that the page still works where nothing can be saved.
+pub var current: Song = @saved_song.value
+pub var instrument: Instrument = @saved_instrument.value
 var history = undo.History<Song>.new(max_steps: 200)
 
 pub live spelling = @current.spelling
@@ -22,9 +27,17 @@ fn change(make_change: fn(edit Song)) {
   if changed == @current { return }
   @history.record(@current)
   @current = changed
+  @saved_song.set(@current)
 }
 
-pub fn take_back() { @history.undo(edit @current) }
+pub fn take_back() {
+  if @history.undo(edit @current) { @saved_song.set(@current) }
+}
+
+fn follow_other_tab() {
+  @current = @saved_song.value
+  @history.clear()
+}
 
 pub fn play(chord: Chord) {
   change(it => it.play(chord))
@@ -35,7 +48,10 @@ pub fn sound(chord: Chord) {
   Speaker.sound(voicing.voice(chord).sorted().map(voicing.hertz), @instrument)
 }
 
-pub fn choose_instrument(chosen: Instrument) { @instrument = chosen }
+pub fn choose_instrument(chosen: Instrument) {
+  @instrument = chosen
+  @saved_instrument.set(chosen)
+}
 
 pub fn compare_with(neighbor: Key) { change(it => it.compare_with(neighbor)) }
 

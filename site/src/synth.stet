@@ -1,5 +1,6 @@
 // A small FM synthesizer, on the browser's Web Audio.
 import browser
+import json { Json }
 import random
 
 // Each note is a sine wave that's bent by another, `ratio` times as high. `bite` is how far it's
@@ -9,6 +10,8 @@ pub table Instrument | label: Str        | ratio: F64 | bite: F64 | attack: F64 
   strings            | "Plucked strings" | 3.0        | 1.8       | 0.003       | 0.55       | 0.05
   ocarinas           | "Clay ocarinas"   | 2.0        | 0.5       | 0.12        | 1.3        | 0.0
 }
+
+pub Instrument is Json
 
 // It's a port so that tests can hear what the page plays.
 pub port Speaker {
