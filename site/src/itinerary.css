@@ -38,6 +38,7 @@ li + li::before {
 
 .done + li::before { border-top-style: solid; opacity: 1; }
 .step { display: grid; grid-template-columns: 100%; justify-items: center; gap: 0; width: 100%; padding: 0; background: none; text-align: center; cursor: pointer; }
+.step:disabled { opacity: 1; }
 .piece { position: relative; width: min(76px, 85%); }
 
 .done .piece::after {

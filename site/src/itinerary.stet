@@ -2,6 +2,7 @@
 import icons { Icon }
 import ./clay { ShardIcon }
 import ./harmony { Key, Role }
+import ./listen { ListenButton }
 import ./route { Step }
 import ./song { Trip }
 import ./spelling { numeral }
@@ -9,7 +10,7 @@ import ./studio
 
 pub view Itinerary() {
   <section id="route" class="route" aria-label="Route" tabindex="-1">
-    if studio.current.trip is some(trip) { <Steps trip={trip}/> } else { <Suggestions/> }
+    if studio.shown.trip is some(trip) { <Steps trip={trip}/> } else { <Suggestions/> }
   </section>
 }
 
@@ -27,7 +28,7 @@ fn suggestions(home: Key) -> List<(Text, Key)> {
 }
 
 view Suggestions() {
-  live home = studio.current.bench.home
+  live home = studio.shown.bench.home
 
   <h2>"Stuck in {studio.spelling.key_name(@home)}?"</h2>
   <p>"Choose any pot on the wheel, and the shortest way there lights up. Or try one of these."</p>
@@ -59,6 +60,7 @@ view Steps(trip: Trip) {
       </h2>
       <p>"{@changes} from {studio.spelling.key_name(trip.from)}, the fewest possible"</p>
     </hgroup>
+    <ListenButton piece={:route} label="Hear the route" disabled={studio.current.cue() is none}/>
     <button class="ghost icon small" aria-label="Put the route away" on.click={studio.end_trip()}>
       <Icon name={icons.x}/>
     </button>
@@ -77,6 +79,7 @@ view StepButton(step: Step, is_next: Bool) {
   <button
     class="plain step"
     class.cue={is_next}
+    disabled={studio.performing == :route}
     aria-label={if is_next { "Play the next step, {@name}" } else { "Listen to {@name}" }}
     on.click={
       if is_next { studio.play(step.role.chord()) } else { studio.sound(step.role.chord()) }

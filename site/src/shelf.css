@@ -33,3 +33,4 @@ small { color: var(--faded); font-size: 0.72rem; line-height: 1.2; }
 .turning { border-color: var(--gold); }
 .turning small { color: var(--gold); }
 .tools { display: flex; }
+[aria-current="true"] { background: #f3c56b38; }

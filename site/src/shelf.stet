@@ -1,8 +1,17 @@
 // The song so far, and the buttons that act on it.
 import icons { Icon }
+import page
 import widgets/toasts
 import ./chart { Passage }
+import ./listen { ListenButton }
 import ./studio
+
+// The position of the chord that playback has reached.
+live sounding: Int? = if studio.performing == :whole_song {
+  studio.shown.bars.size - 1
+} else {
+  none
+}
 
 action copy_chart() {
   skip if running
@@ -14,14 +23,22 @@ action copy_chart() {
   }
 }
 
+// This scrolls only the chart. Scrolling the chord into view would move a phone's whole page.
+fn center_chord(position: Int) {
+  frame = page.rect("#song") else return
+  first = page.rect("#song .passage") else return
+  chord = page.rect("#chord-{position}") else return
+  Window.scroll("song", (chord.x - first.x - frame.width / 2.0).to_int_clamped(0, 10_000_000), 0)
+}
+
 pub view Shelf() {
   live bars = studio.current.bars
 
   task keep_in_view {
-    restart on @bars.size
+    restart on @bars.size, @sounding
 
     await next_draw()
-    Window.scroll("song", 1_000_000, 0)
+    center_chord(@sounding else (@bars.size - 1))
   }
 
   <section class="shelf" aria-label="Your song">
@@ -30,6 +47,7 @@ pub view Shelf() {
       for i, passage in chart.passages(@bars) key i { <PassageRow passage={passage}/> }
     </div>
     <div class="tools">
+      <ListenButton piece={:whole_song} label="Hear the song" disabled={@bars.is_empty()}/>
       <button class="ghost small" disabled={not studio.can_undo} on.click={studio.take_back()}>
         <Icon name={icons.undo_2}/>
         "Undo"
@@ -51,7 +69,11 @@ view PassageRow(passage: Passage) {
     <h2>{studio.spelling.key_name(passage.key)}</h2>
     <ol>
       for entry in passage.entries {
-        <li class.turning={entry.next_role is not none}>
+        <li
+          id="chord-{entry.position}"
+          class.turning={entry.next_role is not none}
+          aria-current={@sounding == entry.position}
+        >
           <b>{studio.spelling.chord_name(entry.role)}</b>
           <small>{passage.analysis(entry)}</small>
         </li>

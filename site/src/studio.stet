@@ -8,20 +8,31 @@ import ./spelling { WrittenKey }
 import ./synth { Instrument, Speaker }
 import ./voicing
 
+const bar_length = 1200ms
+
+pub type Piece = whole_song | route
+
+// A piece that the page is playing by itself, and the song as it stands at this moment of it.
+data Performance { piece: Piece, scene: Song }
+
 live saved_song = storage.slot("song", Song {}, on.outside_change: follow_other_tab())
 live saved_instrument = storage.slot("instrument", Instrument.piano)
 
 // This is a copy of what's saved, so that the page still works where nothing can be saved.
 pub var current: Song = @saved_song.value
 pub var instrument: Instrument = @saved_instrument.value
+var performance: Performance? = none
 var history = undo.History<Song>.new(max_steps: 200)
 
 pub live spelling = @current.spelling
-pub live recent = @current.recent_chords()
+pub live performing = @performance?.piece
+pub live shown = @performance?.scene else @current
+pub live recent = @shown.recent_chords()
 pub live can_undo = @history.can_undo()
 
 // Every change to the song goes through here, so that it can be undone.
 fn change(make_change: fn(edit Song)) {
+  stop()
   var changed = @current
   make_change(edit changed)
   if changed == @current { return }
@@ -31,10 +42,12 @@ fn change(make_change: fn(edit Song)) {
 }
 
 pub fn take_back() {
+  stop()
   if @history.undo(edit @current) { @saved_song.set(@current) }
 }
 
 fn follow_other_tab() {
+  stop()
   @current = @saved_song.value
   @history.clear()
 }
@@ -75,4 +88,41 @@ pub fn choose_home(home: WrittenKey) {
 
 pub fn clear() {
   change(it => it = Song { bench: Bench(it.bench.home), spelling: it.spelling })
+}
+
+pub fn start_or_stop(piece: Piece) {
+  if @performing == piece { stop() } else { perform(piece) }
+}
+
+fn stop() {
+  perform.stop()
+  @performance = none
+}
+
+// The pots and the bench follow a performance, but the song itself isn't changed.
+action perform(piece: Piece) {
+  restart if running
+
+  var scene = if piece == :route { @current } else { Song { ..@current, bars: [] } }
+  while advance(edit scene, piece) is some(chord) {
+    @performance = Performance { piece, scene }
+    sound(chord)
+    await sleep(bar_length)
+  }
+
+  @performance = none
+}
+
+// Moves a scene on by one chord, and returns that chord, or none at the end of the piece.
+fn advance(edit scene: Song, piece: Piece) -> Chord? {
+  match piece {
+    :route => scene.play(try scene.cue()?.role.chord())
+    :whole_song => {
+      bar = try @current.bars.get(scene.bars.size)
+      scene.bars.push(bar)
+      scene.bench = bar.bench
+    }
+  }
+
+  scene.bench.held?.chord()
 }

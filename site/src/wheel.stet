@@ -36,13 +36,13 @@ fn leg_path(from: Key, to: Key) -> Text {
 }
 
 pub view Wheel() {
-  live pivots = studio.current.trip.map(trip => route.shortest(trip.from, trip.to)) else []
+  live pivots = studio.shown.trip.map(trip => route.shortest(trip.from, trip.to)) else []
 
   <section class="wheel" aria-label="All keys">
     <svg class="dial" viewBox="{-size / 2.0} {-size / 2.0} {size} {size}" aria-hidden="true">
       <circle class="wheel-head" r={lane_radius}/>
       for radius in [44, 72, 100] { <circle class="groove" r={radius}/> }
-      if studio.current.bench.held is some(held) {
+      if studio.shown.bench.held is some(held) {
         <Threads held={held} key={held}/>
       } else {
         <text class="hint" y="-4">"Choose a pot"</text>
@@ -86,7 +86,7 @@ view Threads(held: Role) {
 
 view KeyPot(of: Key, is_on_route: Bool) {
   live at = position(of)
-  live is_home = of == studio.current.bench.home
+  live is_home = of == studio.shown.bench.home
 
   <button
     class="plain key {of.mode.name}"
@@ -106,7 +106,7 @@ view KeyPot(of: Key, is_on_route: Bool) {
       <Pot of={of} shards={song.assemble(of, studio.recent)}/>
     </svg>
     <span class="name">{studio.spelling.key_name(of)}</span>
-    if studio.current.bench.held is some(held) and of.role_of(held.chord()) is some(role) {
+    if studio.shown.bench.held is some(held) and of.role_of(held.chord()) is some(role) {
       <span class="numeral">{numeral(role)}</span>
     }
   </button>

@@ -36,6 +36,7 @@ p, h2 { margin: 0; }
   cursor: pointer;
 }
 
+.hovering:disabled { opacity: 1; }
 .hovering span { display: block; animation: rise 0.45s ease-out, hover 2.4s 0.45s ease-in-out infinite alternate; }
 .twice span { filter: drop-shadow(0 0 16px #f3c56b80); }
 

@@ -11,14 +11,14 @@ import ./studio
 const pot_offset = 140.0
 
 pub view Workbench() {
-  live now = studio.current.bench
+  live now = studio.shown.bench
 
   // The song always travels from left to right.
   live left = if @now.has_crossed { @now.neighbor } else { @now.home }
   live right = if @now.has_crossed { @now.home } else { @now.neighbor }
 
   // Until a shard is played, the bench offers one.
-  live shard = @now.held else studio.current.cue()?.role else @now.home.role(0)
+  live shard = @now.held else studio.shown.cue()?.role else @now.home.role(0)
 
   <section class="bench" aria-label="Workbench">
     <div class="scene">
@@ -28,6 +28,7 @@ pub view Workbench() {
       </svg>
       <button
         class="plain hovering"
+        disabled={studio.performing is not none}
         class.twice={@left.has(@shard.chord()) and @right.has(@shard.chord())}
         aria-label="Play the hovering {studio.spelling.chord_name(@shard)}"
         on.click={studio.play(@shard.chord())}
@@ -46,7 +47,7 @@ view StandingPot(of: Key, x: F64, shard: Role) {
   live shape = pottery.shape_of(shard.chord())
 
   <g class="standing" transform="translate({x} 0)" style.--from-x="{-x}px">
-    if of == studio.current.bench.home { <circle r="82" fill="url(#lamplight)"/> }
+    if of == studio.shown.bench.home { <circle r="82" fill="url(#lamplight)"/> }
     <Pot of={of} shards={song.assemble(of, studio.recent)} has_names={true}/>
     if of.has(shard.chord()) {
       <path class="way" d="M{-x * 0.72} -2Q{-x * 0.56} -12 {-x * 0.4} -2"/>
@@ -59,7 +60,7 @@ view StandingPot(of: Key, x: F64, shard: Role) {
 view Label(of: Key, shard: Role) {
   live written = studio.spelling.written(of)
 
-  <div class="label" class.home={of == studio.current.bench.home}>
+  <div class="label" class.home={of == studio.shown.bench.home}>
     <h2>{@written.name()}</h2>
     <p class="role">
       if of.role_of(shard.chord()) is some(role) {
@@ -87,7 +88,11 @@ view OtherFits(now: Bench) {
   <div class="others" tabindex="-1">
     if not @others.is_empty() { <span>"It’s also"</span> }
     for role in @others key role.key {
-      <button class="chip" on.click={studio.compare_with(role.key)}>
+      <button
+        class="chip"
+        disabled={studio.performing is not none}
+        on.click={studio.compare_with(role.key)}
+      >
         <b>{numeral(role)}</b>
         " in {studio.spelling.key_name(role.key)}"
       </button>
