@@ -33,4 +33,7 @@ small { color: var(--faded); font-size: 0.72rem; line-height: 1.2; }
 .turning { border-color: var(--gold); }
 .turning small { color: var(--gold); }
 .tools { display: flex; }
-[aria-current="true"] { background: #f3c56b38; }
+
+/* During playback the chart has one place to snap to, so it follows the chord that's sounding. */
+.song:has([aria-current="true"]) { scroll-snap-type: x mandatory; }
+[aria-current="true"] { background: #f3c56b38; scroll-snap-align: center; }

@@ -1,6 +1,5 @@
 // The song so far, and the buttons that act on it.
 import icons { Icon }
-import page
 import widgets/toasts
 import ./chart { Passage }
 import ./listen { ListenButton }
@@ -23,22 +22,14 @@ action copy_chart() {
   }
 }
 
-// This scrolls only the chart. Scrolling the chord into view would move a phone's whole page.
-fn center_chord(position: Int) {
-  frame = page.rect("#song") else return
-  first = page.rect("#song .passage") else return
-  chord = page.rect("#chord-{position}") else return
-  Window.scroll("song", (chord.x - first.x - frame.width / 2.0).to_int_clamped(0, 10_000_000), 0)
-}
-
 pub view Shelf() {
   live bars = studio.current.bars
 
-  task keep_in_view {
-    restart on @bars.size, @sounding
+  task show_newest_chord {
+    restart on @bars.size, studio.performing
 
     await next_draw()
-    center_chord(@sounding else (@bars.size - 1))
+    Window.scroll("song", 1_000_000, 0)
   }
 
   <section class="shelf" aria-label="Your song">

@@ -38,3 +38,14 @@ test "clearing empties the pots and keeps the key, and can be undone" {
   tab.click("Undo")
   expect listed(tab, ".song b") == "Am, D"
 }
+
+test "a long chart scrolls to its newest chord, and to the one that's sounding" {
+  set_time_limit(120s)
+  tab = open_tab("/")
+  play(tab, "C Am F G ".repeat(6))
+  frame = tab.bounding_box(css(".song"))
+  expect tab.bounding_box(css("#chord-0")).x < frame.x
+  expect tab.bounding_box(css("#chord-23")).x < frame.x + frame.width
+  tab.click("Hear the song")
+  expect tab.bounding_box(css("#chord-0")).x > frame.x
+}
