@@ -1,4 +1,5 @@
 import widgets/toasts
+import widgets/tooltips
 import ./clay { Paints }
 import ./header { Header }
 import ./itinerary { Itinerary }
@@ -20,5 +21,6 @@ view Page() {
     <Shelf/>
     <Wheel/>
     <toasts.ToastList/>
+    <tooltips.Tooltips/>
   </main>
 }

@@ -35,3 +35,12 @@ h2 { margin: 0 0 2px; color: var(--faded); font: 400 0.82rem/1.5 var(--font-sans
 
 .numeral { font: 600 0.95rem/1.2 var(--font-heading); }
 .notes { color: var(--faded); font-size: 0.75rem; word-spacing: 0.15em; }
+
+.everything { display: grid; grid-template-columns: repeat(12, minmax(54px, 1fr)); overflow: auto hidden; }
+.everything .shard { grid-template-columns: minmax(0, 62px); padding: 0; }
+.foreign:not(:hover, :focus-visible) { opacity: 0.62; }
+
+.drawers { position: absolute; top: 5px; right: 12px; z-index: 1; gap: 2px; border: 0; box-shadow: none; }
+.drawers :global([role="tab"]) { min-height: 26px; margin: 0; padding: 0 10px; border: 0; border-radius: 1em; box-shadow: none; font-size: 0.8rem; }
+.drawers :global([aria-selected="true"]) { background: #ffffff1a; }
+.tray :global([role="tabpanel"]) { margin: 0; padding: 0; }

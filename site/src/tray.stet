@@ -1,11 +1,65 @@
 // The tray of shards to play.
+import widgets/tabs
 import ./clay { ShardIcon }
-import ./harmony { Role }
+import ./harmony { Chord, Key, Quality, Role }
+import ./pottery
 import ./spelling { numeral }
 import ./studio
 
+table Drawer | label: Str {
+  nearby     | "Nearby"
+  everything | "All 36"
+}
+
 pub view Tray() {
-  <section class="tray" aria-label="Tray of shards"><NearbyShards/></section>
+  var drawer = Drawer.nearby
+
+  <section class="tray" aria-label="Tray of shards">
+    <tabs.Tabs
+      id="drawers"
+      class="drawers"
+      aria-label="Which shards"
+      items={Drawer.all}
+      selected={@drawer}
+      on.select={@drawer = value}
+    >
+      view label(drawer) { {drawer.label} }
+    </tabs.Tabs>
+    <tabs.Panel id="drawers">
+      match @drawer {
+        :nearby => <NearbyShards/>
+        :everything => <AllShards/>
+      }
+    </tabs.Panel>
+  </section>
+}
+
+// In fifths, with the home key's own chords in the middle.
+fn row_of(quality: Quality, home: Key) -> List<Chord> {
+  List
+    .filled_by(12, root => Chord { root, quality })
+    .sorted_by(chord => home.hours_to(Key { ..home, hour: pottery.hour_of(chord) }))
+}
+
+view AllShards() {
+  live bench = studio.current.bench
+
+  <h2>"Those of {studio.spelling.key_name(@bench.home)} are lit"</h2>
+  <div class="everything">
+    for chord in Quality.all.flat_map(quality => row_of(quality, @bench.home)) key chord {
+      role = @bench.hear(chord)
+      <button
+        class="plain shard"
+        class.foreign={role.key != @bench.home}
+        class.cue={studio.current.is_cue(chord)}
+        aria-label="Play {studio.spelling.chord_name(role)}"
+        data-tip="{studio.spelling.note_names(role)}: {numeral(role)} in {studio.spelling.key_name(role.key)}"
+        on.click={studio.play(chord)}
+      >
+        <ShardIcon role={role}/>
+      </button>
+    }
+  </div>
 }
 
 view NearbyShards() {

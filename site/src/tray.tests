@@ -1,5 +1,5 @@
-import test_tabs { open_tab }
-import ./helpers { QuietSpeaker, listed, play }
+import test_tabs { css, open_tab }
+import ./helpers { QuietSpeaker, listed, play, shards_on }
 import ./synth { Speaker }
 
 with test_tabs, Speaker = QuietSpeaker {}
@@ -14,4 +14,18 @@ test "a shared chord brings out the neighbor's shards, and one of those crosses 
   play(tab, "B♭")
   expect listed(tab, ".tray h2") == "Shards of F major"
   expect listed(tab, ".own .notes") == "F A C, G B♭ D, A C E, B♭ D F, C E G, D F A, E G B♭"
+}
+
+test "any chord can be played, and a foreign one joins only the pots that it fits" {
+  tab = open_tab("/")
+  tab.click("All 36")
+  expect tab.count(css(".everything .shard")) == 36
+  expect listed(tab, ".everything .shard:not(.foreign)") == "F, C, G, Dm, Am, Em, B°"
+  play(tab, "C E")
+  expect shards_on(tab, "C major") == "C" and shards_on(tab, "A major") == "E"
+  expect listed(tab, ".verdict") == "C major has no G♯, so E is only a visitor."
+  play(tab, "A♭")
+  expect listed(tab, ".verdict") == "C major has no A♭ or E♭, so A♭ is only a visitor."
+  expect listed(tab, ".song small") == "I, visitor, visitor"
+  expect tab.value("Playing in") == "C major"
 }
