@@ -3,6 +3,7 @@ import widgets/tooltips
 import ./clay { Paints }
 import ./header { Header }
 import ./itinerary { Itinerary }
+import ./keyboard
 import ./shelf { Shelf }
 import ./synth { Speaker, Synth }
 import ./tray { Tray }
@@ -12,7 +13,7 @@ import ./workbench { Workbench }
 with Speaker = Synth {}
 
 view Page() {
-  <main class="studio dark">
+  <main class="studio dark" on.keydown={keyboard.press(event)}>
     <Paints/>
     <Header/>
     <Workbench/>

@@ -1,5 +1,6 @@
 // The title, and the settings beside it.
 import ./harmony { Key, Mode }
+import ./help { Help }
 import ./spelling { WrittenKey }
 import ./studio
 import ./synth { Instrument }
@@ -28,6 +29,7 @@ pub view Header() {
         for it in Instrument.all { <option value={it.name}>{it.label}</option> }
       </select>
     </label>
+    <Help/>
   </header>
 }
 

@@ -34,6 +34,7 @@ h2 { margin: 0 0 2px; color: var(--faded); font: 400 0.82rem/1.5 var(--font-sans
 }
 
 .numeral { font: 600 0.95rem/1.2 var(--font-heading); }
+.shortcut { position: absolute; top: 0; left: 2px; color: #9a8571; font-size: 0.7rem; }
 .notes { color: var(--faded); font-size: 0.75rem; word-spacing: 0.15em; }
 
 .everything { display: grid; grid-template-columns: repeat(12, minmax(54px, 1fr)); overflow: auto hidden; }

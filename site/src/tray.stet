@@ -2,6 +2,7 @@
 import widgets/tabs
 import ./clay { ShardIcon }
 import ./harmony { Chord, Key, Quality, Role }
+import ./keyboard { crossing_keys, own_keys }
 import ./pottery
 import ./spelling { numeral }
 import ./studio
@@ -71,14 +72,18 @@ view NearbyShards() {
     <div class="own">
       <h2>"Shards of {studio.spelling.key_name(@bench.home)}"</h2>
       <div class="shards">
-        for role in @bench.home.roles() key role.degree { <ShardButton role={role}/> }
+        for role in @bench.home.roles() key role.degree {
+          <ShardButton role={role} shortcut={own_keys[role.degree]}/>
+        }
       </div>
     </div>
     <div class="through" tabindex="-1">
       if not @ways_through.is_empty() {
         <h2>"Play one to cross into {@neighbor}"</h2>
         <div class="shards">
-          for role in @ways_through key role { <ShardButton role={role}/> }
+          for i, role in @ways_through key role {
+            <ShardButton role={role} shortcut={crossing_keys[i]}/>
+          }
         </div>
       } else if @bench.is_open() {
         <p>"{@neighbor} has the same seven shards. Choose its pot to move there."</p>
@@ -89,13 +94,15 @@ view NearbyShards() {
   </div>
 }
 
-view ShardButton(role: Role) {
+view ShardButton(role: Role, shortcut: Str) {
   <button
     class="plain shard"
     class.cue={studio.current.is_cue(role.chord())}
     aria-label="Play {studio.spelling.chord_name(role)}"
+    aria-keyshortcuts={shortcut}
     on.click={studio.play(role.chord())}
   >
+    <span class="shortcut">{shortcut}</span>
     <ShardIcon role={role}/>
     <span class="numeral">{numeral(role)}</span>
     <span class="notes">{studio.spelling.note_names(role)}</span>

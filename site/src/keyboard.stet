@@ -1,0 +1,44 @@
+// Playing from the computer's keyboard, whose top row is the tray from left to right.
+import widgets/shortcuts { Command, Keys }
+import ./harmony { Chord, Role }
+import ./studio { Piece }
+
+pub const own_keys: List<Keys> = ["1", "2", "3", "4", "5", "6", "7"]
+
+// Keys that share any chords share two, so there are never more than five ways through.
+pub const crossing_keys: List<Keys> = ["8", "9", "0", "-", "="]
+
+pub type Deed = play(Chord) | next_step | perform(Piece) | undo
+
+var listener = shortcuts.Listener()
+
+pub const controls: List<Command<Deed>> = [
+  Command { id: :next_step, label: "Play the route’s next step", keys: "n" },
+  Command { id: :perform(:route), label: "Hear the route", keys: "r" },
+  Command { id: :perform(:whole_song), label: "Hear the song", keys: "s" },
+  Command { id: :undo, label: "Undo", keys: "mod+z" },
+]
+
+live commands = shard_commands(studio.current.bench.home.roles(), own_keys)
+  + shard_commands(studio.current.bench.ways_through(), crossing_keys)
+  + controls
+
+fn shard_commands(roles: [Role], keys: [Keys]) -> List<Command<Deed>> {
+  List.filled_by(roles.size, i => Command {
+    id: Deed.play(roles[i].chord()),
+    label: "Play a shard",
+    keys: keys[i],
+  })
+}
+
+pub fn press(event: KeyEvent) {
+  // The only fields are selects, and she'll want to play as soon as she has picked a key in one.
+  deed = @listener.press(KeyEvent { ..event, in_text_field: false }, @commands) else return
+  if event.repeat and deed != :undo { return }
+  match deed {
+    :play(chord) => studio.play(chord)
+    :next_step => if studio.current.cue() is some(step) { studio.play(step.role.chord()) }
+    :perform(piece) => studio.start_or_stop(piece)
+    :undo => studio.take_back()
+  }
+}

@@ -1,0 +1,46 @@
+import test_tabs { open_tab, role }
+import ./helpers { QuietSpeaker, listed }
+import ./synth { Speaker }
+
+with test_tabs, Speaker = QuietSpeaker {}
+
+test "the number row plays the tray, and follows it into a new key" {
+  tab = open_tab("/")
+  for digit in ["9", "1", "6", "9", "1"] { tab.press(digit) }
+  expect listed(tab, ".song b") == "C, Am, D, G"
+}
+
+test "the keys work straight after picking a destination" {
+  tab = open_tab("/")
+  tab.type("Heading for", "B♭ major")
+  for _ in 0..5 { tab.press_in("Heading for", "n") }
+  expect listed(tab, ".song b") == "Dm, F, B♭"
+  tab.press("ctrl+z")
+  expect listed(tab, ".song b") == "Dm, F"
+}
+
+test "a key that's held down plays once" {
+  tab = open_tab("/")
+  tab.key_down("4")
+  tab.key_repeat("4")
+  tab.key_up("4")
+  expect listed(tab, ".song b") == "F"
+}
+
+test "the farthest neighbor's last shard has a key too" {
+  tab = open_tab("/")
+  tab.press("3")
+  tab.click("ii in D major")
+  tab.press("=")
+  expect listed(tab, ".song b") == "Em, C♯°"
+}
+
+test "nothing is played behind the help" {
+  tab = open_tab("/")
+  tab.click("How it works")
+  expect tab.is_visible(role(:dialog))
+  tab.press("1")
+  tab.click("Back to the pots")
+  tab.press("2")
+  expect listed(tab, ".song b") == "Dm"
+}
