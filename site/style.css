@@ -37,21 +37,6 @@ svg { overflow: visible; user-select: none; }
   color: inherit;
 }
 
-.chip {
-  display: inline-block;
-  min-height: 28px;
-  padding: 0 0.8em;
-  border: 1px solid var(--line);
-  border-radius: 2em;
-  background: #ffffff08;
-  color: var(--cream);
-  font-size: 0.82rem;
-  font-weight: 400;
-}
-
-.chip:hover { border-color: var(--gold); }
-.chip b { color: var(--gold); }
-
 @keyframes appear { from { opacity: 0; } }
 @keyframes draw { from { stroke-dashoffset: 1; } }
 

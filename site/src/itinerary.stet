@@ -1,11 +1,11 @@
 // The route to the destination, as a row of shards to play.
 import icons { Icon }
 import ./clay { ShardIcon }
-import ./harmony { Key, Role }
+import ./harmony { Key }
 import ./listen { ListenButton }
+import ./role_text { RoleText }
 import ./route { Step }
 import ./song { Trip }
-import ./spelling { numeral }
 import ./studio
 
 pub view Itinerary() {
@@ -58,7 +58,11 @@ view Steps(trip: Trip) {
       <h2 class.arrived={@has_arrived}>
         if @has_arrived { "You’ve arrived in {@to}" } else { "The way to {@to}" }
       </h2>
-      <p>"{@changes} from {studio.spelling.key_name(trip.from)}, the fewest possible"</p>
+      if trip.from == trip.to {
+        <p>"You’re through. Now make it feel like home."</p>
+      } else {
+        <p>"{@changes} from {studio.spelling.key_name(trip.from)}, the fewest possible"</p>
+      }
     </hgroup>
     <ListenButton piece={:route} label="Hear the route" disabled={studio.current.cue() is none}/>
     <button class="ghost icon small" aria-label="Put the route away" on.click={studio.end_trip()}>
@@ -86,23 +90,13 @@ view StepButton(step: Step, is_next: Bool) {
     }
   >
     <span class="piece"><ShardIcon role={step.role}/></span>
-    <RoleLine role={step.role} shard_name={@name}/>
+    <small class="role-line"><RoleText role={step.role} shard={step.role}/></small>
     if step.next_role is some(next) {
-      <RoleLine role={next} shard_name={@name}/>
+      <small class="role-line"><RoleText role={next} shard={step.role}/></small>
     } else {
       <small>
         if step.role.degree == 0 { "home" } else { "leads home" }
       </small>
     }
   </button>
-}
-
-view RoleLine(role: Role, shard_name: Str) {
-  live name = studio.spelling.chord_name(role)
-
-  <small class="role-line">
-    <b>{numeral(role)}</b>
-    " in {studio.spelling.key_name(role.key)}"
-    if @name != shard_name { ", as {@name}" }
-  </small>
 }

@@ -86,3 +86,11 @@ test "the suggestions go where they say" {
   tab.click("Brighten it: E major")
   expect listed(tab, ".route h2") == "The way to E major"
 }
+
+test "reaching the destination by ear leaves only the cadence" {
+  tab = open_tab("/")
+  tab.click("Go to G major")
+  play(tab, "C Bm")
+  expect listed(tab, ".route hgroup p") == "You’re through. Now make it feel like home."
+  expect listed(tab, ".route .shard-name") == "D, G"
+}

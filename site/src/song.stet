@@ -71,10 +71,20 @@ fn Song.wander(edit self, chord: Chord) {
 pub fn Song.head_for(edit self, to: Key) {
   if @destination() == to { return }
   from = @bench.home
-  @trip = none
-  first = route.shortest(from, to).first() else return
+  first = route.shortest(from, to).first() else {
+    @end_trip()
+    return
+  }
+
   @trip = Trip { from, to }
   @bench = Bench { home: from, neighbor: first.to.key }
+}
+
+pub fn Song.end_trip(edit self) {
+  @trip = none
+
+  // With no chord in hand, the neighbor was only there as the route's first stop.
+  if @bench.held is none { @bench = Bench(@bench.home) }
 }
 
 // Changes key with no chord in between, and keeps the destination.

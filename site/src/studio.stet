@@ -70,7 +70,7 @@ pub fn compare_with(neighbor: Key) { change(it => it.compare_with(neighbor)) }
 
 pub fn head_for(to: Key) { change(it => it.head_for(to)) }
 
-pub fn end_trip() { change(it => it.trip = none) }
+pub fn end_trip() { change(it => it.end_trip()) }
 
 pub fn choose_destination(to: WrittenKey) {
   change(it => {

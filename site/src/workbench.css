@@ -66,5 +66,19 @@ p, h2 { margin: 0; }
   outline: none;
 }
 
+.chip {
+  display: inline-block;
+  min-height: 28px;
+  padding: 0 0.8em;
+  border: 1px solid var(--line);
+  border-radius: 2em;
+  background: #ffffff08;
+  color: var(--cream);
+  font-size: 0.82rem;
+  font-weight: 400;
+}
+
+.chip:hover { border-color: var(--gold); }
+
 @keyframes rise { from { opacity: 0; translate: 0 70%; rotate: -25deg; scale: 0.6; } }
 @keyframes hover { to { translate: 0 -6%; rotate: 3deg; } }

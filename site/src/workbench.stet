@@ -3,6 +3,7 @@ import ./bench { Bench }
 import ./clay { Pot, ShardIcon }
 import ./harmony { Key, Role }
 import ./pottery
+import ./role_text { RoleText }
 import ./song
 import ./spelling { Spelling, numeral, role_name }
 import ./studio
@@ -39,7 +40,9 @@ pub view Workbench() {
     <Label of={@left} shard={@shard}/>
     <p class="verdict" role="status">{verdict(@now, @shard, studio.spelling)}</p>
     <Label of={@right} shard={@shard}/>
-    <OtherFits now={@now}/>
+    <div class="others" tabindex="-1">
+      if @now.held is some(held) { <OtherFits now={@now} shard={held}/> }
+    </div>
   </section>
 }
 
@@ -80,24 +83,20 @@ view Label(of: Key, shard: Role) {
   </div>
 }
 
-view OtherFits(now: Bench) {
-  live others = (now.held.map(held => bench.all_roles(held.chord())) else []).filter(
-    role => role.key != now.home and role.key != now.neighbor
-  )
+view OtherFits(now: Bench, shard: Role) {
+  live others =
+    bench.all_roles(shard.chord()).filter(role => role.key != now.home and role.key != now.neighbor)
 
-  <div class="others" tabindex="-1">
-    if not @others.is_empty() { <span>"It’s also"</span> }
-    for role in @others key role.key {
-      <button
-        class="chip"
-        disabled={studio.performing is not none}
-        on.click={studio.compare_with(role.key)}
-      >
-        <b>{numeral(role)}</b>
-        " in {studio.spelling.key_name(role.key)}"
-      </button>
-    }
-  </div>
+  if not @others.is_empty() { <span>"It’s also"</span> }
+  for role in @others key role.key {
+    <button
+      class="chip"
+      disabled={studio.performing is not none}
+      on.click={studio.compare_with(role.key)}
+    >
+      <RoleText role={role} shard={shard}/>
+    </button>
+  }
 }
 
 fn verdict(now: Bench, shard: Role, names: Spelling) -> Text {
@@ -118,6 +117,6 @@ fn verdict(now: Bench, shard: Role, names: Spelling) -> Text {
 
   missing = names.notes_outside(shard, other).map(note => note.name()).join(" or ")
   reason = "{names.key_name(other)} has no {missing}"
-  if now.has_crossed { return "{reason}, so {name} settles you in {home}." }
+  if shard.key == now.home { return "{reason}, so {name} settles you in {home}." }
   "{reason}, so {name} is only a visitor."
 }

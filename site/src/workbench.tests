@@ -43,3 +43,26 @@ test "the bench still tells the truth about the shard that has just crossed over
   tab.click("IV in A major")
   expect listed(tab, ".verdict") == "D fits both pots, so it opens a way to A major."
 }
+
+test "the shard on offer still fits both pots after a route is put away unplayed" {
+  tab = open_tab("/")
+  tab.click("Go to E major")
+  expect listed(tab, ".hovering.twice") == "Em"
+  tab.click(each("Put the route away", "Go to C major"))
+  expect listed(tab, ".hovering.twice") == "C"
+}
+
+test "a cadence isn't called a visitor, even after other chords have changed the neighbor" {
+  tab = open_tab("/")
+  tab.click("Go to G major")
+  play(tab, "Am Bm C D")
+  expect listed(tab, ".verdict") == "C major has no F♯, so D settles you in G major."
+}
+
+test "another key that writes the shard differently says so" {
+  tab = open_tab("/")
+  tab.type("Playing in", "D♭ major")
+  play(tab, "B♭m")
+  expect listed(tab, ".others button")
+    == "iii in F♯ major, as A♯m, v in D♯ minor, as A♯m, i in B♭ minor, iv in F minor"
+}
