@@ -20,6 +20,7 @@ svg { overflow: visible; user-select: none; }
 
 /* The wheel is as large as the window's height allows, so that nothing needs scrolling to. */
 .studio {
+  --bars: 282px;
   display: grid;
   grid-template:
     "header header" auto
@@ -27,7 +28,7 @@ svg { overflow: visible; user-select: none; }
     "wheel route" auto
     "tray tray" auto
     "song song" auto
-    / clamp(420px, 100dvh - 282px, 48%) minmax(0, 1fr);
+    / clamp(400px, 100dvh - var(--bars), 45%) minmax(0, 1fr);
   gap: 6px 36px;
   max-width: 1680px;
   min-height: 100dvh;
@@ -35,6 +36,21 @@ svg { overflow: visible; user-select: none; }
   padding: 10px 24px 6px;
   background: none;
   color: inherit;
+  overflow-x: clip;
+}
+
+@media (max-height: 760px) {
+  .studio { --bars: 238px; }
+}
+
+.studio:has(.everything) { --bars: 328px; }
+
+@media (max-width: 960px) {
+  .studio {
+    grid-template: "header" "bench" "route" "wheel" 1fr "song" "tray" / minmax(0, 1fr);
+    gap: 14px;
+    padding: 10px 10px 0;
+  }
 }
 
 @keyframes appear { from { opacity: 0; } }

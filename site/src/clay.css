@@ -4,11 +4,12 @@
 .dots { stroke-width: 1.5; stroke-linecap: round; stroke-dasharray: 0 3.5; }
 
 /* Whatever holds a pot can light its outline by setting --rim. */
+.pot { --clay: oklch(0.52 0.06 var(--hue)); }
 .shadow { fill: #0006; }
-.bare { fill: #36271f; stroke: var(--rim, #705442); stroke-width: 1.2; }
-.cracks { fill: none; stroke: #5e4536; stroke-width: 0.7; stroke-linejoin: round; }
-.handles { fill: none; stroke: #705442; stroke-width: 4.5; stroke-linecap: round; }
-.mouth { fill: #170f0b; stroke: var(--rim, #705442); stroke-width: 1.2; }
+.bare { fill: oklch(0.31 0.038 var(--hue)); stroke: var(--rim, var(--clay)); stroke-width: 1.2; }
+.cracks { fill: none; stroke: var(--clay); stroke-width: 0.7; stroke-linejoin: round; }
+.handles { fill: none; stroke: var(--clay); stroke-width: 4.5; stroke-linecap: round; }
+.mouth { fill: #170f0b; stroke: var(--rim, var(--clay)); stroke-width: 1.2; }
 .whole { --rim: var(--gold); filter: drop-shadow(0 0 7px #f3c56b88); }
 .whole .handles { stroke: var(--gold); }
 

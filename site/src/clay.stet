@@ -61,7 +61,7 @@ pub view ShardIcon(role: Role) {
 
 // A key's pot, with the recent chords that belong to it. Only major keys have handles.
 pub view Pot(of: Key, shards: [Role], has_names: Bool = false) {
-  <g class="pot" class.whole={shards.size == 7}>
+  <g class="pot" class.whole={shards.size == 7} style.--hue="{pottery.hue_at(of.hour)}">
     <ellipse class="shadow" cy="56" rx="36" ry="4"/>
     if of.mode == :major {
       <path class="handles" d="M-22-45C-46-58-60-42-46-21M22-45C46-58 60-42 46-21"/>

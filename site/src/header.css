@@ -5,3 +5,18 @@ em { color: var(--gold); }
 p { margin: 0; color: var(--faded); font-size: 0.82rem; }
 label { display: flex; align-items: center; gap: 8px; color: var(--faded); font-weight: 400; white-space: nowrap; }
 select { width: auto; border-color: #705442; background-color: #261b15; color: var(--cream); }
+
+@media (max-height: 760px) {
+  p { display: none; }
+}
+
+@media (max-width: 1100px) {
+  label { display: grid; gap: 0; font-size: 0.75rem; }
+}
+
+@media (max-width: 760px) {
+  header { position: relative; display: grid; grid-template-columns: 5fr 6fr 7fr; gap: 6px; }
+  hgroup { grid-column: 1 / -1; }
+  select { width: 100%; min-width: 0; }
+  header :global(.help) { position: absolute; top: 0; right: 0; }
+}

@@ -52,3 +52,18 @@ li + li::before {
   color: var(--ink);
   font: 700 11px/18px var(--font-sans);
 }
+
+@media (max-height: 760px) {
+  .route { min-height: 128px; padding-block: 4px; }
+  ol { margin: 0; }
+  li + li::before { top: 22px; }
+  .piece { width: 56px; }
+}
+
+@media (max-width: 600px) {
+  .route { padding: 10px; }
+  .suggestions { grid-template-columns: 1fr 1fr; }
+  ol { flex-wrap: wrap; row-gap: 8px; }
+  li { flex-basis: 33%; }
+  li:nth-child(4)::before { content: none; }
+}

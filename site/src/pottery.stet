@@ -134,11 +134,13 @@ pub fn hour_of(chord: Chord) -> Hour {
 pub data Glaze { lightness: F64, chroma: F64, hue: Int }
 
 // The hues go round with the circle of fifths, so that near keys are alike in color.
+pub fn hue_at(hour: Hour) -> Int { (52 + 30 * hour) % 360 }
+
 pub fn glaze(chord: Chord) -> Glaze {
-  hue = (52 + 30 * hour_of(chord)) % 360
+  hue = hue_at(hour_of(chord))
   match chord.quality {
     :major => Glaze { lightness: 0.75, chroma: 0.095, hue }
-    :minor => Glaze { lightness: 0.65, chroma: 0.1, hue }
+    :minor => Glaze { lightness: 0.67, chroma: 0.1, hue }
     :diminished => Glaze { lightness: 0.72, chroma: 0.04, hue }
   }
 }

@@ -37,3 +37,8 @@ small { color: var(--faded); font-size: 0.72rem; line-height: 1.2; }
 /* During playback the chart has one place to snap to, so it follows the chord that's sounding. */
 .song:has([aria-current="true"]) { scroll-snap-type: x mandatory; }
 [aria-current="true"] { background: #f3c56b38; scroll-snap-align: center; }
+
+@media (max-width: 760px) {
+  .shelf { flex-wrap: wrap; justify-content: center; }
+  .song { flex-basis: 100%; }
+}

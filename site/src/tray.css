@@ -20,7 +20,7 @@ h2 { margin: 0 0 2px; color: var(--faded); font: 400 0.82rem/1.5 var(--font-sans
 .shard {
   position: relative;
   display: grid;
-  grid-template-columns: minmax(0, 88px);
+  grid-template-columns: minmax(0, 82px);
   justify-content: center;
   justify-items: center;
   gap: 0;
@@ -39,9 +39,29 @@ h2 { margin: 0 0 2px; color: var(--faded); font: 400 0.82rem/1.5 var(--font-sans
 
 .everything { display: grid; grid-template-columns: repeat(12, minmax(54px, 1fr)); overflow: auto hidden; }
 .everything .shard { grid-template-columns: minmax(0, 62px); padding: 0; }
-.foreign:not(:hover, :focus-visible) { opacity: 0.62; }
+.everything .shard:not(.foreign) { border-radius: 0; background: #f3c56b22; }
+.foreign:not(:hover, :focus-visible) { opacity: 0.85; }
 
 .drawers { position: absolute; top: 5px; right: 12px; z-index: 1; gap: 2px; border: 0; box-shadow: none; }
 .drawers :global([role="tab"]) { min-height: 26px; margin: 0; padding: 0 10px; border: 0; border-radius: 1em; box-shadow: none; font-size: 0.8rem; }
 .drawers :global([aria-selected="true"]) { background: #ffffff1a; }
 .tray :global([role="tabpanel"]) { margin: 0; padding: 0; }
+
+@media (max-height: 760px) {
+  .tray { padding-block: 6px 2px; }
+  .nearby .shard { grid-template-columns: minmax(0, 68px); }
+}
+
+/* The tray stays under her thumbs while the pots scroll by, unless it would hide most of them. */
+@media (max-width: 960px) and (min-height: 560px) {
+  .tray { position: sticky; bottom: 0; z-index: 2; margin-inline: -10px; border-radius: 16px 16px 0 0; }
+}
+
+@media (max-width: 760px) {
+  .tray { padding-inline: 8px; }
+  .nearby { grid-template-columns: 100%; gap: 4px; }
+  .through { min-height: 100px; padding: 4px 0 0; border-top: 1px dashed var(--line); border-left: 0; }
+  .through .shards { grid-template-columns: repeat(7, minmax(0, 1fr)); }
+  .notes { font-size: 0.62rem; word-spacing: 0; }
+  .shortcut { display: none; }
+}

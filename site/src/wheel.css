@@ -91,3 +91,7 @@
   pointer-events: none;
   animation: appear 0.7s;
 }
+
+@media (max-width: 960px) {
+  .wheel { max-width: 600px; }
+}

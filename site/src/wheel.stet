@@ -44,7 +44,7 @@ pub view Wheel() {
       for radius in [44, 72, 100] { <circle class="groove" r={radius}/> }
       if studio.shown.bench.held is some(held) {
         <Threads held={held} key={held}/>
-      } else {
+      } else if @pivots.is_empty() {
         <text class="hint" y="-4">"Choose a pot"</text>
         <text class="hint" y="20">"to travel to"</text>
       }

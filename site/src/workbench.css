@@ -4,7 +4,7 @@
   grid-template-columns: repeat(3, minmax(0, 1fr));
   place-self: center;
   width: 100%;
-  max-width: max(560px, (100dvh - 590px) * 3.3);
+  max-width: max(560px, (100dvh - var(--bars) - 310px) * 3.3);
   text-align: center;
 }
 
@@ -42,32 +42,36 @@ p, h2 { margin: 0; }
 
 .verdict { padding: 0 8px; font: italic 1.08rem/1.3 var(--font-heading); text-wrap: balance; }
 
-.label { display: grid; justify-items: center; align-content: start; }
+.label { display: grid; grid-template-columns: 100%; justify-items: center; align-content: start; }
 .label h2 { padding: 0 0.6em; border-radius: 1em; font-size: 1.05rem; line-height: 1.4; letter-spacing: 0; }
 .home h2 { background: var(--cream); color: var(--ink); }
 .role { height: 2rem; color: var(--faded); line-height: 2rem; }
 .role b { color: var(--gold); font: 600 1.6rem/2rem var(--font-heading); }
 
-.scale { display: flex; gap: 2px; margin: 0; padding: 0; list-style: none; }
-.scale li { width: 1.9em; margin: 0; border-radius: 5px; color: var(--faded); font-size: 0.8rem; }
+.scale { display: flex; gap: 2px; width: min(100%, 11.5rem); margin: 0; padding: 0; list-style: none; }
+.scale li { flex: 1; margin: 0; border-radius: 5px; color: var(--faded); font-size: 0.8rem; }
 .scale .sounding { background: #f3c56b2e; color: var(--gold); font-weight: 700; }
 
 .others {
   grid-column: 1 / -1;
   display: flex;
-  flex-wrap: wrap;
   align-items: center;
-  justify-content: center;
+  justify-content: safe center;
   gap: 6px;
   min-height: 28px;
   margin-top: 10px;
   color: var(--faded);
   font-size: 0.82rem;
+  white-space: nowrap;
+  overflow-x: auto;
+  scrollbar-width: thin;
   outline: none;
 }
 
 .chip {
-  display: inline-block;
+  display: block;
+  flex: none;
+  outline-offset: -2px;
   min-height: 28px;
   padding: 0 0.8em;
   border: 1px solid var(--line);
@@ -82,3 +86,18 @@ p, h2 { margin: 0; }
 
 @keyframes rise { from { opacity: 0; translate: 0 70%; rotate: -25deg; scale: 0.6; } }
 @keyframes hover { to { translate: 0 -6%; rotate: 3deg; } }
+
+@media (max-width: 960px) {
+  .bench { max-width: 620px; }
+}
+
+@media (max-width: 600px) {
+  .bench { grid-template-columns: 1fr 1fr; }
+  .label { justify-self: end; width: 37vw; }
+  .scene + .label { justify-self: start; }
+  .role { font-size: 0.8rem; }
+  .scale { gap: 0; }
+  .scale li { font-size: 0.72rem; }
+  .verdict { order: 1; grid-column: 1 / -1; align-content: center; min-height: 2.6em; margin-top: 6px; }
+  .others { order: 2; margin-top: 2px; }
+}
