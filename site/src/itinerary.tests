@@ -33,6 +33,7 @@ test "a pivot between sharps and flats is given both its names" {
   tab.type("Playing in", "B major")
   tab.type("Heading for", "D♭ major")
   expect tab.texts(css(".role-line"))[1] == "ii in D♭ major, as E♭m"
+  expect listed(tab, ".wheel .pivot") == "D♯m"
   tab.click("Play the next step, D♯m")
   expect listed(tab, ".standing .shard-name") == "D♯m, E♭m"
   expect listed(tab, ".verdict")
@@ -93,4 +94,11 @@ test "reaching the destination by ear leaves only the cadence" {
   play(tab, "C Bm")
   expect listed(tab, ".route hgroup p") == "You’re through. Now make it feel like home."
   expect listed(tab, ".route .shard-name") == "D, G"
+}
+
+test "a route toward the flats is drawn counterclockwise, and ends on the inner ring" {
+  tab = open_tab("/")
+  tab.click("Go to D minor")
+  expect tab.attribute(css(".leg"), "d")
+    == "M0.0 -286.0L0.0 -228.0A228.0 228.0 0 0 0 -114.0 -197.5L-87.0 -150.7"
 }

@@ -44,3 +44,15 @@ test "nothing is played behind the help" {
   tab.press("2")
   expect listed(tab, ".song b") == "Dm"
 }
+
+test "R plays the route and S the song, if there is one" {
+  tab = open_tab("/")
+  for letter in ["r", "s"] { tab.press(letter) }
+  expect Speaker.sound.calls.is_empty() and not tab.is_visible("Stop")
+  tab.press("4")
+  tab.click("Go to G major")
+  tab.press("r")
+  expect listed(tab, ".hovering") == "Am" and tab.is_visible("Stop")
+  tab.press("s")
+  expect listed(tab, ".hovering") == "F"
+}

@@ -31,3 +31,11 @@ test "she can still play if what's saved is damaged and nothing more can be" {
   helpers.play(tab, "C G")
   expect tab.texts(css(".song b")) == ["C", "G"]
 }
+
+test "a chord that was undone stays undone after a reload" {
+  tab = open_tab("/")
+  helpers.play(tab, "C G")
+  tab.click("Undo")
+  tab.reload()
+  expect listed(tab, ".song b") == "C"
+}
