@@ -57,7 +57,7 @@ p, h2 { margin: 0; }
   display: flex;
   align-items: center;
   justify-content: safe center;
-  gap: 6px;
+  gap: 4px;
   min-height: 28px;
   margin-top: 10px;
   color: var(--faded);
@@ -73,7 +73,7 @@ p, h2 { margin: 0; }
   flex: none;
   outline-offset: -2px;
   min-height: 28px;
-  padding: 0 0.8em;
+  padding: 0 0.5em;
   border: 1px solid var(--line);
   border-radius: 2em;
   background: #ffffff08;
