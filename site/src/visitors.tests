@@ -1,0 +1,117 @@
+// How the page spells a chord from outside the key.
+import test_tabs { BrowserTab, css, open_blank_tab, open_tab, wait }
+import ./helpers { QuietSpeaker, listed, play, shards_on }
+import ./synth { Speaker }
+
+with test_tabs, Speaker = QuietSpeaker {}
+
+fn open_drawer(key: Str) -> BrowserTab {
+  tab = open_tab("/")
+  tab.click("All 36")
+  tab.type("Playing in", key)
+  tab
+}
+
+fn tip(tab: BrowserTab, chord: Str) -> Text? { tab.attribute("Play {chord}", "data-tip") }
+
+fn expect_dominant_of_c_sharp_minor(tab: BrowserTab) {
+  expect listed(tab, ".verdict") == "C♯ minor has no B♯, so G♯ is only a visitor."
+  expect listed(tab, ".hovering") == "G♯" and listed(tab, ".wheel .shard-name") == "G♯"
+  expect tab.is_visible("Play the hovering G♯")
+  expect listed(tab, ".song b") == "C♯m, B, A, G♯"
+  tab.click("Copy")
+  expect tab.copied() == "C♯ minor: C♯m (i) | B (VII) | A (VI) | G♯ (visitor)"
+  expect shards_on(tab, "C♯ minor") == "C♯m B A" and shards_on(tab, "B♭ minor") == "A♭"
+  expect listed(tab, ".standing .shard-name") == "C♯m, B, A, A♭"
+  expect listed(tab, ".label h2") == "C♯ minor, B♭ minor"
+  expect listed(tab, ".role") == "doesn’t fit, VII subtonic, as A♭"
+  expect tab.is_visible("V in D♭ major, as A♭")
+  expect tip(tab, "G♯") == "G♯ B♯ D♯: VII in B♭ minor, as A♭"
+}
+
+test "C♯ minor's dominant is G♯, though the pots that it fits call it A♭" {
+  tab = open_drawer("C♯ minor")
+  play(tab, "C♯m B A G♯")
+  expect_dominant_of_c_sharp_minor(tab)
+}
+
+test "a visitor keeps the spelling of its passage after the song has moved on" {
+  tab = open_drawer("E♭ major")
+  play(tab, "E♭ A♭ A♭m")
+  expect tip(tab, "A♭m") == "A♭ C♭ E♭: ii in F♯ major, as G♯m"
+  expect listed(tab, ".verdict") == "E♭ major has no C♭, so A♭m is only a visitor."
+  tab.type("Playing in", "E major")
+  expect listed(tab, ".song h2") == "E♭ major" and listed(tab, ".song b") == "E♭, A♭, A♭m"
+  tab.click("Hear the song")
+  wait(2500ms)
+  expect listed(tab, ".song [aria-current=true] b") == "A♭m"
+  expect listed(tab, ".hovering") == "A♭m" and listed(tab, ".wheel .shard-name") == "A♭m"
+  expect listed(tab, ".verdict") == "E♭ major has no C♭, so A♭m is only a visitor."
+  expect tip(tab, "G♯m") == "G♯ B D♯: iii in E major"
+}
+
+test "a visitor may need a double sharp" {
+  tab = open_drawer("G♯ minor")
+  play(tab, "G♯m D♯")
+  expect listed(tab, ".verdict") == "G♯ minor has no F♯♯, so D♯ is only a visitor."
+}
+
+test "a visitor may need double flats, and is respelled when its key is renamed" {
+  tab = open_drawer("D♭ major")
+  play(tab, "D♭ G♭m B♭♭")
+  expect tip(tab, "G♭m") == "G♭ B♭♭ D♭: ii in E major, as F♯m"
+  expect tip(tab, "B♭♭") == "B♭♭ D♭ F♭: IV in E major, as A"
+  tab.type("Playing in", "C♯ major")
+  expect listed(tab, ".song b") == "C♯, F♯m, A"
+}
+
+test "a tie goes to fewer signs, and then to the sharper spelling" {
+  (key, chosen, other) =
+    each(("E major", "B♭", "A♯"), ("B♭ major", "E", "F♭"), ("C major", "F♯", "G♭"))
+  tab = open_drawer(key)
+  expect tab.is_visible("Play {chosen}") and not tab.is_visible("Play {other}")
+}
+
+test "C major's drawer has the everyday names" {
+  expect open_drawer("C major").texts(css(".everything .shard")).join(" ")
+    == "D♭ A♭ E♭ B♭ F C G D A E B F♯ "
+      + "B♭m Fm Cm Gm Dm Am Em Bm F♯m C♯m G♯m D♯m "
+      + "C° G° D° A° E° B° F♯° C♯° G♯° D♯° A♯° E♯°"
+}
+
+test "a chord that would cross through an open way is spelled for the key that it enters" {
+  tab = open_drawer("B major")
+  expect tab.is_visible("Play G♯")
+  play(tab, "F♯")
+  tab.click("IV in D♭ major, as G♭")
+  expect tip(tab, "A♭") == "A♭ C E♭: V in D♭ major" and not tab.is_visible("Play G♯")
+  play(tab, "A♭")
+  tab.click("Copy")
+  expect tab.copied() == "B major: F♯ (V = IV)\nD♭ major: A♭ (V)"
+}
+
+// C♯m, B, A and G♯ in C♯ minor, as the page's first version saved them.
+const saved_song = `{"bars":[`
+  + `{"role":{"key":{"hour":4,"mode":"minor"},"degree":0},`
+  + `"bench":{"home":{"hour":4,"mode":"minor"},"neighbor":{"hour":5,"mode":"minor"},`
+  + `"has_crossed":false,"held":{"key":{"hour":4,"mode":"minor"},"degree":0}}},`
+  + `{"role":{"key":{"hour":4,"mode":"minor"},"degree":6},`
+  + `"bench":{"home":{"hour":4,"mode":"minor"},"neighbor":{"hour":5,"mode":"minor"},`
+  + `"has_crossed":false,"held":{"key":{"hour":4,"mode":"minor"},"degree":6}}},`
+  + `{"role":{"key":{"hour":4,"mode":"minor"},"degree":5},`
+  + `"bench":{"home":{"hour":4,"mode":"minor"},"neighbor":{"hour":3,"mode":"minor"},`
+  + `"has_crossed":false,"held":{"key":{"hour":4,"mode":"minor"},"degree":5}}},`
+  + `{"role":{"key":{"hour":7,"mode":"minor"},"degree":6},`
+  + `"bench":{"home":{"hour":4,"mode":"minor"},"neighbor":{"hour":7,"mode":"minor"},`
+  + `"has_crossed":false,"held":{"key":{"hour":7,"mode":"minor"},"degree":6}}}],`
+  + `"bench":{"home":{"hour":4,"mode":"minor"},"neighbor":{"hour":7,"mode":"minor"},`
+  + `"has_crossed":false,"held":{"key":{"hour":7,"mode":"minor"},"degree":6}},`
+  + `"spelling":{"has_c_flat":false,"has_g_flat":false,"has_d_flat":true}}`
+
+test "a song that's already saved has its visitors spelled for their passage" {
+  tab = open_blank_tab()
+  tab.store(:local, "song", saved_song)
+  tab.visit("/")
+  tab.click("All 36")
+  expect_dominant_of_c_sharp_minor(tab)
+}
