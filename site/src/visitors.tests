@@ -1,7 +1,13 @@
 // How the page spells a chord from outside the key.
+import json
 import test_tabs { BrowserTab, css, open_blank_tab, open_tab, wait }
+import ./harmony { Chord, Mode, Quality }
 import ./helpers { QuietSpeaker, listed, play, shards_on }
+import ./song { Song }
+import ./spelling { WrittenKey }
+import ./spelling_model
 import ./synth { Speaker }
+import ./voicing
 
 with test_tabs, Speaker = QuietSpeaker {}
 
@@ -114,4 +120,87 @@ test "a song that's already saved has its visitors spelled for their passage" {
   tab.visit("/")
   tab.click("All 36")
   expect_dominant_of_c_sharp_minor(tab)
+}
+
+test "in each of the 30 keys, the drawer spells all 36 chords as the model does" {
+  set_time_limit(120s)
+  tab = open_drawer("C major")
+  chords = Quality.all.flat_map(quality => List.filled_by(12, root => Chord { root, quality }))
+  for mode in Mode.all {
+    for signature in -7..=7 {
+      key = WrittenKey { signature, mode }.name()
+      tab.type("Playing in", key)
+      names = chords.map(chord => spelling_model.name(chord, key))
+      expect tab.texts(css(".everything .shard")).sorted() == names.sorted()
+      for i, chord in chords {
+        expect tip(tab, names[i])?.cut(':').0 == spelling_model.notes(chord, key).join(" ")
+      }
+    }
+  }
+}
+
+// Each chord of the chart is spelled for the key that it's written under, and so is the copy.
+fn expect_chart(tab: BrowserTab, played: [Chord]) {
+  var names = List<Text>()
+  tab.click("Copy")
+  for line in (tab.copied() else panic("nothing was copied")).lines() {
+    (key, some(entries)) = line.cut_text(": ") else panic("a line starts with its key")
+    for entry in entries.split_text(" | ") {
+      name = spelling_model.name(played[names.size], key)
+      expect entry.cut(' ').0 == name
+      names.push(name)
+    }
+  }
+
+  expect names.size == played.size and tab.texts(css(".song b")) == names
+}
+
+fn expect_loose_shard(tab: BrowserTab, chord: Chord) {
+  name = spelling_model.name(chord, listed(tab, ".label.home h2"))
+  expect listed(tab, ".hovering") == name and listed(tab, ".wheel .shard-name") == name
+  expect tab.name_of(css(".hovering")) == "Play the hovering {name}"
+  if listed(tab, ".label.home .role") == "doesn’t fit" {
+    expect listed(tab, ".verdict").ends_with(", so {name} is only a visitor.")
+  }
+
+  expect Speaker.sound.calls.last()?.args.frequencies
+    == voicing.voice(chord).sorted().map(voicing.hertz)
+}
+
+// The key that the song would be in, once a chord had been played.
+fn key_after(tab: BrowserTab, chord: Chord) -> Text {
+  var song = if tab.stored(:local, "song") is some(saved) {
+    json.decode<Song>(saved)
+  } else {
+    Song {}
+  }
+
+  song.play(chord)
+  song.spelling.key_name(song.bench.home)
+}
+
+// A chord to play, perhaps after choosing a key, or after putting another pot on the bench.
+data Turn { key: WrittenKey?, chip: u8?, chord: Chord }
+type Session = List<Turn> where 1 <= it.size <= 8
+
+test "whatever is played, each chord is named for the key that the song is then in" (
+  turns: Session,
+) {
+  set_time_limit(180s)
+  tab = open_drawer("C major")
+  for turn in turns {
+    if turn.key is some(key) { tab.type("Playing in", key.name()) }
+    chips = tab.texts(css(".chip"))
+    if turn.chip is some(chip) and not chips.is_empty() { tab.click(chips[Int(chip) % chips.size]) }
+    play(tab, spelling_model.name(turn.chord, key_after(tab, turn.chord)))
+    expect_loose_shard(tab, turn.chord)
+  }
+
+  expect_chart(tab, turns.map(turn => turn.chord))
+  tab.click("Hear the song")
+  wait(600ms)
+  for turn in turns {
+    expect_loose_shard(tab, turn.chord)
+    wait(1200ms)
+  }
 }

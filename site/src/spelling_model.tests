@@ -1,0 +1,44 @@
+// A slow model of README.md's rule for spelling a chord. It works from the name of the key alone,
+// and shares nothing with spelling.stet.
+import ./harmony { Chord }
+
+const letters: List<Text> = ["C", "D", "E", "F", "G", "A", "B"]
+const major_scale = [0, 2, 4, 5, 7, 9, 11]
+const minor_scale = [0, 2, 3, 5, 7, 8, 10]
+
+// How many sharps make a letter sound as a pitch. Flats are negative.
+fn sharps_for(letter: Int, pitch: Int) -> Int { (pitch - major_scale[letter] + 6).floor_mod(12) - 6 }
+
+pub fn notes(chord: Chord, key_name: Str) -> List<Text> {
+  tonic_letter = letters.find_where(it => key_name.starts_with(it)) else panic("no such key")
+  tonic_sharps = if key_name.contains("♯") { 1 } else if key_name.contains("♭") { -1 } else { 0 }
+  tonic = major_scale[tonic_letter] + tonic_sharps
+  scale = if key_name.ends_with("major") { major_scale } else { minor_scale }
+
+  var spellings = List<(Int, Int, Int, List<Text>)>()
+  for first_step in 0..7 {
+    var altered = 0, signs = 0, sharpness = 0, names = List<Text>()
+    for i, pitch in chord.pitches() {
+      step = (first_step + 2 * i) % 7
+      letter = (tonic_letter + step) % 7
+      sharps = sharps_for(letter, pitch)
+      altered += (sharps - sharps_for(letter, tonic + scale[step])).abs()
+      signs += sharps.abs()
+      sharpness += sharps
+      names.push(letters[letter] + (if sharps > 0 { "♯" } else { "♭" }).repeat(sharps.abs()))
+    }
+
+    spellings.push((altered, signs, -sharpness, names))
+  }
+
+  spellings.sorted()[0].3
+}
+
+pub fn name(chord: Chord, key_name: Str) -> Text {
+  root = notes(chord, key_name)[0]
+  match chord.quality {
+    :major => root
+    :minor => "{root}m"
+    :diminished => "{root}°"
+  }
+}
