@@ -45,13 +45,32 @@ tested. A test also compares all 576 routes with a breadth-first search.
 
 ### Note names are spelled correctly for the key in which they appear
 
+A chord from outside the key, with no way open to it, is a *visitor*. It's spelled for the key that
+it visits, which in the chart is the key of its passage:
+
+- Its notes take every other letter.
+- It takes the spelling that alters the key's notes least, adding up the semitones by which each
+  note differs from the key's note of the same letter. So C♯ minor's dominant is G♯ B♯ D♯.
+- A tie goes to the spelling whose three notes have fewer sharp and flat signs, and then to the
+  sharper one.
+- A double sharp is written ♯♯, and a double flat ♭♭.
+
+On a pot that it fits, a shard keeps that pot's spelling. Where the bench or a tip gives a visitor's
+role in a key that names it differently, it gives that name too. A chord that would cross through an
+open way is no visitor, and is spelled for the key that it enters.
+
 Proved, in `spelling.stet`, for all 30 written keys:
 
-- Each note of a scale or a chord stands for the right sound, and has the sharp or flat that the key
-  signature gives it.
-- A scale takes each letter in turn, and a chord takes every other letter.
+- Each note of a scale or a chord stands for the right sound, in a visitor too.
+- A scale takes each letter in turn, and any chord takes every other letter.
+- A key's scale and its own chords have the sharps or flats that its signature gives them.
+- Of all the spellings with at most two signs on a note, a visitor gets the best by the rule above.
+- That spelling depends only on the chord and on the written name of the key that it visits.
 
 Turning those notes into text, the Roman numerals, and which key a shard is shown in are only tested.
+So is that every visitor has such a spelling, and that a triple sharp or flat would never be better:
+a test compares all 36 chords in all 30 keys with a slow model of the rule. Another reads back the
+bench, the wheel, the chart, Copy and playback in generated sessions.
 
 ### The rest
 
@@ -69,14 +88,15 @@ that are sent to the synthesizer, and that it runs in Chromium, but not how it s
   and its relative have the same shards. Going from one to the other counts as one key change.
 - A route ends with two more chords, V I or VII i, so that the new key sounds like home. They're the
   destination's own, and needn't be shared.
-- A chord from outside the key, with no way open to it, is a *visitor*. It joins the pots that it
-  fits, is spelled for one of them, and doesn't change the key.
+- A visitor joins the pots that it fits, and doesn't change the key. The bench names the notes whose
+  sounds the key lacks. For E♯° in C major that's only G♯, since E♯ sounds as F.
 - Six pots have two names, such as F♯ and G♭ major. Choosing a name at the top of the page respells
   that pot and its relative everywhere.
 
 ## The code
 
-It's all in `site/src`, with each file's tests and styles beside it.
+It's all in `site/src`, with each file's tests and styles beside it. `visitors.tests` follows
+visitors through the whole page, and `spelling_model.tests` is its model.
 
 | | |
 |-|-|

@@ -50,6 +50,12 @@ pub fn Bench.hear(self, chord: Chord) -> Role {
   @home.role_of(chord) else @neighbor.role_of(chord) else @role_elsewhere(chord, none)
 }
 
+// The key that a chord on the bench is written in. That's the one that it was heard in, unless it's
+// a visitor, which is written in the key that it visits.
+pub fn Bench.key_of(self, heard: Role) -> Key {
+  if @home.has(heard.chord()) { heard.key } else { @home }
+}
+
 pub fn Bench.cross(self, to: Key, held: Role) -> Bench {
   Bench { home: to, neighbor: @home, has_crossed: true, held }
 }

@@ -9,9 +9,7 @@ pub data Entry { key position: Int, role: Role, next_role: Role? }
 pub data Passage { key: Key, entries: List<Entry> }
 
 // A pivot is written under the key that it leaves, and a visitor under the one that it interrupts.
-fn key_of(bar: Bar) -> Key {
-  if bar.bench.home.has(bar.role.chord()) { bar.role.key } else { bar.bench.home }
-}
+fn key_of(bar: Bar) -> Key { bar.bench.key_of(bar.role) }
 
 fn next_role(bar: Bar, next_bar: Bar?) -> Role? {
   next_key = if bar.bench.home != key_of(bar) { bar.bench.home } else { key_of(try next_bar) }
@@ -29,6 +27,10 @@ pub fn passages(bars: [Bar]) -> List<Passage> {
   found
 }
 
+pub fn Passage.chord_name(self, entry: Entry, names: Spelling) -> Text {
+  names.chord_in(entry.role.chord(), @key).name()
+}
+
 pub fn Passage.analysis(self, entry: Entry) -> Text {
   if entry.role.key != @key { return "visitor" }
   next = entry.next_role else return numeral(entry.role)
@@ -36,7 +38,7 @@ pub fn Passage.analysis(self, entry: Entry) -> Text {
 }
 
 fn Passage.line(self, names: Spelling) -> Text {
-  chords = @entries.map(entry => "{names.chord_name(entry.role)} ({@analysis(entry)})")
+  chords = @entries.map(entry => "{@chord_name(entry, names)} ({@analysis(entry)})")
   "{names.key_name(@key)}: {chords.join(" | ")}"
 }
 

@@ -1,6 +1,7 @@
 // The drawings of shards and pots, which the wheel, the bench and the tray share.
 import ./harmony { Chord, Key, Role }
 import ./pottery
+import ./spelling { WrittenChord }
 import ./studio
 
 // The page draws this once, and every other drawing refers to it. The paint is laid out over a
@@ -38,25 +39,25 @@ pub view Shard(chord: Chord) {
   <path class="painted" d={@outline} fill="url(#paint)"/>
 }
 
-view ShardName(role: Role) {
-  live center = pottery.shape_of(role.chord()).center
+view ShardName(shard: WrittenChord) {
+  live center = pottery.shape_of(shard.chord).center
 
-  <text class="shard-name" x={@center.x} y={@center.y}>{studio.spelling.chord_name(role)}</text>
+  <text class="shard-name" x={@center.x} y={@center.y}>{shard.name()}</text>
 }
 
 // A shard by itself, around the origin, with its broken edge showing.
-pub view LooseShard(role: Role) {
-  live shape = pottery.shape_of(role.chord())
+pub view LooseShard(shard: WrittenChord) {
+  live shape = pottery.shape_of(shard.chord)
 
   <g class="loose" transform="translate({-@shape.center.x} {-@shape.center.y})">
     <path class="broken-edge" d={@shape.outline} transform="translate(0.8 2.4)"/>
-    <Shard chord={role.chord()}/>
-    <ShardName role={role}/>
+    <Shard chord={shard.chord}/>
+    <ShardName shard={shard}/>
   </g>
 }
 
-pub view ShardIcon(role: Role) {
-  <svg class="shard-icon" viewBox="-32 -25 64 52"><LooseShard role={role}/></svg>
+pub view ShardIcon(shard: WrittenChord) {
+  <svg class="shard-icon" viewBox="-32 -25 64 52"><LooseShard shard={shard}/></svg>
 }
 
 // A key's pot, with the recent chords that belong to it. Only major keys have handles.
@@ -71,7 +72,7 @@ pub view Pot(of: Key, shards: [Role], has_names: Bool = false) {
     for role in shards key role.chord() {
       <g class="placed" data-chord={studio.spelling.chord_name(role)}>
         <Shard chord={role.chord()}/>
-        if has_names { <ShardName role={role}/> }
+        if has_names { <ShardName shard={studio.spelling.chord_as(role)}/> }
       </g>
     }
     <ellipse class="mouth" cy="-56" rx="29" ry="3.2"/>

@@ -78,7 +78,8 @@ view Steps(trip: Trip) {
 
 // Only the next step goes into the song. The others can be listened to without losing one's place.
 view StepButton(step: Step, is_next: Bool) {
-  live name = studio.spelling.chord_name(step.role)
+  live shard = studio.spelling.chord_as(step.role)
+  live name = @shard.name()
 
   <button
     class="plain step"
@@ -89,10 +90,10 @@ view StepButton(step: Step, is_next: Bool) {
       if is_next { studio.play(step.role.chord()) } else { studio.sound(step.role.chord()) }
     }
   >
-    <span class="piece"><ShardIcon role={step.role}/></span>
-    <small class="role-line"><RoleText role={step.role} shard={step.role}/></small>
+    <span class="piece"><ShardIcon shard={@shard}/></span>
+    <small class="role-line"><RoleText role={step.role} shard={@shard}/></small>
     if step.next_role is some(next) {
-      <small class="role-line"><RoleText role={next} shard={step.role}/></small>
+      <small class="role-line"><RoleText role={next} shard={@shard}/></small>
     } else {
       <small>
         if step.role.degree == 0 { "home" } else { "leads home" }

@@ -1,13 +1,16 @@
 import ./harmony { Role }
-import ./spelling { numeral }
+import ./spelling { WrittenChord, numeral }
 import ./studio
 
-// A shard's role in some key, as in "ii in D♭ major, as E♭m". The name is added only if that key
-// doesn't use the one that's painted on the shard.
-pub view RoleText(role: Role, shard: Role) {
-  live name = studio.spelling.chord_name(role)
+// This follows a shard's role in some key, as in ", as E♭m". It's empty if that key uses the name
+// that's painted on the shard.
+pub fn other_name(role: Role, shard: WrittenChord) -> Text {
+  name = studio.spelling.chord_name(role)
+  if name == shard.name() { "" } else { ", as {name}" }
+}
 
+// A shard's role in some key, as in "ii in D♭ major, as E♭m".
+pub view RoleText(role: Role, shard: WrittenChord) {
   <b style.color="var(--gold)">{numeral(role)}</b>
-  " in {studio.spelling.key_name(role.key)}"
-  if @name != studio.spelling.chord_name(shard) { ", as {@name}" }
+  " in {studio.spelling.key_name(role.key)}{other_name(role, shard)}"
 }

@@ -65,7 +65,7 @@ view PassageRow(passage: Passage) {
           class.turning={entry.next_role is not none}
           aria-current={@sounding == entry.position}
         >
-          <b>{studio.spelling.chord_name(entry.role)}</b>
+          <b>{passage.chord_name(entry, studio.spelling)}</b>
           <small>{passage.analysis(entry)}</small>
         </li>
       }

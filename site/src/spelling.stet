@@ -1,7 +1,7 @@
 // How keys, notes and chords are written. A note or a chord has no name of its own here: the only
 // way to get one is to say which key it appears in.
 import json { Json }
-import ./harmony { Degree, Hour, Key, Mode, Quality, Role }
+import ./harmony { Chord, Degree, Hour, Key, Mode, Pitch, Quality, Role, has_all_notes }
 
 // `sharp_order` is the letter's place in a key signature's sharps. Flats come in the reverse order.
 pub table Letter | capital: Str | pitch: Int | sharp_order: Int {
@@ -15,14 +15,22 @@ pub table Letter | capital: Str | pitch: Int | sharp_order: Int {
 }
 
 pub table Accidental | sign: Str | semitones: Int {
+  double_flat        | "♭♭"      | -2
   flat               | "♭"       | -1
   natural            | ""        | 0
   sharp              | "♯"       | 1
+  double_sharp       | "♯♯"      | 2
 }
 
 pub data Note { letter: Letter, accidental: Accidental }
 
 pub fn Note.name(self) -> Text { "{@letter.capital}{@accidental.sign}" }
+
+// The same letter, raised or lowered to a pitch, if that's within two semitones of its natural.
+fn Note.altered_to(self, pitch: Pitch) -> Note? {
+  above_double_flat = (pitch - @letter.pitch + 14) % 12
+  Note { letter: @letter, accidental: try Accidental.all.get(above_double_flat) }
+}
 
 spec fn sound_of(note: Note) -> Int { (note.letter.pitch + note.accidental.semitones + 12) % 12 }
 
@@ -47,7 +55,7 @@ pub fn WrittenKey.key(self) -> Key { Key { hour: (@signature + 12) % 12, mode: @
 fn WrittenKey.find_note(self, degree: Degree) -> Note {
   degree_in_major = if @mode == :major { degree } else { (degree + 5) % 7 }
   place = 7 + @signature + (degree_in_major * 2 + 1) % 7
-  Note { letter: Letter.all[(place * 4 + 3) % 7], accidental: Accidental.all[place / 7] }
+  Note { letter: Letter.all[(place * 4 + 3) % 7], accidental: Accidental.all[1 + place / 7] }
 }
 
 pub fn WrittenKey.note(self, degree: Degree) -> Note {
@@ -64,6 +72,105 @@ pub fn WrittenKey.note(self, degree: Degree) -> Note {
 }
 
 pub fn WrittenKey.name(self) -> Text { "{@note(0).name()} {@mode.name}" }
+
+// The root, third and fifth stand for the right sounds, and take every other letter.
+spec fn spells(notes: [Note; 3], chord: Chord) -> Bool {
+  every i in 0..3 {
+    sound_of(notes[i]) == chord.pitches()[i] and letters_between(notes[0], notes[i]) == 2 * i
+  }
+}
+
+pub type WrittenChord { pub readonly chord: Chord, notes: [Note; 3] }
+  claim spells(@notes, @chord)
+
+table suffix(quality: Quality) -> Str {
+  :major      => ""
+  :minor      => "m"
+  :diminished => "°"
+}
+
+pub fn WrittenChord.name(self) -> Text { "{@notes[0].name()}{suffix(@chord.quality)}" }
+
+pub fn WrittenChord.note_names(self) -> Text { @notes.map(note => note.name()).join(" ") }
+
+// The notes whose sounds a key lacks.
+pub fn WrittenChord.notes_outside(self, key: Key) -> List<Note> {
+  pitches = @chord.pitches()
+  var outside = List<Note>()
+  for i, note in @notes {
+    if not key.roles().any(step => key.pitch(step.degree) == pitches[i]) { outside.push(note) }
+  }
+
+  outside
+}
+
+// A visitor takes the spelling of lowest rank. That's the one that alters the key's notes least,
+// then the one with the fewest signs, and then the sharpest.
+spec fn rank_under(signature: Int, notes: [Note; 3]) -> (Int, Int, Int) {
+  opaque
+  (
+    notes.sum(
+      note => (note.accidental.semitones - accidental_under(signature, note.letter).semitones).abs()
+    ),
+    notes.sum(note => note.accidental.semitones.abs()),
+    -notes.sum(note => note.accidental.semitones),
+  )
+}
+
+data Candidate { written: WrittenChord, rank: (Int, Int, Int) }
+
+// Spells a chord by altering the notes of the key's own chord on a degree.
+fn WrittenKey.candidate(self, chord: Chord, degree: Degree) -> Candidate? {
+  claim if result is some(it) {
+    it.written.chord == chord and it.rank == rank_under(@signature, it.written.notes)
+  }
+
+  claim every rival: [Note; 3] {
+    if spells(rival, chord) and rival[0].letter == @note(degree).letter {
+      result is some(it) and it.written.notes == rival
+    }
+  }
+
+  own = [@note(degree), @note((degree + 2) % 7), @note((degree + 4) % 7)]
+  [root, third, fifth] = chord.pitches()
+  notes = [try own[0].altered_to(root), try own[1].altered_to(third), try own[2].altered_to(fifth)]
+  var alteration = 0, signs = 0, sharpness = 0
+  for i in 0..3 {
+    semitones = notes[i].accidental.semitones
+    alteration += (semitones - own[i].accidental.semitones).abs()
+    signs += semitones.abs()
+    sharpness += semitones
+  }
+
+  Candidate { written: WrittenChord { chord, notes }, rank: (alteration, signs, -sharpness) }
+}
+
+fn WrittenKey.spell_visitor(self, chord: Chord) -> WrittenChord {
+  claim result.chord == chord
+  claim every rival: [Note; 3] {
+    if spells(rival, chord) {
+      rank_under(@signature, result.notes) <= rank_under(@signature, rival)
+    }
+  }
+
+  candidates = [0, 1, 2, 3, 4, 5, 6].filter_map(degree => @candidate(chord, degree))
+  prove every letter: Letter {
+    any degree in 0..7 { @note(degree).letter == letter }
+  }
+
+  prove every degree in 0..7 {
+    if @candidate(chord, degree) is some(it) { candidates.has(it) }
+  }
+
+  prove every it in candidates { it.rank == rank_under(@signature, it.written.notes) }
+  prove every rival: [Note; 3] {
+    if spells(rival, chord) {
+      any it in candidates { it.written.notes == rival }
+    }
+  }
+
+  candidates.min_by(it => it.rank)?.written else panic("every chord can be spelled")
+}
 
 // Which name is in use at each of the three hours of the circle that have two.
 pub data Spelling { has_c_flat: Bool = false, has_g_flat: Bool = false, has_d_flat: Bool = true }
@@ -100,7 +207,7 @@ pub fn Spelling.adopt(edit self, chosen: WrittenKey) {
 }
 
 // The root, third and fifth of a chord, as its key writes them.
-pub fn Spelling.notes(self, role: Role) -> [Note; 3] {
+fn Spelling.notes(self, role: Role) -> [Note; 3] {
   claim every i in 0..3 { sound_of(result[i]) == role.chord().pitches()[i] }
   claim every i in 0..3 { letters_between(result[0], result[i]) == 2 * i }
   claim every note in result {
@@ -111,30 +218,24 @@ pub fn Spelling.notes(self, role: Role) -> [Note; 3] {
   [scale.note(role.degree), scale.note((role.degree + 2) % 7), scale.note((role.degree + 4) % 7)]
 }
 
-pub fn Spelling.note_names(self, role: Role) -> Text {
-  @notes(role).map(note => note.name()).join(" ")
+// A chord as it's written in the key where it has this role.
+pub fn Spelling.chord_as(self, role: Role) -> WrittenChord {
+  WrittenChord { chord: role.chord(), notes: @notes(role) }
 }
 
-// The notes of a chord that another key lacks.
-pub fn Spelling.notes_outside(self, role: Role, other: Key) -> List<Note> {
-  pitches = role.chord().pitches()
-  var outside = List<Note>()
-  for i, note in @notes(role) {
-    if not other.roles().any(step => other.pitch(step.degree) == pitches[i]) { outside.push(note) }
-  }
+// A chord as it's written in any key, whether it belongs there or is only a visitor.
+pub fn Spelling.chord_in(self, chord: Chord, key: Key) -> WrittenChord {
+  claim result.chord == chord
+  claim if key.role_of(chord) is some(role) { result == @chord_as(role) }
 
-  outside
+  // A visitor's spelling depends only on the chord, and on the written key that it visits.
+  claim if not has_all_notes(key, chord) { result == @written(key).spell_visitor(chord) }
+
+  role = key.role_of(chord) else return @written(key).spell_visitor(chord)
+  @chord_as(role)
 }
 
-table suffix(quality: Quality) -> Str {
-  :major      => ""
-  :minor      => "m"
-  :diminished => "°"
-}
-
-pub fn Spelling.chord_name(self, role: Role) -> Text {
-  "{@notes(role)[0].name()}{suffix(role.chord().quality)}"
-}
+pub fn Spelling.chord_name(self, role: Role) -> Text { @chord_as(role).name() }
 
 pub fn Spelling.key_name(self, key: Key) -> Text { @written(key).name() }
 

@@ -30,12 +30,12 @@ test "one chord is spelled two ways where the sharp keys meet the flat keys" {
   in_b = Key { hour: 5, mode: :major }.role(4)
   in_d_flat = Key { hour: 7, mode: :major }.role(3)
   expect in_b.chord() == in_d_flat.chord()
-  expect Spelling {}.note_names(in_b) == "F♯ A♯ C♯"
-  expect Spelling {}.note_names(in_d_flat) == "G♭ B♭ D♭"
+  expect Spelling {}.chord_as(in_b).note_names() == "F♯ A♯ C♯"
+  expect Spelling {}.chord_as(in_d_flat).note_names() == "G♭ B♭ D♭"
 }
 
 test "the notes that keep a chord out of a key are named" {
   b_chord = Key { hour: 4, mode: :major }.role(4)
-  outside = Spelling {}.notes_outside(b_chord, Key { hour: 0, mode: :major })
+  outside = Spelling {}.chord_as(b_chord).notes_outside(Key { hour: 0, mode: :major })
   expect outside.map(note => note.name()) == ["D♯", "F♯"]
 }

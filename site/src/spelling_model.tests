@@ -7,7 +7,9 @@ const major_scale = [0, 2, 4, 5, 7, 9, 11]
 const minor_scale = [0, 2, 3, 5, 7, 8, 10]
 
 // How many sharps make a letter sound as a pitch. Flats are negative.
-fn sharps_for(letter: Int, pitch: Int) -> Int { (pitch - major_scale[letter] + 6).floor_mod(12) - 6 }
+fn sharps_for(letter: Int, pitch: Int) -> Int {
+  (pitch - major_scale[letter] + 6).floor_mod(12) - 6
+}
 
 pub fn notes(chord: Chord, key_name: Str) -> List<Text> {
   tonic_letter = letters.find_where(it => key_name.starts_with(it)) else panic("no such key")

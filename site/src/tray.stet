@@ -4,6 +4,7 @@ import ./clay { ShardIcon }
 import ./harmony { Chord, Key, Quality, Role }
 import ./keyboard { crossing_keys, own_keys }
 import ./pottery
+import ./role_text { other_name }
 import ./spelling { numeral }
 import ./studio
 
@@ -48,16 +49,19 @@ view AllShards() {
   <h2>"Those of {studio.spelling.key_name(@bench.home)} are lit"</h2>
   <div class="everything">
     for chord in Quality.all.flat_map(quality => row_of(quality, @bench.home)) key chord {
+      // A chord is spelled for home, unless it would take the song through an open way.
+      shard = studio.spelling.chord_in(chord, @bench.after(chord).home)
       role = @bench.hear(chord)
+      fit = "{numeral(role)} in {studio.spelling.key_name(role.key)}"
       <button
         class="plain shard"
         class.foreign={role.key != @bench.home}
         class.cue={studio.current.is_cue(chord)}
-        aria-label="Play {studio.spelling.chord_name(role)}"
-        data-tip="{studio.spelling.note_names(role)}: {numeral(role)} in {studio.spelling.key_name(role.key)}"
+        aria-label="Play {shard.name()}"
+        data-tip="{shard.note_names()}: {fit}{other_name(role, shard)}"
         on.click={studio.play(chord)}
       >
-        <ShardIcon role={role}/>
+        <ShardIcon shard={shard}/>
       </button>
     }
   </div>
@@ -95,16 +99,18 @@ view NearbyShards() {
 }
 
 view ShardButton(role: Role, shortcut: Str) {
+  live shard = studio.spelling.chord_as(role)
+
   <button
     class="plain shard"
     class.cue={studio.current.is_cue(role.chord())}
-    aria-label="Play {studio.spelling.chord_name(role)}"
+    aria-label="Play {@shard.name()}"
     aria-keyshortcuts={shortcut}
     on.click={studio.play(role.chord())}
   >
     <span class="shortcut">{shortcut}</span>
-    <ShardIcon role={role}/>
+    <ShardIcon shard={@shard}/>
     <span class="numeral">{numeral(role)}</span>
-    <span class="notes">{studio.spelling.note_names(role)}</span>
+    <span class="notes">{@shard.note_names()}</span>
   </button>
 }

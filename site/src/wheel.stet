@@ -78,10 +78,12 @@ view PivotTag(pivot: Pivot) {
 
 // The chord that was just played, with a thread to each pot that it fits.
 view Threads(held: Role) {
+  live shard = studio.spelling.chord_in(held.chord(), studio.shown.bench.key_of(held))
+
   for role in bench.all_roles(held.chord()) key role {
     <path class="thread" d="M0 0L{position(role.key).text()}" pathLength="1"/>
   }
-  <g transform="scale(1.7)"><LooseShard role={held}/></g>
+  <g transform="scale(1.7)"><LooseShard shard={@shard}/></g>
 }
 
 view KeyPot(of: Key, is_on_route: Bool) {

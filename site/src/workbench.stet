@@ -1,11 +1,11 @@
 // The close-up: two pots, and the shard that hovers between them.
 import ./bench { Bench }
 import ./clay { Pot, ShardIcon }
-import ./harmony { Key, Role }
+import ./harmony { Key }
 import ./pottery
-import ./role_text { RoleText }
+import ./role_text { RoleText, other_name }
 import ./song
-import ./spelling { Spelling, numeral, role_name }
+import ./spelling { Spelling, WrittenChord, numeral, role_name }
 import ./studio
 
 // How far each pot stands from the middle of the drawing.
@@ -19,7 +19,8 @@ pub view Workbench() {
   live right = if @now.has_crossed { @now.home } else { @now.neighbor }
 
   // Until a shard is played, the bench offers one.
-  live shard = @now.held else studio.shown.cue()?.role else @now.home.role(0)
+  live heard = @now.held else studio.shown.cue()?.role else @now.home.role(0)
+  live shard = studio.spelling.chord_in(@heard.chord(), @now.key_of(@heard))
 
   <section class="bench" aria-label="Workbench">
     <div class="scene">
@@ -30,52 +31,54 @@ pub view Workbench() {
       <button
         class="plain hovering"
         disabled={studio.performing is not none}
-        class.twice={@left.has(@shard.chord()) and @right.has(@shard.chord())}
-        aria-label="Play the hovering {studio.spelling.chord_name(@shard)}"
-        on.click={studio.play(@shard.chord())}
+        class.twice={@left.has(@shard.chord) and @right.has(@shard.chord)}
+        aria-label="Play the hovering {@shard.name()}"
+        on.click={studio.play(@shard.chord)}
       >
-        <span key={@shard.chord()}><ShardIcon role={@shard}/></span>
+        <span key={@shard.chord}><ShardIcon shard={@shard}/></span>
       </button>
     </div>
     <Label of={@left} shard={@shard}/>
     <p class="verdict" role="status">{verdict(@now, @shard, studio.spelling)}</p>
     <Label of={@right} shard={@shard}/>
     <div class="others" tabindex="-1">
-      if @now.held is some(held) { <OtherFits now={@now} shard={held}/> }
+      if @now.held is not none { <OtherFits now={@now} shard={@shard}/> }
     </div>
   </section>
 }
 
-view StandingPot(of: Key, x: F64, shard: Role) {
-  live shape = pottery.shape_of(shard.chord())
+view StandingPot(of: Key, x: F64, shard: WrittenChord) {
+  live shape = pottery.shape_of(shard.chord)
 
   <g class="standing" transform="translate({x} 0)" style.--from-x="{-x}px">
     if of == studio.shown.bench.home { <circle r="82" fill="url(#lamplight)"/> }
     <Pot of={of} shards={song.assemble(of, studio.recent)} has_names={true}/>
-    if of.has(shard.chord()) {
+    if of.has(shard.chord) {
       <path class="way" d="M{-x * 0.72} -2Q{-x * 0.56} -12 {-x * 0.4} -2"/>
-      <path class="socket" d={@shape.outline} key={shard.chord()}/>
+      <path class="socket" d={@shape.outline} key={shard.chord}/>
     }
   </g>
 }
 
 // A key's name, the shard's role in it, and its scale with the shard's notes picked out.
-view Label(of: Key, shard: Role) {
+view Label(of: Key, shard: WrittenChord) {
   live written = studio.spelling.written(of)
+  live is_visitor = not studio.shown.bench.home.has(shard.chord)
 
   <div class="label" class.home={of == studio.shown.bench.home}>
     <h2>{@written.name()}</h2>
     <p class="role">
-      if of.role_of(shard.chord()) is some(role) {
+      if of.role_of(shard.chord) is some(role) {
         <b>{numeral(role)}</b>
         " {role_name(role)}"
+        if @is_visitor { {other_name(role, shard)} }
       } else {
         "doesn’t fit"
       }
     </p>
     <ol class="scale" aria-label="Notes of {@written.name()}">
       for degree in 0..7 {
-        <li class.sounding={shard.chord().pitches().has(of.pitch(degree))}>
+        <li class.sounding={shard.chord.pitches().has(of.pitch(degree))}>
           {@written.note(degree).name()}
         </li>
       }
@@ -83,9 +86,9 @@ view Label(of: Key, shard: Role) {
   </div>
 }
 
-view OtherFits(now: Bench, shard: Role) {
+view OtherFits(now: Bench, shard: WrittenChord) {
   live others =
-    bench.all_roles(shard.chord()).filter(role => role.key != now.home and role.key != now.neighbor)
+    bench.all_roles(shard.chord).filter(role => role.key != now.home and role.key != now.neighbor)
 
   if not @others.is_empty() { <span>"It’s also"</span> }
   for role in @others key role.key {
@@ -99,15 +102,15 @@ view OtherFits(now: Bench, shard: Role) {
   }
 }
 
-fn verdict(now: Bench, shard: Role, names: Spelling) -> Text {
-  name = names.chord_name(shard)
+fn verdict(now: Bench, shard: WrittenChord, names: Spelling) -> Text {
+  name = shard.name()
   home = names.key_name(now.home)
-  if now.held is none { return "Play {name}, and watch it fit both pots." }
+  held = now.held else return "Play {name}, and watch it fit both pots."
 
-  other = if shard.key == now.home { now.neighbor } else { now.home }
-  if other.role_of(shard.chord()) is some(role) {
-    other_name = names.chord_name(role)
-    subject = if other_name == name { name } else { "{name}, also written {other_name}," }
+  other = if held.key == now.home { now.neighbor } else { now.home }
+  if other.role_of(shard.chord) is some(role) {
+    name_there = names.chord_name(role)
+    subject = if name_there == name { name } else { "{name}, also written {name_there}," }
     if now.has_crossed {
       return "{subject} fits both pots. You’ve crossed into {home}."
     }
@@ -115,8 +118,8 @@ fn verdict(now: Bench, shard: Role, names: Spelling) -> Text {
     return "{subject} fits both pots, so it opens a way to {names.key_name(other)}."
   }
 
-  missing = names.notes_outside(shard, other).map(note => note.name()).join(" or ")
+  missing = shard.notes_outside(other).map(note => note.name()).join(" or ")
   reason = "{names.key_name(other)} has no {missing}"
-  if shard.key == now.home { return "{reason}, so {name} settles you in {home}." }
+  if held.key == now.home { return "{reason}, so {name} settles you in {home}." }
   "{reason}, so {name} is only a visitor."
 }
