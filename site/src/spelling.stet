@@ -28,6 +28,10 @@ pub fn Note.name(self) -> Text { "{@letter.capital}{@accidental.sign}" }
 
 // The same letter, raised or lowered to a pitch, if that's within two semitones of its natural.
 fn Note.altered_to(self, pitch: Pitch) -> Note? {
+  claim every note: Note {
+    (result == note) == (note.letter == @letter and sound_of(note) == pitch)
+  }
+
   above_double_flat = (pitch - @letter.pitch + 14) % 12
   Note { letter: @letter, accidental: try Accidental.all.get(above_double_flat) }
 }
@@ -154,6 +158,8 @@ fn WrittenKey.spell_visitor(self, chord: Chord) -> WrittenChord {
   }
 
   candidates = [0, 1, 2, 3, 4, 5, 6].filter_map(degree => @candidate(chord, degree))
+
+  // The scale has every letter, so every spelling is among the candidates.
   prove every letter: Letter {
     any degree in 0..7 { @note(degree).letter == letter }
   }
