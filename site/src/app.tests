@@ -25,6 +25,17 @@ test "a laptop shows everything at once" {
   expect tab.bounding_box(css("main")).height <= 800.0
 }
 
+test "a visitor's five chips fit a laptop with their other names, and don't move the tray" {
+  set_time_limit(120s)
+  tab = open_tab("/")
+  tab.click("All 36")
+  tab.type("Playing in", "C♯ minor")
+  tray_box = tab.bounding_box(css(".tray"))
+  tab.click("Play G♯")
+  expect tab.count(css(".chip")) == 5 and not tab.overflows_horizontally(css(".others"))
+  expect tab.bounding_box(css(".tray")) == tray_box
+}
+
 test "nothing that she might press breaks the page" {
   set_time_limit(180s)
   open_tab("/").run_random_steps(60)

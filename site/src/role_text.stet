@@ -11,6 +11,9 @@ pub fn other_name(role: Role, shard: WrittenChord) -> Text {
 
 // A shard's role in some key, as in "ii in D♭ major, as E♭m".
 pub view RoleText(role: Role, shard: WrittenChord) {
-  <b style.color="var(--gold)">{numeral(role)}</b>
-  " in {studio.spelling.key_name(role.key)}{other_name(role, shard)}"
+  <span>
+    <b style.color="var(--gold)">{numeral(role)}</b>
+    " in {studio.spelling.key_name(role.key)}"
+  </span>
+  {other_name(role, shard)}
 }

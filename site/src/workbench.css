@@ -48,6 +48,10 @@ p, h2 { margin: 0; }
 .role { height: 2rem; color: var(--faded); line-height: 2rem; }
 .role b { color: var(--gold); font: 600 1.6rem/2rem var(--font-heading); }
 
+/* A visitor's other name may take a second line, here and in a chip. Neither gets any taller, since
+   that would move the tray while she's playing. */
+.role:has(b) { display: flex; align-items: last baseline; gap: 0.28em; line-height: 0.95; text-align: start; }
+
 .scale { display: flex; gap: 2px; width: min(100%, 11.5rem); margin: 0; padding: 0; list-style: none; }
 .scale li { flex: 1; margin: 0; border-radius: 5px; color: var(--faded); font-size: 0.8rem; }
 .scale .sounding { background: #f3c56b2e; color: var(--gold); font-weight: 700; }
@@ -70,18 +74,21 @@ p, h2 { margin: 0; }
 
 .chip {
   display: block;
-  flex: none;
+  flex: 0 1 auto;
   outline-offset: -2px;
   min-height: 28px;
   padding: 0 0.5em;
   border: 1px solid var(--line);
-  border-radius: 2em;
+  border-radius: 10px;
   background: #ffffff08;
   color: var(--cream);
   font-size: 0.82rem;
   font-weight: 400;
+  line-height: 13px;
+  white-space: normal;
 }
 
+.chip :global(span) { white-space: nowrap; }
 .chip:hover { border-color: var(--gold); }
 
 @keyframes rise { from { opacity: 0; translate: 0 70%; rotate: -25deg; scale: 0.6; } }
