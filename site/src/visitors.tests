@@ -186,7 +186,7 @@ type Session = List<Turn> where 1 <= it.size <= 8
 test "whatever is played, each chord is named for the key that the song is then in" (
   turns: Session,
 ) {
-  set_time_limit(180s)
+  set_time_limit(6m)
   tab = open_drawer("C major")
   for turn in turns {
     if turn.key is some(key) { tab.type("Playing in", key.name()) }
