@@ -11,23 +11,38 @@ fn sharps_for(letter: Int, pitch: Int) -> Int {
   (pitch - major_scale[letter] + 6).floor_mod(12) - 6
 }
 
-pub fn notes(chord: Chord, key_name: Str) -> List<Text> {
+fn note_name(letter: Int, sharps: Int) -> Text {
+  letters[letter] + (if sharps > 0 { "♯" } else { "♭" }).repeat(sharps.abs())
+}
+
+// The letter of each step of a key's scale, and its sharps.
+fn steps_of(key_name: Str) -> List<(Int, Int)> {
   tonic_letter = letters.find_where(it => key_name.starts_with(it)) else panic("no such key")
   tonic_sharps = if key_name.contains("♯") { 1 } else if key_name.contains("♭") { -1 } else { 0 }
   tonic = major_scale[tonic_letter] + tonic_sharps
-  scale = if key_name.ends_with("major") { major_scale } else { minor_scale }
+  semitones = if key_name.ends_with("major") { major_scale } else { minor_scale }
+  List.filled_by(7, step => {
+    letter = (tonic_letter + step) % 7
+    (letter, sharps_for(letter, tonic + semitones[step]))
+  })
+}
 
+pub fn scale(key_name: Str) -> List<Text> {
+  steps_of(key_name).map(((letter, sharps)) => note_name(letter, sharps))
+}
+
+pub fn notes(chord: Chord, key_name: Str) -> List<Text> {
+  steps = steps_of(key_name)
   var spellings = List<(Int, Int, Int, List<Text>)>()
   for first_step in 0..7 {
     var altered = 0, signs = 0, sharpness = 0, names = List<Text>()
     for i, pitch in chord.pitches() {
-      step = (first_step + 2 * i) % 7
-      letter = (tonic_letter + step) % 7
+      (letter, own_sharps) = steps[(first_step + 2 * i) % 7]
       sharps = sharps_for(letter, pitch)
-      altered += (sharps - sharps_for(letter, tonic + scale[step])).abs()
+      altered += (sharps - own_sharps).abs()
       signs += sharps.abs()
       sharpness += sharps
-      names.push(letters[letter] + (if sharps > 0 { "♯" } else { "♭" }).repeat(sharps.abs()))
+      names.push(note_name(letter, sharps))
     }
 
     spellings.push((altered, signs, -sharpness, names))
@@ -43,4 +58,8 @@ pub fn name(chord: Chord, key_name: Str) -> Text {
     :minor => "{root}m"
     :diminished => "{root}°"
   }
+}
+
+pub fn fits(chord: Chord, key_name: Str) -> Bool {
+  notes(chord, key_name).all(note => scale(key_name).has(note))
 }
