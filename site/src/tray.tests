@@ -29,3 +29,13 @@ test "any chord can be played, and a foreign one joins only the pots that it fit
   expect listed(tab, ".song small") == "I, visitor, visitor"
   expect tab.value("Playing in") == "C major"
 }
+
+test "the notes under the shards follow the chosen name of the key" {
+  tab = open_tab("/")
+  tab.type("Playing in", "G♭ major")
+  expect listed(tab, ".own .notes")
+    == "G♭ B♭ D♭, A♭ C♭ E♭, B♭ D♭ F, C♭ E♭ G♭, D♭ F A♭, E♭ G♭ B♭, F A♭ C♭"
+  tab.type("Playing in", "F♯ major")
+  expect listed(tab, ".own .notes")
+    == "F♯ A♯ C♯, G♯ B D♯, A♯ C♯ E♯, B D♯ F♯, C♯ E♯ G♯, D♯ F♯ A♯, E♯ G♯ B"
+}

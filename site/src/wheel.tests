@@ -31,3 +31,11 @@ test "each pot that the last chord fits shows its role there" {
     == "C major, G major, D major, A minor, E minor, B minor"
   expect listed(tab, ".wheel .numeral") == "iii, vi, ii, v, i, iv"
 }
+
+test "the pivot tags follow the chosen name of the key that they leave" {
+  (key, tags) = each(("F♯ major", "A♯m, Cm"), ("G♭ major", "B♭m, Cm"))
+  tab = open_tab("/")
+  tab.type("Playing in", key)
+  tab.click("Go to B♭ major")
+  expect listed(tab, ".wheel .pivot") == tags
+}
