@@ -26,11 +26,33 @@ pub fn Bench.ways_through(self) -> List<Role> {
   @neighbor.roles().filter(role => not @home.has(role.chord()))
 }
 
-pub fn all_roles(chord: Chord) -> List<Role> { all_keys.filter_map(key => key.role_of(chord)) }
+pub fn all_roles(chord: Chord) -> List<Role> {
+  claim every role in result { role.chord() == chord }
+  claim every key: Key {
+    if key.role_of(chord) is some(role) { result.has(role) }
+  }
+
+  prove every key: Key { all_keys.has(key) } by { harmony.key_is_listed(key) }
+  all_keys.filter_map(key => key.role_of(chord))
+}
 
 // The chord's role in the best key to show beside home. A relative key comes last, since it has no
 // new chords to offer, and the present neighbor stays if it can, so that the bench is calm.
 fn Bench.role_elsewhere(self, chord: Chord, next_key: Key?) -> Role {
+  claim result.chord() == chord and result.key != @home
+  claim never panics
+
+  // A chord fits a major key and its relative, and they can't both be home.
+  spec fifths_above_tonic = match chord.quality {
+    :major => 0
+    :minor => 3
+    :diminished => 5
+  }
+
+  spec hour = (chord.root * 7 + 12 - fifths_above_tonic) % 12
+  spec other = Key { hour, mode: if @home.mode == :major { :minor } else { :major } }
+  prove has_all_notes(other, chord)
+  prove other.role_of(chord) is some(role) and all_roles(chord).has(role)
   all_roles(chord)
       .filter(role => role.key != @home)
       .min_by(
@@ -62,6 +84,8 @@ pub fn Bench.cross(self, to: Key, held: Role) -> Bench {
 
 // `next_key` is where a route would go from here.
 pub fn Bench.after(self, chord: Chord, next_key: Key? = none) -> Bench {
+  claim result.held?.chord() == chord
+
   // The key changes only after a chord that both keys have, and on one that only the new key has.
   claim if result.home != @home {
     @held is some(pivot)

@@ -24,6 +24,11 @@ pub table Quality | third: Pitch | fifth: Pitch {
 pub data Chord { root: Pitch, quality: Quality }
 
 pub fn Chord.pitches(self) -> [Pitch; 3] {
+  // Every claim about a chord's notes rests on this. A triad is two thirds stacked on its root.
+  claim result[0] == @root
+  claim (result[1] - result[0] + 12) % 12 == if @quality == :major { 4 } else { 3 }
+  claim (result[2] - result[1] + 12) % 12 == if @quality == :minor { 4 } else { 3 }
+
   [@root, (@root + @quality.third) % 12, (@root + @quality.fifth) % 12]
 }
 
@@ -32,6 +37,9 @@ pub Key is Json
 
 pub const all_keys: List<Key> =
   List.filled_by(24, i => Key { hour: i % 12, mode: if i < 12 { :major } else { :minor } })
+
+// No key is without a pot.
+pub proof fn key_is_listed(key: Key) { claim all_keys.has(key) }
 
 pub fn Key.tonic(self) -> Pitch {
   (@hour * 7 + if @mode == :major { 0 } else { 9 }) % 12

@@ -41,6 +41,9 @@ pub fn Song.destination(self) -> Key? {
 }
 
 pub fn Song.play(edit self, chord: Chord) {
+  // The song gains this chord, and keeps all those before it.
+  claim @bars.last() is some(bar) and bar.role.chord() == chord and @bars == old @bars + [bar]
+
   if @cue() is some(step) and step.role.chord() == chord { @follow(step) } else { @wander(chord) }
   @bars.push(Bar { role: @bench.held else panic("a chord was just played"), bench: @bench })
 }
@@ -107,6 +110,12 @@ pub fn Song.compare_with(edit self, neighbor: Key) {
 }
 
 pub fn Song.recent_chords(self) -> List<Chord> {
+  // They're the last eight, or all that there are, in the order that they were played.
+  claim result.size == min(@bars.size, 8)
+  claim every back in 1..=result.size {
+    result[result.size - back] == @bars[@bars.size - back].role.chord()
+  }
+
   @bars[max(0, @bars.size - recent_count)..].map(bar => bar.role.chord())
 }
 
@@ -120,6 +129,11 @@ pub fn assemble(key: Key, recent: [Chord]) -> List<Role> {
   // No recent chord is left off a pot that it belongs to.
   claim every chord in recent {
     if key.role_of(chord) is some(role) { result.has(role) }
+  }
+
+  // No shard is there twice, so a pot with seven is whole.
+  claim every later in 0..result.size {
+    every earlier in 0..later { result[earlier] != result[later] }
   }
 
   var shards = List<Role>()
