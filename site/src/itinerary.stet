@@ -48,8 +48,7 @@ view Suggestions() {
 
 view Steps(trip: Trip) {
   live steps = trip.steps()
-  live changes =
-    @steps.count(step => step.next_role is not none).with_noun("key change", "key changes")
+  live changes = route.count_pivots(@steps).with_noun("key change", "key changes")
   live to = studio.spelling.key_name(trip.to)
   live has_arrived = trip.done >= @steps.size
 

@@ -58,6 +58,12 @@ spec fn leads(pivots: [Pivot], from: Key, to: Key) -> Bool {
 pub fn shortest(from: Key, to: Key) -> List<Pivot> {
   claim leads(result, from, to)
   claim result.size == fewest_changes(from, to)
+  claim every i, pivot in result {
+    pivot.from.chord() == pivot.to.chord()
+      and pivot.to.key == (result.get(i + 1)?.from.key else to)
+      and fewest_changes(pivot.from.key, to) == result.size - i
+  }
+
   decreases fewest_changes(from, to)
 
   if from == to { return [] }
@@ -91,11 +97,59 @@ pub proof fn nothing_is_shorter(other: [Pivot], from: Key, to: Key) {
 // One chord to play. `next_role` is the same chord in the next key, if this step changes key.
 pub data Step { role: Role, next_role: Role? = none }
 
+// The key that the song is in once this step has been played.
+pub spec fn Step.key_after(self) -> Key { (@next_role else @role).key }
+
+spec fn Step.changes_key(self) -> Bool { @key_after() != @role.key }
+
+pub fn count_pivots(way: [Step]) -> Int { way.count(step => step.next_role is not none) }
+
+// Each step is played in the key that the one before it reached, and all the notes of its chord
+// belong both to that key and to the one that it leaves the song in.
+pub spec fn walks(way: [Step], from: Key, to: Key) -> Bool {
+  (way.first()?.role.key else to) == from and every i in 0..way.size {
+    way[i].key_after() == (way.get(i + 1)?.role.key else to)
+      and has_all_notes(way[i].role.key, way[i].role.chord())
+      and has_all_notes(way[i].key_after(), way[i].role.chord())
+  }
+}
+
 // The pivots, and then a cadence, without which the ear wouldn't know that it had arrived.
 // That's V I in a major key, and VII i in a minor one.
 pub fn steps(from: Key, to: Key) -> List<Step> {
+  spec changes = fewest_changes(from, to)
+  claim walks(result, from, to)
+  claim count_pivots(result) == changes and result.size == changes + 2
+
+  // Each step but the last two is one change nearer, so what's left is a shortest route too.
+  claim every i in 0..result.size {
+    fewest_changes(result[i].role.key, to) == max(0, changes - i)
+      and (result[i].next_role is not none) == (i < changes)
+  }
+
+  // They're the pivots that the wheel draws.
+  claim every i, pivot in shortest(from, to) {
+    result[i].role == pivot.from and result[i].next_role == pivot.to
+  }
+
+  // The cadence is the major chord a fifth above the tonic, or a tone below it, and then the tonic.
+  spec lead_in = (to.tonic() + if to.mode == :major { 7 } else { 10 }) % 12
+  claim result[changes].role.chord() == Chord { root: lead_in, quality: :major }
+  claim result[changes + 1].role.chord().root == to.tonic()
+
   var chords = shortest(from, to).map(pivot => Step { role: pivot.from, next_role: pivot.to })
   chords.push(Step { role: to.role(if to.mode == :major { 4 } else { 6 }) })
   chords.push(Step { role: to.role(0) })
   chords
+}
+
+// No chords that she could play get there in fewer key changes than the route says that it takes.
+pub proof fn no_walk_is_shorter(other: [Step], from: Key, to: Key) {
+  require walks(other, from, to)
+  claim count_pivots(steps(from, to)) <= other.count(step => step.changes_key())
+
+  if other.first() is some(first) {
+    keys_that_share_are_near(from, first.key_after(), first.role.chord())
+    no_walk_is_shorter(other[1..], first.key_after(), to)
+  }
 }
