@@ -17,11 +17,20 @@ pub fn Bench.new(home: Key) -> Bench { Bench { home, neighbor: home.turned(1) } 
 
 // The way to the neighbor is open while the held chord fits both keys.
 pub fn Bench.is_open(self) -> Bool {
+  claim result
+    == (@held is some(held)
+      and has_all_notes(@home, held.chord())
+      and has_all_notes(@neighbor, held.chord()))
+
   @held is some(held) and @home.has(held.chord()) and @neighbor.has(held.chord())
 }
 
 // The chords that would take the song through an open way.
 pub fn Bench.ways_through(self) -> List<Role> {
+  claim every role in result {
+    role.key == @neighbor and @after(role.chord()).home == @neighbor
+  }
+
   if not @is_open() { return [] }
   @neighbor.roles().filter(role => not @home.has(role.chord()))
 }
@@ -93,6 +102,17 @@ pub fn Bench.after(self, chord: Chord, next_key: Key? = none) -> Bench {
       and has_all_notes(result.home, pivot.chord())
       and has_all_notes(result.home, chord)
       and not has_all_notes(@home, chord)
+  }
+
+  // Such a chord does take the song through an open way.
+  claim if @is_open() and has_all_notes(@neighbor, chord) and not has_all_notes(@home, chord) {
+    result.home == @neighbor
+  }
+
+  // A chord of the key hovers between two pots that it fits.
+  claim result.neighbor != result.home
+  claim if has_all_notes(@home, chord) {
+    has_all_notes(result.neighbor, chord) and result.is_open()
   }
 
   held = @hear(chord)

@@ -1,4 +1,6 @@
 import test_tabs { open_tab, role }
+import ./bench { Bench }
+import ./harmony { all_keys }
 import ./helpers { QuietSpeaker, listed }
 import ./synth { Speaker }
 
@@ -33,6 +35,14 @@ test "the farthest neighbor's last shard has a key too" {
   tab.click("ii in D major")
   tab.press("=")
   expect listed(tab, ".song b") == "Em, C♯°"
+}
+
+test "no bench has more ways through than there are keys for them" {
+  for held in all_keys.flat_map(key => key.roles()) {
+    for neighbor in all_keys {
+      expect Bench { home: held.key, neighbor, held }.ways_through().size <= crossing_keys.size
+    }
+  }
 }
 
 test "nothing is played behind the help" {

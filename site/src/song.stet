@@ -13,6 +13,20 @@ pub Trip is Json
 
 pub fn Trip.steps(self) -> List<Step> { route.steps(@from, @to) }
 
+// Whether the steps that have been played lead to this key.
+fn Trip.has_reached(self, key: Key) -> Bool {
+  // What's left then leads from there to the end through shared chords, in the fewest changes.
+  claim if result {
+    rest = @steps()[@done..]
+    route.walks(rest, key, @to) and route.count_pivots(rest) == route.fewest_changes(key, @to)
+  }
+
+  claim if @done == 0 { result == (key == @from) }
+
+  way = @steps()
+  @done <= way.size and (way.get(@done)?.role.key else @to) == key
+}
+
 // A chord that was played, and the bench as it left it, so that playback can show it again.
 pub data Bar { role: Role, bench: Bench }
 pub Bar is Json
@@ -40,15 +54,64 @@ pub fn Song.destination(self) -> Key? {
   if @cue() is none { none } else { @trip?.to }
 }
 
+// The route has got as far as the key that the song is in, and any chord in hand is the last one
+// that was played. Everything that changes a song keeps this true.
+pub fn Song.is_on_course(self) -> Bool {
+  if @bench.held is some(held) and @bars.last()?.role.chord() != held.chord() { return false }
+  trip = @trip else return true
+  trip.has_reached(@bench.home)
+}
+
+claim Song {}.is_on_course()
+
 pub fn Song.play(edit self, chord: Chord) {
+  spec before = old self
+  claim if before.is_on_course() { @is_on_course() }
+  claim @spelling == before.spelling
+  claim never panics except ["deep recursion"]
+
   // The song gains this chord, and keeps all those before it.
   claim @bars.last() is some(bar) and bar.role.chord() == chord and @bars == old @bars + [bar]
+
+  // The lit shard moves her on by one step. Any other is heard by ear, and keeps her destination.
+  // It keeps her place too, unless it changes the key, and then the route starts from there.
+  claim if before.is_on_course() and before.cue() is some(step) and before.trip is some(trip) {
+    if chord == step.role.chord() {
+      @bench.home == step.key_after() and @trip == Trip { ..trip, done: trip.done + 1 }
+    } else if @bench.home == before.bench.home {
+      @trip == trip
+    } else {
+      @trip?.from == @bench.home and @destination() == trip.to
+    }
+  }
+
+  claim if before.cue() is none { @trip is none }
+  claim if not before.is_cue(chord) { @bench.home == before.bench.after(chord).home }
+
+  // She never lands in a key that she hasn't been led into, by this chord or the one before it.
+  claim if before.is_on_course() and @bench.home != before.bench.home {
+    has_all_notes(@bench.home, chord) and any bar in @bars[max(0, @bars.size - 2)..] {
+      has_all_notes(before.bench.home, bar.role.chord())
+        and has_all_notes(@bench.home, bar.role.chord())
+    }
+  }
 
   if @cue() is some(step) and step.role.chord() == chord { @follow(step) } else { @wander(chord) }
   @bars.push(Bar { role: @bench.held else panic("a chord was just played"), bench: @bench })
 }
 
 fn Song.follow(edit self, step: Step) {
+  proved require @cue() == step
+  spec before = old self
+  claim @bars == before.bars and @spelling == before.spelling and @bench.held == step.role
+  claim if before.trip is some(trip) and trip.has_reached(before.bench.home) {
+    @bench.home == step.key_after()
+      and @trip == Trip { ..trip, done: trip.done + 1 }
+      and @trip?.has_reached(@bench.home) == true
+      and has_all_notes(before.bench.home, step.role.chord())
+      and has_all_notes(@bench.home, step.role.chord())
+  }
+
   @bench.held = step.role
   if step.next_role is some(next) { @bench = @bench.cross(next.key, step.role) }
   if edit @trip is some(trip) { trip.done += 1 }
@@ -56,6 +119,20 @@ fn Song.follow(edit self, step: Step) {
 
 // Plays a chord that isn't on the route. If that changes the key, the route starts over from there.
 fn Song.wander(edit self, chord: Chord) {
+  spec before = old self
+  claim @bars == before.bars and @spelling == before.spelling
+  claim @bench == before.bench.after(chord, next_key: before.cue()?.next_role?.key)
+  claim if before.cue() is none {
+    @trip is none
+  } else if @bench.home == before.bench.home {
+    @trip == before.trip
+  } else {
+    @trip is some(trip)
+      and trip.from == @bench.home
+      and trip.has_reached(@bench.home)
+      and @destination() == before.destination()
+  }
+
   old_home = @bench.home
   @bench = @bench.after(chord, next_key: @cue()?.next_role?.key)
   to = @destination() else {
@@ -70,8 +147,19 @@ fn Song.wander(edit self, chord: Chord) {
   if @bench.home == to and @is_cue(chord) { @trip = Trip { from: to, to, done: 1 } }
 }
 
+// A change that plays nothing leaves the chords and the spelling alone, and stays on course.
+spec fn Song.keeps_to(self, before: Song) -> Bool {
+  @bars == before.bars
+    and @spelling == before.spelling
+    and if before.is_on_course() { @is_on_course() }
+}
+
 // Heading for the key that the song is already in just ends the trip.
 pub fn Song.head_for(edit self, to: Key) {
+  claim @keeps_to(old self) and @bench.home == old @bench.home
+  claim @destination()
+    == if to != @bench.home or old @destination() == to { some(to) } else { none }
+
   if @destination() == to { return }
   from = @bench.home
   first = route.shortest(from, to).first() else {
@@ -84,6 +172,8 @@ pub fn Song.head_for(edit self, to: Key) {
 }
 
 pub fn Song.end_trip(edit self) {
+  claim @keeps_to(old self) and @bench.home == old @bench.home and @trip is none
+
   @trip = none
 
   // With no chord in hand, the neighbor was only there as the route's first stop.
@@ -92,6 +182,9 @@ pub fn Song.end_trip(edit self) {
 
 // Changes key with no chord in between, and keeps the destination.
 pub fn Song.jump_to(edit self, home: Key) {
+  claim @keeps_to(old self) and @bench.home == home
+  claim if old @destination() != home { @destination() == old @destination() }
+
   if home == @bench.home { return }
   to = @destination() else home
   @bench = Bench(home)
@@ -101,6 +194,8 @@ pub fn Song.jump_to(edit self, home: Key) {
 
 // Puts another key that the held chord fits on the bench.
 pub fn Song.compare_with(edit self, neighbor: Key) {
+  claim @keeps_to(old self) and @bench.home == old @bench.home and @trip == old @trip
+
   chord = @bench.held?.chord() else return
   there = neighbor.role_of(chord) else return
   home = @bench.home

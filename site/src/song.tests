@@ -68,6 +68,25 @@ test "a finished trip goes at the next chord" {
   expect still_to_play(song_of("Am D G G", heading_for: "G major")) == "no trip"
 }
 
+test "between any two keys, playing the lit shards arrives in the fewest changes, on the tonic" {
+  for from in all_keys {
+    for to in all_keys.filter(key => key != from) {
+      var song = Song {}, changes = 0
+      song.jump_to(from)
+      song.head_for(to)
+      while song.cue() is some(step) {
+        home = song.bench.home
+        song.play(step.role.chord())
+        if song.bench.home != home { changes += 1 }
+        expect song.bars.size <= 5
+      }
+
+      expect song.bench.home == to and song.bench.held == to.role(0)
+      expect changes == route.fewest_changes(from, to) and song.bars.size == changes + 2
+    }
+  }
+}
+
 type Move = play(Chord) | follow | head_for(Key) | jump_to(Key) | compare_with(Key)
 
 test "whatever is done, the rest of the route starts at home and is a shortest one" (
