@@ -62,7 +62,21 @@ pub fn Song.is_on_course(self) -> Bool {
   trip.has_reached(@bench.home)
 }
 
+pub type SongOnCourse = Song where it.is_on_course()
+
 claim Song {}.is_on_course()
+
+// A saved song may have been edited by hand, or have followed another version's routes.
+pub fn Song.resumed(self) -> SongOnCourse {
+  claim if @is_on_course() { result == self }
+  claim result.bars == @bars and result.spelling == @spelling and result.bench.home == @bench.home
+  claim never panics except ["deep recursion"]
+
+  if @is_on_course() { return self }
+  var mended = Song { ..self, bench: Bench(@bench.home), trip: none }
+  if @destination() is some(to) { mended.head_for(to) }
+  mended
+}
 
 pub fn Song.play(edit self, chord: Chord) {
   spec before = old self
@@ -202,6 +216,13 @@ pub fn Song.compare_with(edit self, neighbor: Key) {
   if neighbor != home {
     @bench = Bench { home, neighbor, held: home.role_of(chord) else there }
   }
+}
+
+pub fn Song.clear(edit self) {
+  claim @bars.is_empty() and @is_on_course()
+  claim @bench.home == old @bench.home and @spelling == old @spelling
+
+  self = Song { bench: Bench(@bench.home), spelling: @spelling }
 }
 
 pub fn Song.recent_chords(self) -> List<Chord> {

@@ -3,7 +3,7 @@ import storage
 import extra/undo
 import ./bench { Bench }
 import ./harmony { Chord, Key }
-import ./song { Song }
+import ./song { Song, SongOnCourse }
 import ./spelling { WrittenKey }
 import ./synth { Instrument, Speaker }
 import ./voicing
@@ -19,10 +19,10 @@ live saved_song = storage.slot("song", Song {}, on.outside_change: follow_other_
 live saved_instrument = storage.slot("instrument", Instrument.piano)
 
 // This is a copy of what's saved, so that the page still works where nothing can be saved.
-pub var current: Song = @saved_song.value
+pub var current: SongOnCourse = @saved_song.value.resumed()
 pub var instrument: Instrument = @saved_instrument.value
 var performance: Performance? = none
-var history = undo.History<Song>.new(max_steps: 200)
+var history = undo.History<SongOnCourse>.new(max_steps: 200)
 
 pub live spelling = @current.spelling
 pub live performing = @performance?.piece
@@ -48,7 +48,7 @@ pub fn take_back() {
 
 fn follow_other_tab() {
   stop()
-  @current = @saved_song.value
+  @current = @saved_song.value.resumed()
   @history.clear()
 }
 
@@ -86,9 +86,7 @@ pub fn choose_home(home: WrittenKey) {
   })
 }
 
-pub fn clear() {
-  change(it => it = Song { bench: Bench(it.bench.home), spelling: it.spelling })
-}
+pub fn clear() { change(it => it.clear()) }
 
 pub fn start_or_stop(piece: Piece) {
   if @performing == piece { stop() } else { perform(piece) }

@@ -1,5 +1,7 @@
+import json
 import test_tabs { css, open_blank_tab, open_tab }
 import ./helpers { QuietSpeaker, listed }
+import ./song { Trip }
 
 with test_tabs, Speaker = QuietSpeaker {}
 
@@ -38,4 +40,26 @@ test "a chord that was undone stays undone after a reload" {
   tab.click("Undo")
   tab.reload()
   expect listed(tab, ".song b") == "C"
+}
+
+test "a saved route that doesn't pass through the song's key starts again, and no chord is lost" {
+  e_major = Key { hour: 4, mode: :major }
+  var saved = Song {}
+  saved.play(Chord { root: 5, quality: :major })
+  saved.trip = Trip { from: Key { hour: 3, mode: :major }, to: e_major, done: each(0, 1) }
+
+  is_from_another_tab = each(false, true)
+  tab = if is_from_another_tab { open_tab("/") } else { open_blank_tab() }
+  tab.store(:local, "song", json.encode(saved))
+  if not is_from_another_tab { tab.visit("/") }
+  expect listed(tab, ".route hgroup p") == "2 key changes from C major, the fewest possible"
+  expect listed(tab, ".tray .cue .shard-name") == "Em" and listed(tab, ".song b") == "F"
+}
+
+test "a saved route can't say that she has arrived in a key that she isn't in" {
+  trip = Trip { from: Song {}.bench.home, to: Key { hour: 4, mode: :major }, done: each(4, 99) }
+  tab = open_blank_tab()
+  tab.store(:local, "song", json.encode(Song { trip }))
+  tab.visit("/")
+  expect listed(tab, ".route h2") == "Stuck in C major?"
 }
