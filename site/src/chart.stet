@@ -1,5 +1,5 @@
 // The song as a chord chart, with a passage for each key that it passes through.
-import ./harmony { Key, Role }
+import ./harmony { Key, Role, has_all_notes }
 import ./song { Bar }
 import ./spelling { Spelling, numeral }
 
@@ -12,16 +12,57 @@ pub data Passage { key: Key, entries: List<Entry> }
 fn key_of(bar: Bar) -> Key { bar.bench.key_of(bar.role) }
 
 fn next_role(bar: Bar, next_bar: Bar?) -> Role? {
+  if not key_of(bar).has(bar.role.chord()) { return none }
   next_key = if bar.bench.home != key_of(bar) { bar.bench.home } else { key_of(try next_bar) }
   if next_key == key_of(bar) { none } else { next_key.role_of(bar.role.chord()) }
 }
 
+spec fn entries_of(chart: [Passage]) -> [Entry] { chart.flat_map(passage => passage.entries) }
+
 pub fn passages(bars: [Bar]) -> List<Passage> {
+  // Each chord is written once, in order.
+  claim entries_of(result).size == bars.size
+  claim every i, entry in entries_of(result) { entry.position == i }
+
+  // It's under the key that it was heard in, or for a visitor, the one that the song was in.
+  claim every passage in result {
+    every entry in passage.entries {
+      bars.get(entry.position) is some(bar)
+        and entry.role == bar.role
+        and passage.key
+          == if has_all_notes(bar.bench.home, bar.role.chord()) {
+            bar.role.key
+          } else {
+            bar.bench.home
+          }
+    }
+  }
+
+  // No chord is shown as a pivot unless it fits both keys.
+  claim every passage in result {
+    every entry in passage.entries {
+      if entry.next_role is some(next) {
+        next.chord() == entry.role.chord()
+          and next.key != passage.key
+          and has_all_notes(passage.key, next.chord())
+      }
+    }
+  }
+
   var found = List<Passage>()
   for position, bar in bars {
+    invariant entries_of(found).size == position
+    invariant every i, it in entries_of(found) { it.position == i }
+
+    spec written = entries_of(found)
     if found.last()?.key != key_of(bar) { found.push(Passage { key: key_of(bar), entries: [] }) }
     entry = Entry { position, role: bar.role, next_role: next_role(bar, bars.get(position + 1)) }
+    spec earlier = found[..found.size - 1]
+    prove written == entries_of(earlier) + found[found.size - 1].entries
     found[found.size - 1].entries.push(entry)
+    prove found[..found.size - 1] == earlier
+    prove entries_of(found) == entries_of(earlier) + found[found.size - 1].entries
+    prove entries_of(found) == written + [entry]
   }
 
   found

@@ -20,6 +20,16 @@ test "the chart marks each pivot, whether it was found by ear or by a route" {
     """
 }
 
+test "a visitor isn't marked as a pivot, even if she then picks a key that it fits" {
+  tab = open_tab("/")
+  tab.click("All 36")
+  play(tab, "Am D E")
+  tab.type("Playing in", "A major")
+  play(tab, "A")
+  expect listed(tab, ".song small") == "vi = ii, V, visitor, I"
+  expect listed(tab, ".song .turning b") == "Am"
+}
+
 test "undoing a pivot goes back to the old key and the old place on the route" {
   tab = open_tab("/")
   expect tab.is_disabled("Undo") and tab.is_disabled("Copy") and tab.is_disabled("Clear")

@@ -84,8 +84,9 @@ pub fn Song.play(edit self, chord: Chord) {
   claim @spelling == before.spelling
   claim never panics except ["deep recursion"]
 
-  // The song gains this chord, and keeps all those before it.
+  // The song gains this chord, with the bench as it left it, and keeps all those before it.
   claim @bars.last() is some(bar) and bar.role.chord() == chord and @bars == old @bars + [bar]
+  claim @bars.last()?.bench == @bench and @bars.last()?.role == @bench.held
 
   // The lit shard moves her on by one step. Any other is heard by ear, and keeps her destination.
   // It keeps her place too, unless it changes the key, and then the route starts from there.
