@@ -52,15 +52,7 @@ fn Bench.role_elsewhere(self, chord: Chord, next_key: Key?) -> Role {
   claim never panics
 
   // A chord fits a major key and its relative, and they can't both be home.
-  spec fifths_above_tonic = match chord.quality {
-    :major => 0
-    :minor => 3
-    :diminished => 5
-  }
-
-  spec hour = (chord.root * 7 + 12 - fifths_above_tonic) % 12
-  spec other = Key { hour, mode: if @home.mode == :major { :minor } else { :major } }
-  prove has_all_notes(other, chord)
+  spec other = harmony.key_with(chord, if @home.mode == :major { :minor } else { :major })
   prove other.role_of(chord) is some(role) and all_roles(chord).has(role)
   all_roles(chord)
       .filter(role => role.key != @home)

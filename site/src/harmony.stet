@@ -67,9 +67,28 @@ pub fn Key.pitch(self, degree: Degree) -> Pitch {
 // They're seven fifths in a row, which at hour 0 are F C G D A E B.
 pub spec fn is_note_of(key: Key, pitch: Pitch) -> Bool { (pitch * 7 + 13 - key.hour) % 12 < 7 }
 
+pub fn Key.has_note(self, pitch: Pitch) -> Bool {
+  claim result == is_note_of(self, pitch)
+
+  [0, 1, 2, 3, 4, 5, 6].any(degree => @pitch(degree) == pitch)
+}
+
 pub spec fn has_all_notes(key: Key, chord: Chord) -> Bool {
   notes = chord.pitches()
   is_note_of(key, notes[0]) and is_note_of(key, notes[1]) and is_note_of(key, notes[2])
+}
+
+// A key of either mode that a chord fits.
+pub spec fn key_with(chord: Chord, mode: Mode) -> Key {
+  claim has_all_notes(result, chord) and result.mode == mode
+
+  fifths_above_tonic = match chord.quality {
+    :major => 0
+    :minor => 3
+    :diminished => 5
+  }
+
+  Key { hour: (chord.root * 7 + 12 - fifths_above_tonic) % 12, mode }
 }
 
 // The part that a chord plays in a key, such as the chord on the fifth step of C major.

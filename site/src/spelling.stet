@@ -1,7 +1,7 @@
 // How keys, notes and chords are written. A note or a chord has no name of its own here: the only
 // way to get one is to say which key it appears in.
 import json { Json }
-import ./harmony { Chord, Degree, Hour, Key, Mode, Pitch, Quality, Role, has_all_notes }
+import ./harmony { Chord, Degree, Hour, Key, Mode, Pitch, Quality, Role, has_all_notes, is_note_of }
 
 // `sharp_order` is the letter's place in a key signature's sharps. Flats come in the reverse order.
 pub table Letter | capital: Str | pitch: Int | sharp_order: Int {
@@ -99,10 +99,14 @@ pub fn WrittenChord.note_names(self) -> Text { @notes.map(note => note.name()).j
 
 // The notes whose sounds a key lacks.
 pub fn WrittenChord.notes_outside(self, key: Key) -> List<Note> {
+  claim result == @notes.filter(note => not is_note_of(key, sound_of(note)))
+
   pitches = @chord.pitches()
   var outside = List<Note>()
   for i, note in @notes {
-    if not key.roles().any(step => key.pitch(step.degree) == pitches[i]) { outside.push(note) }
+    invariant outside == @notes[..i].filter(it => not is_note_of(key, sound_of(it)))
+
+    if not key.has_note(pitches[i]) { outside.push(note) }
   }
 
   outside
@@ -149,8 +153,20 @@ fn WrittenKey.candidate(self, chord: Chord, degree: Degree) -> Candidate? {
   Candidate { written: WrittenChord { chord, notes }, rank: (alteration, signs, -sharpness) }
 }
 
+// Every chord fits some key, and could be written as that key writes it.
+proof fn can_be_spelled(chord: Chord) {
+  claim any notes: [Note; 3] { spells(notes, chord) }
+
+  if harmony.key_with(chord, :major).role_of(chord) is some(role) {
+    prove spells(Spelling {}.notes(role), chord)
+  }
+}
+
 fn WrittenKey.spell_visitor(self, chord: Chord) -> WrittenChord {
   claim result.chord == chord
+
+  // Two signs on a note are always enough.
+  claim never panics
   claim every rival: [Note; 3] {
     if spells(rival, chord) {
       rank_under(@signature, result.notes) <= rank_under(@signature, rival)
@@ -175,6 +191,7 @@ fn WrittenKey.spell_visitor(self, chord: Chord) -> WrittenChord {
     }
   }
 
+  proof can_be_spelled(chord)
   candidates.min_by(it => it.rank)?.written else panic("every chord can be spelled")
 }
 
@@ -204,6 +221,16 @@ pub fn Spelling.written(self, key: Key) -> WrittenKey {
 pub fn Spelling.adopt(edit self, chosen: WrittenKey) {
   claim @written(chosen.key()) == chosen
 
+  // Its relative takes the same signature, and no other key is renamed.
+  claim every key: Key {
+    @written(key).signature
+      == if key.hour == chosen.key().hour {
+        chosen.signature
+      } else {
+        (old self).written(key).signature
+      }
+  }
+
   match chosen.key().hour {
     5 => @has_c_flat = chosen.signature < 0
     6 => @has_g_flat = chosen.signature < 0
@@ -226,6 +253,8 @@ fn Spelling.notes(self, role: Role) -> [Note; 3] {
 
 // A chord as it's written in the key where it has this role.
 pub fn Spelling.chord_as(self, role: Role) -> WrittenChord {
+  claim result.chord == role.chord() and result.notes == @notes(role)
+
   WrittenChord { chord: role.chord(), notes: @notes(role) }
 }
 
