@@ -31,6 +31,11 @@ pub fn scale(key_name: Str) -> List<Text> {
   steps_of(key_name).map(((letter, sharps)) => note_name(letter, sharps))
 }
 
+pub fn pitch_of(key_name: Str, step: Int) -> Int {
+  (letter, sharps) = steps_of(key_name)[step]
+  (major_scale[letter] + sharps).floor_mod(12)
+}
+
 pub fn notes(chord: Chord, key_name: Str) -> List<Text> {
   steps = steps_of(key_name)
   var spellings = List<(Int, Int, Int, List<Text>)>()
@@ -62,4 +67,21 @@ pub fn name(chord: Chord, key_name: Str) -> Text {
 
 pub fn fits(chord: Chord, key_name: Str) -> Bool {
   notes(chord, key_name).all(note => scale(key_name).has(note))
+}
+
+fn word_for(chord: Chord, key_name: Str, words: Str) -> Text {
+  require fits(chord, key_name)
+
+  step = scale(key_name).find(notes(chord, key_name)[0]) else panic("its root is in the scale")
+  words.split(',').list()[step]
+}
+
+pub fn numeral(chord: Chord, key_name: Str) -> Text {
+  is_major = key_name.ends_with("major")
+  word_for(chord, key_name, if is_major { "I,ii,iii,IV,V,vi,vii°" } else { "i,ii°,III,iv,v,VI,VII" })
+}
+
+pub fn role_name(chord: Chord, key_name: Str) -> Text {
+  seventh = if key_name.ends_with("major") { "leading tone" } else { "subtonic" }
+  word_for(chord, key_name, "tonic,supertonic,mediant,subdominant,dominant,submediant,{seventh}")
 }

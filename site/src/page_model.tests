@@ -1,0 +1,247 @@
+// Reads back every part of the page, and compares it with what a song should look like.
+// The song, its route and its passages come from the proved rules. Every name, and which chord fits
+// which pot, comes from spelling_model.tests, so a view that asks for the wrong key is caught.
+import test_tabs { BrowserTab, css }
+import ./chart
+import ./harmony { Chord, Key, all_keys }
+import ./helpers { all_chords, chord_drawn, chords_drawn_on, listed, shards_on }
+import ./song { Song }
+import ./spelling { WrittenKey }
+import ./spelling_model { fits, name, notes, numeral, role_name, scale }
+
+pub fn name_of(key: WrittenKey) -> Text {
+  tonics = match key.mode {
+    :major => "C♭ G♭ D♭ A♭ E♭ B♭ F C G D A E B F♯ C♯"
+    :minor => "A♭ E♭ B♭ F C G D A E B F♯ C♯ G♯ D♯ A♯"
+  }
+
+  "{tonics.words().list()[key.signature + 7]} {key.mode.name}"
+}
+
+// The signature that she last chose at each hour of the wheel.
+pub data Names { signatures: List<Int> = [0, 1, 2, 3, 4, 5, 6, -5, -4, -3, -2, -1] }
+
+pub fn Names.choose(edit self, key: WrittenKey) {
+  @signatures[key.signature.floor_mod(12)] = key.signature
+}
+
+pub fn Names.of(self, key: Key) -> Text {
+  name_of(WrittenKey { signature: @signatures[key.hour], mode: key.mode })
+}
+
+fn other_name(chord: Chord, key: Str, painted: Str) -> Text {
+  if name(chord, key) == painted { "" } else { ", as {name(chord, key)}" }
+}
+
+fn role_line(chord: Chord, key: Str, painted: Str) -> Text {
+  "{numeral(chord, key)} in {key}{other_name(chord, key, painted)}"
+}
+
+fn chords_on_pot(song: Song, key: Str) -> List<Chord> {
+  var chords = List<Chord>()
+  for i, bar in song.bars {
+    chord = bar.role.chord()
+    if song.bars.size - i <= 8 and fits(chord, key) and not chords.has(chord) { chords.push(chord) }
+  }
+
+  chords
+}
+
+// The loose shard, and the key that it's written in. A route's pivot keeps the one that it left.
+fn hovering(song: Song, names: Names) -> (Chord, Text) {
+  role = song.bench.held else song.cue()?.role else song.bench.home.role(0)
+  home = names.of(song.bench.home)
+  (role.chord(), if fits(role.chord(), home) { names.of(role.key) } else { home })
+}
+
+fn expect_wheel(tab: BrowserTab, song: Song, names: Names) {
+  keys = all_keys.map(key => names.of(key))
+  expect tab.texts(css(".wheel .name")) == keys
+  expect listed(tab, ".wheel .home .name") == names.of(song.bench.home)
+
+  var placed = 0
+  for key in keys {
+    chords = chords_on_pot(song, key)
+    if chords.is_empty() { continue }
+    expect shards_on(tab, key) == chords.map(chord => name(chord, key)).join(" ")
+    placed += chords.size
+  }
+
+  expect tab.count(css(".wheel .placed")) == placed
+
+  (chord, written_in) = hovering(song, names)
+  fitting = keys.filter(key => song.bench.held is not none and fits(chord, key))
+  expect tab.texts(css(".wheel .key:has(.numeral) .name")) == fitting
+  expect tab.texts(css(".wheel .numeral")) == fitting.map(key => numeral(chord, key))
+  expect tab.count(css(".thread")) == fitting.size
+  expect listed(tab, ".wheel .shard-name") == if fitting.is_empty() { "" } else { name(chord, written_in) }
+}
+
+fn expect_bench(tab: BrowserTab, song: Song, names: Names) {
+  (chord, written_in) = hovering(song, names)
+  painted = name(chord, written_in)
+  (home, neighbor) = (names.of(song.bench.home), names.of(song.bench.neighbor))
+  keys: List<Text> = if song.bench.has_crossed { [neighbor, home] } else { [home, neighbor] }
+  expect tab.texts(css(".label h2")) == keys and listed(tab, ".label.home h2") == home
+  expect listed(tab, "[aria-label='Play the hovering {painted}']") == painted
+  expect tab.is_visible(css(".twice")) == keys.all(key => fits(chord, key))
+
+  var roles = List<Text>(), sounding = List<Text>()
+  for i, key in keys {
+    pot = ".standing:nth-of-type({i + 1})"
+    shards = chords_on_pot(song, key)
+    expect tab.texts(css("{pot} .shard-name")) == shards.map(it => name(it, key))
+    expect chords_drawn_on(tab, pot) == shards.map(it => some(it))
+
+    for step, note in scale(key) {
+      if chord.pitches().has(spelling_model.pitch_of(key, step)) { sounding.push(note) }
+    }
+
+    if fits(chord, key) {
+      renamed = if fits(chord, home) { "" } else { other_name(chord, key, painted) }
+      roles.push("{numeral(chord, key)} {role_name(chord, key)}{renamed}")
+    } else {
+      roles.push("doesn’t fit")
+    }
+  }
+
+  expect tab.texts(css(".role")) == roles and tab.texts(css(".sounding")) == sounding
+  expect tab.texts(css(".scale")) == keys.map(key => scale(key).join(" "))
+
+  others = all_keys
+    .map(key => names.of(key))
+    .filter(key => song.bench.held is not none and fits(chord, key) and not keys.has(key))
+  expect tab.texts(css(".chip")) == others.map(key => role_line(chord, key, painted))
+}
+
+fn expect_verdict(tab: BrowserTab, song: Song, names: Names) {
+  (chord, written_in) = hovering(song, names)
+  painted = name(chord, written_in)
+  (home, neighbor) = (names.of(song.bench.home), names.of(song.bench.neighbor))
+  verdict = listed(tab, ".verdict")
+
+  if [home, neighbor].first_where(key => not fits(chord, key)) is some(lacking) {
+    sounds = List.filled_by(7, step => spelling_model.pitch_of(lacking, step))
+    missing = [0, 1, 2].filter(i => not sounds.has(chord.pitches()[i])).map(i => copy notes(chord, written_in)[i])
+    outcome = if lacking == home { "is only a visitor" } else { "settles you in {home}" }
+    expect verdict == "{lacking} has no {missing.join(" or ")}, so {painted} {outcome}."
+  } else if song.bench.held is none {
+    expect verdict == "Play {painted}, and watch it fit both pots."
+  } else {
+    second = name(chord, if written_in == home { neighbor } else { home })
+    subject = if second == painted { painted } else { "{painted}, also written {second}," }
+    outcome = if song.bench.has_crossed { ". You’ve crossed into {home}" } else { ", so it opens a way to {neighbor}" }
+    expect verdict == "{subject} fits both pots{outcome}."
+  }
+}
+
+// The route is shown twice, as a row of shards and on the wheel.
+fn expect_route(tab: BrowserTab, song: Song, names: Names) {
+  trip = song.trip else {
+    expect listed(tab, ".route h2") == "Stuck in {names.of(song.bench.home)}?"
+    for it in tab.texts(css(".suggestion b")) { expect all_keys.any(key => names.of(key) == it) }
+    expect tab.count(css(".step, .leg, .pivot, .on-route")) == 0
+    return
+  }
+
+  var shards = List<Text>(), lines = List<Text>(), tags = List<Text>(), passed = List<Key>()
+  for i, step in trip.steps() {
+    (chord, key) = (step.role.chord(), names.of(step.role.key))
+    painted = name(chord, key)
+    expect chord_drawn(tab, ".route li:nth-of-type({i + 1}) .loose") == chord
+    shards.push(painted)
+    lines.push(role_line(chord, key, painted))
+    next = step.next_role else continue
+    lines.push(role_line(chord, names.of(next.key), painted))
+    tags.push(painted)
+    passed += [step.role.key, next.key]
+  }
+
+  expect tab.texts(css(".route .shard-name")) == shards and tab.texts(css(".role-line")) == lines
+  expect tab.texts(css(".route .done .shard-name")) == shards[..trip.done]
+  expect listed(tab, ".route .cue .shard-name") == (shards.get(trip.done) else "")
+  expect tab.texts(css(".wheel .pivot")) == tags and tab.count(css(".leg")) == tags.size
+  expect tab.texts(css(".on-route .name")) == all_keys.filter(key => passed.has(key)).map(key => names.of(key))
+
+  heading = if trip.done == shards.size { "You’ve arrived in" } else { "The way to" }
+  expect listed(tab, ".route h2") == "{heading} {names.of(trip.to)}"
+  if not tags.is_empty() {
+    changes = tags.size.with_noun("key change", "key changes")
+    expect listed(tab, ".route hgroup p") == "{changes} from {names.of(trip.from)}, the fewest possible"
+  }
+}
+
+fn expect_shards(tab: BrowserTab, row: Str, chords: [Chord], key: Str) {
+  expect tab.texts(css("{row} .shard-name")) == chords.map(chord => name(chord, key))
+  expect tab.texts(css("{row} .numeral")) == chords.map(chord => numeral(chord, key))
+  expect tab.texts(css("{row} .notes")) == chords.map(chord => notes(chord, key).join(" "))
+}
+
+fn expect_tray(tab: BrowserTab, song: Song, names: Names) {
+  (home, neighbor) = (names.of(song.bench.home), names.of(song.bench.neighbor))
+  expect listed(tab, ".own h2") == "Shards of {home}"
+  expect_shards(tab, ".own", song.bench.home.roles().map(role => role.chord()), home)
+
+  is_open = song.bench.held is some(held) and fits(held.chord(), home) and fits(held.chord(), neighbor)
+  crossing = song.bench.neighbor.roles().map(role => role.chord()).filter(chord => is_open and not fits(chord, home))
+  expect_shards(tab, ".through", crossing, neighbor)
+  expect tab.has_text(css(".through"), neighbor) == is_open
+  expect listed(tab, ".tray .cue .shard-name") == (song.cue().map(step => name(step.role.chord(), home)) else "")
+}
+
+// This opens the drawer of all 36, and shuts it again.
+pub fn expect_drawer(tab: BrowserTab, song: Song, names: Names) {
+  home = names.of(song.bench.home)
+  tab.click("All 36")
+  expect listed(tab, ".tray h2") == "Those of {home} are lit"
+  expect tab.texts(css(".everything .shard")).sorted()
+    == all_chords.map(chord => name(chord, names.of(song.bench.after(chord).home))).sorted()
+  expect tab.texts(css(".everything .shard:not(.foreign)")).sorted()
+    == all_chords.filter(chord => fits(chord, home)).map(chord => name(chord, home)).sorted()
+  expect listed(tab, ".tray .cue .shard-name") == (song.cue().map(step => name(step.role.chord(), home)) else "")
+  tab.click("Nearby")
+}
+
+fn expect_chart(tab: BrowserTab, song: Song, names: Names) {
+  var shown = List<Text>(), lines = List<Text>(), pivots = List<Text>()
+  for passage in chart.passages(song.bars) {
+    key = names.of(passage.key)
+    shown.push(key)
+    var entries = List<Text>()
+    for entry in passage.entries {
+      chord = entry.role.chord()
+      var analysis = if fits(chord, key) { numeral(chord, key) } else { "visitor" }
+      if entry.next_role is some(next) {
+        analysis += " = {numeral(chord, names.of(next.key))}"
+        pivots.push(name(chord, key))
+      }
+
+      shown += [name(chord, key), analysis]
+      entries.push("{name(chord, key)} ({analysis})")
+    }
+
+    lines.push("{key}: {entries.join(" | ")}")
+  }
+
+  expect tab.texts(css(".song h2, .song b, .song small")) == shown
+  expect tab.texts(css(".song .turning b")) == pivots
+  if song.bars.is_empty() { return }
+  tab.click("Copy")
+  expect tab.copied() == lines.join("\n")
+}
+
+// The parts that follow a performance.
+pub fn expect_scene(tab: BrowserTab, scene: Song, names: Names) {
+  expect_wheel(tab, scene, names)
+  expect_bench(tab, scene, names)
+  expect_verdict(tab, scene, names)
+  expect_route(tab, scene, names)
+}
+
+pub fn expect_page(tab: BrowserTab, song: Song, names: Names) {
+  expect tab.value("Playing in") == names.of(song.bench.home)
+  expect tab.value("Heading for") == (song.destination().map(key => names.of(key)) else "")
+  expect_scene(tab, song, names)
+  expect_tray(tab, song, names)
+  expect_chart(tab, song, names)
+}
