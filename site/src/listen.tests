@@ -49,3 +49,15 @@ test "one performance replaces another" {
   wait(10s)
   expect Speaker.sound.calls.size == 2 + 1 + 3
 }
+
+test "a chord that's played in another tab stops a performance, and moves the route on" {
+  (first, second) = (open_tab("/"), open_tab("/"))
+  play(first, "C F")
+  first.click("Go to E major")
+  first.click(each("Hear the song", "Hear the route"))
+  play(second, "Em")
+  heard = Speaker.sound.calls.size
+  expect shards_on(first, "C major") == "C F Em" and not first.is_visible("Stop")
+  wait(10s)
+  expect Speaker.sound.calls.size == heard and listed(first, ".route .cue .shard-name") == "F♯m"
+}

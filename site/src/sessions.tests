@@ -1,17 +1,28 @@
 // Whole sessions, with the entire page read back along the way.
-import test_tabs { BrowserTab, open_tab }
-import ./harmony { Chord, Mode }
+import test_tabs { BrowserTab, css, open_tab, wait }
+import ./harmony { Chord, Degree, Key, Mode, all_keys }
 import ./helpers { QuietSpeaker }
 import ./page_model { Names, name_of }
 import ./song { Song }
 import ./spelling { WrittenKey }
 import ./spelling_model
 import ./synth { Speaker }
+import ./voicing
 
 with test_tabs, Speaker = QuietSpeaker {}
 
 // A tab, and what it should be showing. Each method does the same thing to both.
-data Session { tab: BrowserTab, song: Song = Song {}, names: Names = Names {} }
+data Session {
+  tab: BrowserTab,
+  song: Song = Song {},
+  names: Names = Names {},
+  history: List<(Song, Names)> = [],
+}
+
+fn expect_heard(chord: Chord) {
+  expect Speaker.sound.calls.last()?.args.frequencies
+    == voicing.voice(chord).sorted().map(voicing.hertz)
+}
 
 fn Session.choose_home(edit self, key: WrittenKey) {
   @tab.type("Playing in", name_of(key))
@@ -32,6 +43,7 @@ fn Session.play(edit self, chord: Chord) {
   @tab.click("Play {spelling_model.name(chord, key)}")
   if not is_nearby { @tab.click("Nearby") }
   @song.play(chord)
+  expect_heard(chord)
 }
 
 fn Session.expect_page(self) { page_model.expect_page(@tab, @song, @names) }
@@ -57,4 +69,146 @@ test "from each of the 30 keys, every name on the page is right all along a rout
     session.play(step.role.chord())
     session.expect_page()
   }
+}
+
+type Move =
+  | play_own(Degree)
+  | play_neighbors(Degree)
+  | play_any(Chord)
+  | next_step
+  | chip(u8)
+  | go_to(Key)
+  | choose_home(WrittenKey)
+  | choose_destination(WrittenKey)
+  | put_away
+  | clear
+  | undo
+  | reload
+
+fn Session.make(edit self, move: Move) {
+  before = (copy @song, copy @names)
+  (home, neighbor) = (@song.bench.home, @song.bench.neighbor)
+  match move {
+    :play_own(degree) => @play(home.role(degree).chord())
+    :play_neighbors(degree) => @play(neighbor.role(degree).chord())
+    :play_any(chord) => @play(chord)
+    :next_step => if @song.cue() is some(step) {
+      @tab.click(css(".route .cue"))
+      @song.play(step.role.chord())
+      expect_heard(step.role.chord())
+    }
+    :chip(choice) => if @song.bench.held is some(held) {
+      others = all_keys.filter(key => key.has(held.chord()) and key != home and key != neighbor)
+      if others.is_empty() { return }
+      at = Int(choice) % others.size
+      @tab.click(css(".chip:nth-of-type({at + 1})"))
+      @song.compare_with(others[at])
+      expect @song.bench.neighbor == others[at]
+    }
+    :go_to(key) => {
+      @tab.click("Go to {@names.of(key)}")
+      @song.head_for(key)
+    }
+    :choose_home(key) => @choose_home(key)
+    :choose_destination(key) => if key.key() != home { @choose_destination(key) }
+    :put_away => if @song.trip is not none {
+      @tab.click("Put the route away")
+      @song.end_trip()
+    }
+    :clear => if not @song.bars.is_empty() {
+      @tab.click("Clear")
+      @song.clear()
+    }
+    :undo => {
+      @tab.press("ctrl+z")
+      if @history.pop() is some(last) { (@song, @names) = last }
+      return
+    }
+    :reload => {
+      @tab.reload()
+      @history.clear()
+    }
+  }
+
+  if (@song, @names) != before { @history.push(before) }
+}
+
+// The pots and the bench follow each chord of a performance, and then it all goes back as it was.
+fn Session.expect_performances(self) {
+  if not @song.bars.is_empty() {
+    var scene = Song { ..@song, bars: [] }
+    @tab.click("Hear the song")
+    wait(600ms)
+    for bar in @song.bars {
+      scene = Song { ..scene, bars: scene.bars + [bar], bench: bar.bench }
+      expect_heard(bar.role.chord())
+      page_model.expect_scene(@tab, scene, @names)
+      wait(1200ms)
+    }
+  }
+
+  if @song.cue() is not none {
+    var scene = copy @song
+    @tab.click("Hear the route")
+    wait(600ms)
+    while scene.cue() is some(step) {
+      scene.play(step.role.chord())
+      expect_heard(step.role.chord())
+      page_model.expect_scene(@tab, scene, @names)
+      wait(1200ms)
+    }
+  }
+
+  @expect_page()
+}
+
+type Moves = List<Move> where 4 <= it.size <= 12
+
+test "whatever she does, the whole page shows her song by the names that she chose" (moves: Moves) {
+  set_time_limit(6m)
+  var session = Session { tab: open_tab("/") }
+  for move in moves { session.make(move) }
+  session.expect_page()
+  expect session.tab.is_disabled("Undo") == session.history.is_empty()
+}
+
+// Generated sessions seldom play more than eight chords, or stay where the sharps meet the flats.
+test "a long session among the keys with two names, under each way of naming them" {
+  set_time_limit(120s)
+  var session = Session { tab: open_tab("/") }
+  for signature in [each(7, -5), each(6, -6), each(5, -7)] {
+    session.make(:choose_home(WrittenKey { signature, mode: :major }))
+  }
+
+  // From B major she crosses by ear into F♯ major and B♭ minor. Then she heads for E major, takes a
+  // wrong turn on the way, and goes back on it.
+  moves: List<Move> = [
+    :play_own(0),
+    :play_neighbors(4),
+    :play_own(2),
+    :chip(2),
+    :play_neighbors(1),
+    :play_any(Chord { root: 2, quality: :minor }),
+    :chip(0),
+    :go_to(Key { hour: 4, mode: :major }),
+    :next_step,
+    :play_own(0),
+    :reload,
+    :play_own(4),
+    :chip(1),
+    :play_neighbors(4),
+    :undo,
+    :play_own(5),
+  ]
+  var homes = List<Int>()
+  for move in moves {
+    session.make(move)
+    session.expect_page()
+    if homes.last() != session.song.bench.home.hour { homes.push(session.song.bench.home.hour) }
+  }
+
+  expect homes == [5, 6, 7, 5, 6, 5] and session.song.bars.size == 9
+  session.expect_performances()
+  session.make(:clear)
+  session.expect_page()
 }
