@@ -41,6 +41,11 @@ test "each of the 36 chords is drawn as its own shard, on the pots that it fits 
     for place in [in_drawer, ".hovering", ".dial"] {
       expect chord_drawn(tab, "{place} .loose") == chord
     }
+
+    // Its name is painted on it, and not where another shard goes.
+    center = pottery.shape_of(chord).center
+    expect tab.attribute(css(".hovering .shard-name"), "x")?.to_float() == center.x
+    expect tab.attribute(css(".hovering .shard-name"), "y")?.to_float() == center.y
   }
 }
 

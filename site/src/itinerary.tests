@@ -54,6 +54,8 @@ test "a step that's pressed out of turn is heard, and nothing more" {
   tab.click("Go to E major")
   tab.click("Listen to B")
   expect Speaker.sound.calls.size == 1 and tab.count(css(".placed")) == 0
+  expect Speaker.sound.calls[0].args.frequencies.map(it => it.to_fixed(0))
+    == ["123", "247", "311", "370"]
   expect listed(tab, ".route .cue .shard-name") == "Em"
 }
 

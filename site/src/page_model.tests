@@ -199,6 +199,14 @@ pub fn expect_drawer(tab: BrowserTab, song: Song, names: Names) {
   expect tab.texts(css(".everything .shard:not(.foreign)")).sorted()
     == all_chords.filter(chord => fits(chord, home)).map(chord => name(chord, home)).sorted()
   expect listed(tab, ".tray .cue .shard-name") == (song.cue().map(step => name(step.role.chord(), home)) else "")
+
+  for chord in all_chords {
+    written_in = names.of(song.bench.after(chord).home)
+    painted = name(chord, written_in)
+    role = role_line(chord, names.of(song.bench.hear(chord).key), painted)
+    expect tab.attribute(css("[aria-label='Play {painted}']"), "data-tip") == "{notes(chord, written_in).join(" ")}: {role}"
+  }
+
   tab.click("Nearby")
 }
 

@@ -1,4 +1,4 @@
-import test_tabs { css, open_tab }
+import test_tabs { BrowserTab, css, open_tab }
 import ./helpers { QuietSpeaker, listed, play, shards_on }
 import ./synth { Speaker }
 
@@ -38,4 +38,44 @@ test "the pivot tags follow the chosen name of the key that they leave" {
   tab.type("Playing in", key)
   tab.click("Go to B♭ major")
   expect listed(tab, ".wheel .pivot") == tags
+}
+
+// Where something stands on the wheel, in the coordinates that the threads and legs are drawn in.
+fn place_of(tab: BrowserTab, target: Str) -> Text {
+  style = tab.attribute(target, "style") else panic("it has no style")
+  ["left:", "top:"]
+    .map(side => {
+      number = style.cut_text(side).1?.cut('%').0.trim().to_float() else panic("it has no {side}")
+      ((number - 50.0) * 6.8).to_fixed(1)
+    })
+    .join(" ")
+}
+
+fn path_of(tab: BrowserTab, kind: Str, index: Int) -> Text {
+  tab.attribute(css("{kind}:nth-of-type({index + 1})"), "d") else panic("it has no path")
+}
+
+test "the pots stand round the clock, and a thread runs to each one that the chord fits" {
+  set_time_limit(120s)
+  tab = open_tab("/")
+  expect place_of(tab, "Go to C major") == "0.0 -286.0"
+  expect place_of(tab, "Go to B minor") == "150.7 -87.0"
+  play(tab, "Em")
+  for i, key in ["C major", "G major", "D major", "A minor", "E minor", "B minor"] {
+    expect path_of(tab, ".thread", i) == "M0 0L{place_of(tab, "Go to {key}")}"
+  }
+}
+
+test "each leg of a route joins its two pots, with its tag half an hour along" {
+  set_time_limit(120s)
+  tab = open_tab("/")
+  tab.click("Go to E major")
+  stops = ["C major", "D major", "E major"].map(key => place_of(tab, "Go to {key}"))
+  for i in 0..2 {
+    leg = path_of(tab, ".leg", i)
+    expect leg.starts_with("M{stops[i]}L") and leg.ends_with("L{stops[i + 1]}")
+  }
+
+  expect place_of(tab, css(".pivot", text: "Em")) == "59.0 -220.2"
+  expect place_of(tab, css(".pivot", text: "F♯m")) == "220.2 -59.0"
 }

@@ -37,6 +37,15 @@ test "any other key that the shard fits can be put on the bench" {
   expect listed(tab, ".label.home h2") == "D minor"
 }
 
+test "the hovering shard plays itself, whether it's a route's pivot or the last chord" {
+  tab = open_tab("/")
+  tab.click("Go to E major")
+  tab.click("Play the hovering Em")
+  play(tab, "Bm")
+  tab.click("Play the hovering Bm")
+  expect listed(tab, ".song b") == "Em, Bm, Bm" and tab.value("Playing in") == "D major"
+}
+
 test "the bench still tells the truth about the shard that has just crossed over" {
   tab = open_tab("/")
   play(tab, "G D")
