@@ -31,6 +31,10 @@ pub fn Bench.ways_through(self) -> List<Role> {
     role.key == @neighbor and @after(role.chord()).home == @neighbor
   }
 
+  claim every role in @neighbor.roles() {
+    if @after(role.chord()).home != @home { result.has(role) }
+  }
+
   if not @is_open() { return [] }
   @neighbor.roles().filter(role => not @home.has(role.chord()))
 }
@@ -41,7 +45,6 @@ pub fn all_roles(chord: Chord) -> List<Role> {
     if key.role_of(chord) is some(role) { result.has(role) }
   }
 
-  prove every key: Key { all_keys.has(key) } by { harmony.key_is_listed(key) }
   all_keys.filter_map(key => key.role_of(chord))
 }
 

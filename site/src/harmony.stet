@@ -39,7 +39,7 @@ pub const all_keys: List<Key> =
   List.filled_by(24, i => Key { hour: i % 12, mode: if i < 12 { :major } else { :minor } })
 
 // No key is without a pot.
-pub proof fn key_is_listed(key: Key) { claim all_keys.has(key) }
+claim every key: Key { all_keys.has(key) }
 
 pub fn Key.tonic(self) -> Pitch {
   (@hour * 7 + if @mode == :major { 0 } else { 9 }) % 12

@@ -74,7 +74,8 @@ fn expect_wheel(tab: BrowserTab, song: Song, names: Names) {
   expect tab.texts(css(".wheel .key:has(.numeral) .name")) == fitting
   expect tab.texts(css(".wheel .numeral")) == fitting.map(key => numeral(chord, key))
   expect tab.count(css(".thread")) == fitting.size
-  expect listed(tab, ".wheel .shard-name") == if fitting.is_empty() { "" } else { name(chord, written_in) }
+  expect listed(tab, ".wheel .shard-name")
+    == if fitting.is_empty() { "" } else { name(chord, written_in) }
 }
 
 fn expect_bench(tab: BrowserTab, song: Song, names: Names) {
@@ -122,7 +123,9 @@ fn expect_verdict(tab: BrowserTab, song: Song, names: Names) {
 
   if [home, neighbor].first_where(key => not fits(chord, key)) is some(lacking) {
     sounds = List.filled_by(7, step => spelling_model.pitch_of(lacking, step))
-    missing = [0, 1, 2].filter(i => not sounds.has(chord.pitches()[i])).map(i => copy notes(chord, written_in)[i])
+    missing = [0, 1, 2]
+      .filter(i => not sounds.has(chord.pitches()[i]))
+      .map(i => copy notes(chord, written_in)[i])
     outcome = if lacking == home { "is only a visitor" } else { "settles you in {home}" }
     expect verdict == "{lacking} has no {missing.join(" or ")}, so {painted} {outcome}."
   } else if song.bench.held is none {
@@ -130,7 +133,12 @@ fn expect_verdict(tab: BrowserTab, song: Song, names: Names) {
   } else {
     second = name(chord, if written_in == home { neighbor } else { home })
     subject = if second == painted { painted } else { "{painted}, also written {second}," }
-    outcome = if song.bench.has_crossed { ". You’ve crossed into {home}" } else { ", so it opens a way to {neighbor}" }
+    outcome = if song.bench.has_crossed {
+      ". You’ve crossed into {home}"
+    } else {
+      ", so it opens a way to {neighbor}"
+    }
+
     expect verdict == "{subject} fits both pots{outcome}."
   }
 }
@@ -161,13 +169,15 @@ fn expect_route(tab: BrowserTab, song: Song, names: Names) {
   expect tab.texts(css(".route .done .shard-name")) == shards[..trip.done]
   expect listed(tab, ".route .cue .shard-name") == (shards.get(trip.done) else "")
   expect tab.texts(css(".wheel .pivot")) == tags and tab.count(css(".leg")) == tags.size
-  expect tab.texts(css(".on-route .name")) == all_keys.filter(key => passed.has(key)).map(key => names.of(key))
+  expect tab.texts(css(".on-route .name"))
+    == all_keys.filter(key => passed.has(key)).map(key => names.of(key))
 
   heading = if trip.done == shards.size { "You’ve arrived in" } else { "The way to" }
   expect listed(tab, ".route h2") == "{heading} {names.of(trip.to)}"
   if not tags.is_empty() {
     changes = tags.size.with_noun("key change", "key changes")
-    expect listed(tab, ".route hgroup p") == "{changes} from {names.of(trip.from)}, the fewest possible"
+    expect listed(tab, ".route hgroup p")
+      == "{changes} from {names.of(trip.from)}, the fewest possible"
   }
 }
 
@@ -182,11 +192,15 @@ fn expect_tray(tab: BrowserTab, song: Song, names: Names) {
   expect listed(tab, ".own h2") == "Shards of {home}"
   expect_shards(tab, ".own", song.bench.home.roles().map(role => role.chord()), home)
 
-  is_open = song.bench.held is some(held) and fits(held.chord(), home) and fits(held.chord(), neighbor)
-  crossing = song.bench.neighbor.roles().map(role => role.chord()).filter(chord => is_open and not fits(chord, home))
+  is_open =
+    song.bench.held is some(held) and fits(held.chord(), home) and fits(held.chord(), neighbor)
+  crossing = song.bench.neighbor.roles()
+    .map(role => role.chord())
+    .filter(chord => is_open and not fits(chord, home))
   expect_shards(tab, ".through", crossing, neighbor)
   expect tab.has_text(css(".through"), neighbor) == is_open
-  expect listed(tab, ".tray .cue .shard-name") == (song.cue().map(step => name(step.role.chord(), home)) else "")
+  expect listed(tab, ".tray .cue .shard-name")
+    == (song.cue().map(step => name(step.role.chord(), home)) else "")
 }
 
 // This opens the drawer of all 36, and shuts it again.
@@ -198,13 +212,15 @@ pub fn expect_drawer(tab: BrowserTab, song: Song, names: Names) {
     == all_chords.map(chord => name(chord, names.of(song.bench.after(chord).home))).sorted()
   expect tab.texts(css(".everything .shard:not(.foreign)")).sorted()
     == all_chords.filter(chord => fits(chord, home)).map(chord => name(chord, home)).sorted()
-  expect listed(tab, ".tray .cue .shard-name") == (song.cue().map(step => name(step.role.chord(), home)) else "")
+  expect listed(tab, ".tray .cue .shard-name")
+    == (song.cue().map(step => name(step.role.chord(), home)) else "")
 
   for chord in all_chords {
     written_in = names.of(song.bench.after(chord).home)
     painted = name(chord, written_in)
     role = role_line(chord, names.of(song.bench.hear(chord).key), painted)
-    expect tab.attribute(css("[aria-label='Play {painted}']"), "data-tip") == "{notes(chord, written_in).join(" ")}: {role}"
+    expect tab.attribute(css("[aria-label='Play {painted}']"), "data-tip")
+      == "{notes(chord, written_in).join(" ")}: {role}"
   }
 
   tab.click("Nearby")

@@ -42,6 +42,14 @@ pub Song is Json
 
 // The step of the route that's to be played next.
 pub fn Song.cue(self) -> Step? {
+  claim if @trip is none { result is none }
+
+  // It's the first that's left, it's in her key, and there's none only once she has arrived.
+  claim if @is_on_course() and @trip is some(trip) {
+    result == route.steps(trip.from, trip.to)[trip.done..].first()
+      and @bench.home == (result?.role.key else trip.to)
+  }
+
   trip = try @trip
   trip.steps().get(trip.done)
 }
@@ -51,6 +59,14 @@ pub fn Song.is_cue(self, chord: Chord) -> Bool {
 }
 
 pub fn Song.destination(self) -> Key? {
+  // It's the trip's end, until the last chord of the cadence has been played.
+  claim result
+    == if @trip is some(trip) and trip.done < route.steps(trip.from, trip.to).size {
+      some(trip.to)
+    } else {
+      none
+    }
+
   if @cue() is none { none } else { @trip?.to }
 }
 
@@ -75,6 +91,8 @@ pub fn Song.resumed(self) -> SongOnCourse {
   if @is_on_course() { return self }
   var mended = Song { ..self, bench: Bench(@bench.home), trip: none }
   if @destination() is some(to) { mended.head_for(to) }
+
+  // allow(slow-guard): a route has at most five steps.
   mended
 }
 
@@ -210,6 +228,11 @@ pub fn Song.jump_to(edit self, home: Key) {
 // Puts another key that the held chord fits on the bench.
 pub fn Song.compare_with(edit self, neighbor: Key) {
   claim @keeps_to(old self) and @bench.home == old @bench.home and @trip == old @trip
+  claim if old @bench.held is some(held)
+      and has_all_notes(neighbor, held.chord())
+      and neighbor != @bench.home {
+    @bench.neighbor == neighbor and @bench.held?.chord() == held.chord()
+  }
 
   chord = @bench.held?.chord() else return
   there = neighbor.role_of(chord) else return

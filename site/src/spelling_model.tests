@@ -78,7 +78,11 @@ fn word_for(chord: Chord, key_name: Str, words: Str) -> Text {
 
 pub fn numeral(chord: Chord, key_name: Str) -> Text {
   is_major = key_name.ends_with("major")
-  word_for(chord, key_name, if is_major { "I,ii,iii,IV,V,vi,vii°" } else { "i,ii°,III,iv,v,VI,VII" })
+  word_for(
+    chord,
+    key_name,
+    if is_major { "I,ii,iii,IV,V,vi,vii°" } else { "i,ii°,III,iv,v,VI,VII" },
+  )
 }
 
 pub fn role_name(chord: Chord, key_name: Str) -> Text {

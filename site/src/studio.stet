@@ -37,6 +37,8 @@ fn change(make_change: fn(edit Song)) {
   make_change(edit changed)
   if changed == @current { return }
   @history.record(@current)
+
+  // allow(slow-guard): this checks that the song is on course, and a route has at most five steps.
   @current = changed
   @saved_song.set(@current)
 }
