@@ -24,24 +24,44 @@ It's written in Stet, whose pages are experimental, and it has been tried only i
 
 ### A shard joins a pot only if all its notes belong to that key
 
-Proved, in `harmony.stet`, `song.stet` and `pottery.stet`:
+Proved, in `harmony.stet`, `song.stet`, `bench.stet` and `pottery.stet`:
 
 - A chord has a role in a key exactly when all three of its notes are in that key.
-- Given the recent chords, a pot gets all those that fit it, and no others.
+- Playing a chord adds that chord to the song, and keeps those before it.
+- The recent chords are the song's last eight, or all of them if it has fewer.
+- A pot gets each recent chord that fits it, once, and no others.
 - No two chords of a key take the same place in its pot.
+- A chord of the key that's played by ear fits both pots on the bench, and they're different pots.
 
-Picking out the last eight chords is only tested.
+The proofs stop at the list of a pot's shards. That each pot asks for its own list, and draws it, is
+only tested. A test plays all 36 chords, and knows each shard on the page by its shape and glaze.
 
 ### Each route uses the fewest key changes available through shared chords
 
 Proved, in `route.stet`:
 
-- Between any two keys, the pivots that are found lead from the first to the second, and each is a
-  chord of both the key that it leaves and the key that it enters.
-- No other chain of shared chords gets there in fewer changes.
+- Between any two keys, the steps lead from the first to the second. Each is a chord of both the key
+  that it's played in and the key that it leaves you in, and the last two are the cadence.
+- No other chain of shared chords gets there in fewer key changes.
+- The steps have the same pivots as the route that's found for the wheel.
 
-Turning the pivots into steps, adding the cadence, and keeping your place on the route are only
-tested. A test also compares all 576 routes with a breadth-first search.
+A song is *on course* if the steps played so far lead to the key that it's in, and any chord on the
+bench that has been played is its last. Proved, in `song.stet`:
+
+- A new song is on course. It stays so when you play any chord, choose a key or a destination, put
+  the route away, put another pot on the bench, or clear it.
+- On course, what's left of the route is a shortest one from the key that you're in. Its next step
+  is in that key, and it runs out only in the destination.
+- Playing the next step moves you on by one. Any other chord keeps your destination. It keeps your
+  place too, unless it changes the key, and then the route starts from there.
+- A chord changes the key only if it fits the new one, and it or the chord before it fits both.
+
+Checked at run time, on every change and load: that the page's song is on course. A saved song that
+isn't, which this page never writes, keeps its chords, key and spelling, and any route that it hasn't
+finished starts again.
+
+Which rule each button calls, what's lit, Undo and playback are only tested. Tests also compare all
+576 routes with a breadth-first search, and play the route between every two keys to its end.
 
 ### Note names are spelled correctly for the key in which they appear
 
@@ -64,22 +84,30 @@ Proved, in `spelling.stet`, for all 30 written keys:
 - Each note of a scale or a chord stands for the right sound, in a visitor too.
 - A scale takes each letter in turn, and any chord takes every other letter.
 - A key's scale and its own chords have the sharps or flats that its signature gives them.
-- Of all the spellings with at most two signs on a note, a visitor gets the best by the rule above.
+- Every visitor has a spelling with at most two signs on a note, and gets the best of those by the
+  rule above.
 - That spelling depends only on the chord and on the written name of the key that it visits.
+- Choosing a key's name respells that key and its relative, and no others.
+- The notes that keep a chord out of a key are exactly those whose sounds the key lacks.
 
-Turning those notes into text, the Roman numerals, and which key a shard is shown in are only tested.
-So is that every visitor has such a spelling, and that a triple sharp or flat would never be better:
-a test compares all 36 chords in all 30 keys with a slow model of the rule. Another reads back the
-bench, the wheel, the chart, Copy and playback in generated sessions.
+Turning those notes into text, the Roman numerals, and which key and spelling each view asks for are
+only tested. So is that a triple sharp or flat would never be better: a test compares all 36 chords
+in all 30 keys with a slow model of the rule. Others compare the names on the wheel, the bench, the
+route, the tray, the chart and Copy with that model. They do so along a route from each of the 30
+keys, after generated sessions, and through playback under all eight ways of naming the pots.
 
 ### The rest
 
 It's proved that the notes chosen for the synthesizer are the chord's own, with the root in the bass.
 It's also proved that, by ear, the bench changes key only straight after a chord that both keys have.
 
+The chart is proved to have each chord once and in order, under the key that it was heard in or that
+it visits, and to mark a pivot only if it fits both keys. That it marks every pivot is only tested.
+
 No proof covers what's drawn. Page tests read back the pots, the bench, the tray, the route and the
-chart, and try playback, Undo, saving, the keyboard and a phone's screen. They check the frequencies
-that are sent to the synthesizer, and that it runs in Chromium, but not how it sounds.
+chart, and try playback, Undo, saving, two tabs, the keyboard and a phone's screen. They check the
+frequencies that are sent to the synthesizer, and that it runs in Chromium. Nothing checks how it
+sounds, or the colors and animations in the style sheets.
 
 ## Choices that the brief left open
 
@@ -96,7 +124,8 @@ that are sent to the synthesizer, and that it runs in Chromium, but not how it s
 ## The code
 
 It's all in `site/src`, with each file's tests and styles beside it. `visitors.tests` follows
-visitors through the whole page, and `spelling_model.tests` is its model.
+visitors through the whole page, and `sessions.tests` plays whole sessions. `page_model.tests` says
+what the page should show for a song, and `spelling_model.tests` how each chord should be written.
 
 | | |
 |-|-|
