@@ -30,6 +30,34 @@ test "a visitor isn't marked as a pivot, even if she then picks a key that it fi
   expect listed(tab, ".song .turning b") == "Am"
 }
 
+test "a route's pivot gives its role in the key that she goes on in, wherever the route led" {
+  tab = open_tab("/")
+  tab.click("Go to D major")
+  play(tab, "Em")
+  expect listed(tab, ".song small") == "iii = ii"
+
+  (key, chord, copied) = each(
+    ("A major", "A", "C major: Em (iii)\nA major: A (I)"),
+    ("A major", "", "C major: Em (iii)"),
+    ("G major", "C", "C major: Em (iii = vi)\nG major: C (IV)"),
+    ("C major", "F", "C major: Em (iii) | F (IV)"),
+  )
+  tab.type("Playing in", key)
+  play(tab, chord)
+  tab.click("Copy")
+  expect tab.copied() == copied
+}
+
+test "a route's pivot gives its role in a key that she then crosses into by ear" {
+  tab = open_tab("/")
+  tab.click("Go to D major")
+  play(tab, "Em")
+  tab.click("vi in G major")
+  play(tab, "C")
+  expect listed(tab, ".song h2") == "C major, G major"
+  expect listed(tab, ".song small") == "iii = vi, IV"
+}
+
 test "undoing a pivot goes back to the old key and the old place on the route" {
   tab = open_tab("/")
   expect tab.is_disabled("Undo") and tab.is_disabled("Copy") and tab.is_disabled("Clear")
