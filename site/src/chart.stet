@@ -19,22 +19,39 @@ fn next_role(bar: Bar, next_bar: Bar?) -> Role? {
 
 spec fn entries_of(chart: [Passage]) -> [Entry] { chart.flat_map(passage => passage.entries) }
 
-pub fn passages(bars: [Bar]) -> List<Passage> {
+// The key that a chord was heard in, or for a visitor, the one that the song was in.
+spec fn passage_key(bar: Bar) -> Key {
+  if has_all_notes(bar.bench.home, bar.role.chord()) { bar.role.key } else { bar.bench.home }
+}
+
+// `home` is the key that the song is in now, and so the one that follows its last chord.
+pub fn passages(bars: [Bar], home: Key) -> List<Passage> {
   // Each chord is written once, in order.
   claim entries_of(result).size == bars.size
   claim every i, entry in entries_of(result) { entry.position == i }
 
-  // It's under the key that it was heard in, or for a visitor, the one that the song was in.
   claim every passage in result {
     every entry in passage.entries {
       bars.get(entry.position) is some(bar)
         and entry.role == bar.role
-        and passage.key
-          == if has_all_notes(bar.bench.home, bar.role.chord()) {
-            bar.role.key
-          } else {
-            bar.bench.home
-          }
+        and passage.key == passage_key(bar)
+    }
+  }
+
+  // A chord is a pivot exactly when another key follows it and it fits both. Its second role is the
+  // one that it has in that key.
+  claim every passage in result {
+    every entry in passage.entries {
+      following = if bars.get(entry.position + 1) is some(bar) { passage_key(bar) } else { home }
+      chord = entry.role.chord()
+      entry.next_role?.key
+        == if following != passage.key
+            and has_all_notes(passage.key, chord)
+            and has_all_notes(following, chord) {
+              some(following)
+            } else {
+              none
+            }
     }
   }
 
@@ -83,6 +100,6 @@ fn Passage.line(self, names: Spelling) -> Text {
   "{names.key_name(@key)}: {chords.join(" | ")}"
 }
 
-pub fn as_text(bars: [Bar], names: Spelling) -> Text {
-  passages(bars).map(passage => passage.line(names)).join("\n")
+pub fn as_text(bars: [Bar], home: Key, names: Spelling) -> Text {
+  passages(bars, home).map(passage => passage.line(names)).join("\n")
 }

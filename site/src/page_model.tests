@@ -228,7 +228,7 @@ pub fn expect_drawer(tab: BrowserTab, song: Song, names: Names) {
 
 fn expect_chart(tab: BrowserTab, song: Song, names: Names) {
   var shown = List<Text>(), lines = List<Text>(), pivots = List<Text>()
-  for passage in chart.passages(song.bars) {
+  for passage in chart.passages(song.bars, song.bench.home) {
     key = names.of(passage.key)
     shown.push(key)
     var entries = List<Text>()

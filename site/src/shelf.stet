@@ -15,7 +15,8 @@ live sounding: Int? = if studio.performing == :whole_song {
 action copy_chart() {
   skip if running
 
-  if await Clipboard.write(chart.as_text(studio.current.bars, studio.spelling)) {
+  text = chart.as_text(studio.current.bars, studio.current.bench.home, studio.spelling)
+  if await Clipboard.write(text) {
     toasts.show("Copied the chord chart.")
   } else {
     toasts.show("This browser wouldn’t copy it.", kind: :error)
@@ -24,6 +25,7 @@ action copy_chart() {
 
 pub view Shelf() {
   live bars = studio.current.bars
+  live passages = chart.passages(@bars, studio.current.bench.home)
 
   task show_newest_chord {
     restart on @bars.size, studio.performing
@@ -35,7 +37,7 @@ pub view Shelf() {
   <section class="shelf" aria-label="Your song">
     <div id="song" class="song" tabindex="0" role="group" aria-label="Chord chart">
       if @bars.is_empty() { <p>"The chords that you play are written down here."</p> }
-      for i, passage in chart.passages(@bars) key i { <PassageRow passage={passage}/> }
+      for i, passage in @passages key i { <PassageRow passage={passage}/> }
     </div>
     <div class="tools">
       <ListenButton piece={:whole_song} label="Hear the song" disabled={@bars.is_empty()}/>
