@@ -102,7 +102,8 @@ It's proved that the notes chosen for the synthesizer are the chord's own, with 
 It's also proved that, by ear, the bench changes key only straight after a chord that both keys have.
 
 The chart is proved to have each chord once and in order, under the key that it was heard in or that
-it visits, and to mark a pivot only if it fits both keys. That it marks every pivot is only tested.
+it visits. It's proved to mark a chord as a pivot exactly when another key follows it and it fits
+both, and to give its role in that key. What follows the last chord is the key that you're in now.
 
 No proof covers what's drawn. Page tests read back the pots, the bench, the tray, the route and the
 chart, and try playback, Undo, saving, two tabs, the keyboard and a phone's screen. They check the

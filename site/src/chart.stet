@@ -11,10 +11,9 @@ pub data Passage { key: Key, entries: List<Entry> }
 // A pivot is written under the key that it leaves, and a visitor under the one that it interrupts.
 fn key_of(bar: Bar) -> Key { bar.bench.key_of(bar.role) }
 
-fn next_role(bar: Bar, next_bar: Bar?) -> Role? {
-  if not key_of(bar).has(bar.role.chord()) { return none }
-  next_key = if bar.bench.home != key_of(bar) { bar.bench.home } else { key_of(try next_bar) }
-  if next_key == key_of(bar) { none } else { next_key.role_of(bar.role.chord()) }
+fn next_role(bar: Bar, next_key: Key) -> Role? {
+  chord = bar.role.chord()
+  if next_key != key_of(bar) and key_of(bar).has(chord) { next_key.role_of(chord) } else { none }
 }
 
 spec fn entries_of(chart: [Passage]) -> [Entry] { chart.flat_map(passage => passage.entries) }
@@ -73,7 +72,8 @@ pub fn passages(bars: [Bar], home: Key) -> List<Passage> {
 
     spec written = entries_of(found)
     if found.last()?.key != key_of(bar) { found.push(Passage { key: key_of(bar), entries: [] }) }
-    entry = Entry { position, role: bar.role, next_role: next_role(bar, bars.get(position + 1)) }
+    next_key = if bars.get(position + 1) is some(next) { key_of(next) } else { home }
+    entry = Entry { position, role: bar.role, next_role: next_role(bar, next_key) }
     spec earlier = found[..found.size - 1]
     prove written == entries_of(earlier) + found[found.size - 1].entries
     found[found.size - 1].entries.push(entry)
