@@ -1,5 +1,5 @@
 import json
-import test_tabs { css, open_blank_tab, open_tab }
+import test_tabs { BrowserTab, css, open_blank_tab, open_tab }
 import ./helpers { QuietSpeaker, listed }
 import ./song { Trip }
 
@@ -62,4 +62,25 @@ test "a saved route can't say that she has arrived in a key that she isn't in" {
   tab.store(:local, "song", json.encode(Song { trip }))
   tab.visit("/")
   expect listed(tab, ".route h2") == "Stuck in C major?"
+}
+
+// Another tab's song, which this tab isn't told of.
+fn save_unheard(tab: BrowserTab, song: Song) {
+  tab.store(:local, "song", json.encode(song), is_heard: false)
+}
+
+fn song_of_c_f_g() -> Song {
+  var song = Song {}
+  for root in [0, 5, 7] { song.play(Chord { root, quality: :major }) }
+  song
+}
+
+test "a tab that missed another's chords plays on after them" {
+  tab = open_tab("/")
+  helpers.play(tab, "C")
+  save_unheard(tab, song_of_c_f_g())
+  helpers.play(tab, "Am")
+  expect listed(tab, ".song b") == "C, F, G, Am"
+  tab.reload()
+  expect listed(tab, ".song b") == "C, F, G, Am"
 }
