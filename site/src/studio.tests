@@ -84,3 +84,23 @@ test "a tab that missed another's chords plays on after them" {
   tab.reload()
   expect listed(tab, ".song b") == "C, F, G, Am"
 }
+
+// She goes to a control by Tab, so one that's added later is tried too.
+test "whichever control she uses in a tab that missed a save, that song isn't lost" {
+  set_time_limit(120s)
+  tab = open_tab("/")
+  tab.click("Go to E major")
+  helpers.play(tab, "C")
+  save_unheard(tab, song_of_c_f_g())
+
+  most_controls = 60
+  expect tab.count(css("button, select")) < most_controls
+  tab.focus("Playing in")
+  for _ in 0..each(0..most_controls) { tab.press("tab") }
+  tab.press(if tab.count(css("select:focus")) > 0 { "down" } else { "enter" })
+
+  // Escape shuts the help, and Undo takes back whatever she has changed.
+  for key in ["escape", "ctrl+z"] { tab.press(key) }
+  tab.reload()
+  expect listed(tab, ".song b") == "C, F, G"
+}
