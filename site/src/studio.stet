@@ -32,7 +32,7 @@ pub live can_undo = @history.can_undo()
 
 // Every change to the song goes through here, so that it can be undone.
 fn change(make_change: fn(edit Song)) {
-  stop()
+  get_ready_to_save()
   var changed = @current
   make_change(edit changed)
   if changed == @current { return }
@@ -44,8 +44,14 @@ fn change(make_change: fn(edit Song)) {
 }
 
 pub fn take_back() {
-  stop()
+  get_ready_to_save()
   if @history.undo(edit @current) { @saved_song.set(@current) }
+}
+
+// A save replaces the whole song, so first take in any from another tab that hasn't been heard of.
+fn get_ready_to_save() {
+  stop()
+  @saved_song.read_again()
 }
 
 fn follow_other_tab() {

@@ -34,6 +34,20 @@ test "she can still play if what's saved is damaged and nothing more can be" {
   expect tab.texts(css(".song b")) == ["C", "G"]
 }
 
+test "chords that couldn't be saved stay on the page, and are saved once there's room" {
+  tab = open_tab("/")
+  helpers.play(tab, "C")
+  tab.set_storage_full(true)
+  helpers.play(tab, "F G Dm")
+  tab.click("Undo")
+  expect listed(tab, ".song b") == "C, F, G"
+  expect tab.has_text(css("body"), "couldn't be saved")
+  tab.set_storage_full(false)
+  helpers.play(tab, "Am")
+  tab.reload()
+  expect listed(tab, ".song b") == "C, F, G, Am"
+}
+
 test "a chord that was undone stays undone after a reload" {
   tab = open_tab("/")
   helpers.play(tab, "C G")
@@ -93,8 +107,9 @@ test "whichever control she uses in a tab that missed a save, that song isn't lo
   helpers.play(tab, "C")
   save_unheard(tab, song_of_c_f_g())
 
-  most_controls = 60
-  expect tab.count(css("button, select")) < most_controls
+  // The 24 pots come last, and are all alike, so the first few will do.
+  most_controls = 36
+  expect tab.count(css("select, button:not(.key), [tabindex='0']")) < most_controls
   tab.focus("Playing in")
   for _ in 0..each(0..most_controls) { tab.press("tab") }
   tab.press(if tab.count(css("select:focus")) > 0 { "down" } else { "enter" })
