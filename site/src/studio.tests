@@ -17,6 +17,25 @@ test "the song, the route and the spelling outlast a reload" {
   expect tab.value("Sound") == "strings"
 }
 
+// A page test can't kill its browser, but :unsent is the one area that outlasts that.
+test "the song is kept where a browser's crash can't take it" {
+  tab = open_tab("/")
+  helpers.play(tab, "C F G")
+  expect tab.stored(:unsent, "song") == json.encode(song_of_c_f_g())
+}
+
+test "a song that an earlier version saved is carried on, and doesn't come back once it's cleared" {
+  tab = open_blank_tab()
+  tab.store(:local, "song", json.encode(song_of_c_f_g()))
+  tab.visit("/")
+  helpers.play(tab, "Am")
+  tab.reload()
+  expect listed(tab, ".song b") == "C, F, G, Am"
+  tab.click("Clear")
+  tab.reload()
+  expect listed(tab, ".song b") == ""
+}
+
 test "two tabs work on one song, and neither can undo the other's chords" {
   first = open_tab("/")
   second = open_tab("/")
