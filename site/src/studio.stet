@@ -15,7 +15,13 @@ pub type Piece = whole_song | route
 // A piece that the page is playing by itself, and the song as it stands at this moment of it.
 data Performance { piece: Piece, scene: Song }
 
-live saved_song = storage.slot("song", Song {}, on.outside_change: follow_other_tab())
+// Only the :unsent area outlasts a browser's crash. Earlier versions kept the song in :local, and
+// that one stands in until the first save.
+live earlier_song = storage.slot("song", Song {})
+
+live saved_song =
+  storage.slot("song", @earlier_song.value, area: :unsent, on.outside_change: follow_other_tab())
+
 live saved_instrument = storage.slot("instrument", Instrument.piano)
 
 // This is a copy of what's saved, so that the page still works where nothing can be saved.

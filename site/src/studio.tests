@@ -45,10 +45,10 @@ test "two tabs work on one song, and neither can undo the other's chords" {
 }
 
 test "she can still play if what's saved is damaged and nothing more can be" {
-  tab = open_blank_tab()
-  tab.store(:local, "song", `{"bench":{"home":{"hour":40}}}`)
+  tab = open_tab("/")
+  tab.store(each(:unsent, :local), "song", `{"bench":{"home":{"hour":40}}}`, is_heard: false)
   tab.set_storage_full(true)
-  tab.visit("/")
+  tab.reload()
   helpers.play(tab, "C G")
   expect tab.texts(css(".song b")) == ["C", "G"]
 }
@@ -82,24 +82,24 @@ test "a saved route that doesn't pass through the song's key starts again, and n
   saved.trip = Trip { from: Key { hour: 3, mode: :major }, to: e_major, done: each(0, 1) }
 
   is_from_another_tab = each(false, true)
-  tab = if is_from_another_tab { open_tab("/") } else { open_blank_tab() }
-  tab.store(:local, "song", json.encode(saved))
-  if not is_from_another_tab { tab.visit("/") }
+  tab = open_tab("/")
+  tab.store(:unsent, "song", json.encode(saved), is_heard: is_from_another_tab)
+  if not is_from_another_tab { tab.reload() }
   expect listed(tab, ".route hgroup p") == "2 key changes from C major, the fewest possible"
   expect listed(tab, ".tray .cue .shard-name") == "Em" and listed(tab, ".song b") == "F"
 }
 
 test "a saved route can't say that she has arrived in a key that she isn't in" {
   trip = Trip { from: Song {}.bench.home, to: Key { hour: 4, mode: :major }, done: each(4, 99) }
-  tab = open_blank_tab()
-  tab.store(:local, "song", json.encode(Song { trip }))
-  tab.visit("/")
+  tab = open_tab("/")
+  tab.store(each(:unsent, :local), "song", json.encode(Song { trip }), is_heard: false)
+  tab.reload()
   expect listed(tab, ".route h2") == "Stuck in C major?"
 }
 
 // Another tab's song, which this tab isn't told of.
 fn save_unheard(tab: BrowserTab, song: Song) {
-  tab.store(:local, "song", json.encode(song), is_heard: false)
+  tab.store(:unsent, "song", json.encode(song), is_heard: false)
 }
 
 fn song_of_c_f_g() -> Song {
