@@ -1,4 +1,4 @@
-import test_tabs { open_tab, role }
+import test_tabs { BrowserTab, css, open_tab, role, wait }
 import ./bench { Bench }
 import ./harmony { all_keys }
 import ./helpers { QuietSpeaker, listed }
@@ -19,6 +19,26 @@ test "the keys work straight after picking a destination" {
   expect listed(tab, ".song b") == "Dm, F, B♭"
   tab.press("ctrl+z")
   expect listed(tab, ".song b") == "Dm, F"
+}
+
+// `tab.type` picks an option without pressing any keys. No keyboard has a key for ♯ or ♭.
+fn spell_out(tab: BrowserTab, name: Str) {
+  for letter in name.replace("♯", "").replace("♭", "").lower_ascii().chars {
+    tab.press(if letter == ' ' { "space" } else { "{letter}" })
+    wait(300ms)
+  }
+}
+
+test "typing a key's name in a picker chooses it, and plays nothing" {
+  set_time_limit(120s)
+  tab = open_tab("/")
+
+  // Asking for a size moves the test to Chromium, where typing picks an option.
+  expect tab.bounding_box(css(".tray")).width > 0.0
+  tab.focus("Heading for")
+  spell_out(tab, "E minor")
+  expect listed(tab, ".song b") == "" and Speaker.sound.calls.is_empty()
+  expect tab.value("Playing in") == "C major" and tab.value("Heading for") == "E minor"
 }
 
 test "a key that's held down plays once" {
