@@ -1,8 +1,9 @@
 import test_tabs { BrowserTab, css, open_tab, role, wait }
 import ./bench { Bench }
-import ./harmony { all_keys }
+import ./harmony { Mode, all_keys }
 import ./helpers { QuietSpeaker, listed }
-import ./synth { Speaker }
+import ./spelling { WrittenKey }
+import ./synth { Instrument, Speaker }
 
 with test_tabs, Speaker = QuietSpeaker {}
 
@@ -39,6 +40,32 @@ test "typing a key's name in a picker chooses it, and plays nothing" {
   spell_out(tab, "E minor")
   expect listed(tab, ".song b") == "" and Speaker.sound.calls.is_empty()
   expect tab.value("Playing in") == "C major" and tab.value("Heading for") == "E minor"
+}
+
+test "no name in any picker sets off a shortcut as it's typed, and the shortcuts work afterward" {
+  set_time_limit(120s)
+  keys =
+    Mode.all.flat_map(mode => List.filled_by(15, i => WrittenKey { signature: i - 7, mode }.name()))
+  sounds = Instrument.all.map(it => Text(it.label))
+  (picker, names) = each(("Playing in", keys), ("Heading for", keys), ("Sound", sounds))
+
+  // With a song and a route, each shortcut would make a sound.
+  tab = open_tab("/")
+  tab.press("1")
+  tab.click("Go to E major")
+  tab.focus(picker)
+  for name in names {
+    spell_out(tab, name)
+    expect Speaker.sound.calls.size == 1
+    wait(2s)
+  }
+
+  tab.press("s")
+  expect Speaker.sound.calls.size == 2
+
+  // A number is in no name, so it needn't wait.
+  spell_out(tab, "a1")
+  expect tab.count(css(".song b")) == 2
 }
 
 test "a key that's held down plays once" {
