@@ -10,7 +10,13 @@ pub const crossing_keys: List<Keys> = ["8", "9", "0", "-", "="]
 
 pub type Deed = play(Chord) | next_step | perform(Piece) | undo
 
+// A browser takes the letters that are typed in a select for one name, until a pause this long.
+const pause_after_name = 1s
+
 var listener = shortcuts.Listener()
+
+// When she last typed a letter in a select, other than a shortcut's.
+var last_typed: MonotonicTime? = none
 
 pub const controls: List<Command<Deed>> = [
   Command { id: :next_step, label: "Play the route’s next step", keys: "n" },
@@ -31,8 +37,21 @@ fn shard_commands(roles: [Role], keys: [Keys]) -> List<Command<Deed>> {
   })
 }
 
+// The only fields are selects, and she'll want to play as soon as she has picked a key in one. So a
+// shortcut works there too, unless it's a letter of a name that she's typing, as N is of "E minor".
+fn is_typing_name(event: KeyEvent) -> Bool {
+  letter = event.key.lower_ascii()
+  if not event.in_text_field or letter.size != 1 or letter[0] is not 'a'..='z' { return false }
+  if controls.any(it => it.keys == letter) {
+    return @last_typed is some(last) and Clock.monotonic() - last < pause_after_name
+  }
+
+  @last_typed = Clock.monotonic()
+  true
+}
+
 pub fn press(event: KeyEvent) {
-  // The only fields are selects, and she'll want to play as soon as she has picked a key in one.
+  if is_typing_name(event) { return }
   deed = @listener.press(KeyEvent { ..event, in_text_field: false }, @commands) else return
   if event.repeat and deed != :undo { return }
   match deed {

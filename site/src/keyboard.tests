@@ -22,10 +22,12 @@ test "the keys work straight after picking a destination" {
   expect listed(tab, ".song b") == "Dm, F"
 }
 
-// `tab.type` picks an option without pressing any keys. No keyboard has a key for ♯ or ♭.
+// `tab.type` picks an option without pressing any keys. This leaves out ♯ and ♭, which no keyboard
+// has, and spaces, which would open the list if the machine were slow.
 fn spell_out(tab: BrowserTab, name: Str) {
-  for letter in name.replace("♯", "").replace("♭", "").lower_ascii().chars {
-    tab.press(if letter == ' ' { "space" } else { "{letter}" })
+  for letter in name.lower_ascii().chars {
+    if letter is not 'a'..='z' | '0'..='9' { continue }
+    tab.press("{letter}")
     wait(300ms)
   }
 }
@@ -37,7 +39,7 @@ test "typing a key's name in a picker chooses it, and plays nothing" {
   // Asking for a size moves the test to Chromium, where typing picks an option.
   expect tab.bounding_box(css(".tray")).width > 0.0
   tab.focus("Heading for")
-  spell_out(tab, "E minor")
+  for key in "e space m i n o r".words() { tab.press(key) }
   expect listed(tab, ".song b") == "" and Speaker.sound.calls.is_empty()
   expect tab.value("Playing in") == "C major" and tab.value("Heading for") == "E minor"
 }
