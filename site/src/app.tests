@@ -17,6 +17,22 @@ test "the longest route fits a phone, with the tray in reach" {
   expect tray_box.y + tray_box.height <= 800.0
 }
 
+test "in a narrow window, the tray never covers the control that Tab has reached" {
+  set_time_limit(120s)
+  (width, height, drawer) = each((900, 600, "Nearby"), (900, 600, "All 36"), (390, 800, "Nearby"))
+  tab = open_tab("/")
+  tab.resize(width, height)
+  tab.click("Go to F♯ major")
+  tab.click("Play Em")
+  tab.click(drawer)
+  tab.focus("Playing in")
+  while not tab.is_focused("Go to D minor") {
+    tab.press("tab")
+    if tab.count(css(".tray:focus-within")) > 0 { continue }
+    expect not tab.bounding_box(css(":focus")).overlaps(tab.bounding_box(css(".tray")))
+  }
+}
+
 test "a laptop shows everything at once" {
   set_time_limit(120s)
   tab = open_tab("/")
