@@ -55,6 +55,9 @@ h2 { margin: 0 0 2px; color: var(--faded); font: 400 0.82rem/1.5 var(--font-sans
 /* The tray stays under her thumbs while the pots scroll by, unless it would hide most of them. */
 @media (max-width: 960px) and (min-height: 560px) {
   .tray { position: sticky; bottom: 0; z-index: 2; margin-inline: -10px; border-radius: 16px 16px 0 0; }
+
+  /* A control that gets the focus is scrolled clear of the tray, which is never this tall. */
+  :global(.studio > :not(.tray) :is(button, [tabindex="0"])) { scroll-margin-bottom: 15rem; }
 }
 
 @media (max-width: 760px) {
