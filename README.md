@@ -57,8 +57,8 @@ bench that has been played is its last. Proved, in `song.stet`:
 - A chord changes the key only if it fits the new one, and it or the chord before it fits both.
 
 Checked at run time, on every change and load: that the page's song is on course. A saved song that
-isn't, which this page never writes, keeps its chords, key and spelling, and any route that it hasn't
-finished starts again.
+isn't, which this page never writes, is mended. It's proved to keep its chords, key and spelling, and
+its destination unless it's in that key already.
 
 Which rule each button calls, what's lit, Undo and playback are only tested. Tests also compare all
 576 routes with a breadth-first search, and play the route between every two keys to its end.
@@ -101,9 +101,11 @@ keys, after generated sessions, and through playback under all eight ways of nam
 It's proved that the notes chosen for the synthesizer are the chord's own, with the root in the bass.
 It's also proved that, by ear, the bench changes key only straight after a chord that both keys have.
 
-The chart is proved to have each chord once and in order, under the key that it was heard in or that
-it visits. It's proved to mark a chord as a pivot exactly when another key follows it and it fits
-both, and to give its role in that key. What follows the last chord is the key that you're in now.
+A chord that fits the key you're in is proved to be heard in that key, and any other that changes
+the key, in the new one. The chart is proved to have each chord once and in order, under the key
+that it was heard in or that it visits. It's proved to mark a chord as a pivot exactly when another
+key follows it and it fits both, and to give its role in that key. What follows the last chord is
+the key that you're in now.
 
 No proof covers what's drawn. Page tests read back the pots, the bench, the tray, the route and the
 chart, and try playback, Undo, saving, two tabs, the keyboard and a phone's screen. They check the

@@ -86,6 +86,7 @@ claim Song {}.is_on_course()
 pub fn Song.resumed(self) -> SongOnCourse {
   claim if @is_on_course() { result == self }
   claim result.bars == @bars and result.spelling == @spelling and result.bench.home == @bench.home
+  claim if @destination() != @bench.home { result.destination() == @destination() }
   claim never panics except ["deep recursion"]
 
   if @is_on_course() { return self }
@@ -105,6 +106,16 @@ pub fn Song.play(edit self, chord: Chord) {
   // The song gains this chord, with the bench as it left it, and keeps all those before it.
   claim @bars.last() is some(bar) and bar.role.chord() == chord and @bars == old @bars + [bar]
   claim @bars.last()?.bench == @bench and @bars.last()?.role == @bench.held
+
+  // The chart files a chord by the key that it's heard in. That's the key that she was in, if it
+  // fits, and otherwise any that it takes her into.
+  claim if before.is_on_course() {
+    if has_all_notes(before.bench.home, chord) {
+      @bench.held?.key == before.bench.home
+    } else if @bench.home != before.bench.home {
+      @bench.held?.key == @bench.home
+    }
+  }
 
   // The lit shard moves her on by one step. Any other is heard by ear, and keeps her destination.
   // It keeps her place too, unless it changes the key, and then the route starts from there.
