@@ -11,6 +11,24 @@ It's written in Stet, whose pages are experimental, and it has been tried only i
     stet test
     stet release        # writes the site to site/dist
 
+## Open questions
+
+The brief doesn't settle these, so each is as it was first built.
+
+- **Should there be a Redo?** What's undone can't be brought back, and holding Ctrl+Z goes on undoing,
+  for up to 200 steps.
+- **Should Clear ask first?** It can be undone, but not after a reload or a change in another tab.
+- **Should a picker rename a pot that you only pass?** The arrow keys on a closed picker choose each
+  name on the way, so going from F♯ major to G major leaves your F♯ passage written in G♭. Opening
+  the list avoids that. The alternative is a separate switch for the pots that have two names.
+- **Should the bench always show two pots that the chord fits?** For a visitor, a chord that crosses
+  over and some of a cadence, it shows a pot that the chord doesn't fit, and says why. The wheel and
+  the chips under the bench have its other roles.
+- **Should the page say when a save can't be read?** It opens without that song and says nothing,
+  though the text is kept under "song.unread". This page never writes such a save.
+- **Should two tabs' songs both be kept after a save fails?** The page says that it couldn't save,
+  and keeps your chords. If you then play in another tab too, the last tab to save wins.
+
 ## Using it
 
 - **Play shards** from the tray, or with the keyboard's number row. Your last eight chords assemble
@@ -18,7 +36,10 @@ It's written in Stet, whose pages are experimental, and it has been tried only i
 - **Change key by ear.** After a chord that fits both pots, play one that only the other pot has.
 - **Or choose a pot** on the wheel, and play the lit shards in order. You can play the key's other
   chords in between, and if you cross into another key, the route starts again from there.
-- **Your song** is written along the bottom, to hear, copy, undo or clear. The browser keeps it.
+- **Your song** is written along the bottom, to hear, copy, undo or clear. The browser keeps it,
+  even through a crash, and all its tabs share it.
+- **The shortcuts** work in the pickers at the top too. N, R and S don't within a second of another
+  letter there, so that you can type "E minor".
 
 ## The rules
 
@@ -109,8 +130,9 @@ the key that you're in now.
 
 No proof covers what's drawn. Page tests read back the pots, the bench, the tray, the route and the
 chart, and try playback, Undo, saving, two tabs, the keyboard and a phone's screen. They check the
-frequencies that are sent to the synthesizer, and that it runs in Chromium. Nothing checks how it
-sounds, or the colors and animations in the style sheets.
+frequencies that are sent to the synthesizer, and that it runs in Chromium. No test checks how it
+sounds, or the colors and animations in the style sheets. Nor does one kill the browser: they only
+check that the song is saved in the area that outlasts a crash.
 
 ## Choices that the brief left open
 
