@@ -21,13 +21,6 @@ The brief doesn't settle these, so each is as it was first built.
 - **Should a picker rename a pot that you only pass?** The arrow keys on a closed picker choose each
   name on the way, so going from F♯ major to G major leaves your F♯ passage written in G♭. Opening
   the list avoids that. The alternative is a separate switch for the pots that have two names.
-- **Should the bench always show two pots that the chord fits?** For a visitor, a chord that crosses
-  over and some of a cadence, it shows a pot that the chord doesn't fit, and says why. The wheel and
-  the chips under the bench have its other roles.
-- **Should the page say when a save can't be read?** It opens without that song and says nothing,
-  though the text is kept under "song.unread". This page never writes such a save.
-- **Should two tabs' songs both be kept after a save fails?** The page says that it couldn't save,
-  and keeps your chords. If you then play in another tab too, the last tab to save wins.
 
 ## Using it
 
@@ -143,8 +136,21 @@ check that the song is saved in the area that outlasts a crash.
   destination's own, and needn't be shared.
 - A visitor joins the pots that it fits, and doesn't change the key. The bench names the notes whose
   sounds the key lacks. For E♯° in C major that's only G♯, since E♯ sounds as F.
+- "Fewer signs" counts all three of a visitor's notes, and the rare names that the rule gives in far
+  keys stand, such as B♭♭ in D♭ major.
+- The bench may show a pot that the chord doesn't fit, and then says why. It does for a visitor, a
+  chord that crosses over and some of a cadence. The wheel and the chips have its other roles.
+- The chart marks a chord as a pivot whenever it fits both its own key and the one that follows,
+  however you got there. So picking a key that the last chord fits marks that chord at once.
 - Six pots have two names, such as F♯ and G♭ major. Choosing a name at the top of the page respells
   that pot and its relative everywhere.
+
+## Limits
+
+- A save that can't be read is set aside silently, under "song.unread", and the page opens without
+  that song. This page never writes such a save.
+- If a save fails, the page says so and keeps your chords. If you then play in another tab too, the
+  last tab to save wins.
 
 ## The code
 
