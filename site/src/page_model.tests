@@ -1,11 +1,11 @@
 // Reads back every part of the page, and compares it with what a song should look like.
-// The song, its route and its passages come from the proved rules. Every name, and which chord fits
+// The song, its route and its pivots come from the proved rules. Every name, and which chord fits
 // which pot, comes from spelling_model.tests, so a view that asks for the wrong key is caught.
 import test_tabs { BrowserTab, css }
-import ./chart
+import ./chart { Entry }
 import ./harmony { Chord, Key, all_keys }
 import ./helpers { all_chords, chord_drawn, chords_drawn_on, listed, shards_on }
-import ./song { Song }
+import ./song { Bar, Song }
 import ./spelling { WrittenKey }
 import ./spelling_model { fits, name, notes, numeral, role_name, scale }
 
@@ -18,15 +18,42 @@ pub fn name_of(key: WrittenKey) -> Text {
   "{tonics.words().list()[key.signature + 7]} {key.mode.name}"
 }
 
-// The signature that she last chose at each hour of the wheel.
-pub data Names { signatures: List<Int> = [0, 1, 2, 3, 4, 5, 6, -5, -4, -3, -2, -1] }
+pub data Names {
+  // The signature that she last chose at each hour of the wheel.
+  signatures: List<Int> = [0, 1, 2, 3, 4, 5, 6, -5, -4, -3, -2, -1],
+  // The key that each chord of the chart is written under.
+  headings: List<WrittenKey> = [],
+}
 
 pub fn Names.choose(edit self, key: WrittenKey) {
   @signatures[key.signature.floor_mod(12)] = key.signature
 }
 
-pub fn Names.of(self, key: Key) -> Text {
-  name_of(WrittenKey { signature: @signatures[key.hour], mode: key.mode })
+fn Names.written(self, key: Key) -> WrittenKey {
+  WrittenKey { signature: @signatures[key.hour], mode: key.mode }
+}
+
+pub fn Names.of(self, key: Key) -> Text { name_of(@written(key)) }
+
+// A chord goes under the name that its key has as it's played.
+pub fn Names.write_down(edit self, bar: Bar) {
+  @headings.push(@written(bar.bench.key_of(bar.role)))
+}
+
+fn entries_of(song: Song) -> List<Entry> {
+  chart.passages(song.bars, song.bench.home).flat_map(passage => passage.entries)
+}
+
+// In playback, the sounding chord's key has the chart's name, and so has one that it pivots into.
+pub fn Names.while_sounding(self, song: Song, position: Int) -> Names {
+  var names = copy self
+  if entries_of(song)[position].next_role is not none
+      and @headings.get(position + 1) is some(next) {
+    names.choose(next)
+  }
+
+  names.choose(@headings[position])
+  names
 }
 
 fn other_name(chord: Chord, key: Str, painted: Str) -> Text {
@@ -187,7 +214,7 @@ fn expect_shards(tab: BrowserTab, row: Str, chords: [Chord], key: Str) {
   expect tab.texts(css("{row} .notes")) == chords.map(chord => notes(chord, key).join(" "))
 }
 
-fn expect_tray(tab: BrowserTab, song: Song, names: Names) {
+pub fn expect_tray(tab: BrowserTab, song: Song, names: Names) {
   (home, neighbor) = (names.of(song.bench.home), names.of(song.bench.neighbor))
   expect listed(tab, ".own h2") == "Shards of {home}"
   expect_shards(tab, ".own", song.bench.home.roles().map(role => role.chord()), home)
@@ -226,32 +253,32 @@ pub fn expect_drawer(tab: BrowserTab, song: Song, names: Names) {
   tab.click("Nearby")
 }
 
-fn expect_chart(tab: BrowserTab, song: Song, names: Names) {
-  var shown = List<Text>(), lines = List<Text>(), pivots = List<Text>()
-  for passage in chart.passages(song.bars, song.bench.home) {
-    key = names.of(passage.key)
-    shown.push(key)
-    var entries = List<Text>()
-    for entry in passage.entries {
-      chord = entry.role.chord()
-      var analysis = if fits(chord, key) { numeral(chord, key) } else { "visitor" }
-      if entry.next_role is some(next) {
-        analysis += " = {numeral(chord, names.of(next.key))}"
-        pivots.push(name(chord, key))
-      }
-
-      shown += [name(chord, key), analysis]
-      entries.push("{name(chord, key)} ({analysis})")
+pub fn expect_chart(tab: BrowserTab, song: Song, names: Names) {
+  var shown = List<Text>(), copied = "", pivots = List<Text>()
+  for i, entry in entries_of(song) {
+    (chord, key) = (entry.role.chord(), name_of(names.headings[i]))
+    if i == 0 or names.headings[i - 1] != names.headings[i] {
+      shown.push(key)
+      copied += "\n{key}: "
+    } else {
+      copied += " | "
     }
 
-    lines.push("{key}: {entries.join(" | ")}")
+    var analysis = if fits(chord, key) { numeral(chord, key) } else { "visitor" }
+    if entry.next_role is some(next) {
+      analysis += " = {numeral(chord, names.of(next.key))}"
+      pivots.push(name(chord, key))
+    }
+
+    shown += [name(chord, key), analysis]
+    copied += "{name(chord, key)} ({analysis})"
   }
 
   expect tab.texts(css(".song h2, .song b, .song small")) == shown
   expect tab.texts(css(".song .turning b")) == pivots
   if song.bars.is_empty() { return }
   tab.click("Copy")
-  expect tab.copied() == lines.join("\n")
+  expect tab.copied() == copied.strip_prefix("\n")
 }
 
 // The parts that follow a performance.

@@ -36,14 +36,19 @@ fn Session.choose_destination(edit self, key: WrittenKey) {
   @names.choose(key)
 }
 
+fn Session.note_played(edit self, chord: Chord) {
+  @song.play(chord)
+  @names.write_down(@song.bars[@song.bars.size - 1])
+  expect_heard(chord)
+}
+
 fn Session.play(edit self, chord: Chord) {
   key = @names.of(@song.bench.after(chord).home)
   is_nearby = spelling_model.fits(chord, key)
   if not is_nearby { @tab.click("All 36") }
   @tab.click("Play {spelling_model.name(chord, key)}")
   if not is_nearby { @tab.click("Nearby") }
-  @song.play(chord)
-  expect_heard(chord)
+  @note_played(chord)
 }
 
 fn Session.expect_page(self) { page_model.expect_page(@tab, @song, @names) }
@@ -94,8 +99,7 @@ fn Session.make(edit self, move: Move) {
     :play_any(chord) => @play(chord)
     :next_step => if @song.cue() is some(step) {
       @tab.click(css(".route .cue"))
-      @song.play(step.role.chord())
-      expect_heard(step.role.chord())
+      @note_played(step.role.chord())
     }
     :chip(choice) => if @song.bench.held is some(held) {
       others = all_keys.filter(key => key.has(held.chord()) and key != home and key != neighbor)
@@ -118,6 +122,7 @@ fn Session.make(edit self, move: Move) {
     :clear => if not @song.bars.is_empty() {
       @tab.click("Clear")
       @song.clear()
+      @names.headings.clear()
     }
     :undo => {
       @tab.press("ctrl+z")
@@ -139,10 +144,10 @@ fn Session.expect_performances(self) {
     var scene = Song { ..@song, bars: [] }
     @tab.click("Hear the song")
     wait(600ms)
-    for bar in @song.bars {
+    for position, bar in @song.bars {
       scene = Song { ..scene, bars: scene.bars + [bar], bench: bar.bench }
       expect_heard(bar.role.chord())
-      page_model.expect_scene(@tab, scene, @names)
+      page_model.expect_scene(@tab, scene, @names.while_sounding(@song, position))
       wait(1200ms)
     }
   }
@@ -170,6 +175,61 @@ test "whatever she does, the whole page shows her song by the names that she cho
   for move in moves { session.make(move) }
   session.expect_page()
   expect session.tab.is_disabled("Undo") == session.history.is_empty()
+}
+
+// The same move, but with any name that it chooses turned into one of a pot that has two.
+fn among_two_names(move: Move) -> Move {
+  signatures = [-7, -6, -5, 5, 6, 7]
+  match move {
+    :choose_home(key) =>
+      :choose_home(WrittenKey { ..key, signature: signatures[(key.signature + 7) % 6] })
+    :choose_destination(key) =>
+      :choose_destination(WrittenKey { ..key, signature: signatures[(key.signature + 7) % 6] })
+    else => move
+  }
+}
+
+test "whatever she does among the keys with two names, the chart stays as she wrote it" (
+  first: WrittenKey,
+  moves: Moves,
+) {
+  set_time_limit(6m)
+  var session = Session { tab: open_tab("/") }
+  for move in [Move.choose_home(first), :play_own(0)] + moves {
+    session.make(among_two_names(move))
+    page_model.expect_chart(session.tab, session.song, session.names)
+  }
+}
+
+test "renaming any pot from either picker changes neither the chart nor its playback" {
+  set_time_limit(120s)
+  (signature, other) = each((5, -7), (-7, 5), (6, -6), (-6, 6), (7, -5), (-5, 7))
+  (mode, relative) = each((Mode.major, Mode.minor), (Mode.minor, Mode.major))
+  home = WrittenKey { signature, mode }
+  var session = Session { tab: open_tab("/") }
+
+  // A route's pivot leads her in, and a visitor follows.
+  session.choose_home(WrittenKey { signature: 3, mode })
+  session.choose_destination(home)
+  while session.song.bench.home != home.key() { session.make(:next_step) }
+  session.make(:play_own(0))
+  session.play(Chord { root: (home.key().tonic() + 1) % 12, quality: :major })
+
+  if mode == :major {
+    session.choose_home(WrittenKey { signature: other, mode })
+  } else {
+    session.choose_destination(WrittenKey { signature: other, mode: relative })
+  }
+
+  session.make(:play_own(3))
+  session.expect_performances()
+
+  // The pickers and the tray are for playing on, so they keep the names that she chose.
+  session.tab.click("Hear the song")
+  wait(1200ms * (session.song.bars.size - 2) + 600ms)
+  expect session.tab.value("Playing in") == session.names.of(session.song.bench.home)
+  page_model.expect_tray(session.tab, session.song, session.names)
+  page_model.expect_drawer(session.tab, session.song, session.names)
 }
 
 // Generated sessions seldom play more than eight chords, or stay where the sharps meet the flats.
