@@ -18,9 +18,6 @@ The brief doesn't settle these, so each is as it was first built.
 - **Should there be a Redo?** What's undone can't be brought back, and holding Ctrl+Z goes on undoing,
   for up to 200 steps.
 - **Should Clear ask first?** It can be undone, but not after a reload or a change in another tab.
-- **Should a picker rename a pot that you only pass?** The arrow keys on a closed picker choose each
-  name on the way, so going from F♯ major to G major leaves your F♯ passage written in G♭. Opening
-  the list avoids that. The alternative is a separate switch for the pots that have two names.
 
 ## Using it
 
@@ -110,6 +107,14 @@ in all 30 keys with a slow model of the rule. Others compare the names on the wh
 route, the tray, the chart and Copy with that model. They do so along a route from each of the 30
 keys, after generated sessions, and through playback under all eight ways of naming the pots.
 
+### The chart stays as you wrote it
+
+- A chord stays under the name that its key had when it was played, and never changes its sound.
+- Playing on in the same pot under its other name begins a new passage, and marks no pivot.
+- Copy agrees with the chart. So do the sounding chord and its key during playback, and the key that
+  a pivot leads into. The pickers and the tray keep the names that you'd play on in.
+- A song from an earlier page opens written as that page wrote it.
+
 ### The rest
 
 It's proved that the notes chosen for the synthesizer are the chord's own, with the root in the bass.
@@ -142,8 +147,8 @@ check that the song is saved in the area that outlasts a crash.
   chord that crosses over and some of a cadence. The wheel and the chips have its other roles.
 - The chart marks a chord as a pivot whenever it fits both its own key and the one that follows,
   however you got there. So picking a key that the last chord fits marks that chord at once.
-- Six pots have two names, such as F♯ and G♭ major. Choosing a name at the top of the page respells
-  that pot and its relative everywhere.
+- Six pots have two names, such as F♯ and G♭ major. Choosing a name at the top of the page renames
+  that pot and its relative for the wheel, bench, tray and route, and for chords played from then on.
 
 ## Limits
 

@@ -1,19 +1,16 @@
-// The song as a chord chart, with a passage for each key that it passes through.
+// The song as a chord chart, with a new passage wherever the key or its name changes.
 import ./harmony { Key, Role, has_all_notes }
-import ./song { Bar }
-import ./spelling { Spelling, numeral }
+import ./song { Bar, Song }
+import ./spelling { Spelling, WrittenKey, numeral }
 
 // `next_role` is what a pivot becomes in the key that it leads to.
 pub data Entry { key position: Int, role: Role, next_role: Role? }
 
-pub data Passage { key: Key, entries: List<Entry> }
-
-// A pivot is written under the key that it leaves, and a visitor under the one that it interrupts.
-fn key_of(bar: Bar) -> Key { bar.bench.key_of(bar.role) }
+pub data Passage { heading: WrittenKey, entries: List<Entry> }
 
 fn next_role(bar: Bar, next_key: Key) -> Role? {
   chord = bar.role.chord()
-  if next_key != key_of(bar) and key_of(bar).has(chord) { next_key.role_of(chord) } else { none }
+  if next_key != bar.key() and bar.key().has(chord) { next_key.role_of(chord) } else { none }
 }
 
 spec fn entries_of(chart: [Passage]) -> [Entry] { chart.flat_map(passage => passage.entries) }
@@ -33,9 +30,14 @@ pub fn passages(bars: [Bar], home: Key) -> List<Passage> {
     every entry in passage.entries {
       bars.get(entry.position) is some(bar)
         and entry.role == bar.role
-        and passage.key == passage_key(bar)
+        and passage.heading.key() == passage_key(bar)
+        and passage.heading == bar.written_key()
     }
   }
+
+  // No passage is empty, and two in a row never have the same heading.
+  claim every passage in result { not passage.entries.is_empty() }
+  claim every i in 1..result.size { result[i - 1].heading != result[i].heading }
 
   // A chord is a pivot exactly when another key follows it and it fits both. Its second role is the
   // one that it has in that key.
@@ -44,8 +46,8 @@ pub fn passages(bars: [Bar], home: Key) -> List<Passage> {
       following = if bars.get(entry.position + 1) is some(bar) { passage_key(bar) } else { home }
       chord = entry.role.chord()
       entry.next_role?.key
-        == if following != passage.key
-            and has_all_notes(passage.key, chord)
+        == if following != passage.heading.key()
+            and has_all_notes(passage.heading.key(), chord)
             and has_all_notes(following, chord) {
               some(following)
             } else {
@@ -59,8 +61,8 @@ pub fn passages(bars: [Bar], home: Key) -> List<Passage> {
     every entry in passage.entries {
       if entry.next_role is some(next) {
         next.chord() == entry.role.chord()
-          and next.key != passage.key
-          and has_all_notes(passage.key, next.chord())
+          and next.key != passage.heading.key()
+          and has_all_notes(passage.heading.key(), next.chord())
       }
     }
   }
@@ -71,8 +73,9 @@ pub fn passages(bars: [Bar], home: Key) -> List<Passage> {
     invariant every i, it in entries_of(found) { it.position == i }
 
     spec written = entries_of(found)
-    if found.last()?.key != key_of(bar) { found.push(Passage { key: key_of(bar), entries: [] }) }
-    next_key = if bars.get(position + 1) is some(next) { key_of(next) } else { home }
+    heading = bar.written_key()
+    if found.last()?.heading != heading { found.push(Passage { heading, entries: [] }) }
+    next_key = if bars.get(position + 1) is some(next) { next.key() } else { home }
     entry = Entry { position, role: bar.role, next_role: next_role(bar, next_key) }
     spec earlier = found[..found.size - 1]
     prove written == entries_of(earlier) + found[found.size - 1].entries
@@ -85,21 +88,35 @@ pub fn passages(bars: [Bar], home: Key) -> List<Passage> {
   found
 }
 
-pub fn Passage.chord_name(self, entry: Entry, names: Spelling) -> Text {
-  names.chord_in(entry.role.chord(), @key).name()
-}
+pub fn Passage.chord_name(self, entry: Entry) -> Text { @heading.spell(entry.role.chord()).name() }
 
 pub fn Passage.analysis(self, entry: Entry) -> Text {
-  if entry.role.key != @key { return "visitor" }
+  if entry.role.key != @heading.key() { return "visitor" }
   next = entry.next_role else return numeral(entry.role)
   "{numeral(entry.role)} = {numeral(next)}"
 }
 
-fn Passage.line(self, names: Spelling) -> Text {
-  chords = @entries.map(entry => "{@chord_name(entry, names)} ({@analysis(entry)})")
-  "{names.key_name(@key)}: {chords.join(" | ")}"
+fn Passage.line(self) -> Text {
+  chords = @entries.map(entry => "{@chord_name(entry)} ({@analysis(entry)})")
+  "{@heading.name()}: {chords.join(" | ")}"
 }
 
-pub fn as_text(bars: [Bar], home: Key, names: Spelling) -> Text {
-  passages(bars, home).map(passage => passage.line(names)).join("\n")
+pub fn as_text(bars: [Bar], home: Key) -> Text {
+  passages(bars, home).map(passage => passage.line()).join("\n")
+}
+
+// The names of the pots while playback sounds a chord. Its key has the chart's name, and so has the
+// one that follows if it's a pivot.
+pub fn names_at(song: Song, position: Int) -> Spelling {
+  require 0 <= position < song.bars.size
+  claim result.written(song.bars[position].key()) == song.bars[position].written_key()
+
+  bar = song.bars[position]
+  var names = song.spelling
+  if song.bars.get(position + 1) is some(next) and next_role(bar, next.key()) is not none {
+    names.adopt(next.written_key())
+  }
+
+  names.adopt(bar.written_key())
+  names
 }

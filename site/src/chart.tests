@@ -40,3 +40,9 @@ test "heading for F♯ major leaves a passage in E♭ minor as she wrote it" {
   expect copied_lines(tab) == ["E♭ minor: E♭m (i) | A♭m (iv)", "C major: C (I)"]
   expect tab.is_visible("Go to D♯ minor")
 }
+
+test "playing on in a pot under its other name begins a passage, with no pivot" {
+  tab = write_song([("F♯ major", "F♯"), ("G♭ major", "C♭")])
+  expect copied_lines(tab) == ["F♯ major: F♯ (I)", "G♭ major: C♭ (IV)"]
+  expect listed(tab, ".song .turning") == ""
+}

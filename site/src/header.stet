@@ -51,7 +51,7 @@ view KeyPicker(
   barred: Key? = none,
   on.choose: WrittenKey?,
 ) {
-  live name = chosen.map(it => studio.spelling.key_name(it)) else ""
+  live name = chosen.map(it => studio.current.spelling.key_name(it)) else ""
 
   <label>
     {label}

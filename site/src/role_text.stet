@@ -1,11 +1,11 @@
 import ./harmony { Role }
-import ./spelling { WrittenChord, numeral }
+import ./spelling { Spelling, WrittenChord, numeral }
 import ./studio
 
 // This follows a shard's role in some key, as in ", as E♭m". It's empty if that key uses the name
 // that's painted on the shard.
-pub fn other_name(role: Role, shard: WrittenChord) -> Text {
-  name = studio.spelling.chord_name(role)
+pub fn other_name(role: Role, shard: WrittenChord, names: Spelling) -> Text {
+  name = names.chord_name(role)
   if name == shard.name() { "" } else { ", as {name}" }
 }
 
@@ -15,5 +15,5 @@ pub view RoleText(role: Role, shard: WrittenChord) {
     <b style.color="var(--gold)">{numeral(role)}</b>
     " in {studio.spelling.key_name(role.key)}"
   </span>
-  {other_name(role, shard)}
+  {other_name(role, shard, studio.spelling)}
 }

@@ -15,7 +15,7 @@ live sounding: Int? = if studio.performing == :whole_song {
 action copy_chart() {
   skip if running
 
-  text = chart.as_text(studio.current.bars, studio.current.bench.home, studio.spelling)
+  text = chart.as_text(studio.current.bars, studio.current.bench.home)
   if await Clipboard.write(text) {
     toasts.show("Copied the chord chart.")
   } else {
@@ -59,7 +59,7 @@ pub view Shelf() {
 
 view PassageRow(passage: Passage) {
   <div class="passage">
-    <h2>{studio.spelling.key_name(passage.key)}</h2>
+    <h2>{passage.heading.name()}</h2>
     <ol>
       for entry in passage.entries {
         <li
@@ -67,7 +67,7 @@ view PassageRow(passage: Passage) {
           class.turning={entry.next_role is not none}
           aria-current={@sounding == entry.position}
         >
-          <b>{passage.chord_name(entry, studio.spelling)}</b>
+          <b>{passage.chord_name(entry)}</b>
           <small>{passage.analysis(entry)}</small>
         </li>
       }

@@ -3,7 +3,7 @@ import json { Json }
 import ./bench { Bench }
 import ./harmony { Chord, Key, Role, has_all_notes }
 import ./route { Step }
-import ./spelling { Spelling }
+import ./spelling { Spelling, WrittenKey }
 
 pub const recent_count = 8
 
@@ -28,17 +28,25 @@ fn Trip.has_reached(self, key: Key) -> Bool {
 }
 
 // A chord that was played, and the bench as it left it, so that playback can show it again.
-pub data Bar { role: Role, bench: Bench }
-pub Bar is Json
+// `has_flats` says which name of its key it's written under.
+pub data Bar { role: Role, bench: Bench, has_flats: Bool }
+
+pub fn Bar.new(role: Role, bench: Bench, names: Spelling) -> Bar {
+  Bar { role, bench, has_flats: names.written(bench.key_of(role)).has_flats() }
+}
+
+// A pivot is written under the key that it leaves, and a visitor under the one that it interrupts.
+pub fn Bar.key(self) -> Key { @bench.key_of(@role) }
+
+pub fn Bar.written_key(self) -> WrittenKey { WrittenKey.of(@key(), @has_flats) }
 
 pub data Song {
   bars: List<Bar> = [],
   bench: Bench = Bench(Key { hour: 0, mode: :major }),
   trip: Trip? = none,
+  // The names of the pots, and of the chords that are played from now on.
   spelling: Spelling = Spelling {},
 }
-
-pub Song is Json
 
 // The step of the route that's to be played next.
 pub fn Song.cue(self) -> Step? {
@@ -107,6 +115,9 @@ pub fn Song.play(edit self, chord: Chord) {
   claim @bars.last() is some(bar) and bar.role.chord() == chord and @bars == old @bars + [bar]
   claim @bars.last()?.bench == @bench and @bars.last()?.role == @bench.held
 
+  // It's written under the name that its key has now.
+  claim @bars.last() is some(bar) and bar.written_key() == @spelling.written(bar.key())
+
   // The chart files a chord by the key that it's heard in. That's the key that she was in, if it
   // fits, and otherwise any that it takes her into.
   claim if before.is_on_course() {
@@ -141,7 +152,7 @@ pub fn Song.play(edit self, chord: Chord) {
   }
 
   if @cue() is some(step) and step.role.chord() == chord { @follow(step) } else { @wander(chord) }
-  @bars.push(Bar { role: @bench.held else panic("a chord was just played"), bench: @bench })
+  @bars.push(Bar(@bench.held else panic("a chord was just played"), @bench, @spelling))
 }
 
 fn Song.follow(edit self, step: Step) {

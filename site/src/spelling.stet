@@ -55,6 +55,19 @@ pub data WrittenKey { signature: Signature, mode: Mode }
 
 pub fn WrittenKey.key(self) -> Key { Key { hour: (@signature + 12) % 12, mode: @mode } }
 
+// A key under its name with flats or its name with sharps, if it has both.
+pub fn WrittenKey.of(key: Key, prefers_flats: Bool) -> WrittenKey {
+  claim result.key() == key
+  claim every name: WrittenKey {
+    if name.key() == key and name.has_flats() == prefers_flats { result == name }
+  }
+
+  has_flats = key.hour > 7 or (key.hour >= 5 and prefers_flats)
+  WrittenKey { signature: if has_flats { key.hour - 12 } else { key.hour }, mode: key.mode }
+}
+
+pub fn WrittenKey.has_flats(self) -> Bool { @signature < 0 }
+
 // Finds a note on the line of fifths, which runs from F♭ at 0, through C at 8, to B♯ at 20.
 fn WrittenKey.find_note(self, degree: Degree) -> Note {
   degree_in_major = if @mode == :major { degree } else { (degree + 5) % 7 }
@@ -211,10 +224,7 @@ fn Spelling.uses_flats(self, hour: Hour) -> Bool {
 pub fn Spelling.written(self, key: Key) -> WrittenKey {
   claim result.key() == key
 
-  WrittenKey {
-    signature: if @uses_flats(key.hour) { key.hour - 12 } else { key.hour },
-    mode: key.mode,
-  }
+  WrittenKey.of(key, @uses_flats(key.hour))
 }
 
 // From now on, this key goes by this name.
@@ -268,6 +278,18 @@ pub fn Spelling.chord_in(self, chord: Chord, key: Key) -> WrittenChord {
 
   role = key.role_of(chord) else return @written(key).spell_visitor(chord)
   @chord_as(role)
+}
+
+// A chord as it's written under this name of a key, whichever name the pot has.
+pub fn WrittenKey.spell(self, chord: Chord) -> WrittenChord {
+  claim result.chord == chord
+  claim every names: Spelling {
+    if names.written(@key()) == self { result == names.chord_in(chord, @key()) }
+  }
+
+  var only_this = Spelling {}
+  only_this.adopt(self)
+  only_this.chord_in(chord, @key())
 }
 
 pub fn Spelling.chord_name(self, role: Role) -> Text { @chord_as(role).name() }

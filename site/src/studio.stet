@@ -2,7 +2,9 @@
 import storage
 import extra/undo
 import ./bench { Bench }
+import ./chart
 import ./harmony { Chord, Key }
+import ./save { Save }
 import ./song { Song, SongOnCourse }
 import ./spelling { WrittenKey }
 import ./synth { Instrument, Speaker }
@@ -17,7 +19,7 @@ data Performance { piece: Piece, scene: Song }
 
 // Only the :unsent area outlasts a browser's crash. Earlier versions kept the song in :local, and
 // that one stands in until the first save.
-live earlier_song = storage.slot("song", Song {})
+live earlier_song = storage.slot("song", Save {})
 
 live saved_song =
   storage.slot("song", @earlier_song.value, area: :unsent, on.outside_change: follow_other_tab())
@@ -25,14 +27,14 @@ live saved_song =
 live saved_instrument = storage.slot("instrument", Instrument.piano)
 
 // This is a copy of what's saved, so that the page still works where nothing can be saved.
-pub var current: SongOnCourse = @saved_song.value.resumed()
+pub var current: SongOnCourse = @saved_song.value.song().resumed()
 pub var instrument: Instrument = @saved_instrument.value
 var performance: Performance? = none
 var history = undo.History<SongOnCourse>.new(max_steps: 200)
 
-pub live spelling = @current.spelling
 pub live performing = @performance?.piece
 pub live shown = @performance?.scene else @current
+pub live spelling = @shown.spelling
 pub live recent = @shown.recent_chords()
 pub live can_undo = @history.can_undo()
 
@@ -46,12 +48,12 @@ fn change(make_change: fn(edit Song)) {
 
   // allow(slow-guard): this checks that the song is on course, and a route has at most five steps.
   @current = changed
-  @saved_song.set(@current)
+  @saved_song.set(Save.of(@current))
 }
 
 pub fn take_back() {
   get_ready_to_save()
-  if @history.undo(edit @current) { @saved_song.set(@current) }
+  if @history.undo(edit @current) { @saved_song.set(Save.of(@current)) }
 }
 
 // A save replaces the whole song, so first take in any from another tab that hasn't been heard of.
@@ -62,7 +64,7 @@ fn get_ready_to_save() {
 
 fn follow_other_tab() {
   stop()
-  @current = @saved_song.value.resumed()
+  @current = @saved_song.value.song().resumed()
   @history.clear()
 }
 
@@ -131,6 +133,7 @@ fn advance(edit scene: Song, piece: Piece) -> Chord? {
     :route => scene.play(try scene.cue()?.role.chord())
     :whole_song => {
       bar = try @current.bars.get(scene.bars.size)
+      scene.spelling = chart.names_at(@current, scene.bars.size)
       scene.bars.push(bar)
       scene.bench = bar.bench
     }

@@ -21,12 +21,12 @@ test "the song, the route and the spelling outlast a reload" {
 test "the song is kept where a browser's crash can't take it" {
   tab = open_tab("/")
   helpers.play(tab, "C F G")
-  expect tab.stored(:unsent, "song") == json.encode(song_of_c_f_g())
+  expect tab.stored(:unsent, "song") == json.encode(Save.of(song_of_c_f_g()))
 }
 
 test "a song that an earlier version saved is carried on, and doesn't come back once it's cleared" {
   tab = open_blank_tab()
-  tab.store(:local, "song", json.encode(song_of_c_f_g()))
+  tab.store(:local, "song", json.encode(Save.of(song_of_c_f_g())))
   tab.visit("/")
   helpers.play(tab, "Am")
   tab.reload()
@@ -83,7 +83,7 @@ test "a saved route that doesn't pass through the song's key starts again, and n
 
   is_from_another_tab = each(false, true)
   tab = open_tab("/")
-  tab.store(:unsent, "song", json.encode(saved), is_heard: is_from_another_tab)
+  tab.store(:unsent, "song", json.encode(Save.of(saved)), is_heard: is_from_another_tab)
   if not is_from_another_tab { tab.reload() }
   expect listed(tab, ".route hgroup p") == "2 key changes from C major, the fewest possible"
   expect listed(tab, ".tray .cue .shard-name") == "Em" and listed(tab, ".song b") == "F"
@@ -92,14 +92,14 @@ test "a saved route that doesn't pass through the song's key starts again, and n
 test "a saved route can't say that she has arrived in a key that she isn't in" {
   trip = Trip { from: Song {}.bench.home, to: Key { hour: 4, mode: :major }, done: each(4, 99) }
   tab = open_tab("/")
-  tab.store(each(:unsent, :local), "song", json.encode(Song { trip }), is_heard: false)
+  tab.store(each(:unsent, :local), "song", json.encode(Save { trip }), is_heard: false)
   tab.reload()
   expect listed(tab, ".route h2") == "Stuck in C major?"
 }
 
 // Another tab's song, which this tab isn't told of.
 fn save_unheard(tab: BrowserTab, song: Song) {
-  tab.store(:unsent, "song", json.encode(song), is_heard: false)
+  tab.store(:unsent, "song", json.encode(Save.of(song)), is_heard: false)
 }
 
 fn song_of_c_f_g() -> Song {

@@ -13,6 +13,9 @@ table Drawer | label: Str {
   everything | "All 36"
 }
 
+// The tray is for playing on, so it doesn't follow a performance.
+live names = studio.current.spelling
+
 pub view Tray() {
   var drawer = Drawer.nearby
 
@@ -46,19 +49,19 @@ fn row_of(quality: Quality, home: Key) -> List<Chord> {
 view AllShards() {
   live bench = studio.current.bench
 
-  <h2>"Those of {studio.spelling.key_name(@bench.home)} are lit"</h2>
+  <h2>"Those of {@names.key_name(@bench.home)} are lit"</h2>
   <div class="everything">
     for chord in Quality.all.flat_map(quality => row_of(quality, @bench.home)) key chord {
       // A chord is spelled for home, unless it would take the song through an open way.
-      shard = studio.spelling.chord_in(chord, @bench.after(chord).home)
+      shard = @names.chord_in(chord, @bench.after(chord).home)
       role = @bench.hear(chord)
-      fit = "{numeral(role)} in {studio.spelling.key_name(role.key)}"
+      fit = "{numeral(role)} in {@names.key_name(role.key)}"
       <button
         class="plain shard"
         class.foreign={role.key != @bench.home}
         class.cue={studio.current.is_cue(chord)}
         aria-label="Play {shard.name()}"
-        data-tip="{shard.note_names()}: {fit}{other_name(role, shard)}"
+        data-tip="{shard.note_names()}: {fit}{other_name(role, shard, @names)}"
         on.click={studio.play(chord)}
       >
         <ShardIcon shard={shard}/>
@@ -69,12 +72,12 @@ view AllShards() {
 
 view NearbyShards() {
   live bench = studio.current.bench
-  live neighbor = studio.spelling.key_name(@bench.neighbor)
+  live neighbor = @names.key_name(@bench.neighbor)
   live ways_through = @bench.ways_through()
 
   <div class="nearby">
     <div class="own">
-      <h2>"Shards of {studio.spelling.key_name(@bench.home)}"</h2>
+      <h2>"Shards of {@names.key_name(@bench.home)}"</h2>
       <div class="shards">
         for role in @bench.home.roles() key role.degree {
           <ShardButton role={role} shortcut={own_keys[role.degree]}/>
@@ -99,7 +102,7 @@ view NearbyShards() {
 }
 
 view ShardButton(role: Role, shortcut: Str) {
-  live shard = studio.spelling.chord_as(role)
+  live shard = @names.chord_as(role)
 
   <button
     class="plain shard"

@@ -3,6 +3,7 @@ import json
 import test_tabs { BrowserTab, css, open_blank_tab, open_tab, wait }
 import ./harmony { Chord, Mode, Quality }
 import ./helpers { QuietSpeaker, listed, play, shards_on }
+import ./save { Save }
 import ./song { Song }
 import ./spelling { WrittenKey }
 import ./spelling_model
@@ -62,13 +63,13 @@ test "a visitor may need a double sharp" {
   expect listed(tab, ".verdict") == "G♯ minor has no F♯♯, so D♯ is only a visitor."
 }
 
-test "a visitor may need double flats, and is respelled when its key is renamed" {
+test "a visitor may need double flats, and only the bench respells it when its pot is renamed" {
   tab = open_drawer("D♭ major")
   play(tab, "D♭ G♭m B♭♭")
   expect tip(tab, "G♭m") == "G♭ B♭♭ D♭: ii in E major, as F♯m"
   expect tip(tab, "B♭♭") == "B♭♭ D♭ F♭: IV in E major, as A"
   tab.type("Playing in", "C♯ major")
-  expect listed(tab, ".song b") == "C♯, F♯m, A"
+  expect listed(tab, ".song b") == "D♭, G♭m, B♭♭" and listed(tab, ".hovering") == "A"
 }
 
 test "a tie goes to fewer signs, and then to the sharper spelling" {
@@ -170,7 +171,7 @@ fn expect_loose_shard(tab: BrowserTab, chord: Chord) {
 // The key that the song would be in, once a chord had been played.
 fn key_after(tab: BrowserTab, chord: Chord) -> Text {
   var song = if tab.stored(:unsent, "song") is some(saved) {
-    json.decode<Song>(saved)
+    json.decode<Save>(saved).song()
   } else {
     Song {}
   }

@@ -71,7 +71,7 @@ view Label(of: Key, shard: WrittenChord) {
       if of.role_of(shard.chord) is some(role) {
         <b>{numeral(role)}</b>
         " {role_name(role)}"
-        if @is_visitor { {other_name(role, shard)} }
+        if @is_visitor { {other_name(role, shard, studio.spelling)} }
       } else {
         "doesn’t fit"
       }
