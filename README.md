@@ -111,6 +111,10 @@ keys, after generated sessions, and through playback under all eight ways of nam
 
 - A chord stays under the name that its key had when it was played, and never changes its sound.
 - Playing on in the same pot under its other name begins a new passage, and marks no pivot.
+- A passage whose key has two names offers the other at its heading, as "Write as G♭ major". That
+  respells this passage alone, visitors included, and joins it to any beside it of the same name. If
+  it's the last passage and you're still in its key, the pot takes that name too. It's one step of
+  Undo, and nothing else renames a chord in the chart.
 - Copy agrees with the chart. So do the sounding chord and its key during playback, and the key that
   a pivot leads into. The pickers and the tray keep the names that you'd play on in.
 - A song from an earlier page opens written as that page wrote it.

@@ -40,6 +40,28 @@ pub fn Names.write_down(edit self, bar: Bar) {
   @headings.push(@written(bar.bench.key_of(bar.role)))
 }
 
+// The first chord of each passage whose key has two names, and the other name.
+pub fn Names.offers(self) -> List<(Int, WrittenKey)> {
+  var offers = List<(Int, WrittenKey)>()
+  for i, key in @headings {
+    if key.signature.abs() < 5 or (i > 0 and @headings[i - 1] == key) { continue }
+    signature = if key.signature > 0 { key.signature - 12 } else { key.signature + 12 }
+    offers.push((i, WrittenKey { ..key, signature }))
+  }
+
+  offers
+}
+
+pub fn Names.rewrite(edit self, first: Int, name: WrittenKey, home: Key) {
+  was = copy @headings[first]
+  for i in first..@headings.size {
+    if @headings[i] != was { return }
+    @headings[i] = name
+  }
+
+  if home == name.key() { @choose(name) }
+}
+
 fn entries_of(song: Song) -> List<Entry> {
   chart.passages(song.bars, song.bench.home).flat_map(passage => passage.entries)
 }
@@ -276,6 +298,8 @@ pub fn expect_chart(tab: BrowserTab, song: Song, names: Names) {
 
   expect tab.texts(css(".song h2, .song b, .song small")) == shown
   expect tab.texts(css(".song .turning b")) == pivots
+  expect tab.texts(css(".heading button"))
+    == names.offers().map(((_, other)) => "Write as {name_of(other)}")
   if song.bars.is_empty() { return }
   tab.click("Copy")
   expect tab.copied() == copied.strip_prefix("\n")

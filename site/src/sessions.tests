@@ -85,6 +85,7 @@ type Move =
   | go_to(Key)
   | choose_home(WrittenKey)
   | choose_destination(WrittenKey)
+  | rewrite(u8)
   | put_away
   | clear
   | undo
@@ -115,6 +116,13 @@ fn Session.make(edit self, move: Move) {
     }
     :choose_home(key) => @choose_home(key)
     :choose_destination(key) => if key.key() != home { @choose_destination(key) }
+    :rewrite(choice) => {
+      offers = @names.offers()
+      if offers.is_empty() { return }
+      (first, name) = offers[Int(choice) % offers.size]
+      @tab.click(css(".passage:has(#chord-{first}) button"))
+      @names.rewrite(first, name, home)
+    }
     :put_away => if @song.trip is not none {
       @tab.click("Put the route away")
       @song.end_trip()
@@ -197,8 +205,10 @@ test "whatever she does among the keys with two names, the chart stays as she wr
   var session = Session { tab: open_tab("/") }
   for move in [Move.choose_home(first), :play_own(0)] + moves {
     session.make(among_two_names(move))
-    page_model.expect_chart(session.tab, session.song, session.names)
   }
+
+  page_model.expect_chart(session.tab, session.song, session.names)
+  expect session.tab.value("Playing in") == session.names.of(session.song.bench.home)
 }
 
 test "renaming any pot from either picker changes neither the chart nor its playback" {

@@ -15,16 +15,20 @@
 p { margin: 0; color: var(--faded); }
 .passage { display: flex; flex: none; align-items: center; gap: 4px; }
 
-h2 {
+.heading {
   position: sticky;
   left: 0;
-  margin: 0;
+  display: grid;
+  place-content: center;
+  min-height: 40px;
   padding: 0 8px;
   border-radius: 8px;
   background: var(--ink);
-  font: italic 400 0.95rem/40px var(--font-heading);
   white-space: nowrap;
 }
+
+h2 { margin: 0; font: italic 400 0.95rem/1.2 var(--font-heading); }
+.heading button { min-height: 24px; color: var(--gold); font-size: 0.72rem; }
 
 ol { display: flex; gap: 4px; margin: 0; padding: 0; list-style: none; }
 li { display: grid; min-width: 42px; margin: 0; padding: 2px 7px; border: 1px solid var(--line); border-radius: 8px; text-align: center; white-space: nowrap; }

@@ -59,7 +59,14 @@ pub view Shelf() {
 
 view PassageRow(passage: Passage) {
   <div class="passage">
-    <h2>{passage.heading.name()}</h2>
+    <div class="heading">
+      <h2>{passage.heading.name()}</h2>
+      if passage.heading.other_name() is some(other) {
+        <button class="link" on.click={studio.rewrite(passage.entries[0].position, other)}>
+          "Write as {other.name()}"
+        </button>
+      }
+    </div>
     <ol>
       for entry in passage.entries {
         <li

@@ -264,6 +264,56 @@ pub fn Song.compare_with(edit self, neighbor: Key) {
   }
 }
 
+// Whether two chords, and all those between them, are written under the same name.
+spec fn share_passage(bars: [Bar], one: Int, other: Int) -> Bool {
+  every i in min(one, other)..=max(one, other) { bars[i].written_key() == bars[one].written_key() }
+}
+
+// Writes the passage that has the chord at `position` under a name of its key. Another tab may have
+// changed the song since the offer was drawn, so it does nothing if that chord isn't in that key.
+pub fn Song.rewrite(edit self, position: Int, name: WrittenKey) {
+  spec before = old self
+  spec applies = before.bars.get(position)?.key() == name.key()
+  claim if before.is_on_course() { @is_on_course() }
+  claim @bench == before.bench and @trip == before.trip and @bars.size == before.bars.size
+
+  // No chord changes its sound or its key, and those of the other passages keep their names.
+  claim every i, bar in before.bars {
+    @bars[i].role == bar.role
+      and @bars[i].bench == bar.bench
+      and @bars[i].written_key()
+        == if applies and share_passage(before.bars, position, i) {
+          name
+        } else {
+          bar.written_key()
+        }
+  }
+
+  // The pot takes the name just if it's the last passage, and she's still in its key.
+  claim if applies
+      and share_passage(before.bars, position, before.bars.size - 1)
+      and @bench.home == name.key() {
+    every key: Key {
+      @spelling.written(key).signature
+        == if key.hour == @bench.home.hour {
+          name.signature
+        } else {
+          before.spelling.written(key).signature
+        }
+    }
+  } else {
+    @spelling == before.spelling
+  }
+
+  heading = @bars.get(position)?.written_key() else return
+  if heading.key() != name.key() { return }
+  var start = position, end = position + 1
+  while start > 0 and @bars[start - 1].written_key() == heading { start -= 1 }
+  while end < @bars.size and @bars[end].written_key() == heading { end += 1 }
+  for i in start..end { @bars[i].has_flats = name.has_flats() }
+  if end == @bars.size and @bench.home == name.key() { @spelling.adopt(name) }
+}
+
 pub fn Song.clear(edit self) {
   claim @bars.is_empty() and @is_on_course()
   claim @bench.home == old @bench.home and @spelling == old @spelling

@@ -68,6 +68,13 @@ pub fn WrittenKey.of(key: Key, prefers_flats: Bool) -> WrittenKey {
 
 pub fn WrittenKey.has_flats(self) -> Bool { @signature < 0 }
 
+pub fn WrittenKey.other_name(self) -> WrittenKey? {
+  claim every name: WrittenKey { (result == name) == (name.key() == @key() and name != self) }
+
+  other = WrittenKey.of(@key(), not @has_flats())
+  if other == self { none } else { other }
+}
+
 // Finds a note on the line of fifths, which runs from F♭ at 0, through C at 8, to B♯ at 20.
 fn WrittenKey.find_note(self, degree: Degree) -> Note {
   degree_in_major = if @mode == :major { degree } else { (degree + 5) % 7 }

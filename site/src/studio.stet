@@ -102,6 +102,8 @@ pub fn choose_home(home: WrittenKey) {
   })
 }
 
+pub fn rewrite(position: Int, name: WrittenKey) { change(it => it.rewrite(position, name)) }
+
 pub fn clear() { change(it => it.clear()) }
 
 pub fn start_or_stop(piece: Piece) {

@@ -63,13 +63,15 @@ test "a visitor may need a double sharp" {
   expect listed(tab, ".verdict") == "G♯ minor has no F♯♯, so D♯ is only a visitor."
 }
 
-test "a visitor may need double flats, and only the bench respells it when its pot is renamed" {
+test "a visitor may need double flats, and is respelled in the chart only with its passage" {
   tab = open_drawer("D♭ major")
   play(tab, "D♭ G♭m B♭♭")
   expect tip(tab, "G♭m") == "G♭ B♭♭ D♭: ii in E major, as F♯m"
   expect tip(tab, "B♭♭") == "B♭♭ D♭ F♭: IV in E major, as A"
   tab.type("Playing in", "C♯ major")
   expect listed(tab, ".song b") == "D♭, G♭m, B♭♭" and listed(tab, ".hovering") == "A"
+  tab.click("Write as C♯ major")
+  expect listed(tab, ".song b") == "C♯, F♯m, A"
 }
 
 test "a tie goes to fewer signs, and then to the sharper spelling" {
