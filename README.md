@@ -15,8 +15,6 @@ It's written in Stet, whose pages are experimental, and it has been tried only i
 
 The brief doesn't settle these, so each is as it was first built.
 
-- **Should there be a Redo?** What's undone can't be brought back, and holding Ctrl+Z goes on undoing,
-  for up to 200 steps.
 - **Should Clear ask first?** It can be undone, but not after a reload or a change in another tab.
 
 ## Using it
@@ -26,8 +24,10 @@ The brief doesn't settle these, so each is as it was first built.
 - **Change key by ear.** After a chord that fits both pots, play one that only the other pot has.
 - **Or choose a pot** on the wheel, and play the lit shards in order. You can play the key's other
   chords in between, and if you cross into another key, the route starts again from there.
-- **Your song** is written along the bottom, to hear, copy, undo or clear. The browser keeps it,
-  even through a crash, and all its tabs share it.
+- **Your song** is written along the bottom, to hear, copy or clear. The browser keeps it, even
+  through a crash, and all its tabs share it.
+- **Undo and Redo** are on Ctrl+Z and Ctrl+Shift+Z, or Cmd on a Mac. Undo and then Redo leave the song
+  exactly as it was. Any new change to the song ends what can be redone, even choosing a key.
 - **The shortcuts** work in the pickers at the top too. N, R and S don't within a second of another
   letter there, so that you can type "E minor".
 
@@ -156,6 +156,7 @@ check that the song is saved in the area that outlasts a crash.
 
 ## Limits
 
+- Undo and Redo reach 200 steps, and last until a reload or a change in another tab.
 - A save that can't be read is set aside silently, under "song.unread", and the page opens without
   that song. This page never writes such a save.
 - If a save fails, the page says so and keeps your chords. If you then play in another tab too, the

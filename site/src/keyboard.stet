@@ -8,7 +8,7 @@ pub const own_keys: List<Keys> = ["1", "2", "3", "4", "5", "6", "7"]
 // Keys that share any chords share two, so there are never more than five ways through.
 pub const crossing_keys: List<Keys> = ["8", "9", "0", "-", "="]
 
-pub type Deed = play(Chord) | next_step | perform(Piece) | undo
+pub type Deed = play(Chord) | next_step | perform(Piece) | undo | redo
 
 // A browser takes the letters that are typed in a select for one name, until a pause this long.
 const pause_after_name = 1s
@@ -23,6 +23,7 @@ pub const controls: List<Command<Deed>> = [
   Command { id: :perform(:route), label: "Hear the route", keys: "r" },
   Command { id: :perform(:whole_song), label: "Hear the song", keys: "s" },
   Command { id: :undo, label: "Undo", keys: "mod+z" },
+  Command { id: :redo, label: "Redo", keys: "mod+shift+z" },
 ]
 
 live commands = shard_commands(studio.current.bench.home.roles(), own_keys)
@@ -53,11 +54,12 @@ fn is_typing_name(event: KeyEvent) -> Bool {
 pub fn press(event: KeyEvent) {
   if is_typing_name(event) { return }
   deed = @listener.press(KeyEvent { ..event, in_text_field: false }, @commands) else return
-  if event.repeat and deed != :undo { return }
+  if event.repeat and deed is not :undo | :redo { return }
   match deed {
     :play(chord) => studio.play(chord)
     :next_step => if studio.current.cue() is some(step) { studio.play(step.role.chord()) }
     :perform(piece) => studio.start_or_stop(piece)
     :undo => studio.take_back()
+    :redo => studio.redo()
   }
 }

@@ -78,6 +78,19 @@ test "a key that's held down plays once" {
   expect listed(tab, ".song b") == "F"
 }
 
+test "Ctrl+Shift+Z brings back what Ctrl+Z took, in a picker too, and both go on while held" {
+  tab = open_tab("/")
+  for digit in ["1", "4", "5"] { tab.press(digit) }
+  if each(false, true) { tab.focus("Playing in") }
+  for (held, chart) in [("ctrl", "C"), ("shift", "C, F, G")] {
+    tab.key_down(held)
+    tab.key_down("z")
+    tab.key_repeat("z")
+    tab.key_up("z")
+    expect listed(tab, ".song b") == chart
+  }
+}
+
 test "the farthest neighbor's last shard has a key too" {
   tab = open_tab("/")
   tab.press("3")

@@ -40,6 +40,14 @@ test "any change to the song stops a performance" {
   expect Speaker.sound.calls.size == heard
 }
 
+test "Redo stops a performance too" {
+  tab = open_tab("/")
+  play(tab, "C F G")
+  for button in ["Undo", "Hear the song", "Redo"] { tab.click(button) }
+  wait(5s)
+  expect shards_on(tab, "C major") == "C F G" and Speaker.sound.calls.size == 3 + 1
+}
+
 test "one performance replaces another" {
   tab = open_tab("/")
   play(tab, "C F")

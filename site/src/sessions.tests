@@ -17,6 +17,7 @@ data Session {
   song: Song = Song {},
   names: Names = Names {},
   history: List<(Song, Names)> = [],
+  undone: List<(Song, Names)> = [],
 }
 
 fn expect_heard(chord: Chord) {
@@ -89,6 +90,7 @@ type Move =
   | put_away
   | clear
   | undo
+  | redo
   | reload
 
 fn Session.make(edit self, move: Move) {
@@ -134,16 +136,33 @@ fn Session.make(edit self, move: Move) {
     }
     :undo => {
       @tab.press("ctrl+z")
-      if @history.pop() is some(last) { (@song, @names) = last }
+      if @history.pop() is some(last) {
+        @undone.push(before)
+        (@song, @names) = last
+      }
+
+      return
+    }
+    :redo => {
+      @tab.press("ctrl+shift+z")
+      if @undone.pop() is some(next) {
+        @history.push(before)
+        (@song, @names) = next
+      }
+
       return
     }
     :reload => {
       @tab.reload()
       @history.clear()
+      @undone.clear()
     }
   }
 
-  if (@song, @names) != before { @history.push(before) }
+  if (@song, @names) != before {
+    @history.push(before)
+    @undone.clear()
+  }
 }
 
 // The pots and the bench follow each chord of a performance, and then it all goes back as it was.
@@ -183,6 +202,7 @@ test "whatever she does, the whole page shows her song by the names that she cho
   for move in moves { session.make(move) }
   session.expect_page()
   expect session.tab.is_disabled("Undo") == session.history.is_empty()
+  expect session.tab.is_disabled("Redo") == session.undone.is_empty()
 }
 
 // The same move, but with any name that it chooses turned into one of a pot that has two.
@@ -209,6 +229,39 @@ test "whatever she does among the keys with two names, the chart stays as she wr
 
   page_model.expect_chart(session.tab, session.song, session.names)
   expect session.tab.value("Playing in") == session.names.of(session.song.bench.home)
+}
+
+test "Undo and then Redo leave the song exactly as it was, whatever the step" {
+  set_time_limit(120s)
+  (f_sharp, e_flat) =
+    (WrittenKey { signature: 6, mode: :major }, WrittenKey { signature: -6, mode: :minor })
+  moves: List<Move> = [
+    :choose_home(f_sharp),
+    :play_own(0),
+    :chip(0),
+    :choose_destination(e_flat),
+    :next_step,
+    :rewrite(0),
+    :go_to(Key { hour: 1, mode: :major }),
+    :play_any(Chord { root: 0, quality: :major }),
+    :put_away,
+    :clear,
+  ]
+  var session = Session { tab: open_tab("/") }, saves = List<Text?>()
+  for move in moves {
+    session.make(move)
+    saves.push(session.tab.stored(:unsent, "song"))
+  }
+
+  expect session.history.size == moves.size
+  for _ in moves { session.make(:undo) }
+  for save in saves {
+    session.make(:redo)
+    session.expect_page()
+    expect session.tab.stored(:unsent, "song") == save
+  }
+
+  expect session.tab.is_disabled("Redo")
 }
 
 test "renaming any pot from either picker changes neither the chart nor its playback" {

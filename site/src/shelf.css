@@ -36,7 +36,7 @@ b { font: 600 0.95rem/1.2 var(--font-heading); }
 small { color: var(--faded); font-size: 0.72rem; line-height: 1.2; }
 .turning { border-color: var(--gold); }
 .turning small { color: var(--gold); }
-.tools { display: flex; }
+.tools { display: flex; flex-wrap: wrap; justify-content: center; }
 
 /* During playback the chart has one place to snap to, so it follows the chord that's sounding. */
 .song:has([aria-current="true"]) { scroll-snap-type: x mandatory; }
@@ -45,4 +45,6 @@ small { color: var(--faded); font-size: 0.72rem; line-height: 1.2; }
 @media (max-width: 760px) {
   .shelf { flex-wrap: wrap; justify-content: center; }
   .song { flex-basis: 100%; }
+  .tools { flex: 1; justify-content: space-evenly; }
+  .tools .ghost { gap: 3px; padding-inline: 4px; }
 }

@@ -45,6 +45,10 @@ pub view Shelf() {
         <Icon name={icons.undo_2}/>
         "Undo"
       </button>
+      <button class="ghost small" disabled={not studio.can_redo} on.click={studio.redo()}>
+        <Icon name={icons.redo_2}/>
+        "Redo"
+      </button>
       <button class="ghost small" disabled={@bars.is_empty()} on.click={copy_chart()}>
         <Icon name={icons.clipboard_copy}/>
         "Copy"

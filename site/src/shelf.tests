@@ -68,6 +68,31 @@ test "undoing a pivot goes back to the old key and the old place on the route" {
   expect listed(tab, ".tray .cue .shard-name") == "Em" and shards_on(tab, "D major") == ""
 }
 
+test "Redo brings back the undone steps one at a time, until a new change" {
+  tab = open_tab("/")
+  play(tab, "C F G")
+  expect tab.is_disabled("Redo")
+  for button in ["Undo", "Undo", "Redo"] { tab.click(button) }
+  expect listed(tab, ".song b") == "C, F"
+
+  // Neither of these changes the song.
+  tab.click("Go to C major")
+  tab.type("Sound", "Plucked strings")
+  tab.click("Redo")
+  expect listed(tab, ".song b") == "C, F, G" and tab.is_disabled("Redo")
+  tab.click("Undo")
+  play(tab, "Am")
+  expect listed(tab, ".song b") == "C, F, Am" and tab.is_disabled("Redo")
+}
+
+test "a pivot that's redone is saved, with its key and its place on the route" {
+  tab = open_tab("/")
+  for button in ["Go to D major", "Play Em", "Undo", "Redo"] { tab.click(button) }
+  tab.reload()
+  expect listed(tab, ".song b, .song small") == "Em, iii = ii"
+  expect tab.value("Playing in") == "D major" and tab.is_visible("Play the next step, A")
+}
+
 test "clearing empties the pots and keeps the key, and can be undone" {
   tab = open_tab("/")
   play(tab, "Am D")

@@ -37,6 +37,7 @@ pub live shown = @performance?.scene else @current
 pub live spelling = @shown.spelling
 pub live recent = @shown.recent_chords()
 pub live can_undo = @history.can_undo()
+pub live can_redo = @history.can_redo()
 
 // Every change to the song goes through here, so that it can be undone.
 fn change(make_change: fn(edit Song)) {
@@ -54,6 +55,11 @@ fn change(make_change: fn(edit Song)) {
 pub fn take_back() {
   get_ready_to_save()
   if @history.undo(edit @current) { @saved_song.set(Save.of(@current)) }
+}
+
+pub fn redo() {
+  get_ready_to_save()
+  if @history.redo(edit @current) { @saved_song.set(Save.of(@current)) }
 }
 
 // A save replaces the whole song, so first take in any from another tab that hasn't been heard of.

@@ -118,6 +118,15 @@ test "a tab that missed another's chords plays on after them" {
   expect listed(tab, ".song b") == "C, F, G, Am"
 }
 
+test "Redo can't write over another tab's chords, whether or not this tab has heard of them" {
+  tab = open_tab("/")
+  helpers.play(tab, "Am")
+  tab.click("Undo")
+  tab.store(:unsent, "song", json.encode(Save.of(song_of_c_f_g())), is_heard: each(false, true))
+  tab.press("ctrl+shift+z")
+  expect listed(tab, ".song b") == "C, F, G" and tab.is_disabled("Redo")
+}
+
 // She goes to a control by Tab, so one that's added later is tried too.
 test "whichever control she uses in a tab that missed a save, that song isn't lost" {
   set_time_limit(120s)
