@@ -102,6 +102,20 @@ test "clearing empties the pots and keeps the key, and can be undone" {
   expect listed(tab, ".song b") == "Am, D"
 }
 
+const bring_back = "Bring back the cleared song"
+
+test "a cleared song comes back after a reload, with its key and route, as one step of Undo" {
+  tab = open_tab("/")
+  expect not tab.is_visible(bring_back)
+  for button in ["Go to D major", "Play Em", "Undo", "Redo", "Clear"] { tab.click(button) }
+  tab.reload()
+  tab.click(bring_back)
+  expect listed(tab, ".song b, .song small") == "Em, iii = ii" and not tab.is_visible(bring_back)
+  expect tab.value("Playing in") == "D major" and tab.is_visible("Play the next step, A")
+  tab.click("Undo")
+  expect listed(tab, ".song b") == "" and tab.is_visible(bring_back)
+}
+
 test "a long chart scrolls to its newest chord, and to the one that's sounding" {
   set_time_limit(120s)
   tab = open_tab("/")
