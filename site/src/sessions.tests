@@ -18,6 +18,7 @@ data Session {
   names: Names = Names {},
   history: List<(Song, Names)> = [],
   undone: List<(Song, Names)> = [],
+  cleared: (Song, Names)? = none,
 }
 
 fn expect_heard(chord: Chord) {
@@ -52,7 +53,11 @@ fn Session.play(edit self, chord: Chord) {
   @note_played(chord)
 }
 
-fn Session.expect_page(self) { page_model.expect_page(@tab, @song, @names) }
+fn Session.expect_page(self) {
+  page_model.expect_page(@tab, @song, @names)
+  expect @tab.is_visible("Bring back the cleared song")
+    == (@song.bars.is_empty() and @cleared is not none)
+}
 
 // Each of the 30 keys is also the destination once, and some routes cross from sharps to flats.
 test "from each of the 30 keys, every name on the page is right all along a route" {
@@ -89,6 +94,7 @@ type Move =
   | rewrite(u8)
   | put_away
   | clear
+  | bring_back
   | undo
   | redo
   | reload
@@ -133,6 +139,11 @@ fn Session.make(edit self, move: Move) {
       @tab.click("Clear")
       @song.clear()
       @names.headings.clear()
+      @cleared = before
+    }
+    :bring_back => if @song.bars.is_empty() and @cleared is some(kept) {
+      @tab.click("Bring back the cleared song")
+      (@song, @names) = kept
     }
     :undo => {
       @tab.press("ctrl+z")
@@ -148,6 +159,7 @@ fn Session.make(edit self, move: Move) {
       if @undone.pop() is some(next) {
         @history.push(before)
         (@song, @names) = next
+        if @song.bars.is_empty() and not before.0.bars.is_empty() { @cleared = before }
       }
 
       return
@@ -262,6 +274,36 @@ test "Undo and then Redo leave the song exactly as it was, whatever the step" {
   }
 
   expect session.tab.is_disabled("Redo")
+}
+
+test "whatever she does after Clear, the song last cleared comes back whole while the chart is empty" {
+  set_time_limit(120s)
+  var session = Session { tab: open_tab("/") }
+  session.make(:choose_home(WrittenKey { signature: -6, mode: :major }))
+  session.make(:play_own(0))
+  session.make(:choose_destination(WrittenKey { signature: 7, mode: :minor }))
+  session.make(:next_step)
+  session.make(:clear)
+
+  afterward: List<List<Move>> = [
+    [],
+    [
+      :choose_home(WrittenKey { signature: 6, mode: :major }),
+      :go_to(Key { hour: 2, mode: :minor }),
+    ],
+    [:play_own(4), :undo],
+    [:undo, :redo],
+    [:undo, :undo, :undo, :undo],
+    [:bring_back, :undo],
+    [:reload, :bring_back, :play_own(3), :undo, :undo],
+    [:play_own(4), :clear],
+    [:play_own(4), :clear, :undo, :undo, :undo, :redo],
+  ]
+  for move in afterward[each(0..9)] + [:reload] { session.make(move) }
+  expect session.tab.is_visible("Bring back the cleared song")
+  for move in [Move.bring_back, :reload] { session.make(move) }
+  expect not session.song.bars.is_empty()
+  session.expect_page()
 }
 
 test "renaming any pot from either picker changes neither the chart nor its playback" {

@@ -127,6 +127,36 @@ test "Redo can't write over another tab's chords, whether or not this tab has he
   expect listed(tab, ".song b") == "C, F, G" and tab.is_disabled("Redo")
 }
 
+test "a song that's cleared in one tab is offered in the others, old and new" {
+  (first, second) = (open_tab("/"), open_tab("/"))
+  helpers.play(first, "C F")
+  first.click("Clear")
+  other = if each(false, true) { open_tab("/") } else { second }
+  other.click("Bring back the cleared song")
+  expect listed(first, ".song b") == "C, F" and listed(other, ".song b") == "C, F"
+}
+
+test "a Clear that couldn't be saved at first doesn't lose the song" {
+  tab = open_tab("/")
+  helpers.play(tab, "C F")
+  tab.set_storage_full(true)
+  tab.click("Clear")
+  tab.set_storage_full(false)
+  tab.type("Playing in", "G major")
+  tab.reload()
+  tab.click("Bring back the cleared song")
+  expect listed(tab, ".song b") == "C, F"
+}
+
+test "the cleared song isn't brought back over chords that this tab hasn't heard of" {
+  tab = open_tab("/")
+  helpers.play(tab, "Am")
+  tab.click("Clear")
+  save_unheard(tab, song_of_c_f_g())
+  tab.click("Bring back the cleared song")
+  expect listed(tab, ".song b") == "C, F, G"
+}
+
 // She goes to a control by Tab, so one that's added later is tried too.
 test "whichever control she uses in a tab that missed a save, that song isn't lost" {
   set_time_limit(120s)
