@@ -13,9 +13,9 @@ It's written in Stet, whose pages are experimental, and it has been tried only i
 
 ## Open questions
 
-The brief doesn't settle these, so each is as it was first built.
-
-- **Should Clear ask first?** It can be undone, but not after a reload or a change in another tab.
+- **Should the cleared song be on offer while the chart has chords?** It isn't, as the ticket says. So
+  if you play a chord after Clear and then reload, the only way to empty the chart is another Clear,
+  and that chord takes the cleared song's place.
 
 ## Using it
 
@@ -28,6 +28,8 @@ The brief doesn't settle these, so each is as it was first built.
   through a crash, and all its tabs share it.
 - **Undo and Redo** are on Ctrl+Z and Ctrl+Shift+Z, or Cmd on a Mac. Undo and then Redo leave the song
   exactly as it was. Any new change to the song ends what can be redone, even choosing a key.
+- **Clear** doesn't ask first. While the chart is empty, "Bring back the cleared song" returns it with
+  its key, names and route, as one step of Undo, also after a reload and in another tab.
 - **The shortcuts** work in the pickers at the top too. N, R and S don't within a second of another
   letter there, so that you can type "E minor".
 
@@ -157,6 +159,8 @@ check that the song is saved in the area that outlasts a crash.
 ## Limits
 
 - Undo and Redo reach 200 steps, and last until a reload or a change in another tab.
+- Only the song that was last cleared is kept. That's so even if that Clear was then undone, and
+  redoing a Clear counts as clearing again.
 - A save that can't be read is set aside silently, under "song.unread", and the page opens without
   that song. This page never writes such a save.
 - If a save fails, the page says so and keeps your chords. If you then play in another tab too, the

@@ -36,7 +36,14 @@ pub view Shelf() {
 
   <section class="shelf" aria-label="Your song">
     <div id="song" class="song" tabindex="0" role="group" aria-label="Chord chart">
-      if @bars.is_empty() { <p>"The chords that you play are written down here."</p> }
+      if studio.can_bring_back {
+        <button class="small" on.click={studio.bring_back()}>
+          <Icon name={icons.archive_restore}/>
+          "Bring back the cleared song"
+        </button>
+      } else if @bars.is_empty() {
+        <p>"The chords that you play are written down here."</p>
+      }
       for i, passage in @passages key i { <PassageRow passage={passage}/> }
     </div>
     <div class="tools">

@@ -27,7 +27,8 @@ live saved_song =
 live saved_instrument = storage.slot("instrument", Instrument.piano)
 
 // This is a copy of what's saved, so that the page still works where nothing can be saved.
-pub var current: SongOnCourse = @saved_song.value.song().resumed()
+pub var current: SongOnCourse = @saved_song.value.current_song().resumed()
+var last_cleared: Song? = @saved_song.value.cleared_song()
 pub var instrument: Instrument = @saved_instrument.value
 var performance: Performance? = none
 var history = undo.History<SongOnCourse>.new(max_steps: 200)
@@ -38,6 +39,7 @@ pub live spelling = @shown.spelling
 pub live recent = @shown.recent_chords()
 pub live can_undo = @history.can_undo()
 pub live can_redo = @history.can_redo()
+pub live can_bring_back = @current.bars.is_empty() and @last_cleared is not none
 
 // Every change to the song goes through here, so that it can be undone.
 fn change(make_change: fn(edit Song)) {
@@ -48,19 +50,28 @@ fn change(make_change: fn(edit Song)) {
   @history.record(@current)
 
   // allow(slow-guard): this checks that the song is on course, and a route has at most five steps.
-  @current = changed
-  @saved_song.set(Save.of(@current))
+  go_on_to(changed)
 }
 
 pub fn take_back() {
   get_ready_to_save()
-  if @history.undo(edit @current) { @saved_song.set(Save.of(@current)) }
+  if @history.undo(edit @current) { save() }
 }
 
 pub fn redo() {
   get_ready_to_save()
-  if @history.redo(edit @current) { @saved_song.set(Save.of(@current)) }
+  var redone: SongOnCourse = @current
+  if @history.redo(edit redone) { go_on_to(redone) }
 }
+
+// A step that empties the chart is a Clear, whether it's new or redone.
+fn go_on_to(take next: SongOnCourse) {
+  if next.bars.is_empty() and not @current.bars.is_empty() { @last_cleared = @current }
+  @current = next
+  save()
+}
+
+fn save() { @saved_song.set(Save.of(@current, cleared: @last_cleared)) }
 
 // A save replaces the whole song, so first take in any from another tab that hasn't been heard of.
 fn get_ready_to_save() {
@@ -70,7 +81,8 @@ fn get_ready_to_save() {
 
 fn follow_other_tab() {
   stop()
-  @current = @saved_song.value.song().resumed()
+  @current = @saved_song.value.current_song().resumed()
+  @last_cleared = @saved_song.value.cleared_song()
   @history.clear()
 }
 
@@ -111,6 +123,10 @@ pub fn choose_home(home: WrittenKey) {
 pub fn rewrite(position: Int, name: WrittenKey) { change(it => it.rewrite(position, name)) }
 
 pub fn clear() { change(it => it.clear()) }
+
+pub fn bring_back() {
+  change(it => if it.bars.is_empty() and @last_cleared is some(cleared) { it = cleared.resumed() })
+}
 
 pub fn start_or_stop(piece: Piece) {
   if @performing == piece { stop() } else { perform(piece) }

@@ -92,7 +92,7 @@ test "a saved route that doesn't pass through the song's key starts again, and n
 test "a saved route can't say that she has arrived in a key that she isn't in" {
   trip = Trip { from: Song {}.bench.home, to: Key { hour: 4, mode: :major }, done: each(4, 99) }
   tab = open_tab("/")
-  tab.store(each(:unsent, :local), "song", json.encode(Save { trip }), is_heard: false)
+  tab.store(each(:unsent, :local), "song", json.encode(Save.of(Song { trip })), is_heard: false)
   tab.reload()
   expect listed(tab, ".route h2") == "Stuck in C major?"
 }

@@ -173,7 +173,7 @@ fn expect_loose_shard(tab: BrowserTab, chord: Chord) {
 // The key that the song would be in, once a chord had been played.
 fn key_after(tab: BrowserTab, chord: Chord) -> Text {
   var song = if tab.stored(:unsent, "song") is some(saved) {
-    json.decode<Save>(saved).song()
+    json.decode<Save>(saved).current_song()
   } else {
     Song {}
   }
