@@ -79,3 +79,13 @@ test "each leg of a route joins its two pots, with its tag half an hour along" {
   expect place_of(tab, css(".pivot", text: "Em")) == "59.0 -220.2"
   expect place_of(tab, css(".pivot", text: "F♯m")) == "220.2 -59.0"
 }
+
+test "on a phone, G minor's numeral leaves D minor's name to be read" {
+  set_time_limit(120s)
+  tab = open_tab("/")
+  tab.resize(390, 800)
+  tab.type("Playing in", "F major")
+  play(tab, "F")
+  numeral_box = tab.bounding_box(css(".wheel .numeral", text: "VII"))
+  expect not numeral_box.overlaps(tab.bounding_box(css(".wheel .name", text: "D minor")))
+}
