@@ -1,5 +1,7 @@
-import test_tabs { BrowserTab, css, open_tab }
+import test_tabs { BoundingBox, BrowserTab, css, open_tab }
+import ./harmony { Mode }
 import ./helpers { QuietSpeaker, listed, play, shards_on }
+import ./spelling { WrittenKey }
 import ./synth { Speaker }
 
 with test_tabs, Speaker = QuietSpeaker {}
@@ -88,4 +90,36 @@ test "on a phone, G minor's numeral leaves D minor's name to be read" {
   play(tab, "F")
   numeral_box = tab.bounding_box(css(".wheel .numeral", text: "VII"))
   expect not numeral_box.overlaps(tab.bounding_box(css(".wheel .name", text: "D minor")))
+}
+
+// These are measured from the wheel's corner, since the page may scroll between readings.
+fn boxes_on_wheel(tab: BrowserTab, selector: Str) -> List<BoundingBox> {
+  boxes = tab.bounding_boxes(css(".wheel, .wheel {selector}"))
+  boxes[1..].map(it => BoundingBox { ..it, x: it.x - boxes[0].x, y: it.y - boxes[0].y })
+}
+
+// The labels are largest for their pots on the smallest wheel, and from a laptop's up they scale.
+test "no numeral that a pot can have covers any name that a pot can have" {
+  set_time_limit(240s)
+  tab = open_tab("/")
+  tab.resize(each(320, 390, 1280), 800)
+
+  // A name is widest while she's in its key. Each key's I, ii and vii° make up all 36 chords.
+  var names = List<(Text, BoundingBox)>(), numerals = List<BoundingBox>()
+  for mode in Mode.all {
+    for signature in -7..=7 {
+      key = WrittenKey { signature, mode }.name()
+      tab.type("Playing in", key)
+      names.push((key, boxes_on_wheel(tab, ".home .name")[0]))
+      if mode == :minor or signature > 4 { continue }
+      for digit in ["1", "2", "7"] {
+        tab.press(digit)
+        numerals += boxes_on_wheel(tab, ".numeral")
+      }
+    }
+  }
+
+  expect numerals.size == 24 * 7
+  covered = names.filter(((_, box)) => numerals.any(it => it.overlaps(box)))
+  expect covered.map(((key, _)) => key) == []
 }
