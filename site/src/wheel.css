@@ -55,17 +55,20 @@
 .home { --rim: var(--cream); }
 .home .name { background: var(--cream); color: var(--ink); font-weight: 600; }
 
+/* It sits at its pot's foot, where no other pot's name comes, and stands out further as the wheel
+   has more room. */
 .numeral {
   position: absolute;
-  top: -0.3em;
-  left: 72%;
-  min-width: 1.6em;
+  grid-row: 1 / 2;
+  right: calc(12px - 4cqw);
+  bottom: 1px;
+  min-width: 1.5em;
   padding: 0 0.3em;
   border: 1px solid var(--faded);
   border-radius: 1em;
   background: var(--ink);
   color: var(--cream);
-  font: 600 max(9px, 2.1cqw) / 1.45 var(--font-heading);
+  font: 600 max(9px, 2.1cqw) / 1.2 var(--font-heading);
   text-align: center;
   white-space: nowrap;
 }

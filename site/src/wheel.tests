@@ -98,11 +98,11 @@ fn boxes_on_wheel(tab: BrowserTab, selector: Str) -> List<BoundingBox> {
   boxes[1..].map(it => BoundingBox { ..it, x: it.x - boxes[0].x, y: it.y - boxes[0].y })
 }
 
-// The labels are largest for their pots on the smallest wheel, and from a laptop's up they scale.
 test "no numeral that a pot can have covers any name that a pot can have" {
   set_time_limit(240s)
   tab = open_tab("/")
-  tab.resize(each(320, 390, 1280), 800)
+  (width, height) = each((320, 640), (390, 800), (1000, 600), (1280, 800), (1920, 1200))
+  tab.resize(width, height)
 
   // A name is widest while she's in its key. Each key's I, ii and vii° make up all 36 chords.
   var names = List<(Text, BoundingBox)>(), numerals = List<BoundingBox>()
