@@ -13,9 +13,9 @@ It's written in Stet, whose pages are experimental, and it has been tried only i
 
 ## Open questions
 
-- **Should the cleared song be on offer while the chart has chords?** It isn't, as the ticket says. So
-  if you play a chord after Clear and then reload, the only way to empty the chart is another Clear,
-  and that chord takes the cleared song's place.
+- **Should the cleared song be on offer while the chart has chords?** It isn't, so if you play a
+  chord after Clear and then reload, the cleared song is out of reach. The only way to empty the
+  chart is then another Clear, and that chord takes its place.
 
 ## Using it
 
@@ -62,7 +62,7 @@ A song is *on course* if the steps played so far lead to the key that it's in, a
 bench that has been played is its last. Proved, in `song.stet`:
 
 - A new song is on course. It stays so when you play any chord, choose a key or a destination, put
-  the route away, put another pot on the bench, or clear it.
+  the route away, put another pot on the bench, rewrite a passage, or clear it.
 - On course, what's left of the route is a shortest one from the key that you're in. Its next step
   is in that key, and it runs out only in the destination.
 - Playing the next step moves you on by one. Any other chord keeps your destination. It keeps your
@@ -100,7 +100,7 @@ Proved, in `spelling.stet`, for all 30 written keys:
 - Every visitor has a spelling with at most two signs on a note, and gets the best of those by the
   rule above.
 - That spelling depends only on the chord and on the written name of the key that it visits.
-- Choosing a key's name respells that key and its relative, and no others.
+- Choosing a key's name renames that pot and its relative, and no others.
 - The notes that keep a chord out of a key are exactly those whose sounds the key lacks.
 
 Turning those notes into text, the Roman numerals, and which key and spelling each view asks for are
@@ -121,6 +121,21 @@ keys, after generated sessions, and through playback under all eight ways of nam
   a pivot leads into. The pickers and the tray keep the names that you'd play on in.
 - A song from an earlier page opens written as that page wrote it.
 
+Proved, in `song.stet`, `chart.stet` and `save.stet`:
+
+- A chord that's played goes under the name that its key has then. Playing, choosing a key or a
+  destination, putting the route away and changing the bench leave the earlier chords as they are.
+- The chart has each chord under that name. No passage is empty, and two in a row never have the
+  same heading.
+- Rewriting gives the new name to the chords of that passage and no others, and changes no chord's
+  sound or key. The pot takes the name exactly when the rule above says.
+- The names that playback uses give the sounding chord's key the chart's name.
+- The record that's saved gives back the same song, and while the chart is empty, the same cleared
+  song. An earlier page's record gives each chord the name that it had there.
+
+Only tested: that each chord is spelled for its heading, Copy's text, the name of the key that a pivot
+leads into, and writing that record as JSON. So are Undo, Redo, and which cleared song is on offer.
+
 ### The rest
 
 It's proved that the notes chosen for the synthesizer are the chord's own, with the root in the bass.
@@ -133,7 +148,8 @@ key follows it and it fits both, and to give its role in that key. What follows 
 the key that you're in now.
 
 No proof covers what's drawn. Page tests read back the pots, the bench, the tray, the route and the
-chart, and try playback, Undo, saving, two tabs, the keyboard and a phone's screen. They check the
+chart, and try playback, Undo, Redo, saving, two tabs, the keyboard and a phone's screen. In five
+windows from 320 to 1920 wide, they check that no numeral on the wheel covers a name. They check the
 frequencies that are sent to the synthesizer, and that it runs in Chromium. No test checks how it
 sounds, or the colors and animations in the style sheets. Nor does one kill the browser: they only
 check that the song is saved in the area that outlasts a crash.
@@ -165,6 +181,8 @@ check that the song is saved in the area that outlasts a crash.
   that song. This page never writes such a save.
 - If a save fails, the page says so and keeps your chords. If you then play in another tab too, the
   last tab to save wins.
+- An earlier page can read this one's save. If it saves over it, the passages take their pots' names
+  again, and the cleared song goes.
 
 ## The code
 
@@ -174,7 +192,7 @@ what the page should show for a song, and `spelling_model.tests` how each chord 
 
 | | |
 |-|-|
-| Rules, with no state or views | `harmony`, `spelling`, `route`, `bench`, `song`, `chart`, `voicing`, `pottery` |
+| Rules, with no state or views | `harmony`, `spelling`, `route`, `bench`, `song`, `chart`, `save`, `voicing`, `pottery` |
 | State, sound and keys | `studio`, `synth`, `keyboard` |
 | Views | `app`, `header`, `wheel`, `workbench`, `itinerary`, `tray`, `shelf`, `help` |
 | Pieces that the views share | `clay`, `listen`, `role_text` |

@@ -54,7 +54,10 @@ fn press_offer(tab: BrowserTab, passage: Int, text: Str) {
 }
 
 test "a passage is rewritten by itself, as one step of Undo" {
-  tab = write_song([("F♯ major", "F♯ B C♯"), ("G major", "G"), ("G♭ major", "G♭")])
+  tab = write_song([("F♯ major", "F♯ B C♯"), ("G♭ major", ""), ("G major", "G")])
+  tab.reload()
+  tab.type("Playing in", "G♭ major")
+  play(tab, "G♭")
   as_played = copied_lines(tab)
   expect as_played == ["F♯ major: F♯ (I) | B (IV) | C♯ (V)", "G major: G (I)", "G♭ major: G♭ (I)"]
   expect listed(tab, ".passage button") == "Write as G♭ major, Write as F♯ major"
