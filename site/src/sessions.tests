@@ -1,8 +1,10 @@
 // Whole sessions, with the entire page read back along the way.
+import json
 import test_tabs { BrowserTab, css, open_tab, wait }
 import ./harmony { Chord, Degree, Key, Mode, all_keys }
 import ./helpers { QuietSpeaker }
 import ./page_model { Names, name_of }
+import ./save { Save }
 import ./song { Song }
 import ./spelling { WrittenKey }
 import ./spelling_model
@@ -243,6 +245,10 @@ test "whatever she does among the keys with two names, the chart stays as she wr
   expect session.tab.value("Playing in") == session.names.of(session.song.bench.home)
 }
 
+fn Session.saved_song(self) -> Song {
+  json.decode<Save>(@tab.stored(:unsent, "song") else panic("nothing was saved")).current_song()
+}
+
 test "Undo and then Redo leave the song exactly as it was, whatever the step" {
   set_time_limit(120s)
   (f_sharp, e_flat) =
@@ -259,10 +265,10 @@ test "Undo and then Redo leave the song exactly as it was, whatever the step" {
     :put_away,
     :clear,
   ]
-  var session = Session { tab: open_tab("/") }, saves = List<Text?>()
+  var session = Session { tab: open_tab("/") }, saves = List<Song>()
   for move in moves {
     session.make(move)
-    saves.push(session.tab.stored(:unsent, "song"))
+    saves.push(session.saved_song())
   }
 
   expect session.history.size == moves.size
@@ -270,7 +276,7 @@ test "Undo and then Redo leave the song exactly as it was, whatever the step" {
   for save in saves {
     session.make(:redo)
     session.expect_page()
-    expect session.tab.stored(:unsent, "song") == save
+    expect session.saved_song() == save
   }
 
   expect session.tab.is_disabled("Redo")
