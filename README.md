@@ -11,12 +11,6 @@ It's written in Stet, whose pages are experimental, and it has been tried only i
     stet test
     stet release        # writes the site to site/dist
 
-## Open questions
-
-- **Should the cleared song be on offer while the chart has chords?** It isn't, so if you play a
-  chord after Clear and then reload, the cleared song is out of reach. The only way to empty the
-  chart is then another Clear, and that chord takes its place.
-
 ## Using it
 
 - **Play shards** from the tray, or with the keyboard's number row. Your last eight chords assemble
@@ -177,6 +171,8 @@ check that the song is saved in the area that outlasts a crash.
 - Undo and Redo reach 200 steps, and last until a reload or a change in another tab.
 - Only the song that was last cleared is kept. That's so even if that Clear was then undone, and
   redoing a Clear counts as clearing again.
+- The cleared song is offered only on an empty chart. So if you play a chord after Clear and then
+  reload, it's out of reach.
 - A save that can't be read is set aside silently, under "song.unread", and the page opens without
   that song. This page never writes such a save.
 - If a save fails, the page says so and keeps your chords. If you then play in another tab too, the
