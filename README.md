@@ -29,6 +29,31 @@ It's written in Stet, whose pages are experimental, and it has been tried only i
 
 ## The rules
 
+### Sevenths
+
+- There are four kinds on every root, written G7, Cmaj7, Am7 and Bø7, with numerals such as V7, Imaj7,
+  vi7 and viiø7. All four notes sound, over the root in the bass.
+- A seventh fits a key when all four notes do. Otherwise it's a visitor, even if its triad fits.
+- It's spelled as its triad is in that key, plus a note on the seventh letter from the root.
+- It's drawn as its triad's shard with a mark. On a pot the two share a piece, which shows the newer.
+
+### A minor key's dominant
+
+- A minor key has the seven notes of its signature. It also has its raised seventh note, G♯ in
+  A minor, for two chords alone: V and V7. It keeps v and VII, and its relative major gains nothing.
+- So Fm and G♯° are visitors in A minor. Visitors are spelled against the signature's seven notes.
+- After V or V7 in a minor key, the bench shows the major key of the same tonic, unless your route
+  leads elsewhere.
+- V is a shared chord like any other, so no route needs more than two key changes.
+
+### Following a route
+
+- Suggested pivots are triads, and every route ends V7 I, or V7 i.
+- A step counts when you play its triad or a seventh on that triad, if what you play fits the step's
+  key, or both keys of a pivot. The chart writes what you played. Any other chord is heard by ear.
+- A song that was saved before there were sevenths keeps its chords, names, passages and key. Its
+  numerals follow today's rules, and its route goes on to the same destination from where you are.
+
 ### A shard joins a pot only if all its notes belong to that key
 
 Proved, in `harmony.stet`, `song.stet`, `bench.stet` and `pottery.stet`:
@@ -150,11 +175,10 @@ check that the song is saved in the area that outlasts a crash.
 
 ## Choices that the brief left open
 
-- The chords are the 36 major, minor and diminished triads.
-- A minor key has the seven notes of its signature. So E major doesn't join A minor's pot, and a key
-  and its relative have the same shards. Going from one to the other counts as one key change.
-- A route ends with two more chords, V I or VII i, so that the new key sounds like home. They're the
-  destination's own, and needn't be shared.
+- The chords are the 36 major, minor and diminished triads, and the 48 sevenths.
+- Going from a key to its relative counts as one key change.
+- A route's last two chords make the new key sound like home. They're the destination's own, and
+  needn't be shared.
 - A visitor joins the pots that it fits, and doesn't change the key. The bench names the notes whose
   sounds the key lacks. For E♯° in C major that's only G♯, since E♯ sounds as F.
 - "Fewer signs" counts all three of a visitor's notes, and the rare names that the rule gives in far
