@@ -25,18 +25,18 @@ pub fn Bench.is_open(self) -> Bool {
   @held is some(held) and @home.has(held.chord()) and @neighbor.has(held.chord())
 }
 
-// The chords that would take the song through an open way.
-pub fn Bench.ways_through(self) -> List<Role> {
+// The triads, or else the sevenths, that would take the song through an open way.
+pub fn Bench.ways_through(self, has_seventh: Bool = false) -> List<Role> {
   claim every role in result {
     role.key == @neighbor and @after(role.chord()).home == @neighbor
   }
 
-  claim every role in @neighbor.roles() {
+  claim every role in @neighbor.roles(has_seventh) {
     if @after(role.chord()).home != @home { result.has(role) }
   }
 
   if not @is_open() { return [] }
-  @neighbor.roles().filter(role => not @home.has(role.chord()))
+  @neighbor.roles(has_seventh).filter(role => not @home.has(role.chord()))
 }
 
 pub fn all_roles(chord: Chord) -> List<Role> {

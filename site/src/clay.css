@@ -18,6 +18,9 @@
 .loose .painted { stroke: #fff6; stroke-width: 0.5; }
 .broken-edge { fill: #84482c; stroke: #84482c; stroke-width: 0.6; stroke-linejoin: round; }
 
+/* A seventh is its triad's shard, with a stud set in it. */
+.mark { fill: #fff8e8; stroke: var(--ink); stroke-width: 1.4; }
+
 .shard-name {
   fill: var(--ink);
   font: 700 12px var(--font-heading);

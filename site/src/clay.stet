@@ -37,6 +37,10 @@ pub view Shard(chord: Chord) {
 
   <path d={@outline} fill="oklch({@glaze.lightness} {@glaze.chroma} {@glaze.hue})"/>
   <path class="painted" d={@outline} fill="url(#paint)"/>
+  if chord.seventh is not none {
+    center = pottery.shape_of(chord).center
+    <circle class="mark" cx={center.x} cy={center.y - 9.5} r="3.2"/>
+  }
 }
 
 view ShardName(shard: WrittenChord) {

@@ -1,12 +1,15 @@
 // What's drawn for a shard, which could be wrong even where its name is right.
 import test_tabs { BrowserTab, css, open_tab }
-import ./helpers { QuietSpeaker, all_chords, chord_drawn, chords_drawn_on, listed, look_of, play }
+import ./helpers {
+  QuietSpeaker, all_sevenths, all_triads, chord_drawn, chords_drawn_on, drawing_of, listed, look_of,
+  play,
+}
 import ./spelling_model
 import ./synth { Speaker }
 
 with test_tabs, Speaker = QuietSpeaker {}
 
-expect Set.of(all_chords.map(look_of)).size == 36
+expect Set.of(all_triads.map(look_of)).size == 36
 
 // In C major, with nothing played before it, so that it doesn't change the key.
 fn play_alone(tab: BrowserTab, chord: Chord) {
@@ -14,23 +17,23 @@ fn play_alone(tab: BrowserTab, chord: Chord) {
   play(tab, spelling_model.name(chord, "C major"))
 }
 
-test "each of the 36 chords is drawn as its own shard, on the pots that it fits and no others" {
+test "each of the 84 chords is drawn as its own shard, on the pots that it fits and no others" {
   set_time_limit(120s)
   tab = open_tab("/")
   tab.click("All 36")
   keys = tab.texts(css(".wheel .name"))
-  for chord in all_chords {
+  for chord in each(all_triads, all_sevenths) {
     play_alone(tab, chord)
     fitting = keys.filter(key => spelling_model.fits(chord, key))
     expect tab.count(css(".wheel .placed")) == fitting.size
     for key in fitting {
-      expect chords_drawn_on(tab, "[aria-label='Go to {key}']") == [some(chord)]
+      expect chords_drawn_on(tab, "[aria-label='Go to {key}']") == [drawing_of(chord)]
     }
 
     for i, key in tab.texts(css(".label h2")) {
       pot = ".standing:nth-of-type({i + 1})"
       if fitting.has(key) {
-        expect chords_drawn_on(tab, pot) == [some(chord)]
+        expect chords_drawn_on(tab, pot) == [drawing_of(chord)]
         expect tab.attribute(css("{pot} .socket"), "d") == look_of(chord).0
       } else {
         expect tab.count(css("{pot} .placed, {pot} .socket")) == 0
@@ -39,7 +42,7 @@ test "each of the 36 chords is drawn as its own shard, on the pots that it fits 
 
     in_drawer = "[aria-label='Play {spelling_model.name(chord, "C major")}']"
     for place in [in_drawer, ".hovering", ".dial"] {
-      expect chord_drawn(tab, "{place} .loose") == chord
+      expect chord_drawn(tab, "{place} .loose") == drawing_of(chord)
     }
 
     // Its name is painted on it, and not where another shard goes.
@@ -56,7 +59,7 @@ test "a pot is whole once its seven shards cover it, and a repeated chord counts
   play(tab, "B°")
   expect listed(tab, ".key:has(.whole) .name") == "C major, A minor"
 
-  drawn = chords_drawn_on(tab, ".key.home").filter_map(it => it)
+  drawn = chords_drawn_on(tab, ".key.home").filter_map(it => it?.0)
   expect drawn.map(chord => spelling_model.name(chord, "C major")).join(" ") == "C Dm Em F G Am B°"
   expect Set.of(drawn.map(chord => look_of(chord).0)).size == 7
 }

@@ -21,15 +21,43 @@ pub table Quality | third: Pitch | fifth: Pitch {
   diminished      | 3            | 6
 }
 
-pub data Chord { root: Pitch, quality: Quality }
+// A fourth note, so many semitones above the root.
+pub table Seventh | semitones: Pitch {
+  minor           | 10
+  major           | 11
+}
 
-pub fn Chord.pitches(self) -> [Pitch; 3] {
+// `quality` is that of the triad. Only a major one takes a major seventh, so there are four kinds
+// of seventh chord, as in G7, Cmaj7, Am7 and Bø7.
+pub data Chord { root: Pitch, quality: Quality, seventh: Seventh? = none }
+  where seventh != :major or quality == :major
+
+pub fn Chord.triad(self) -> Chord { Chord { root: @root, quality: @quality } }
+
+pub fn Chord.triad_pitches(self) -> [Pitch; 3] {
   // Every claim about a chord's notes rests on this. A triad is two thirds stacked on its root.
   claim result[0] == @root
   claim (result[1] - result[0] + 12) % 12 == if @quality == :major { 4 } else { 3 }
   claim (result[2] - result[1] + 12) % 12 == if @quality == :minor { 4 } else { 3 }
 
   [@root, (@root + @quality.third) % 12, (@root + @quality.fifth) % 12]
+}
+
+pub fn Chord.seventh_pitch(self) -> Pitch? {
+  // It's a semitone below the root if it's major, and otherwise a tone.
+  claim (result is none) == (@seventh is none)
+  claim if result is some(pitch) {
+    (@root - pitch + 12) % 12 == if @seventh == :major { 1 } else { 2 }
+  }
+
+  seventh = try @seventh
+  (@root + seventh.semitones) % 12
+}
+
+pub fn Chord.pitches(self) -> List<Pitch> {
+  [root, third, fifth] = @triad_pitches()
+  seventh = @seventh_pitch() else return [root, third, fifth]
+  [root, third, fifth, seventh]
 }
 
 pub data Key { hour: Hour, mode: Mode }
@@ -74,8 +102,11 @@ pub fn Key.has_note(self, pitch: Pitch) -> Bool {
 }
 
 pub spec fn has_all_notes(key: Key, chord: Chord) -> Bool {
-  notes = chord.pitches()
-  is_note_of(key, notes[0]) and is_note_of(key, notes[1]) and is_note_of(key, notes[2])
+  notes = chord.triad_pitches()
+  is_note_of(key, notes[0])
+    and is_note_of(key, notes[1])
+    and is_note_of(key, notes[2])
+    and if chord.seventh_pitch() is some(seventh) { is_note_of(key, seventh) }
 }
 
 // A key of either mode that a chord fits.
@@ -83,7 +114,7 @@ pub spec fn key_with(chord: Chord, mode: Mode) -> Key {
   claim has_all_notes(result, chord) and result.mode == mode
 
   fifths_above_tonic = match chord.quality {
-    :major => 0
+    :major => if chord.seventh == :minor { 1 } else { 0 }
     :minor => 3
     :diminished => 5
   }
@@ -92,7 +123,7 @@ pub spec fn key_with(chord: Chord, mode: Mode) -> Key {
 }
 
 // The part that a chord plays in a key, such as the chord on the fifth step of C major.
-pub data Role { key: Key, degree: Degree }
+pub data Role { key: Key, degree: Degree, has_seventh: Bool = false }
 pub Role is Json
 
 table quality_on(mode: Mode, degree: Degree) -> Quality {
@@ -103,15 +134,28 @@ table quality_on(mode: Mode, degree: Degree) -> Quality {
   _      | _           => :minor
 }
 
+table seventh_on(mode: Mode, degree: Degree) -> Seventh {
+  :major | 0 or 3 => :major
+  :minor | 2 or 5 => :major
+  _      | _      => :minor
+}
+
 pub fn Role.chord(self) -> Chord {
   claim has_all_notes(@key, result)
 
-  Chord { root: @key.pitch(@degree), quality: quality_on(@key.mode, @degree) }
+  Chord {
+    root: @key.pitch(@degree),
+    quality: quality_on(@key.mode, @degree),
+    seventh: if @has_seventh { seventh_on(@key.mode, @degree) } else { none },
+  }
 }
 
 pub fn Key.role(self, degree: Degree) -> Role { Role { key: self, degree } }
 
-pub fn Key.roles(self) -> List<Role> { List.filled_by(7, degree => @role(degree)) }
+// The key's triads, or else its sevenths.
+pub fn Key.roles(self, has_seventh: Bool = false) -> List<Role> {
+  List.filled_by(7, degree => Role { key: self, degree, has_seventh })
+}
 
 // A chord has a role in a key exactly when all of its notes belong to that key.
 pub fn Key.role_of(self, chord: Chord) -> Role? {
@@ -119,7 +163,9 @@ pub fn Key.role_of(self, chord: Chord) -> Role? {
   claim if result is some(role) { role.key == self and role.chord() == chord }
 
   for degree in 0..7 {
-    if @role(degree).chord() == chord { return @role(degree) }
+    if @pitch(degree) != chord.root { continue }
+    role = Role { key: self, degree, has_seventh: chord.seventh is not none }
+    if role.chord() == chord { return role }
   }
 
   none

@@ -15,8 +15,20 @@ test "two notes out of three aren't enough" {
   expect not e_minor.has(Chord { root: 11, quality: :major })
 }
 
-test "a major or minor chord fits six keys, and a diminished one fits two" (chord: Chord) {
-  expect all_keys.count(key => key.has(chord)) == if chord.quality == :diminished { 2 } else { 6 }
+test "nor are three out of four" {
+  expect not c_major.has(Chord { root: 0, quality: :major, seventh: :minor })
+  expect not c_major.has(Chord { root: 7, quality: :major, seventh: :major })
+}
+
+table keys_fitted(quality: Quality, seventh: Seventh?) -> Int {
+  :diminished | _            => 2
+  :major      | some(:minor) => 2
+  :major      | some(:major) => 4
+  _           | _            => 6
+}
+
+test "each kind of chord fits its own number of keys" (chord: Chord) {
+  expect all_keys.count(key => key.has(chord)) == keys_fitted(chord.quality, chord.seventh)
 }
 
 test "hours are counted the shorter way round" {

@@ -5,8 +5,8 @@ import ./studio { Piece }
 
 pub const own_keys: List<Keys> = ["1", "2", "3", "4", "5", "6", "7"]
 
-// Keys that share any chords share two, so there are never more than five ways through.
-pub const crossing_keys: List<Keys> = ["8", "9", "0", "-", "="]
+// Keys that share any triads share a seventh, so there are never more than six ways through.
+pub const crossing_keys: List<Keys> = ["8", "9", "0", "-", "=", "["]
 
 pub type Deed = play(Chord) | next_step | perform(Piece) | undo | redo
 
@@ -26,8 +26,8 @@ pub const controls: List<Command<Deed>> = [
   Command { id: :redo, label: "Redo", keys: "mod+shift+z" },
 ]
 
-live commands = shard_commands(studio.current.bench.home.roles(), own_keys)
-  + shard_commands(studio.current.bench.ways_through(), crossing_keys)
+live commands = shard_commands(studio.current.bench.home.roles(studio.plays_sevenths), own_keys)
+  + shard_commands(studio.current.bench.ways_through(studio.plays_sevenths), crossing_keys)
   + controls
 
 fn shard_commands(roles: [Role], keys: [Keys]) -> List<Command<Deed>> {

@@ -97,12 +97,18 @@ test "the farthest neighbor's last shard has a key too" {
   tab.click("ii in D major")
   tab.press("=")
   expect listed(tab, ".song b") == "Em, C♯°"
+  for button in ["Undo", "Sevenths"] { tab.click(button) }
+  tab.press("[")
+  expect listed(tab, ".song b") == "Em, C♯ø7"
 }
 
 test "no bench has more ways through than there are keys for them" {
   for held in all_keys.flat_map(key => key.roles()) {
     for neighbor in all_keys {
-      expect Bench { home: held.key, neighbor, held }.ways_through().size <= crossing_keys.size
+      for has_seventh in [false, true] {
+        ways = Bench { home: held.key, neighbor, held }.ways_through(has_seventh)
+        expect ways.size <= crossing_keys.size
+      }
     }
   }
 }

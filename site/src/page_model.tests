@@ -4,7 +4,9 @@
 import test_tabs { BrowserTab, css }
 import ./chart { Entry }
 import ./harmony { Chord, Key, all_keys }
-import ./helpers { all_chords, chord_drawn, chords_drawn_on, listed, shards_on }
+import ./helpers {
+  all_sevenths, all_triads, chord_drawn, chords_drawn_on, drawing_of, listed, shards_on,
+}
 import ./song { Bar, Song }
 import ./spelling { WrittenKey }
 import ./spelling_model { fits, name, notes, numeral, role_name, scale }
@@ -90,7 +92,9 @@ fn chords_on_pot(song: Song, key: Str) -> List<Chord> {
   var chords = List<Chord>()
   for i, bar in song.bars {
     chord = bar.role.chord()
-    if song.bars.size - i <= 8 and fits(chord, key) and not chords.has(chord) { chords.push(chord) }
+    if song.bars.size - i > 8 or not fits(chord, key) { continue }
+    if not chords.any(it => it.triad() == chord.triad()) { chords.push(chord) }
+    chords = chords.map(it => if it.triad() == chord.triad() { chord } else { it })
   }
 
   chords
@@ -141,7 +145,7 @@ fn expect_bench(tab: BrowserTab, song: Song, names: Names) {
     pot = ".standing:nth-of-type({i + 1})"
     shards = chords_on_pot(song, key)
     expect tab.texts(css("{pot} .shard-name")) == shards.map(it => name(it, key))
-    expect chords_drawn_on(tab, pot) == shards.map(it => some(it))
+    expect chords_drawn_on(tab, pot) == shards.map(drawing_of)
 
     for step, note in scale(key) {
       if chord.pitches().has(spelling_model.pitch_of(key, step)) { sounding.push(note) }
@@ -172,7 +176,8 @@ fn expect_verdict(tab: BrowserTab, song: Song, names: Names) {
 
   if [home, neighbor].first_where(key => not fits(chord, key)) is some(lacking) {
     sounds = List.filled_by(7, step => spelling_model.pitch_of(lacking, step))
-    missing = [0, 1, 2]
+    missing = List
+      .filled_by(chord.pitches().size, i => i)
       .filter(i => not sounds.has(chord.pitches()[i]))
       .map(i => copy notes(chord, written_in)[i])
     outcome = if lacking == home { "is only a visitor" } else { "settles you in {home}" }
@@ -205,7 +210,7 @@ fn expect_route(tab: BrowserTab, song: Song, names: Names) {
   for i, step in trip.steps() {
     (chord, key) = (step.role.chord(), names.of(step.role.key))
     painted = name(chord, key)
-    expect chord_drawn(tab, ".route li:nth-of-type({i + 1}) .loose") == chord
+    expect chord_drawn(tab, ".route li:nth-of-type({i + 1}) .loose") == drawing_of(chord)
     shards.push(painted)
     lines.push(role_line(chord, key, painted))
     next = step.next_role else continue
@@ -236,33 +241,39 @@ fn expect_shards(tab: BrowserTab, row: Str, chords: [Chord], key: Str) {
   expect tab.texts(css("{row} .notes")) == chords.map(chord => notes(chord, key).join(" "))
 }
 
+fn expect_lit(tab: BrowserTab, song: Song, home: Str, on_offer: [Chord]) {
+  lit = on_offer.filter(chord => song.cue()?.role.chord() == chord)
+  expect tab.texts(css(".tray .cue .shard-name")) == lit.map(chord => name(chord, home))
+}
+
 pub fn expect_tray(tab: BrowserTab, song: Song, names: Names) {
   (home, neighbor) = (names.of(song.bench.home), names.of(song.bench.neighbor))
   expect listed(tab, ".own h2") == "Shards of {home}"
-  expect_shards(tab, ".own", song.bench.home.roles().map(role => role.chord()), home)
+  has_seventh = tab.is_checked("Sevenths")
+  own = song.bench.home.roles(has_seventh).map(role => role.chord())
+  expect_shards(tab, ".own", own, home)
 
   is_open =
     song.bench.held is some(held) and fits(held.chord(), home) and fits(held.chord(), neighbor)
-  crossing = song.bench.neighbor.roles()
+  crossing = song.bench.neighbor.roles(has_seventh)
     .map(role => role.chord())
     .filter(chord => is_open and not fits(chord, home))
   expect_shards(tab, ".through", crossing, neighbor)
   expect tab.has_text(css(".through"), neighbor) == is_open
-  expect listed(tab, ".tray .cue .shard-name")
-    == (song.cue().map(step => name(step.role.chord(), home)) else "")
+  expect_lit(tab, song, home, own)
 }
 
-// This opens the drawer of all 36, and shuts it again.
+// This opens the drawer of all the triads or sevenths, and shuts it again.
 pub fn expect_drawer(tab: BrowserTab, song: Song, names: Names) {
   home = names.of(song.bench.home)
-  tab.click("All 36")
+  all_chords = if tab.is_checked("Sevenths") { all_sevenths } else { all_triads }
+  tab.click("All {all_chords.size}")
   expect listed(tab, ".tray h2") == "Those of {home} are lit"
   expect tab.texts(css(".everything .shard")).sorted()
     == all_chords.map(chord => name(chord, names.of(song.bench.after(chord).home))).sorted()
   expect tab.texts(css(".everything .shard:not(.foreign)")).sorted()
     == all_chords.filter(chord => fits(chord, home)).map(chord => name(chord, home)).sorted()
-  expect listed(tab, ".tray .cue .shard-name")
-    == (song.cue().map(step => name(step.role.chord(), home)) else "")
+  expect_lit(tab, song, home, all_chords)
 
   for chord in all_chords {
     written_in = names.of(song.bench.after(chord).home)

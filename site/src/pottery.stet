@@ -7,7 +7,7 @@ pub data Point { x: F64, y: F64 }
 pub fn Point.text(self) -> Text { "{@x.to_fixed(1)} {@y.to_fixed(1)}" }
 
 // Major chords make the shoulders, minor ones the belly and foot, and a diminished one the neck.
-// The place depends on the chord alone, so it's the very same shard in every pot that it fits.
+// The place depends on the triad alone, so it's the very same shard in every pot that it fits.
 fn place_of(chord: Chord) -> Int {
   match chord.quality {
     :major => (chord.root + 1) % 3
@@ -17,7 +17,7 @@ fn place_of(chord: Chord) -> Int {
 }
 
 pub proof fn no_shard_hides_another(key: Key, a: Chord, b: Chord) {
-  require has_all_notes(key, a) and has_all_notes(key, b) and a != b
+  require has_all_notes(key, a) and has_all_notes(key, b) and a.triad() != b.triad()
   claim place_of(a) != place_of(b)
 }
 

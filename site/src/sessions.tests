@@ -49,8 +49,8 @@ fn Session.note_played(edit self, chord: Chord) {
 fn Session.play(edit self, chord: Chord) {
   key = @names.of(@song.bench.after(chord).home)
   is_nearby = spelling_model.fits(chord, key)
-  if not is_nearby { @tab.click("All 36") }
-  @tab.click("Play {spelling_model.name(chord, key)}")
+  if not is_nearby { helpers.open_all(@tab) }
+  helpers.play(@tab, spelling_model.name(chord, key))
   if not is_nearby { @tab.click("Nearby") }
   @note_played(chord)
 }
@@ -88,6 +88,9 @@ type Move =
   | play_own(Degree)
   | play_neighbors(Degree)
   | play_any(Chord)
+  | play_own_seventh(Degree)
+  | play_neighbors_seventh(Degree)
+  | flip_switch
   | next_step
   | chip(u8)
   | go_to(Key)
@@ -108,6 +111,9 @@ fn Session.make(edit self, move: Move) {
     :play_own(degree) => @play(home.role(degree).chord())
     :play_neighbors(degree) => @play(neighbor.role(degree).chord())
     :play_any(chord) => @play(chord)
+    :play_own_seventh(degree) => @play(home.roles(has_seventh: true)[degree].chord())
+    :play_neighbors_seventh(degree) => @play(neighbor.roles(has_seventh: true)[degree].chord())
+    :flip_switch => @tab.click("Sevenths")
     :next_step => if @song.cue() is some(step) {
       @tab.click(css(".route .cue"))
       @note_played(step.role.chord())

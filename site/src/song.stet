@@ -331,26 +331,38 @@ pub fn Song.recent_chords(self) -> List<Chord> {
   @bars[max(0, @bars.size - recent_count)..].map(bar => bar.role.chord())
 }
 
-// The shards on a key's pot.
+spec fn is_replaced(key: Key, recent: [Chord], at: Int) -> Bool {
+  any later in at + 1..recent.size {
+    has_all_notes(key, recent[later]) and recent[later].triad() == recent[at].triad()
+  }
+}
+
+// The shards on a key's pot. A triad and its seventh share a piece, which shows the newer.
 pub fn assemble(key: Key, recent: [Chord]) -> List<Role> {
   // Nothing joins a pot unless it was played, and all its notes belong to the key.
   claim every role in result {
     role.key == key and has_all_notes(key, role.chord()) and recent.has(role.chord())
   }
 
-  // No recent chord is left off a pot that it belongs to.
-  claim every chord in recent {
-    if key.role_of(chord) is some(role) { result.has(role) }
+  // A recent chord is on each pot that it belongs to, unless a newer one there has the same triad.
+  claim every i, chord in recent {
+    if key.role_of(chord) is some(role) and not is_replaced(key, recent, i) { result.has(role) }
   }
 
-  // No shard is there twice, so a pot with seven is whole.
+  // No piece has two shards, so a pot with as many shards as pieces is whole.
   claim every later in 0..result.size {
-    every earlier in 0..later { result[earlier] != result[later] }
+    every earlier in 0..later {
+      result[earlier].chord().triad() != result[later].chord().triad()
+    }
   }
 
   var shards = List<Role>()
   for chord in recent {
-    if key.role_of(chord) is some(role) and not shards.has(role) { shards.push(role) }
+    role = key.role_of(chord) else continue
+    match shards.find_where(it => it.chord().triad() == chord.triad()) {
+      some(at) => shards[at] = role
+      none => shards.push(role)
+    }
   }
 
   shards

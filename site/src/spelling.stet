@@ -1,7 +1,9 @@
 // How keys, notes and chords are written. A note or a chord has no name of its own here: the only
 // way to get one is to say which key it appears in.
 import json { Json }
-import ./harmony { Chord, Degree, Hour, Key, Mode, Pitch, Quality, Role, has_all_notes, is_note_of }
+import ./harmony {
+  Chord, Degree, Hour, Key, Mode, Pitch, Quality, Role, Seventh, has_all_notes, is_note_of,
+}
 
 // `sharp_order` is the letter's place in a key signature's sharps. Flats come in the reverse order.
 pub table Letter | capital: Str | pitch: Int | sharp_order: Int {
@@ -100,31 +102,60 @@ pub fn WrittenKey.name(self) -> Text { "{@note(0).name()} {@mode.name}" }
 // The root, third and fifth stand for the right sounds, and take every other letter.
 spec fn spells(notes: [Note; 3], chord: Chord) -> Bool {
   every i in 0..3 {
-    sound_of(notes[i]) == chord.pitches()[i] and letters_between(notes[0], notes[i]) == 2 * i
+    sound_of(notes[i]) == chord.triad_pitches()[i] and letters_between(notes[0], notes[i]) == 2 * i
   }
 }
 
-pub type WrittenChord { pub readonly chord: Chord, notes: [Note; 3] }
-  claim spells(@notes, @chord)
+pub type WrittenChord { pub readonly chord: Chord, triad: [Note; 3], seventh: Note? }
+  claim spells(@triad, @chord)
+  // A seventh stands for the right sound too, and takes the seventh letter from the root.
+  claim (@seventh is none) == (@chord.seventh is none)
+  claim if @seventh is some(note) {
+    @chord.seventh_pitch() is some(pitch)
+      and sound_of(note) == pitch
+      and letters_between(@triad[0], note) == 6
+  }
 
-table suffix(quality: Quality) -> Str {
-  :major      => ""
-  :minor      => "m"
-  :diminished => "°"
+// Adds the chord's seventh, if it has one, to the notes of its triad.
+fn WrittenChord.new(chord: Chord, triad: [Note; 3]) -> WrittenChord {
+  proved require spells(triad, chord)
+
+  pitch = chord.seventh_pitch() else return WrittenChord { chord, triad, seventh: none }
+  natural = Note { letter: Letter.all[(Int(triad[0].letter) + 6) % 7], accidental: :natural }
+  seventh = natural.altered_to(pitch) else panic("no root is so far out that it needs three signs")
+  WrittenChord { chord, triad, seventh }
 }
 
-pub fn WrittenChord.name(self) -> Text { "{@notes[0].name()}{suffix(@chord.quality)}" }
+// What follows a chord's numeral. It follows the root too, after the m of a minor chord.
+table suffix(quality: Quality, seventh: Seventh?) -> Str {
+  :diminished | none         => "°"
+  :diminished | _            => "ø7"
+  _           | none         => ""
+  _           | some(:minor) => "7"
+  _           | some(:major) => "maj7"
+}
 
-pub fn WrittenChord.note_names(self) -> Text { @notes.map(note => note.name()).join(" ") }
+pub fn WrittenChord.name(self) -> Text {
+  minor = if @chord.quality == :minor { "m" } else { "" }
+  "{@triad[0].name()}{minor}{suffix(@chord.quality, @chord.seventh)}"
+}
+
+fn WrittenChord.notes(self) -> List<Note> {
+  [root, third, fifth] = @triad
+  seventh = @seventh else return [root, third, fifth]
+  [root, third, fifth, seventh]
+}
+
+pub fn WrittenChord.note_names(self) -> Text { @notes().map(note => note.name()).join(" ") }
 
 // The notes whose sounds a key lacks.
 pub fn WrittenChord.notes_outside(self, key: Key) -> List<Note> {
-  claim result == @notes.filter(note => not is_note_of(key, sound_of(note)))
+  claim result == @notes().filter(note => not is_note_of(key, sound_of(note)))
 
-  pitches = @chord.pitches()
+  (notes, pitches) = (@notes(), @chord.pitches())
   var outside = List<Note>()
-  for i, note in @notes {
-    invariant outside == @notes[..i].filter(it => not is_note_of(key, sound_of(it)))
+  for i, note in notes {
+    invariant outside == notes[..i].filter(it => not is_note_of(key, sound_of(it)))
 
     if not key.has_note(pitches[i]) { outside.push(note) }
   }
@@ -145,22 +176,22 @@ spec fn rank_under(signature: Int, notes: [Note; 3]) -> (Int, Int, Int) {
   )
 }
 
-data Candidate { written: WrittenChord, rank: (Int, Int, Int) }
+data Candidate { notes: [Note; 3], rank: (Int, Int, Int) }
 
-// Spells a chord by altering the notes of the key's own chord on a degree.
+// Spells a chord's triad by altering the notes of the key's own chord on a degree.
 fn WrittenKey.candidate(self, chord: Chord, degree: Degree) -> Candidate? {
   claim if result is some(it) {
-    it.written.chord == chord and it.rank == rank_under(@signature, it.written.notes)
+    spells(it.notes, chord) and it.rank == rank_under(@signature, it.notes)
   }
 
   claim every rival: [Note; 3] {
     if spells(rival, chord) and rival[0].letter == @note(degree).letter {
-      result is some(it) and it.written.notes == rival
+      result is some(it) and it.notes == rival
     }
   }
 
   own = [@note(degree), @note((degree + 2) % 7), @note((degree + 4) % 7)]
-  [root, third, fifth] = chord.pitches()
+  [root, third, fifth] = chord.triad_pitches()
   notes = [try own[0].altered_to(root), try own[1].altered_to(third), try own[2].altered_to(fifth)]
   var alteration = 0, signs = 0, sharpness = 0
   for i in 0..3 {
@@ -170,7 +201,7 @@ fn WrittenKey.candidate(self, chord: Chord, degree: Degree) -> Candidate? {
     sharpness += semitones
   }
 
-  Candidate { written: WrittenChord { chord, notes }, rank: (alteration, signs, -sharpness) }
+  Candidate { notes, rank: (alteration, signs, -sharpness) }
 }
 
 // Every chord fits some key, and could be written as that key writes it.
@@ -182,14 +213,14 @@ proof fn can_be_spelled(chord: Chord) {
   }
 }
 
-fn WrittenKey.spell_visitor(self, chord: Chord) -> WrittenChord {
-  claim result.chord == chord
+fn WrittenKey.spell_visitor(self, chord: Chord) -> [Note; 3] {
+  claim spells(result, chord)
 
   // Two signs on a note are always enough.
   claim never panics
   claim every rival: [Note; 3] {
     if spells(rival, chord) {
-      rank_under(@signature, result.notes) <= rank_under(@signature, rival)
+      rank_under(@signature, result) <= rank_under(@signature, rival)
     }
   }
 
@@ -204,15 +235,15 @@ fn WrittenKey.spell_visitor(self, chord: Chord) -> WrittenChord {
     if @candidate(chord, degree) is some(it) { candidates.has(it) }
   }
 
-  prove every it in candidates { it.rank == rank_under(@signature, it.written.notes) }
+  prove every it in candidates { it.rank == rank_under(@signature, it.notes) }
   prove every rival: [Note; 3] {
     if spells(rival, chord) {
-      any it in candidates { it.written.notes == rival }
+      any it in candidates { it.notes == rival }
     }
   }
 
   proof can_be_spelled(chord)
-  candidates.min_by(it => it.rank)?.written else panic("every chord can be spelled")
+  candidates.min_by(it => it.rank)?.notes else panic("every chord can be spelled")
 }
 
 // Which name is in use at each of the three hours of the circle that have two.
@@ -258,7 +289,7 @@ pub fn Spelling.adopt(edit self, chosen: WrittenKey) {
 
 // The root, third and fifth of a chord, as its key writes them.
 fn Spelling.notes(self, role: Role) -> [Note; 3] {
-  claim every i in 0..3 { sound_of(result[i]) == role.chord().pitches()[i] }
+  claim every i in 0..3 { sound_of(result[i]) == role.chord().triad_pitches()[i] }
   claim every i in 0..3 { letters_between(result[0], result[i]) == 2 * i }
   claim every note in result {
     note.accidental == accidental_under(@written(role.key).signature, note.letter)
@@ -268,11 +299,22 @@ fn Spelling.notes(self, role: Role) -> [Note; 3] {
   [scale.note(role.degree), scale.note((role.degree + 2) % 7), scale.note((role.degree + 4) % 7)]
 }
 
+// The root, third and fifth of a triad, whether it belongs to the key or is only a visitor.
+fn Spelling.triad_in(self, triad: Chord, key: Key) -> [Note; 3] {
+  claim spells(result, triad)
+
+  role = key.role_of(triad) else return @written(key).spell_visitor(triad)
+  @notes(role)
+}
+
 // A chord as it's written in the key where it has this role.
 pub fn Spelling.chord_as(self, role: Role) -> WrittenChord {
-  claim result.chord == role.chord() and result.notes == @notes(role)
+  claim result.chord == role.chord() and result.triad == @notes(role)
+  claim if result.seventh is some(note) {
+    note.accidental == accidental_under(@written(role.key).signature, note.letter)
+  }
 
-  WrittenChord { chord: role.chord(), notes: @notes(role) }
+  WrittenChord(role.chord(), @notes(role))
 }
 
 // A chord as it's written in any key, whether it belongs there or is only a visitor.
@@ -281,10 +323,18 @@ pub fn Spelling.chord_in(self, chord: Chord, key: Key) -> WrittenChord {
   claim if key.role_of(chord) is some(role) { result == @chord_as(role) }
 
   // A visitor's spelling depends only on the chord, and on the written key that it visits.
-  claim if not has_all_notes(key, chord) { result == @written(key).spell_visitor(chord) }
+  claim if not has_all_notes(key, chord.triad()) {
+    result.triad == @written(key).spell_visitor(chord.triad())
+  }
 
-  role = key.role_of(chord) else return @written(key).spell_visitor(chord)
-  @chord_as(role)
+  // Two signs are enough for a seventh too.
+  claim never panics
+
+  WrittenChord(chord, @triad_in(chord.triad(), key))
+}
+
+pub proof fn a_seventh_renames_nothing(names: Spelling, chord: Chord, key: Key) {
+  claim names.chord_in(chord, key).triad == names.chord_in(chord.triad(), key).triad
 }
 
 // A chord as it's written under this name of a key, whichever name the pot has.
@@ -306,12 +356,9 @@ pub fn Spelling.key_name(self, key: Key) -> Text { @written(key).name() }
 const numerals: List<Text> = ["I", "II", "III", "IV", "V", "VI", "VII"]
 
 pub fn numeral(role: Role) -> Text {
-  capitals = numerals[role.degree]
-  match role.chord().quality {
-    :major => capitals
-    :minor => capitals.lower_ascii()
-    :diminished => "{capitals.lower_ascii()}°"
-  }
+  (chord, capitals) = (role.chord(), numerals[role.degree])
+  letters = if chord.quality == :major { capitals } else { capitals.lower_ascii() }
+  "{letters}{suffix(chord.quality, chord.seventh)}"
 }
 
 table degree_name(mode: Mode, degree: Degree) -> Str {

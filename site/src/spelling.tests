@@ -1,3 +1,6 @@
+import ./helpers { all_chords }
+import ./spelling_model
+
 fn scale(signature: Signature, mode: Mode) -> Text {
   List.filled_by(7, degree => WrittenKey { signature, mode }.note(degree).name()).join(" ")
 }
@@ -38,4 +41,34 @@ test "the notes that keep a chord out of a key are named" {
   b_chord = Key { hour: 4, mode: :major }.role(4)
   outside = Spelling {}.chord_as(b_chord).notes_outside(Key { hour: 0, mode: :major })
   expect outside.map(note => note.name()) == ["D♯", "F♯"]
+}
+
+test "a key's sevenths have their usual names and numerals" {
+  c_major = Key { hour: 0, mode: :major }.roles(has_seventh: true)
+  expect c_major.map(role => Spelling {}.chord_name(role)).join(" ")
+    == "Cmaj7 Dm7 Em7 Fmaj7 G7 Am7 Bø7"
+  expect c_major.map(numeral).join(" ") == "Imaj7 ii7 iii7 IVmaj7 V7 vi7 viiø7"
+}
+
+test "a visitor's seventh takes the seventh letter, whatever signs that needs" {
+  (signature, mode, root, notes) = each(
+    (0, Mode.major, 0, "C E G B♭"),
+    (0, Mode.major, 1, "D♭ F A♭ C♭"),
+    (5, Mode.minor, 3, "D♯ F♯♯ A♯ C♯"),
+    (7, Mode.minor, 5, "E♯ G♯♯ B♯ D♯"),
+  )
+  chord = Chord { root: Pitch(root), quality: :major, seventh: :minor }
+  expect WrittenKey { signature, mode }.spell(chord).note_names() == notes
+}
+
+test "in each of the 30 keys, all 84 chords are spelled and numbered as the model does it" {
+  written = WrittenKey { signature: each(-7..=7), mode: each(Mode.major, Mode.minor) }
+  key = written.name()
+  for chord in all_chords {
+    expect written.spell(chord).note_names() == spelling_model.notes(chord, key).join(" ")
+    expect written.spell(chord).name() == spelling_model.name(chord, key)
+    expect written.key().has(chord) == spelling_model.fits(chord, key)
+    role = written.key().role_of(chord) else continue
+    expect numeral(role) == spelling_model.numeral(chord, key)
+  }
 }

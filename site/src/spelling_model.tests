@@ -41,13 +41,19 @@ pub fn notes(chord: Chord, key_name: Str) -> List<Text> {
   var spellings = List<(Int, Int, Int, List<Text>)>()
   for first_step in 0..7 {
     var altered = 0, signs = 0, sharpness = 0, names = List<Text>()
-    for i, pitch in chord.pitches() {
+    for i, pitch in chord.pitches()[..3] {
       (letter, own_sharps) = steps[(first_step + 2 * i) % 7]
       sharps = sharps_for(letter, pitch)
       altered += (sharps - own_sharps).abs()
       signs += sharps.abs()
       sharpness += sharps
       names.push(note_name(letter, sharps))
+    }
+
+    // The seventh has no say in which spelling is best.
+    if chord.pitches().get(3) is some(pitch) {
+      letter = steps[(first_step + 6) % 7].0
+      names.push(note_name(letter, sharps_for(letter, pitch)))
     }
 
     spellings.push((altered, signs, -sharpness, names))
@@ -58,10 +64,14 @@ pub fn notes(chord: Chord, key_name: Str) -> List<Text> {
 
 pub fn name(chord: Chord, key_name: Str) -> Text {
   root = notes(chord, key_name)[0]
-  match chord.quality {
-    :major => root
-    :minor => "{root}m"
-    :diminished => "{root}°"
+  match (chord.quality, chord.seventh) {
+    (:major, none) => root
+    (:minor, none) => "{root}m"
+    (:diminished, none) => "{root}°"
+    (:major, some(:minor)) => "{root}7"
+    (:major, some(:major)) => "{root}maj7"
+    (:minor, some(_)) => "{root}m7"
+    (:diminished, some(_)) => "{root}ø7"
   }
 }
 
@@ -77,12 +87,14 @@ fn word_for(chord: Chord, key_name: Str, words: Str) -> Text {
 }
 
 pub fn numeral(chord: Chord, key_name: Str) -> Text {
-  is_major = key_name.ends_with("major")
-  word_for(
-    chord,
-    key_name,
-    if is_major { "I,ii,iii,IV,V,vi,vii°" } else { "i,ii°,III,iv,v,VI,VII" },
-  )
+  words = match (key_name.ends_with("major"), chord.seventh is none) {
+    (true, true) => "I,ii,iii,IV,V,vi,vii°"
+    (true, false) => "Imaj7,ii7,iii7,IVmaj7,V7,vi7,viiø7"
+    (false, true) => "i,ii°,III,iv,v,VI,VII"
+    (false, false) => "i7,iiø7,IIImaj7,iv7,v7,VImaj7,VII7"
+  }
+
+  word_for(chord, key_name, words)
 }
 
 pub fn role_name(chord: Chord, key_name: Str) -> Text {

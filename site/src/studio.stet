@@ -30,6 +30,9 @@ live saved_instrument = storage.slot("instrument", Instrument.piano)
 pub var current: SongOnCourse = @saved_song.value.current_song().resumed()
 var last_cleared: Song? = @saved_song.value.cleared_song()
 pub var instrument: Instrument = @saved_instrument.value
+
+// Whether the tray and the keyboard play sevenths. It's no part of the song.
+pub var plays_sevenths = false
 var performance: Performance? = none
 var history = undo.History<SongOnCourse>.new(max_steps: 200)
 
@@ -99,6 +102,8 @@ pub fn choose_instrument(chosen: Instrument) {
   @instrument = chosen
   @saved_instrument.set(chosen)
 }
+
+pub fn switch_sevenths(is_on: Bool) { @plays_sevenths = is_on }
 
 pub fn compare_with(neighbor: Key) { change(it => it.compare_with(neighbor)) }
 

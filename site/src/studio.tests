@@ -167,7 +167,7 @@ test "whichever control she uses in a tab that missed a save, that song isn't lo
 
   // The 24 pots come last, and are all alike, so the first few will do.
   most_controls = 36
-  expect tab.count(css("select, button:not(.key), [tabindex='0']")) < most_controls
+  expect tab.count(css("select, input, button:not(.key), [tabindex='0']")) < most_controls
   tab.focus("Playing in")
   for _ in 0..each(0..most_controls) { tab.press("tab") }
   tab.press(if tab.count(css("select:focus")) > 0 { "down" } else { "enter" })

@@ -13,7 +13,7 @@ h2 { margin: 0 0 2px; color: var(--faded); font: 400 0.82rem/1.5 var(--font-sans
 .shards { display: grid; grid-template-columns: repeat(7, minmax(0, 1fr)); }
 .through { display: grid; padding-left: 16px; border-left: 1px dashed var(--line); outline: none; }
 .through h2 { color: var(--gold); }
-.through .shards { grid-template-columns: repeat(5, minmax(0, 1fr)); }
+.through .shards { grid-template-columns: repeat(6, minmax(0, 1fr)); }
 .through .shard { animation: appear 0.4s; }
 .through p { place-self: center; max-width: 19rem; margin: 0; color: var(--faded); text-align: center; }
 
@@ -42,7 +42,10 @@ h2 { margin: 0 0 2px; color: var(--faded); font: 400 0.82rem/1.5 var(--font-sans
 .everything .shard:not(.foreign) { border-radius: 0; background: #f3c56b22; }
 .foreign:not(:hover, :focus-visible) { opacity: 0.85; }
 
-.drawers { position: absolute; top: 5px; right: 12px; z-index: 1; gap: 2px; border: 0; box-shadow: none; }
+.controls { position: absolute; top: 5px; right: 12px; z-index: 1; display: flex; align-items: center; gap: 12px; }
+.controls label { display: flex; align-items: center; gap: 5px; min-height: 26px; font-size: 0.8rem; font-weight: 400; }
+.controls input { margin: 0; }
+.drawers { gap: 2px; border: 0; box-shadow: none; }
 .drawers :global([role="tab"]) { min-height: 26px; margin: 0; padding: 0 10px; border: 0; border-radius: 1em; box-shadow: none; font-size: 0.8rem; }
 .drawers :global([aria-selected="true"]) { background: #ffffff1a; }
 .tray :global([role="tabpanel"]) { margin: 0; padding: 0; }

@@ -8,9 +8,12 @@ import ./role_text { other_name }
 import ./spelling { numeral }
 import ./studio
 
-table Drawer | label: Str {
-  nearby     | "Nearby"
-  everything | "All 36"
+type Drawer = nearby | everything
+
+table title(drawer: Drawer, plays_sevenths: Bool) -> Str {
+  :nearby     | _     => "Nearby"
+  :everything | false => "All 36"
+  :everything | true  => "All 48"
 }
 
 // The tray is for playing on, so it doesn't follow a performance.
@@ -20,16 +23,27 @@ pub view Tray() {
   var drawer = Drawer.nearby
 
   <section class="tray" aria-label="Tray of shards">
-    <tabs.Tabs
-      id="drawers"
-      class="drawers"
-      aria-label="Which shards"
-      items={Drawer.all}
-      selected={@drawer}
-      on.select={@drawer = value}
-    >
-      view label(drawer) { {drawer.label} }
-    </tabs.Tabs>
+    <div class="controls">
+      <label>
+        <input
+          type="checkbox"
+          role="switch"
+          checked={studio.plays_sevenths}
+          on.change={studio.switch_sevenths(checked)}
+        />
+        "Sevenths"
+      </label>
+      <tabs.Tabs
+        id="drawers"
+        class="drawers"
+        aria-label="Which shards"
+        items={Drawer.all}
+        selected={@drawer}
+        on.select={@drawer = value}
+      >
+        view label(drawer) { {title(drawer, studio.plays_sevenths)} }
+      </tabs.Tabs>
+    </div>
     <tabs.Panel id="drawers">
       match @drawer {
         :nearby => <NearbyShards/>
@@ -39,19 +53,26 @@ pub view Tray() {
   </section>
 }
 
+// The drawer of all the chords has a row for each kind, given here as its chord on C.
+const triad_kinds: List<Chord> = Quality.all.map(quality => Chord { root: 0, quality })
+
+const seventh_kinds: List<Chord> = [Chord { root: 0, quality: :major, seventh: :major }]
+  + triad_kinds.map(triad => Chord { ..triad, seventh: :minor })
+
 // In fifths, with the home key's own chords in the middle.
-fn row_of(quality: Quality, home: Key) -> List<Chord> {
+fn row_of(kind: Chord, home: Key) -> List<Chord> {
   List
-    .filled_by(12, root => Chord { root, quality })
+    .filled_by(12, root => Chord { ..kind, root })
     .sorted_by(chord => home.hours_to(Key { ..home, hour: pottery.hour_of(chord) }))
 }
 
 view AllShards() {
   live bench = studio.current.bench
+  live kinds = if studio.plays_sevenths { seventh_kinds } else { triad_kinds }
 
   <h2>"Those of {@names.key_name(@bench.home)} are lit"</h2>
   <div class="everything">
-    for chord in Quality.all.flat_map(quality => row_of(quality, @bench.home)) key chord {
+    for chord in @kinds.flat_map(kind => row_of(kind, @bench.home)) key chord {
       // A chord is spelled for home, unless it would take the song through an open way.
       shard = @names.chord_in(chord, @bench.after(chord).home)
       role = @bench.hear(chord)
@@ -73,13 +94,13 @@ view AllShards() {
 view NearbyShards() {
   live bench = studio.current.bench
   live neighbor = @names.key_name(@bench.neighbor)
-  live ways_through = @bench.ways_through()
+  live ways_through = @bench.ways_through(studio.plays_sevenths)
 
   <div class="nearby">
     <div class="own">
       <h2>"Shards of {@names.key_name(@bench.home)}"</h2>
       <div class="shards">
-        for role in @bench.home.roles() key role.degree {
+        for role in @bench.home.roles(studio.plays_sevenths) key role.degree {
           <ShardButton role={role} shortcut={own_keys[role.degree]}/>
         }
       </div>
