@@ -241,9 +241,17 @@ fn expect_shards(tab: BrowserTab, row: Str, chords: [Chord], key: Str) {
   expect tab.texts(css("{row} .notes")) == chords.map(chord => notes(chord, key).join(" "))
 }
 
-fn expect_lit(tab: BrowserTab, song: Song, home: Str, on_offer: [Chord]) {
-  lit = on_offer.filter(chord => song.cue()?.role.chord() == chord)
-  expect tab.texts(css(".tray .cue .shard-name")) == lit.map(chord => name(chord, home))
+// The tray lights its shard that would count for the next step.
+fn expect_lit(tab: BrowserTab, song: Song, names: Names, on_offer: [Chord]) {
+  lit = song.cue().map(step => {
+    keys = [step.role, step.next_role else step.role].map(role => names.of(role.key))
+    counting = on_offer.first_where(
+      chord => chord.triad() == step.role.chord().triad() and keys.all(key => fits(chord, key))
+    )
+    name(counting else panic("one always counts"), keys[0])
+  })
+
+  expect listed(tab, ".tray .cue .shard-name") == (lit else "")
 }
 
 pub fn expect_tray(tab: BrowserTab, song: Song, names: Names) {
@@ -260,7 +268,7 @@ pub fn expect_tray(tab: BrowserTab, song: Song, names: Names) {
     .filter(chord => is_open and not fits(chord, home))
   expect_shards(tab, ".through", crossing, neighbor)
   expect tab.has_text(css(".through"), neighbor) == is_open
-  expect_lit(tab, song, home, own)
+  expect_lit(tab, song, names, own)
 }
 
 // This opens the drawer of all the triads or sevenths, and shuts it again.
@@ -273,7 +281,7 @@ pub fn expect_drawer(tab: BrowserTab, song: Song, names: Names) {
     == all_chords.map(chord => name(chord, names.of(song.bench.after(chord).home))).sorted()
   expect tab.texts(css(".everything .shard:not(.foreign)")).sorted()
     == all_chords.filter(chord => fits(chord, home)).map(chord => name(chord, home)).sorted()
-  expect_lit(tab, song, home, all_chords)
+  expect_lit(tab, song, names, all_chords)
 
   for chord in all_chords {
     written_in = names.of(song.bench.after(chord).home)

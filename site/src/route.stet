@@ -102,6 +102,20 @@ pub spec fn Step.key_after(self) -> Key { (@next_role else @role).key }
 
 spec fn Step.changes_key(self) -> Bool { @key_after() != @role.key }
 
+// Whether a chord counts for this step.
+pub fn Step.accepts(self, chord: Chord) -> Bool {
+  // It's the step's triad or a seventh on that, and it fits the step's key, or both of a pivot's.
+  claim result
+    == (chord.root == @role.chord().root
+      and chord.quality == @role.chord().quality
+      and has_all_notes(@role.key, chord)
+      and has_all_notes(@key_after(), chord))
+
+  chord.triad() == @role.chord().triad()
+    and @role.key.has(chord)
+    and (@next_role else @role).key.has(chord)
+}
+
 pub fn count_pivots(way: [Step]) -> Int { way.count(step => step.next_role is not none) }
 
 // Each step is played in the key that the one before it reached, and all the notes of its chord

@@ -72,3 +72,19 @@ test "a seventh is rewritten with its passage" {
   tab.click("Write as F♯ major")
   expect copied(tab) == "F♯ major: Bmaj7 (IVmaj7)"
 }
+
+test "a triad or its seventh counts for a step, and the chart writes what she played" {
+  tab = open_tab("/")
+  tab.click("Go to F major")
+  play(tab, "Dm7 C Fmaj7")
+  expect listed(tab, ".route h2") == "You’ve arrived in F major"
+  expect copied(tab) == "C major: Dm7 (ii7 = vi7)\nF major: C (V) | Fmaj7 (Imaj7)"
+}
+
+test "a seventh that the step's key lacks doesn't count, and the tray lights the one that would" {
+  tab = open_tab("/")
+  for button in ["Go to G major", "Play Am", "All 36"] { tab.click(button) }
+  play(tab, "Dmaj7")
+  expect copied(tab) == "C major: Am (vi = ii)\nG major: Dmaj7 (visitor)"
+  expect listed(tab, ".tray .cue .shard-name") == "D7" and tab.count(css(".route .done")) == 1
+}

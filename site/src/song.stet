@@ -63,7 +63,10 @@ pub fn Song.cue(self) -> Step? {
 }
 
 pub fn Song.is_cue(self, chord: Chord) -> Bool {
-  @cue() is some(step) and step.role.chord() == chord
+  // The chord that the route shows always counts.
+  claim if @cue()?.role.chord() == chord { result }
+
+  @cue() is some(step) and step.accepts(chord)
 }
 
 pub fn Song.destination(self) -> Key? {
@@ -128,10 +131,11 @@ pub fn Song.play(edit self, chord: Chord) {
     }
   }
 
-  // The lit shard moves her on by one step. Any other is heard by ear, and keeps her destination.
-  // It keeps her place too, unless it changes the key, and then the route starts from there.
+  // A chord that counts moves her on by one step. Any other is heard by ear, and keeps her
+  // destination. It keeps her place too, unless it changes the key, and then the route starts
+  // there.
   claim if before.is_on_course() and before.cue() is some(step) and before.trip is some(trip) {
-    if chord == step.role.chord() {
+    if step.accepts(chord) {
       @bench.home == step.key_after() and @trip == Trip { ..trip, done: trip.done + 1 }
     } else if @bench.home == before.bench.home {
       @trip == trip
@@ -151,24 +155,26 @@ pub fn Song.play(edit self, chord: Chord) {
     }
   }
 
-  if @cue() is some(step) and step.role.chord() == chord { @follow(step) } else { @wander(chord) }
+  if @cue() is some(step) and step.accepts(chord) { @follow(step, chord) } else { @wander(chord) }
   @bars.push(Bar(@bench.held else panic("a chord was just played"), @bench, @spelling))
 }
 
-fn Song.follow(edit self, step: Step) {
-  proved require @cue() == step
+fn Song.follow(edit self, step: Step, chord: Chord) {
+  proved require @cue() == step and step.accepts(chord)
   spec before = old self
-  claim @bars == before.bars and @spelling == before.spelling and @bench.held == step.role
+  claim @bars == before.bars and @spelling == before.spelling
+  claim @bench.held is some(held) and held.chord() == chord and held.key == step.role.key
   claim if before.trip is some(trip) and trip.has_reached(before.bench.home) {
     @bench.home == step.key_after()
       and @trip == Trip { ..trip, done: trip.done + 1 }
       and @trip?.has_reached(@bench.home) == true
-      and has_all_notes(before.bench.home, step.role.chord())
-      and has_all_notes(@bench.home, step.role.chord())
+      and has_all_notes(before.bench.home, chord)
+      and has_all_notes(@bench.home, chord)
   }
 
-  @bench.held = step.role
-  if step.next_role is some(next) { @bench = @bench.cross(next.key, step.role) }
+  held = step.role.key.role_of(chord) else panic("a chord that counts fits the step's key")
+  @bench.held = held
+  if step.next_role is some(next) { @bench = @bench.cross(next.key, held) }
   if edit @trip is some(trip) { trip.done += 1 }
 }
 
