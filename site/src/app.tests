@@ -7,7 +7,7 @@ test "the longest route fits a phone, with the tray in reach" {
   tab = open_tab("/")
   tab.resize(390, 800)
   tab.type("Heading for", "F♯ major")
-  tab.click("Play Em")
+  tab.click("Play Am")
   for part in ["html", ".route", ".tray", ".shelf"] {
     expect not tab.overflows_horizontally(css(part))
   }
@@ -23,7 +23,7 @@ test "in a narrow window, the tray never covers the control that Tab has reached
   tab = open_tab("/")
   tab.resize(width, height)
   tab.click("Go to F♯ major")
-  tab.click("Play Em")
+  tab.click("Play Am")
   tab.click(drawer)
   tab.focus("Playing in")
   while not tab.is_focused("Go to D minor") {
@@ -36,19 +36,19 @@ test "in a narrow window, the tray never covers the control that Tab has reached
 test "a laptop shows everything at once" {
   set_time_limit(120s)
   tab = open_tab("/")
-  tab.click("Go to B♭ minor")
-  tab.click("Play Dm")
+  tab.click("Go to D♯ minor")
+  tab.click("Play Am")
   expect tab.bounding_box(css("main")).height <= 800.0
 }
 
-test "a visitor's five chips fit a laptop with their other names, and don't move the tray" {
+test "a visitor's six chips fit a laptop with their other names, and don't move the tray" {
   set_time_limit(120s)
   tab = open_tab("/")
   tab.click("All 36")
-  tab.type("Playing in", "C♯ minor")
+  tab.type("Playing in", "E major")
   tray_box = tab.bounding_box(css(".tray"))
   tab.click("Play G♯")
-  expect tab.count(css(".chip")) == 5 and not tab.overflows_horizontally(css(".others"))
+  expect tab.count(css(".chip")) == 6 and not tab.overflows_horizontally(css(".others"))
   expect tab.bounding_box(css(".tray")) == tray_box
 }
 

@@ -64,19 +64,33 @@ pub view ShardIcon(shard: WrittenChord) {
   <svg class="shard-icon" viewBox="-32 -25 64 52"><LooseShard shard={shard}/></svg>
 }
 
-// A key's pot, with the recent chords that belong to it. Only major keys have handles.
+// A key's pot, with the recent chords that belong to it. A major key's has two handles, and
+// a minor key's has one, with a piece for its V.
 pub view Pot(of: Key, shards: [Role], has_names: Bool = false) {
-  <g class="pot" class.whole={shards.size == 7} style.--hue="{pottery.hue_at(of.hour)}">
+  <g
+    class="pot"
+    class.whole={shards.size == of.roles().size}
+    style.--hue="{pottery.hue_at(of.hour)}"
+  >
     <ellipse class="shadow" cy="56" rx="36" ry="4"/>
     if of.mode == :major {
       <path class="handles" d="M-22-45C-46-58-60-42-46-21M22-45C46-58 60-42 46-21"/>
+    } else {
+      <path class="handles" d="M22-45C46-58 60-42 46-21"/>
+      <path
+        class="bare"
+        d={pottery.shape_of(of.dominant().chord()).outline}
+        transform={pottery.setting(of.dominant())}
+      />
     }
     <path class="bare" d={pottery.silhouette}/>
     <path class="cracks" d={pottery.cracks}/>
     for role in shards key role.chord() {
       <g class="placed" data-chord={studio.spelling.chord_name(role)}>
-        <Shard chord={role.chord()}/>
-        if has_names { <ShardName shard={studio.spelling.chord_as(role)}/> }
+        <g transform={pottery.setting(role)}>
+          <Shard chord={role.chord()}/>
+          if has_names { <ShardName shard={studio.spelling.chord_as(role)}/> }
+        </g>
       </g>
     }
     <ellipse class="mouth" cy="-56" rx="29" ry="3.2"/>

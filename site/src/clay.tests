@@ -52,14 +52,22 @@ test "each of the 84 chords is drawn as its own shard, on the pots that it fits 
   }
 }
 
-test "a pot is whole once its seven shards cover it, and a repeated chord counts once" {
+test "a pot is whole once it has all its shards, and a repeated chord counts once" {
   tab = open_tab("/")
   play(tab, "C Dm Em F G Am Am")
   expect tab.count(css(".whole")) == 0
   play(tab, "B°")
-  expect listed(tab, ".key:has(.whole) .name") == "C major, A minor"
+  expect listed(tab, ".key:has(.whole) .name") == "C major"
 
   drawn = chords_drawn_on(tab, ".key.home").filter_map(it => it?.0)
   expect drawn.map(chord => spelling_model.name(chord, "C major")).join(" ") == "C Dm Em F G Am B°"
   expect Set.of(drawn.map(chord => look_of(chord).0)).size == 7
+
+  // A minor needs its V as well, and that doesn't make up for another.
+  tab.click("Clear")
+  tab.type("Playing in", "A minor")
+  play(tab, "E C Dm Em F G Am")
+  expect tab.count(css(".whole")) == 0
+  play(tab, "B°")
+  expect listed(tab, ".key:has(.whole) .name") == "C major, A minor"
 }

@@ -101,10 +101,25 @@ pub fn Key.has_note(self, pitch: Pitch) -> Bool {
   [0, 1, 2, 3, 4, 5, 6].any(degree => @pitch(degree) == pitch)
 }
 
+// A minor key's raised seventh note, which is a semitone below its tonic.
+pub fn Key.raised_pitch(self) -> Pitch? {
+  if @mode == :minor { (@tonic() + 11) % 12 } else { none }
+}
+
+// V and V7 of a minor key, whose third is its raised note.
+pub spec fn is_minor_dominant(key: Key, chord: Chord) -> Bool {
+  key.mode == :minor
+    and chord.root == (key.tonic() + 7) % 12
+    and chord.quality == :major
+    and chord.seventh != :major
+}
+
+// The raised note belongs to the key for those two chords alone.
 pub spec fn has_all_notes(key: Key, chord: Chord) -> Bool {
   notes = chord.triad_pitches()
   is_note_of(key, notes[0])
-    and is_note_of(key, notes[1])
+    and (is_note_of(key, notes[1])
+      or (is_minor_dominant(key, chord) and key.raised_pitch() == notes[1]))
     and is_note_of(key, notes[2])
     and if chord.seventh_pitch() is some(seventh) { is_note_of(key, seventh) }
 }
@@ -123,7 +138,10 @@ pub spec fn key_with(chord: Chord, mode: Mode) -> Key {
 }
 
 // The part that a chord plays in a key, such as the chord on the fifth step of C major.
-pub data Role { key: Key, degree: Degree, has_seventh: Bool = false }
+// `is_raised` tells a minor key's V from its v.
+pub data Role { key: Key, degree: Degree, has_seventh: Bool = false, is_raised: Bool = false }
+  where not is_raised or (key.mode == :minor and degree == 4)
+
 pub Role is Json
 
 table quality_on(mode: Mode, degree: Degree) -> Quality {
@@ -142,19 +160,27 @@ table seventh_on(mode: Mode, degree: Degree) -> Seventh {
 
 pub fn Role.chord(self) -> Chord {
   claim has_all_notes(@key, result)
+  claim @is_raised == is_minor_dominant(@key, result)
 
   Chord {
     root: @key.pitch(@degree),
-    quality: quality_on(@key.mode, @degree),
+    quality: if @is_raised { :major } else { quality_on(@key.mode, @degree) },
     seventh: if @has_seventh { seventh_on(@key.mode, @degree) } else { none },
   }
 }
 
 pub fn Key.role(self, degree: Degree) -> Role { Role { key: self, degree } }
 
-// The key's triads, or else its sevenths.
+// V, or else V7, in a key of either mode.
+pub fn Key.dominant(self, has_seventh: Bool = false) -> Role {
+  Role { key: self, degree: 4, has_seventh, is_raised: @mode == :minor }
+}
+
+// The key's triads, or else its sevenths, by degree. A minor key's V comes after the seven.
 pub fn Key.roles(self, has_seventh: Bool = false) -> List<Role> {
-  List.filled_by(7, degree => Role { key: self, degree, has_seventh })
+  var roles = List.filled_by(7, degree => Role { key: self, degree, has_seventh })
+  if @mode == :minor { roles.push(@dominant(has_seventh)) }
+  roles
 }
 
 // A chord has a role in a key exactly when all of its notes belong to that key.
@@ -162,10 +188,12 @@ pub fn Key.role_of(self, chord: Chord) -> Role? {
   claim (result is not none) == has_all_notes(self, chord)
   claim if result is some(role) { role.key == self and role.chord() == chord }
 
+  has_seventh = chord.seventh is not none
   for degree in 0..7 {
     if @pitch(degree) != chord.root { continue }
-    role = Role { key: self, degree, has_seventh: chord.seventh is not none }
+    role = Role { key: self, degree, has_seventh }
     if role.chord() == chord { return role }
+    if degree == 4 and @dominant(has_seventh).chord() == chord { return @dominant(has_seventh) }
   }
 
   none

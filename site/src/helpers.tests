@@ -74,5 +74,5 @@ pub fn chord_drawn(tab: BrowserTab, group: Str) -> (Chord, Bool)? {
 // The same for each shard of a pot.
 pub fn chords_drawn_on(tab: BrowserTab, pot: Str) -> List<(Chord, Bool)?> {
   shards = "{pot} .placed"
-  List.filled_by(tab.count(css(shards)), i => chord_drawn(tab, "{shards}:nth-of-type({i + 1})"))
+  List.filled_by(tab.count(css(shards)), i => chord_drawn(tab, "{shards}:nth-of-type({i + 1}) > g"))
 }

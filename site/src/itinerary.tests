@@ -9,9 +9,9 @@ test "choosing a distant pot lights a route, and playing it arrives there" {
   tab.click("Go to E major")
   expect listed(tab, ".route hgroup")
     == "The way to E major 2 key changes from C major, the fewest possible"
-  expect listed(tab, ".route .shard-name") == "Em, F♯m, B, E"
+  expect listed(tab, ".route .shard-name") == "Em, F♯m, B7, E"
   expect listed(tab, ".role-line")
-    == "iii in C major, ii in D major, iii in D major, ii in E major, V in E major, I in E major"
+    == "iii in C major, ii in D major, iii in D major, ii in E major, V7 in E major, I in E major"
   expect listed(tab, ".wheel .on-route .name") == "C major, D major, E major"
   expect listed(tab, ".wheel .pivot") == "Em, F♯m"
   expect tab.attribute(css(".leg:first-of-type"), "d")
@@ -43,19 +43,19 @@ test "a pivot between sharps and flats is given both its names" {
 test "a key with two names goes by the one that she chose" {
   tab = open_tab("/")
   tab.type("Playing in", "E♭ minor")
-  expect listed(tab, ".own .shard-name") == "E♭m, F°, G♭, A♭m, B♭m, C♭, D♭"
+  expect listed(tab, ".own .shard-name") == "E♭m, F°, G♭, A♭m, B♭m, C♭, D♭, B♭"
   expect tab.is_visible("Go to G♭ major")
   tab.type("Playing in", "D♯ minor")
-  expect listed(tab, ".own .shard-name") == "D♯m, E♯°, F♯, G♯m, A♯m, B, C♯"
+  expect listed(tab, ".own .shard-name") == "D♯m, E♯°, F♯, G♯m, A♯m, B, C♯, A♯"
 }
 
 test "a step that's pressed out of turn is heard, and nothing more" {
   tab = open_tab("/")
   tab.click("Go to E major")
-  tab.click("Listen to B")
+  tab.click("Listen to B7")
   expect Speaker.sound.calls.size == 1 and tab.count(css(".placed")) == 0
   expect Speaker.sound.calls[0].args.frequencies.map(it => it.to_fixed(0))
-    == ["123", "247", "311", "370"]
+    == ["123", "220", "247", "311", "370"]
   expect listed(tab, ".route .cue .shard-name") == "Em"
 }
 
@@ -66,7 +66,7 @@ test "a route can be changed or put away halfway" {
   tab.click("Go to E major")
   expect listed(tab, ".route .done .shard-name") == "Em"
   tab.click("Go to F major")
-  expect listed(tab, ".route .shard-name") == "Em, Dm, C, F"
+  expect listed(tab, ".route .shard-name") == "Em, Dm, C7, F"
   expect tab.value("Heading for") == "F major"
   tab.click("Put the route away")
   expect listed(tab, ".route h2") == "Stuck in D major?" and tab.count(css(".leg")) == 0
@@ -76,7 +76,7 @@ test "picking another key to play in finds the route from there" {
   tab = open_tab("/")
   tab.click("Go to E major")
   tab.type("Playing in", "A major")
-  expect listed(tab, ".route .shard-name") == "F♯m, B, E"
+  expect listed(tab, ".route .shard-name") == "F♯m, B7, E"
   tab.type("Playing in", "E major")
   expect listed(tab, ".route h2") == "Stuck in E major?"
 }
@@ -95,7 +95,7 @@ test "reaching the destination by ear leaves only the cadence" {
   tab.click("Go to G major")
   play(tab, "C Bm")
   expect listed(tab, ".route hgroup p") == "You’re through. Now make it feel like home."
-  expect listed(tab, ".route .shard-name") == "D, G"
+  expect listed(tab, ".route .shard-name") == "D7, G"
 }
 
 test "a route toward the flats is drawn counterclockwise, and ends on the inner ring" {

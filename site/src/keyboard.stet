@@ -3,10 +3,11 @@ import widgets/shortcuts { Command, Keys }
 import ./harmony { Chord, Role }
 import ./studio { Piece }
 
-pub const own_keys: List<Keys> = ["1", "2", "3", "4", "5", "6", "7"]
+// The last is for a minor key's V.
+pub const own_keys: List<Keys> = ["1", "2", "3", "4", "5", "6", "7", "v"]
 
-// Keys that share any triads share a seventh, so there are never more than six ways through.
-pub const crossing_keys: List<Keys> = ["8", "9", "0", "-", "=", "["]
+// All eight of a minor key's sevenths may be ways through.
+pub const crossing_keys: List<Keys> = ["8", "9", "0", "-", "=", "[", "]", "\\"]
 
 pub type Deed = play(Chord) | next_step | perform(Piece) | undo | redo
 
@@ -43,7 +44,7 @@ fn shard_commands(roles: [Role], keys: [Keys]) -> List<Command<Deed>> {
 fn is_typing_name(event: KeyEvent) -> Bool {
   letter = event.key.lower_ascii()
   if not event.in_text_field or letter.size != 1 or letter[0] is not 'a'..='z' { return false }
-  if controls.any(it => it.keys == letter) {
+  if own_keys.any(it => it == letter) or controls.any(it => it.keys == letter) {
     return @last_typed is some(last) and Clock.monotonic() - last < pause_after_name
   }
 

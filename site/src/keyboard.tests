@@ -17,9 +17,9 @@ test "the keys work straight after picking a destination" {
   tab = open_tab("/")
   tab.type("Heading for", "B♭ major")
   for _ in 0..5 { tab.press_in("Heading for", "n") }
-  expect listed(tab, ".song b") == "Dm, F, B♭"
+  expect listed(tab, ".song b") == "Dm, F7, B♭"
   tab.press("ctrl+z")
-  expect listed(tab, ".song b") == "Dm, F"
+  expect listed(tab, ".song b") == "Dm, F7"
 }
 
 // `tab.type` picks an option without pressing any keys. This leaves out ♯ and ♭, which no keyboard

@@ -241,14 +241,14 @@ fn expect_shards(tab: BrowserTab, row: Str, chords: [Chord], key: Str) {
   expect tab.texts(css("{row} .notes")) == chords.map(chord => notes(chord, key).join(" "))
 }
 
-// The tray lights its shard that would count for the next step.
+// The tray lights its shard that would count for the next step, or else shows the step's own.
 fn expect_lit(tab: BrowserTab, song: Song, names: Names, on_offer: [Chord]) {
   lit = song.cue().map(step => {
     keys = [step.role, step.next_role else step.role].map(role => names.of(role.key))
     counting = on_offer.first_where(
       chord => chord.triad() == step.role.chord().triad() and keys.all(key => fits(chord, key))
     )
-    name(counting else panic("one always counts"), keys[0])
+    name(counting else step.role.chord(), keys[0])
   })
 
   expect listed(tab, ".tray .cue .shard-name") == (lit else "")

@@ -1,6 +1,6 @@
 // The shape of a pot, the seven pieces that it breaks into, and their glazes.
 // A pot is drawn around the origin, about 104 units wide and 112 high.
-import ./harmony { Chord, Hour, Key, has_all_notes }
+import ./harmony { Chord, Hour, Role }
 
 pub data Point { x: F64, y: F64 }
 
@@ -16,10 +16,13 @@ fn place_of(chord: Chord) -> Int {
   }
 }
 
-pub proof fn no_shard_hides_another(key: Key, a: Chord, b: Chord) {
-  require has_all_notes(key, a) and has_all_notes(key, b) and a.triad() != b.triad()
-  claim place_of(a) != place_of(b)
+// A minor key's V has the same shape as its VII, so it's set in the pot's handle.
+pub proof fn no_shard_hides_another(a: Role, b: Role) {
+  require a.key == b.key and a.chord().triad() != b.chord().triad()
+  claim place_of(a.chord()) != place_of(b.chord()) or is_in_handle(a) != is_in_handle(b)
 }
+
+fn is_in_handle(role: Role) -> Bool { role.is_raised }
 
 const top = -56
 const bottom = 56
@@ -118,6 +121,22 @@ pub const silhouette = closed_path(right_wall(top, bottom) + left_wall(top, bott
 pub const cracks = shapes.map(it => it.outline).join("")
 
 pub fn shape_of(chord: Chord) -> Shape { shapes[place_of(chord)] }
+
+// Where the middle of each shoulder's shard goes when it's in the handle, clear of the wall.
+const handle_centers = [
+  Point { x: 54.0, y: -47.0 },
+  Point { x: 52.0, y: -47.0 },
+  Point { x: 52.0, y: -47.0 },
+]
+
+const handle_scale = 0.85
+
+// The SVG transform that takes a shard to its piece of a pot. Most need none.
+pub fn setting(role: Role) -> Text? {
+  if not is_in_handle(role) { return none }
+  (from, to) = (shape_of(role.chord()).center, handle_centers[place_of(role.chord())])
+  "translate({to.text()}) scale({handle_scale}) translate({-from.x} {-from.y})"
+}
 
 // The hour in the middle of those whose keys a chord fits.
 pub fn hour_of(chord: Chord) -> Hour {

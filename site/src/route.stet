@@ -6,18 +6,37 @@ pub data Pivot { from: Role, to: Role }
 
 fn hours_apart(a: Key, b: Key) -> Int { a.hours_to(b).abs() }
 
-// A shared chord reaches two hours round the circle at most.
+// A minor key's V is also a chord of the keys that are three to five hours clockwise from it.
+fn lends_dominant(lender: Key, other: Key) -> Bool {
+  lender.mode == :minor and 3 <= lender.hours_to(other) <= 5
+}
+
+// Any other shared chord reaches two hours round the circle at most.
+fn are_linked(a: Key, b: Key) -> Bool {
+  hours_apart(a, b) <= 2 or lends_dominant(a, b) or lends_dominant(b, a)
+}
+
 pub fn fewest_changes(from: Key, to: Key) -> Int {
-  if from == to { 0 } else { max(1, (hours_apart(from, to) + 1) / 2) }
+  claim 0 <= result <= 2
+
+  if from == to { 0 } else if are_linked(from, to) { 1 } else { 2 }
 }
 
 fn next_key(from: Key, to: Key) -> Key {
   require from != to
-  claim hours_apart(from, result) <= 2
+  claim are_linked(from, result)
   claim fewest_changes(result, to) == fewest_changes(from, to) - 1
 
-  if hours_apart(from, to) <= 2 { return to }
-  from.turned(if from.hours_to(to) > 0 { 2 } else { 10 })
+  if are_linked(from, to) { return to }
+
+  // Beyond four hours, the stop is the first minor key on the way that's linked to both.
+  match from.hours_to(to) {
+    3 | 4 => from.turned(2)
+    -3 | -4 => from.turned(10)
+    5 => Key { ..from, mode: :minor }
+    6 => Key { ..from.turned(1), mode: :minor }
+    else => Key { ..from.turned(9), mode: :minor }
+  }
 }
 
 // The best pivot is one that leads on to the new key's cadence, as ii and IV do in a major key.
@@ -30,10 +49,20 @@ spec fn fits(from: Key, to: Key, degree: Degree) -> Bool {
 }
 
 fn pivot_between(from: Key, to: Key) -> Pivot {
-  require hours_apart(from, to) <= 2
+  require are_linked(from, to)
   claim result.from.key == from and result.to.key == to
   claim result.from.chord() == result.to.chord()
+  claim result.from.chord().seventh is none
   claim never panics
+
+  if hours_apart(from, to) > 2 {
+    chord = (if lends_dominant(from, to) { from } else { to }).dominant().chord()
+    (some(old_role), some(new_role)) = (from.role_of(chord), to.role_of(chord)) else {
+      panic("both keys have the V that links them")
+    }
+
+    return Pivot { from: old_role, to: new_role }
+  }
 
   degrees = pivot_degrees(to.mode)
   prove fits(from, to, degrees[0]) or fits(from, to, degrees[3])
@@ -60,6 +89,7 @@ pub fn shortest(from: Key, to: Key) -> List<Pivot> {
   claim result.size == fewest_changes(from, to)
   claim every i, pivot in result {
     pivot.from.chord() == pivot.to.chord()
+      and pivot.from.chord().seventh is none
       and pivot.to.key == (result.get(i + 1)?.from.key else to)
       and fewest_changes(pivot.from.key, to) == result.size - i
   }
@@ -71,9 +101,9 @@ pub fn shortest(from: Key, to: Key) -> List<Pivot> {
   [pivot_between(from, next)] + shortest(next, to)
 }
 
-proof fn keys_that_share_are_near(a: Key, b: Key, chord: Chord) {
+proof fn keys_that_share_are_linked(a: Key, b: Key, chord: Chord) {
   require has_all_notes(a, chord) and has_all_notes(b, chord)
-  claim hours_apart(a, b) <= 2
+  claim are_linked(a, b)
 }
 
 proof fn needs_fewest_changes(pivots: [Pivot], from: Key, to: Key) {
@@ -81,7 +111,7 @@ proof fn needs_fewest_changes(pivots: [Pivot], from: Key, to: Key) {
   claim pivots.size >= fewest_changes(from, to)
 
   if pivots.first() is some(first) {
-    keys_that_share_are_near(from, first.to.key, first.to.chord())
+    keys_that_share_are_linked(from, first.to.key, first.to.chord())
     needs_fewest_changes(pivots[1..], first.to.key, to)
   }
 }
@@ -129,7 +159,7 @@ pub spec fn walks(way: [Step], from: Key, to: Key) -> Bool {
 }
 
 // The pivots, and then a cadence, without which the ear wouldn't know that it had arrived.
-// That's V I in a major key, and VII i in a minor one.
+// That's V7 I in a major key, and V7 i in a minor one.
 pub fn steps(from: Key, to: Key) -> List<Step> {
   spec changes = fewest_changes(from, to)
   claim walks(result, from, to)
@@ -146,13 +176,14 @@ pub fn steps(from: Key, to: Key) -> List<Step> {
     result[i].role == pivot.from and result[i].next_role == pivot.to
   }
 
-  // The cadence is the major chord a fifth above the tonic, or a tone below it, and then the tonic.
-  spec lead_in = (to.tonic() + if to.mode == :major { 7 } else { 10 }) % 12
-  claim result[changes].role.chord() == Chord { root: lead_in, quality: :major }
-  claim result[changes + 1].role.chord().root == to.tonic()
+  // The cadence is the dominant seventh a fifth above the tonic, and then the tonic's triad.
+  spec fifth = (to.tonic() + 7) % 12
+  claim result[changes].role.chord() == Chord { root: fifth, quality: :major, seventh: :minor }
+  claim result[changes + 1].role.chord()
+    == Chord { root: to.tonic(), quality: if to.mode == :major { :major } else { :minor } }
 
   var chords = shortest(from, to).map(pivot => Step { role: pivot.from, next_role: pivot.to })
-  chords.push(Step { role: to.role(if to.mode == :major { 4 } else { 6 }) })
+  chords.push(Step { role: to.dominant(has_seventh: true) })
   chords.push(Step { role: to.role(0) })
   chords
 }
@@ -163,7 +194,7 @@ pub proof fn no_walk_is_shorter(other: [Step], from: Key, to: Key) {
   claim count_pivots(steps(from, to)) <= other.count(step => step.changes_key())
 
   if other.first() is some(first) {
-    keys_that_share_are_near(from, first.key_after(), first.role.chord())
+    keys_that_share_are_linked(from, first.key_after(), first.role.chord())
     no_walk_is_shorter(other[1..], first.key_after(), to)
   }
 }

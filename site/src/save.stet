@@ -3,7 +3,7 @@
 import format { Flat }
 import json { Json }
 import ./bench { Bench }
-import ./harmony { Role }
+import ./harmony { Key, Role, has_all_notes }
 import ./song { Bar, Song, Trip }
 import ./spelling { Spelling }
 
@@ -16,6 +16,8 @@ pub data SavedSong {
   bench: Bench = Song {}.bench,
   trip: Trip? = none,
   spelling: Spelling = Spelling {},
+  // It's false in the saves of pages whose minor keys had no V.
+  has_dominants: Bool = false,
 }
 
 pub SavedSong is Json
@@ -25,7 +27,7 @@ fn SavedSong.of(song: Song) -> SavedSong {
 
   bars =
     song.bars.map(bar => SavedBar { role: bar.role, bench: bar.bench, has_flats: bar.has_flats })
-  SavedSong { bars, bench: song.bench, trip: song.trip, spelling: song.spelling }
+  SavedSong { bars, bench: song.bench, trip: song.trip, spelling: song.spelling, has_dominants: true }
 }
 
 fn SavedBar.bar(self, names: Spelling) -> Bar {
@@ -33,17 +35,44 @@ fn SavedBar.bar(self, names: Spelling) -> Bar {
   Bar { role: @role, bench: @bench, has_flats }
 }
 
+// Earlier pages took a minor key's V for a visitor, and heard it in some other key.
+fn heard_again(role: Role, home: Key) -> Role {
+  if role.chord() == home.dominant().chord() and home.mode == :minor { home.dominant() } else { role }
+}
+
+fn with_dominant(bench: Bench) -> Bench {
+  Bench { ..bench, held: bench.held.map(held => heard_again(held, bench.home)) }
+}
+
+fn SavedBar.with_dominant(self) -> SavedBar {
+  SavedBar { ..self, role: heard_again(@role, @bench.home), bench: with_dominant(@bench) }
+}
+
+// The key that an earlier page wrote a chord under, when only a signature's notes made a chord fit.
+spec fn earlier_key(saved: SavedBar) -> Key {
+  signature = Key { ..saved.bench.home, mode: :major }
+  if has_all_notes(signature, saved.role.chord()) { saved.role.key } else { saved.bench.home }
+}
+
 fn SavedSong.song(self) -> Song {
-  // An earlier page's song opens written as that page wrote it.
-  claim result.bars.size == @bars.size
+  claim result.bars.size == @bars.size and result.bench.home == @bench.home
+  claim result.spelling == @spelling
+
+  // An earlier page's song opens with its chords, in the same passages and under the same names.
   claim every i, saved in @bars {
     bar = result.bars[i]
-    bar.role == saved.role
-      and bar.bench == saved.bench
-      and if saved.has_flats is none { bar.written_key() == @spelling.written(bar.key()) }
+    bar.role.chord() == saved.role.chord()
+      and bar.has_flats == (saved.has_flats else @spelling.written(bar.key()).has_flats())
+      and if not @has_dominants and not saved.role.has_seventh { bar.key() == earlier_key(saved) }
   }
 
-  Song { bars: @bars.map(it => it.bar(@spelling)), bench: @bench, trip: @trip, spelling: @spelling }
+  if @has_dominants {
+    bars = @bars.map(it => it.bar(@spelling))
+    return Song { bars, bench: @bench, trip: @trip, spelling: @spelling }
+  }
+
+  bars = @bars.map(it => it.with_dominant().bar(@spelling))
+  Song { bars, bench: with_dominant(@bench), trip: @trip, spelling: @spelling }
 }
 
 // The cleared song is in the same save as the empty chart, so neither is written without the other.

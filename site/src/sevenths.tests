@@ -14,8 +14,8 @@ test "a key's sevenths are written, sounded and saved" {
   expect played[4] == ["98", "247", "294", "349", "392"]
   if each(false, true) { tab.reload() }
   expect copied(tab) == "C major: Cmaj7 (Imaj7) | Am7 (vi7) | Dm7 (ii7) | Bø7 (viiø7) | G7 (V7)"
-  expect listed(tab, ".key:has(.numeral) .name") == "C major, A minor"
-  expect listed(tab, ".wheel .numeral") == "V7, VII7"
+  expect listed(tab, ".key:has(.numeral) .name") == "C major, A minor, C minor"
+  expect listed(tab, ".wheel .numeral") == "V7, VII7, V7"
 
   tab.click("Hear the song")
   wait(10s)
@@ -30,7 +30,7 @@ test "a seventh is a visitor if one note is missing, though its triad fits" {
   expect copied(tab) == "C major: C7 (visitor)"
   expect tab.attribute("Play C7", "data-tip") == "C E G B♭: V7 in F major"
   expect listed(tab, ".verdict") == "C major has no B♭, so C7 is only a visitor."
-  expect listed(tab, ".key:has(.placed) .name") == "F major, D minor"
+  expect listed(tab, ".key:has(.placed) .name") == "F major, F minor, D minor"
 }
 
 test "a triad and its seventh share a piece, which shows the newer of those that fit" {

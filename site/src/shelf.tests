@@ -90,7 +90,7 @@ test "a pivot that's redone is saved, with its key and its place on the route" {
   for button in ["Go to D major", "Play Em", "Undo", "Redo"] { tab.click(button) }
   tab.reload()
   expect listed(tab, ".song b, .song small") == "Em, iii = ii"
-  expect tab.value("Playing in") == "D major" and tab.is_visible("Play the next step, A")
+  expect tab.value("Playing in") == "D major" and tab.is_visible("Play the next step, A7")
 }
 
 test "clearing empties the pots and keeps the key, and can be undone" {
@@ -111,7 +111,7 @@ test "a cleared song comes back after a reload, with its key and route, as one s
   tab.reload()
   tab.click(bring_back)
   expect listed(tab, ".song b, .song small") == "Em, iii = ii" and not tab.is_visible(bring_back)
-  expect tab.value("Playing in") == "D major" and tab.is_visible("Play the next step, A")
+  expect tab.value("Playing in") == "D major" and tab.is_visible("Play the next step, A7")
   tab.click("Undo")
   expect listed(tab, ".song b") == "" and tab.is_visible(bring_back)
 }

@@ -104,7 +104,7 @@ pub fn Song.resumed(self) -> SongOnCourse {
   var mended = Song { ..self, bench: Bench(@bench.home), trip: none }
   if @destination() is some(to) { mended.head_for(to) }
 
-  // allow(slow-guard): a route has at most five steps.
+  // allow(slow-guard): a route has at most four steps.
   mended
 }
 

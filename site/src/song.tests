@@ -51,15 +51,15 @@ test "a pot has only the last eight chords" {
 }
 
 test "other chords of the key leave a route as it was" {
-  expect still_to_play(song_of("F Em D G", heading_for: "E major")) == "F♯m B E"
+  expect still_to_play(song_of("F Em D G", heading_for: "E major")) == "F♯m B7 E"
 }
 
 test "a wrong turn gets a new route" {
-  expect still_to_play(song_of("F B♭", heading_for: "E major")) == "Am Bm F♯m B E"
+  expect still_to_play(song_of("F B♭", heading_for: "E major")) == "Gm A B7 E"
 }
 
 test "arriving another way leaves only the cadence" {
-  expect still_to_play(song_of("C Bm", heading_for: "G major")) == "D G"
+  expect still_to_play(song_of("C Bm", heading_for: "G major")) == "D7 G"
   expect still_to_play(song_of("C D", heading_for: "G major")) == "G"
 }
 
@@ -78,7 +78,7 @@ test "between any two keys, playing the lit shards arrives in the fewest changes
         home = song.bench.home
         song.play(step.role.chord())
         if song.bench.home != home { changes += 1 }
-        expect song.bars.size <= 5
+        expect song.bars.size <= 4
       }
 
       expect song.bench.home == to and song.bench.held == to.role(0)

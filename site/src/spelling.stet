@@ -97,6 +97,18 @@ pub fn WrittenKey.note(self, degree: Degree) -> Note {
   @find_note(degree)
 }
 
+// A minor key's raised seventh keeps the letter of the note that it raises.
+pub fn WrittenKey.raised_note(self) -> Note? {
+  claim (result is none) == (@mode == :major)
+  claim if result is some(note) {
+    @key().raised_pitch() is some(pitch)
+      and sound_of(note) == pitch
+      and note.letter == @note(6).letter
+  }
+
+  @note(6).altered_to(try @key().raised_pitch())
+}
+
 pub fn WrittenKey.name(self) -> Text { "{@note(0).name()} {@mode.name}" }
 
 // The root, third and fifth stand for the right sounds, and take every other letter.
@@ -291,12 +303,22 @@ pub fn Spelling.adopt(edit self, chosen: WrittenKey) {
 fn Spelling.notes(self, role: Role) -> [Note; 3] {
   claim every i in 0..3 { sound_of(result[i]) == role.chord().triad_pitches()[i] }
   claim every i in 0..3 { letters_between(result[0], result[i]) == 2 * i }
-  claim every note in result {
-    note.accidental == accidental_under(@written(role.key).signature, note.letter)
+  claim every i, note in result {
+    if role.is_raised and i == 1 {
+      note == @written(role.key).raised_note()
+    } else {
+      note.accidental == accidental_under(@written(role.key).signature, note.letter)
+    }
   }
 
   scale = @written(role.key)
-  [scale.note(role.degree), scale.note((role.degree + 2) % 7), scale.note((role.degree + 4) % 7)]
+  third = if role.is_raised {
+    scale.raised_note() else panic("only a minor key has a raised chord")
+  } else {
+    scale.note((role.degree + 2) % 7)
+  }
+
+  [scale.note(role.degree), third, scale.note((role.degree + 4) % 7)]
 }
 
 // The root, third and fifth of a triad, whether it belongs to the key or is only a visitor.

@@ -25,8 +25,8 @@ test "a key's chords have their usual names and numerals" {
   expect d_major.map(numeral).join(" ") == "I ii iii IV V vi vii°"
 
   c_minor = Key { hour: 9, mode: :minor }.roles()
-  expect c_minor.map(role => Spelling {}.chord_name(role)).join(" ") == "Cm D° E♭ Fm Gm A♭ B♭"
-  expect c_minor.map(numeral).join(" ") == "i ii° III iv v VI VII"
+  expect c_minor.map(role => Spelling {}.chord_name(role)).join(" ") == "Cm D° E♭ Fm Gm A♭ B♭ G"
+  expect c_minor.map(numeral).join(" ") == "i ii° III iv v VI VII V"
 }
 
 test "one chord is spelled two ways where the sharp keys meet the flat keys" {

@@ -75,8 +75,22 @@ pub fn name(chord: Chord, key_name: Str) -> Text {
   }
 }
 
+// A minor key's seventh note, a semitone higher.
+pub fn raised_note(key_name: Str) -> Text? {
+  (letter, sharps) = steps_of(key_name)[6]
+  if key_name.ends_with("minor") { note_name(letter, sharps + 1) } else { none }
+}
+
+// Whether it's V or V7 of a minor key.
+pub fn is_raised(chord: Chord, key_name: Str) -> Bool {
+  raised = raised_note(key_name) else return false
+  own = scale(key_name)
+  [own[4], raised, own[1], own[3]][..chord.pitches().size] == notes(chord, key_name)
+}
+
 pub fn fits(chord: Chord, key_name: Str) -> Bool {
-  notes(chord, key_name).all(note => scale(key_name).has(note))
+  own = scale(key_name)
+  notes(chord, key_name).all(note => own.has(note)) or is_raised(chord, key_name)
 }
 
 fn word_for(chord: Chord, key_name: Str, words: Str) -> Text {
@@ -87,6 +101,10 @@ fn word_for(chord: Chord, key_name: Str, words: Str) -> Text {
 }
 
 pub fn numeral(chord: Chord, key_name: Str) -> Text {
+  if is_raised(chord, key_name) {
+    return if chord.seventh is none { "V" } else { "V7" }
+  }
+
   words = match (key_name.ends_with("major"), chord.seventh is none) {
     (true, true) => "I,ii,iii,IV,V,vi,vii°"
     (true, false) => "Imaj7,ii7,iii7,IVmaj7,V7,vi7,viiø7"

@@ -52,7 +52,7 @@ fn change(make_change: fn(edit Song)) {
   if changed == @current { return }
   @history.record(@current)
 
-  // allow(slow-guard): this checks that the song is on course, and a route has at most five steps.
+  // allow(slow-guard): this checks that the song is on course, and a route has at most four steps.
   go_on_to(changed)
 }
 

@@ -9,11 +9,11 @@ test "the song, the route and the spelling outlast a reload" {
   tab = open_tab("/")
   tab.type("Heading for", "G♭ major")
   tab.type("Sound", "Plucked strings")
-  helpers.play(tab, "C Em")
+  helpers.play(tab, "C Am")
   tab.reload()
-  expect listed(tab, ".song b") == "C, Em"
+  expect listed(tab, ".song b") == "C, Am"
   expect listed(tab, ".route h2") == "The way to G♭ major"
-  expect listed(tab, ".tray .cue .shard-name") == "F♯m"
+  expect listed(tab, ".tray .cue .shard-name") == "B"
   expect tab.value("Sound") == "strings"
 }
 
@@ -166,7 +166,7 @@ test "whichever control she uses in a tab that missed a save, that song isn't lo
   save_unheard(tab, song_of_c_f_g())
 
   // The 24 pots come last, and are all alike, so the first few will do.
-  most_controls = 36
+  most_controls = 38
   expect tab.count(css("select, input, button:not(.key), [tabindex='0']")) < most_controls
   tab.focus("Playing in")
   for _ in 0..each(0..most_controls) { tab.press("tab") }

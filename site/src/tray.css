@@ -9,11 +9,11 @@
 }
 
 h2 { margin: 0 0 2px; color: var(--faded); font: 400 0.82rem/1.5 var(--font-sans); }
-.nearby { display: grid; grid-template-columns: minmax(0, 7fr) minmax(0, 5fr); gap: 16px; }
+.nearby { display: grid; grid-template-columns: repeat(2, minmax(0, 1fr)); gap: 16px; }
 .shards { display: grid; grid-template-columns: repeat(7, minmax(0, 1fr)); }
+.shards:has(> :nth-child(8)) { grid-template-columns: repeat(8, minmax(0, 1fr)); }
 .through { display: grid; padding-left: 16px; border-left: 1px dashed var(--line); outline: none; }
 .through h2 { color: var(--gold); }
-.through .shards { grid-template-columns: repeat(6, minmax(0, 1fr)); }
 .through .shard { animation: appear 0.4s; }
 .through p { place-self: center; max-width: 19rem; margin: 0; color: var(--faded); text-align: center; }
 
@@ -45,6 +45,7 @@ h2 { margin: 0 0 2px; color: var(--faded); font: 400 0.82rem/1.5 var(--font-sans
 .controls { position: absolute; top: 5px; right: 12px; z-index: 1; display: flex; align-items: center; gap: 12px; }
 .controls label { display: flex; align-items: center; gap: 5px; min-height: 26px; font-size: 0.8rem; font-weight: 400; }
 .controls input { margin: 0; }
+.spare { display: grid; grid-template-columns: auto 44px; gap: 2px; height: 26px; min-height: 0; padding: 0; align-content: center; color: var(--gold); font-size: 0.8rem; }
 .drawers { gap: 2px; border: 0; box-shadow: none; }
 .drawers :global([role="tab"]) { min-height: 26px; margin: 0; padding: 0 10px; border: 0; border-radius: 1em; box-shadow: none; font-size: 0.8rem; }
 .drawers :global([aria-selected="true"]) { background: #ffffff1a; }
@@ -67,7 +68,6 @@ h2 { margin: 0 0 2px; color: var(--faded); font: 400 0.82rem/1.5 var(--font-sans
   .tray { padding-inline: 8px; }
   .nearby { grid-template-columns: 100%; gap: 4px; }
   .through { min-height: 100px; padding: 4px 0 0; border-top: 1px dashed var(--line); border-left: 0; }
-  .through .shards { grid-template-columns: repeat(7, minmax(0, 1fr)); }
   .notes { font-size: 0.62rem; word-spacing: 0; }
   .shortcut { display: none; }
 }

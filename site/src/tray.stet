@@ -18,12 +18,14 @@ table title(drawer: Drawer, plays_sevenths: Bool) -> Str {
 
 // The tray is for playing on, so it doesn't follow a performance.
 live names = studio.current.spelling
+live own_roles = studio.current.bench.home.roles(studio.plays_sevenths)
 
 pub view Tray() {
   var drawer = Drawer.nearby
 
   <section class="tray" aria-label="Tray of shards">
     <div class="controls">
+      <SpareCue/>
       <label>
         <input
           type="checkbox"
@@ -51,6 +53,24 @@ pub view Tray() {
       }
     </tabs.Panel>
   </section>
+}
+
+// A pivot's seventh may not fit both keys. Then no shard in the drawers is lit, so this one is.
+view SpareCue() {
+  step = studio.current.cue() else return
+
+  if @own_roles.any(role => step.accepts(role.chord())) { return }
+
+  shard = @names.chord_as(step.role)
+
+  <button
+    class="plain spare cue"
+    aria-label="Play {shard.name()}"
+    on.click={studio.play(shard.chord)}
+  >
+    "Next"
+    <ShardIcon shard={shard}/>
+  </button>
 }
 
 // The drawer of all the chords has a row for each kind, given here as its chord on C.
@@ -100,8 +120,8 @@ view NearbyShards() {
     <div class="own">
       <h2>"Shards of {@names.key_name(@bench.home)}"</h2>
       <div class="shards">
-        for role in @bench.home.roles(studio.plays_sevenths) key role.degree {
-          <ShardButton role={role} shortcut={own_keys[role.degree]}/>
+        for i, role in @own_roles key i {
+          <ShardButton role={role} shortcut={own_keys[i]}/>
         }
       </div>
     </div>
@@ -114,7 +134,7 @@ view NearbyShards() {
           }
         </div>
       } else if @bench.is_open() {
-        <p>"{@neighbor} has the same seven shards. Choose its pot to move there."</p>
+        <p>"{@neighbor} has no other shards. Choose its pot to move there."</p>
       } else {
         <p>"When a shard fits two pots, the other pot’s shards turn up here."</p>
       }

@@ -22,21 +22,33 @@ fn open_drawer(key: Str) -> BrowserTab {
 fn tip(tab: BrowserTab, chord: Str) -> Text? { tab.attribute("Play {chord}", "data-tip") }
 
 fn expect_dominant_of_c_sharp_minor(tab: BrowserTab) {
-  expect listed(tab, ".verdict") == "C♯ minor has no B♯, so G♯ is only a visitor."
   expect listed(tab, ".hovering") == "G♯" and listed(tab, ".wheel .shard-name") == "G♯"
   expect tab.is_visible("Play the hovering G♯")
   expect listed(tab, ".song b") == "C♯m, B, A, G♯"
   tab.click("Copy")
-  expect tab.copied() == "C♯ minor: C♯m (i) | B (VII) | A (VI) | G♯ (visitor)"
-  expect shards_on(tab, "C♯ minor") == "C♯m B A" and shards_on(tab, "B♭ minor") == "A♭"
-  expect listed(tab, ".standing .shard-name") == "C♯m, B, A, A♭"
-  expect listed(tab, ".label h2") == "C♯ minor, B♭ minor"
-  expect listed(tab, ".role") == "doesn’t fit, VII subtonic, as A♭"
-  expect tab.is_visible("V in D♭ major, as A♭")
-  expect tip(tab, "G♯") == "G♯ B♯ D♯: VII in B♭ minor, as A♭"
+  expect tab.copied() == "C♯ minor: C♯m (i) | B (VII) | A (VI) | G♯ (V)"
+  expect shards_on(tab, "C♯ minor") == "C♯m B A G♯" and shards_on(tab, "B♭ minor") == "A♭"
+  expect listed(tab, ".label.home .role") == "V dominant"
+  expect tab.is_visible("III in F minor, as A♭")
+  expect tip(tab, "G♯") == "G♯ B♯ D♯: V in C♯ minor"
 }
 
-test "C♯ minor's dominant is G♯, though the pots that it fits call it A♭" {
+test "G♯ visits E major under that name, though most pots that it fits call it A♭" {
+  tab = open_drawer("E major")
+  play(tab, "C♯m B A G♯")
+  expect listed(tab, ".verdict") == "E major has no B♯, so G♯ is only a visitor."
+  expect listed(tab, ".hovering") == "G♯" and listed(tab, ".wheel .shard-name") == "G♯"
+  expect tab.is_visible("Play the hovering G♯")
+  expect helpers.copied(tab) == "E major: C♯m (vi) | B (V) | A (IV) | G♯ (visitor)"
+  expect shards_on(tab, "E major") == "C♯m B A" and shards_on(tab, "B♭ minor") == "A♭"
+  expect listed(tab, ".standing .shard-name") == "C♯m, B, A, A♭"
+  expect listed(tab, ".label h2") == "E major, D♭ major"
+  expect listed(tab, ".role") == "doesn’t fit, V dominant, as A♭"
+  expect tab.is_visible("VII in B♭ minor, as A♭")
+  expect tip(tab, "G♯") == "G♯ B♯ D♯: V in D♭ major, as A♭"
+}
+
+test "C♯ minor's dominant is G♯, though the other pots that it fits call it A♭" {
   tab = open_drawer("C♯ minor")
   play(tab, "C♯m B A G♯")
   expect_dominant_of_c_sharp_minor(tab)
@@ -58,9 +70,9 @@ test "a visitor keeps the spelling of its passage after the song has moved on" {
 }
 
 test "a visitor may need a double sharp" {
-  tab = open_drawer("G♯ minor")
+  tab = open_drawer("B major")
   play(tab, "G♯m D♯")
-  expect listed(tab, ".verdict") == "G♯ minor has no F♯♯, so D♯ is only a visitor."
+  expect listed(tab, ".verdict") == "B major has no F♯♯, so D♯ is only a visitor."
 }
 
 test "a visitor may need double flats, and is respelled in the chart only with its passage" {
@@ -117,7 +129,7 @@ const saved_song = `{"bars":[`
   + `"has_crossed":false,"held":{"key":{"hour":7,"mode":"minor"},"degree":6}},`
   + `"spelling":{"has_c_flat":false,"has_g_flat":false,"has_d_flat":true}}`
 
-test "a song that's already saved has its visitors spelled for their passage" {
+test "a song that's already saved has its dominant spelled for its passage" {
   tab = open_blank_tab()
   tab.store(:local, "song", saved_song)
   tab.visit("/")

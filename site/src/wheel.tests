@@ -23,7 +23,7 @@ test "chords assemble on the pots that they belong to, and on no others" {
   expect shards_on(tab, "D major") == "G"
   expect shards_on(tab, "B♭ major") == "F"
   expect shards_on(tab, "A major") == ""
-  expect tab.count(css(".wheel .placed")) == 24
+  expect tab.count(css(".wheel .placed")) == 27
 }
 
 test "each pot that the last chord fits shows its role there" {
@@ -119,7 +119,7 @@ test "no numeral that a pot can have covers any name that a pot can have" {
     }
   }
 
-  expect numerals.size == 24 * 7
+  expect numerals.size == 12 * 7 + 12 * 8
   covered = names.filter(((_, box)) => numerals.any(it => it.overlaps(box)))
   expect covered.map(((key, _)) => key) == []
 }

@@ -94,6 +94,11 @@ p, h2 { margin: 0; }
 @keyframes rise { from { opacity: 0; translate: 0 70%; rotate: -25deg; scale: 0.6; } }
 @keyframes hover { to { translate: 0 -6%; rotate: 3deg; } }
 
+/* A visitor may have six chips, which need more room than the pots do. */
+@media (min-width: 1240px) {
+  .others { justify-self: center; width: max(100%, 660px); }
+}
+
 @media (max-width: 960px) {
   .bench { max-width: 620px; }
 }

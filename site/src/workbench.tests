@@ -30,7 +30,7 @@ test "any other key that the shard fits can be put on the bench" {
   tab = open_tab("/")
   tab.click("Play the hovering C")
   expect listed(tab, ".others button")
-    == "V in F major, III in A minor, VI in E minor, VII in D minor"
+    == "V in F major, III in A minor, VI in E minor, V in F minor, VII in D minor"
   tab.click("VII in D minor")
   expect listed(tab, ".role") == "I tonic, VII subtonic"
   play(tab, "Gm")

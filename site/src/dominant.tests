@@ -1,0 +1,80 @@
+// Follows a minor key's V through the whole page.
+import test_tabs { BrowserTab, css, open_tab }
+import ./helpers { QuietSpeaker, copied, listed, play, shards_on }
+import ./synth { Speaker }
+
+with test_tabs, Speaker = QuietSpeaker {}
+
+fn open_in(key: Str) -> BrowserTab {
+  tab = open_tab("/")
+  tab.type("Playing in", key)
+  tab
+}
+
+test "V and V7 belong to a minor key, and join its pot beside VII" {
+  tab = open_in("A minor")
+  tab.click("All 36")
+  play(tab, "Am G F E E7 Am Fm")
+  expect copied(tab)
+    == "A minor: Am (i) | G (VII) | F (VI) | E (V) | E7 (V7) | Am (i) | Fm (visitor)"
+  expect shards_on(tab, "A minor") == "Am G F E7" and shards_on(tab, "C major") == "Am G F"
+
+  // The handles on the bench are those of A minor and C minor.
+  expect listed(tab, ".standing .placed > [transform]") == "E7, G"
+}
+
+test "V has its own place and key in the tray, and 5 still plays v" {
+  tab = open_in("A minor")
+  expect listed(tab, ".own .numeral") == "i, ii°, III, iv, v, VI, VII, V"
+  for key in ["5", "v"] { tab.press_in("Playing in", key) }
+  tab.click("Sevenths")
+  for key in ["5", "v"] { tab.press(key) }
+  expect copied(tab) == "A minor: Em (v) | E (V) | Em7 (v7) | E7 (V7)"
+}
+
+test "V7 is spelled with the raised note, even where that needs two sharps" {
+  (key, notes) = each(("G♯ minor", "D♯ F♯♯ A♯ C♯"), ("A♯ minor", "E♯ G♯♯ B♯ D♯"))
+  tab = open_in(key)
+  tab.click("Sevenths")
+  expect tab.texts(css(".own .notes")).last() == notes
+}
+
+test "each of eight ways through is played by the key that it shows" {
+  tab = open_tab("/")
+  for button in ["Play C", "V in F minor", "Sevenths"] { tab.click(button) }
+  (names, keys) = (tab.texts(css(".through .shard-name")), tab.texts(css(".through .shortcut")))
+  expect names.join(" ") == "Fm7 Gø7 A♭maj7 B♭m7 Cm7 D♭maj7 E♭7 C7"
+  for i, name in names {
+    tab.press(keys[i])
+    expect listed(tab, ".song b") == "C, {name}" and tab.value("Playing in") == "F minor"
+    tab.click("Undo")
+  }
+}
+
+test "the tray still has a lit shard when none of its sevenths would complete the pivot" {
+  tab = open_tab("/")
+  for button in ["Go to F minor", "Sevenths", each("Nearby", "All 48")] { tab.click(button) }
+  expect listed(tab, ".tray .cue .shard-name") == "C"
+  tab.click(css(".tray .cue"))
+  expect copied(tab) == "C major: C (I = V)" and tab.count(css(".spare")) == 0
+}
+
+test "V leads from a major key to the minor one of the same tonic, and N plays V7" {
+  tab = open_tab("/")
+  tab.click("Go to C minor")
+  expect listed(tab, ".route hgroup p") == "1 key change from C major, the fewest possible"
+  expect listed(tab, ".route .shard-name") == "G, G7, Cm"
+  tab.click("All 36")
+  play(tab, "Gmaj7")
+  expect copied(tab) == "C major: Gmaj7 (visitor)" and listed(tab, ".route .cue .shard-name") == "G"
+  tab.click("Undo")
+  helpers.set_sevenths(tab, each(false, true))
+  for _ in 0..3 { tab.press("n") }
+  expect copied(tab) == "C major: G (V = V)\nC minor: G7 (V7) | Cm (i)"
+}
+
+test "V leads out of a minor key too" {
+  tab = open_in("A minor")
+  tab.click("Go to A major")
+  expect listed(tab, ".route .shard-name") == "E, E7, A"
+}
