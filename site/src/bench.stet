@@ -1,6 +1,6 @@
 // The two keys that are in play, and how a chord leads from one into the other.
 import json { Json }
-import ./harmony { Chord, Key, Role, all_keys, has_all_notes }
+import ./harmony { Chord, Key, Role, all_keys, has_all_notes, is_minor_dominant }
 
 pub data Bench {
   home: Key,
@@ -86,6 +86,19 @@ pub fn Bench.cross(self, to: Key, held: Role) -> Bench {
   Bench { home: to, neighbor: @home, has_crossed: true, held }
 }
 
+// The bench after one of home's own chords.
+fn Bench.stay(self, held: Role, next_key: Key?) -> Bench {
+  chord = held.chord()
+  leads_on = next_key is some(next) and next != @home and next.has(chord)
+  neighbor = if held.is_raised and not leads_on {
+    @home.parallel()
+  } else {
+    @role_elsewhere(chord, next_key).key
+  }
+
+  Bench { home: @home, neighbor, has_crossed: @has_crossed and neighbor == @neighbor, held }
+}
+
 // `next_key` is where a route would go from here.
 pub fn Bench.after(self, chord: Chord, next_key: Key? = none) -> Bench {
   claim result.held?.chord() == chord
@@ -110,17 +123,23 @@ pub fn Bench.after(self, chord: Chord, next_key: Key? = none) -> Bench {
     has_all_notes(result.neighbor, chord) and result.is_open()
   }
 
-  held = @hear(chord)
-  if @home.has(chord) {
-    neighbor = @role_elsewhere(chord, next_key).key
-    return Bench {
-      home: @home,
-      neighbor,
-      has_crossed: @has_crossed and neighbor == @neighbor,
-      held,
-    }
+  // After a minor key's V or V7, the other pot is the major key of the same tonic, unless the route
+  // leads on through that chord.
+  claim if is_minor_dominant(result.home, chord) {
+    result.neighbor
+      == if result.home == @home and next_key is some(next) and next != @home and has_all_notes(next, chord) {
+        next
+      } else {
+        result.home.parallel()
+      }
   }
 
-  if @is_open() and @neighbor.has(chord) { return @cross(@neighbor, held) }
-  Bench { home: @home, neighbor: held.key, held }
+  held = @hear(chord)
+  if @home.has(chord) { return @stay(held, next_key) }
+  if not @is_open() or not @neighbor.has(chord) {
+    return Bench { home: @home, neighbor: held.key, held }
+  }
+
+  crossed = @cross(@neighbor, held)
+  if held.is_raised { crossed.stay(held, none) } else { crossed }
 }

@@ -78,3 +78,37 @@ test "V leads out of a minor key too" {
   tab.click("Go to A major")
   expect listed(tab, ".route .shard-name") == "E, E7, A"
 }
+
+test "after V or V7, the major key of the same tonic is one chord away" {
+  (chord, numerals) = each(("E", "V = V"), ("E7", "V7 = V7"))
+  tab = open_in("A minor")
+  play(tab, "Am {chord}")
+  expect listed(tab, ".label h2") == "A minor, A major"
+  play(tab, "A")
+  expect copied(tab) == "A minor: Am (i) | {chord} ({numerals})\nA major: A (I)"
+}
+
+test "the bench shows that key too after a cadence's V7, and after crossing over on V" {
+  tab = open_tab("/")
+  if each(false, true) {
+    tab.click("Go to A minor")
+    play(tab, "Dm E7")
+  } else {
+    play(tab, "B° E")
+  }
+
+  expect listed(tab, ".label h2") == "A minor, A major" and tab.value("Playing in") == "A minor"
+}
+
+test "a route that leads on through V keeps its own key on the bench" {
+  (destination, chord, pots) = each(
+    ("E major", "E", "A minor, E major"),
+    ("F♯ minor", "E7", "A minor, F♯ minor"),
+    // E doesn't fit B minor, the way to which is through other chords.
+    ("B minor", "E", "A minor, A major"),
+  )
+  tab = open_in("A minor")
+  tab.click("Go to {destination}")
+  play(tab, chord)
+  expect listed(tab, ".label h2") == pots and tab.value("Heading for") == destination
+}

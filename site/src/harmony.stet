@@ -208,5 +208,15 @@ pub fn Key.has(self, chord: Chord) -> Bool {
 // The shorter way round the circle to another key, in hours. Clockwise is positive.
 pub fn Key.hours_to(self, other: Key) -> Int { (other.hour - @hour + 17) % 12 - 5 }
 
+// The key of the other mode that has the same tonic.
+pub fn Key.parallel(self) -> Key {
+  claim result.tonic() == @tonic() and result.mode != @mode
+
+  match @mode {
+    :major => Key { ..@turned(9), mode: :minor }
+    :minor => Key { ..@turned(3), mode: :major }
+  }
+}
+
 // The key of the same mode that's so many hours clockwise.
 pub fn Key.turned(self, hours: Hour) -> Key { Key { hour: (@hour + hours) % 12, mode: @mode } }

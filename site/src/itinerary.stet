@@ -19,10 +19,7 @@ fn suggestions(home: Key) -> List<(Text, Key)> {
   [
     ("Lift it a whole step", home.turned(2)),
     ("Lift it a half step", home.turned(7)),
-    match home.mode {
-      :major => ("Darken it", Key { ..home.turned(9), mode: :minor })
-      :minor => ("Brighten it", Key { ..home.turned(3), mode: :major })
-    },
+    (if home.mode == :major { "Darken it" } else { "Brighten it" }, home.parallel()),
     ("Go to the far side", home.turned(6)),
   ]
 }

@@ -27,7 +27,13 @@ fn SavedSong.of(song: Song) -> SavedSong {
 
   bars =
     song.bars.map(bar => SavedBar { role: bar.role, bench: bar.bench, has_flats: bar.has_flats })
-  SavedSong { bars, bench: song.bench, trip: song.trip, spelling: song.spelling, has_dominants: true }
+  SavedSong {
+    bars,
+    bench: song.bench,
+    trip: song.trip,
+    spelling: song.spelling,
+    has_dominants: true,
+  }
 }
 
 fn SavedBar.bar(self, names: Spelling) -> Bar {
@@ -37,11 +43,16 @@ fn SavedBar.bar(self, names: Spelling) -> Bar {
 
 // Earlier pages took a minor key's V for a visitor, and heard it in some other key.
 fn heard_again(role: Role, home: Key) -> Role {
-  if role.chord() == home.dominant().chord() and home.mode == :minor { home.dominant() } else { role }
+  if role.chord() == home.dominant().chord() and home.mode == :minor {
+    home.dominant()
+  } else {
+    role
+  }
 }
 
 fn with_dominant(bench: Bench) -> Bench {
-  Bench { ..bench, held: bench.held.map(held => heard_again(held, bench.home)) }
+  held = bench.held else return bench
+  if heard_again(held, bench.home).is_raised { bench.after(held.chord()) } else { bench }
 }
 
 fn SavedBar.with_dominant(self) -> SavedBar {

@@ -1,7 +1,7 @@
 // The chords that have been played, the key that they've led to, and the route being followed.
 import json { Json }
 import ./bench { Bench }
-import ./harmony { Chord, Key, Role, has_all_notes }
+import ./harmony { Chord, Key, Role, has_all_notes, is_minor_dominant }
 import ./route { Step }
 import ./spelling { Spelling, WrittenKey }
 
@@ -144,6 +144,14 @@ pub fn Song.play(edit self, chord: Chord) {
     }
   }
 
+  // After a minor key's V or V7, the bench shows the major key of the same tonic, unless the route
+  // has a key change still to come.
+  claim if before.is_on_course()
+      and before.cue()?.next_role is none
+      and is_minor_dominant(@bench.home, chord) {
+    @bench.neighbor == @bench.home.parallel()
+  }
+
   claim if before.cue() is none { @trip is none }
   claim if not before.is_cue(chord) { @bench.home == before.bench.after(chord).home }
 
@@ -163,9 +171,10 @@ fn Song.follow(edit self, step: Step, chord: Chord) {
   proved require @cue() == step and step.accepts(chord)
   spec before = old self
   claim @bars == before.bars and @spelling == before.spelling
-  claim @bench.held is some(held) and held.chord() == chord and held.key == step.role.key
+  claim @bench.held?.chord() == chord
   claim if before.trip is some(trip) and trip.has_reached(before.bench.home) {
     @bench.home == step.key_after()
+      and @bench.held?.key == before.bench.home
       and @trip == Trip { ..trip, done: trip.done + 1 }
       and @trip?.has_reached(@bench.home) == true
       and has_all_notes(before.bench.home, chord)
@@ -174,7 +183,12 @@ fn Song.follow(edit self, step: Step, chord: Chord) {
 
   held = step.role.key.role_of(chord) else panic("a chord that counts fits the step's key")
   @bench.held = held
-  if step.next_role is some(next) { @bench = @bench.cross(next.key, held) }
+  if step.next_role is some(next) {
+    @bench = @bench.cross(next.key, held)
+  } else if held.is_raised {
+    @bench = @bench.after(chord)
+  }
+
   if edit @trip is some(trip) { trip.done += 1 }
 }
 

@@ -28,7 +28,10 @@ fn expect_dominant_of_c_sharp_minor(tab: BrowserTab) {
   tab.click("Copy")
   expect tab.copied() == "C♯ minor: C♯m (i) | B (VII) | A (VI) | G♯ (V)"
   expect shards_on(tab, "C♯ minor") == "C♯m B A G♯" and shards_on(tab, "B♭ minor") == "A♭"
-  expect listed(tab, ".label.home .role") == "V dominant"
+  expect listed(tab, ".standing .shard-name") == "C♯m, B, A, G♯, A♭"
+  expect listed(tab, ".label h2") == "C♯ minor, D♭ major"
+  expect listed(tab, ".verdict")
+    == "G♯, also written A♭, fits both pots, so it opens a way to D♭ major."
   expect tab.is_visible("III in F minor, as A♭")
   expect tip(tab, "G♯") == "G♯ B♯ D♯: V in C♯ minor"
 }
