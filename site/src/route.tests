@@ -1,4 +1,5 @@
 import ./harmony { all_keys }
+import ./route_model { earlier_route }
 import ./spelling { Spelling }
 
 fn chords_from_c(hour: harmony.Hour, mode: Mode) -> Text {
@@ -36,25 +37,6 @@ test "every route is as short as a search finds, and never asks for a chord twic
       for i in 1..chords.size { expect chords[i] != chords[i - 1] }
     }
   }
-}
-
-// The route as it was before minor keys had a V: two hours at a time, through the signatures'
-// chords.
-fn earlier_route(from: Key, to: Key) -> List<(Chord, Key)> {
-  if from == to { return [] }
-  hours = from.hours_to(to)
-  next = if hours.abs() <= 2 {
-    to
-  } else {
-    from.turned(if hours > 0 { 2 } else { 10 })
-  }
-
-  degrees: [Degree; 4] = if next.mode == :major { [1, 3, 5, 2] } else { [3, 5, 2, 4] }
-  chord = degrees
-      .map(degree => next.role(degree).chord())
-      .first_where(chord => chord.pitches().all(pitch => from.has_note(pitch)))
-    else panic("near keys share a chord")
-  [(chord, next)] + earlier_route(next, to)
 }
 
 test "an earlier route that's still shortest stays, and others stop at the first minor key that will do" {

@@ -4,6 +4,7 @@ import format { Flat }
 import json { Json }
 import ./bench { Bench }
 import ./harmony { Key, Role, has_all_notes }
+import ./route
 import ./song { Bar, Song, Trip }
 import ./spelling { Spelling }
 
@@ -50,13 +51,34 @@ fn heard_again(role: Role, home: Key) -> Role {
   }
 }
 
-fn with_dominant(bench: Bench) -> Bench {
+fn with_dominant(bench: Bench, next_key: Key? = none) -> Bench {
   held = bench.held else return bench
-  if heard_again(held, bench.home).is_raised { bench.after(held.chord()) } else { bench }
+  if heard_again(held, bench.home).is_raised { bench.after(held.chord(), next_key) } else { bench }
 }
 
 fn SavedBar.with_dominant(self) -> SavedBar {
   SavedBar { ..self, role: heard_again(@role, @bench.home), bench: with_dominant(@bench) }
+}
+
+// Earlier pages' routes went round the circle two hours at a time.
+fn earlier_changes(trip: Trip) -> Int {
+  if trip.from == trip.to { 0 } else { max(1, (trip.from.hours_to(trip.to).abs() + 1) / 2) }
+}
+
+// Takes up an earlier page's trip. If there's now a shorter route, the steps that were done are
+// another route's, so it starts again from where she is, and keeps her place in the cadence.
+fn go_on(edit song: Song, trip: Trip) {
+  (changes, to) = (earlier_changes(trip), trip.to)
+  if changes == route.fewest_changes(trip.from, to) {
+    song.trip = trip
+  } else if trip.done >= changes {
+    song.trip = Trip { from: to, to, done: trip.done - changes }
+  } else if song.bench.held is none {
+    // The bench is offering the first pivot, so it has to show the new first stop.
+    song.head_for(to)
+  } else {
+    song.trip = Trip { from: song.bench.home, to }
+  }
 }
 
 // The key that an earlier page wrote a chord under, when only a signature's notes made a chord fit.
@@ -77,13 +99,24 @@ fn SavedSong.song(self) -> Song {
       and if not @has_dominants and not saved.role.has_seventh { bar.key() == earlier_key(saved) }
   }
 
+  // Its route, if that was under way, has the same destination.
+  claim if not @has_dominants
+      and @trip is some(trip)
+      and trip.done < earlier_changes(trip) + 2
+      and trip.to != @bench.home {
+    result.destination() == trip.to
+  }
+
   if @has_dominants {
     bars = @bars.map(it => it.bar(@spelling))
     return Song { bars, bench: @bench, trip: @trip, spelling: @spelling }
   }
 
   bars = @bars.map(it => it.with_dominant().bar(@spelling))
-  Song { bars, bench: with_dominant(@bench), trip: @trip, spelling: @spelling }
+  var song = Song { bars, bench: @bench, spelling: @spelling }
+  if @trip is some(trip) { go_on(edit song, trip) }
+  song.bench = with_dominant(song.bench, song.cue()?.next_role?.key)
+  song
 }
 
 // The cleared song is in the same save as the empty chart, so neither is written without the other.

@@ -1,5 +1,7 @@
-import test_tabs { open_tab }
-import ./helpers { QuietSpeaker, listed, play }
+import test_tabs { BrowserTab, css, open_tab }
+import ./harmony { all_keys }
+import ./helpers { QuietSpeaker, copied, listed, play }
+import ./route_model { earlier_route }
 import ./synth { Speaker }
 
 with test_tabs, Speaker = QuietSpeaker {}
@@ -33,4 +35,81 @@ test "an earlier page's song opens as that page wrote it, and stays so" {
   play(tab, "C")
   tab.reload()
   expect listed(tab, ".song h2") == "{headings}, C major"
+}
+
+// The last page before there were sevenths wrote these two saves.
+const am_g_f_e = `{"bars":[`
+  + `{"role":{"key":{"hour":0,"mode":"minor"},"degree":0},`
+  + `"bench":{"home":{"hour":0,"mode":"minor"},"neighbor":{"hour":1,"mode":"minor"},`
+  + `"has_crossed":false,"held":{"key":{"hour":0,"mode":"minor"},"degree":0}},"has_flats":false},`
+  + `{"role":{"key":{"hour":0,"mode":"minor"},"degree":6},`
+  + `"bench":{"home":{"hour":0,"mode":"minor"},"neighbor":{"hour":1,"mode":"minor"},`
+  + `"has_crossed":false,"held":{"key":{"hour":0,"mode":"minor"},"degree":6}},"has_flats":false},`
+  + `{"role":{"key":{"hour":0,"mode":"minor"},"degree":5},`
+  + `"bench":{"home":{"hour":0,"mode":"minor"},"neighbor":{"hour":11,"mode":"minor"},`
+  + `"has_crossed":false,"held":{"key":{"hour":0,"mode":"minor"},"degree":5}},"has_flats":false},`
+  + `{"role":{"key":{"hour":3,"mode":"minor"},"degree":6},`
+  + `"bench":{"home":{"hour":0,"mode":"minor"},"neighbor":{"hour":3,"mode":"minor"},`
+  + `"has_crossed":false,"held":{"key":{"hour":3,"mode":"minor"},"degree":6}},"has_flats":false}],`
+  + `"bench":{"home":{"hour":0,"mode":"minor"},"neighbor":{"hour":3,"mode":"minor"},`
+  + `"has_crossed":false,"held":{"key":{"hour":3,"mode":"minor"},"degree":6}},`
+  + `"spelling":{"has_c_flat":false,"has_g_flat":false,"has_d_flat":true}}`
+
+const dm_on_the_way_to_c_minor = `{"bars":[`
+  + `{"role":{"key":{"hour":0,"mode":"major"},"degree":1},`
+  + `"bench":{"home":{"hour":10,"mode":"major"},"neighbor":{"hour":0,"mode":"major"},`
+  + `"has_crossed":true,"held":{"key":{"hour":0,"mode":"major"},"degree":1}},"has_flats":false}],`
+  + `"bench":{"home":{"hour":10,"mode":"major"},"neighbor":{"hour":0,"mode":"major"},`
+  + `"has_crossed":true,"held":{"key":{"hour":0,"mode":"major"},"degree":1}},`
+  + `"trip":{"from":{"hour":0,"mode":"major"},"to":{"hour":9,"mode":"minor"},"done":1},`
+  + `"spelling":{"has_c_flat":false,"has_g_flat":false,"has_d_flat":true}}`
+
+// A song is read from the save itself, or as its cleared song.
+fn open_with(song: Str, was_cleared: Bool) -> BrowserTab {
+  tab = open_tab("/")
+  save = if was_cleared { `{"cleared":` + song + "}" } else { Text(song) }
+  tab.store(:unsent, "song", save, is_heard: false)
+  tab.reload()
+  if was_cleared { tab.click("Bring back the cleared song") }
+  tab
+}
+
+test "a V that was saved as a visitor opens as V, and stays so" {
+  tab = open_with(am_g_f_e, each(false, true))
+  expect copied(tab) == "A minor: Am (i) | G (VII) | F (VI) | E (V)"
+  expect listed(tab, ".label h2") == "A minor, A major"
+  play(tab, "Am")
+  tab.reload()
+  expect copied(tab) == "A minor: Am (i) | G (VII) | F (VI) | E (V) | Am (i)"
+}
+
+test "a route that's no longer the shortest goes on from where she is" {
+  tab = open_with(dm_on_the_way_to_c_minor, each(false, true))
+  expect tab.value("Playing in") == "B♭ major" and copied(tab) == "C major: Dm (ii = iii)"
+  expect listed(tab, ".route .shard-name") == "E♭, G7, Cm" and tab.count(css(".done")) == 0
+  expect listed(tab, ".hovering") == "Dm"
+  tab.press("n")
+  tab.reload()
+  expect listed(tab, ".route .cue .shard-name") == "G7"
+}
+
+test "from every point of every earlier route, what's left is a shortest way, with its cadence" {
+  for from in all_keys {
+    for to in all_keys.filter(key => key != from) {
+      stops = [from] + earlier_route(from, to).map(((_, key)) => key)
+      for done in 0..=stops.size + 1 {
+        home = stops.get(done) else to
+        held = if done == 0 { none } else { some(home.role(0)) }
+        bench = Bench { home, neighbor: if done == 0 { stops[1] } else { from }, held }
+        bars: List<SavedBar> = if held is some(role) { [SavedBar { role, bench }] } else { [] }
+        song = SavedSong { bars, bench, trip: Trip { from, to, done } }.song()
+        trip = song.trip else panic("the route was lost")
+        expect song.is_on_course() and song.bench.home == home and trip.to == to
+
+        cadence_left = min(2, stops.size + 1 - done)
+        expect trip.steps().size - trip.done == route.fewest_changes(home, to) + cadence_left
+        if done == 0 { expect song.bench.neighbor == song.cue()?.next_role?.key }
+      }
+    }
+  }
 }
