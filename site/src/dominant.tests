@@ -112,3 +112,26 @@ test "a route that leads on through V keeps its own key on the bench" {
   play(tab, chord)
   expect listed(tab, ".label h2") == pots and tab.value("Heading for") == destination
 }
+
+test "the raised note lets in no other chord, and the bench says why" {
+  (chord, reason) = each(
+    ("G♯°", "G♯ only in E and E7"),
+    ("Fm", "A♭ (G♯) only in E and E7"),
+    ("Emaj7", "no D♯"),
+    ("C♯m", "no C♯"),
+  )
+  tab = open_in("A minor")
+  tab.click("All 36")
+  play(tab, chord)
+  expect listed(tab, ".verdict") == "A minor has {reason}, so {chord} is only a visitor."
+  expect shards_on(tab, "A minor") == ""
+}
+
+test "a minor key's scale has its raised note at the end, and its relative's doesn't" {
+  tab = open_in("G♯ minor")
+  play(tab, "A♯°")
+  expect listed(tab, ".scale") == "G♯ A♯ B C♯ D♯ E F♯ F♯♯, B C♯ D♯ E F♯ G♯ A♯"
+  expect listed(tab, ".raised") == "F♯♯" and tab.count(css(".raised.sounding")) == 0
+  play(tab, "D♯")
+  expect listed(tab, ".label.home .sounding") == "A♯, D♯, F♯♯"
+}

@@ -9,7 +9,7 @@ import ./helpers {
 }
 import ./song { Bar, Song }
 import ./spelling { WrittenKey }
-import ./spelling_model { fits, name, notes, numeral, role_name, scale }
+import ./spelling_model { fits, name, notes, numeral, raised_note, role_name, scale }
 
 pub fn name_of(key: WrittenKey) -> Text {
   tonics = match key.mode {
@@ -131,6 +131,16 @@ fn expect_wheel(tab: BrowserTab, song: Song, names: Names) {
     == if fitting.is_empty() { "" } else { name(chord, written_in) }
 }
 
+// A key's seven notes, and then its raised one if it's minor.
+fn full_scale(key: Str) -> List<Text> {
+  if raised_note(key) is some(raised) { scale(key) + [raised] } else { scale(key) }
+}
+
+fn sounds_of(key: Str) -> List<Int> {
+  seven = List.filled_by(7, step => spelling_model.pitch_of(key, step))
+  if raised_note(key) is none { seven } else { seven + [(seven[6] + 1) % 12] }
+}
+
 fn expect_bench(tab: BrowserTab, song: Song, names: Names) {
   (chord, written_in) = hovering(song, names)
   painted = name(chord, written_in)
@@ -147,8 +157,8 @@ fn expect_bench(tab: BrowserTab, song: Song, names: Names) {
     expect tab.texts(css("{pot} .shard-name")) == shards.map(it => name(it, key))
     expect chords_drawn_on(tab, pot) == shards.map(drawing_of)
 
-    for step, note in scale(key) {
-      if chord.pitches().has(spelling_model.pitch_of(key, step)) { sounding.push(note) }
+    for step, note in full_scale(key) {
+      if chord.pitches().has(sounds_of(key)[step]) { sounding.push(note) }
     }
 
     if fits(chord, key) {
@@ -160,7 +170,8 @@ fn expect_bench(tab: BrowserTab, song: Song, names: Names) {
   }
 
   expect tab.texts(css(".role")) == roles and tab.texts(css(".sounding")) == sounding
-  expect tab.texts(css(".scale")) == keys.map(key => scale(key).join(" "))
+  expect tab.texts(css(".scale")) == keys.map(key => full_scale(key).join(" "))
+  expect tab.texts(css(".scale .raised")) == keys.filter_map(key => raised_note(key))
 
   others = all_keys
     .map(key => names.of(key))
@@ -175,13 +186,22 @@ fn expect_verdict(tab: BrowserTab, song: Song, names: Names) {
   verdict = listed(tab, ".verdict")
 
   if [home, neighbor].first_where(key => not fits(chord, key)) is some(lacking) {
-    sounds = List.filled_by(7, step => spelling_model.pitch_of(lacking, step))
+    sounds = sounds_of(lacking)
     missing = List
       .filled_by(chord.pitches().size, i => i)
       .filter(i => not sounds.has(chord.pitches()[i]))
       .map(i => copy notes(chord, written_in)[i])
     outcome = if lacking == home { "is only a visitor" } else { "settles you in {home}" }
-    expect verdict == "{lacking} has no {missing.join(" or ")}, so {painted} {outcome}."
+    reason = if missing.is_empty() {
+      at = chord.pitches().find_where(it => it == sounds[7]) else panic("it has the raised note")
+      (own, raised) = (copy notes(chord, written_in)[at], copy full_scale(lacking)[7])
+      fifth = copy scale(lacking)[4]
+      "{own}{if own == raised { "" } else { " ({raised})" }} only in {fifth} and {fifth}7"
+    } else {
+      "no {missing.join(" or ")}"
+    }
+
+    expect verdict == "{lacking} has {reason}, so {painted} {outcome}."
   } else if song.bench.held is none {
     expect verdict == "Play {painted}, and watch it fit both pots."
   } else {

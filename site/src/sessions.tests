@@ -75,6 +75,12 @@ test "from each of the 30 keys, every name on the page is right all along a rout
   session.play(Chord { root: (home.key().tonic() + 1) % 12, quality: :major })
   session.expect_page()
 
+  // In a minor key, the diminished chord a semitone down is kept out by the raised note alone.
+  if mode == :minor {
+    session.play(Chord { root: (home.key().tonic() + 11) % 12, quality: :diminished })
+    session.expect_page()
+  }
+
   session.choose_destination(WrittenKey { signature: (signature + 11) % 15 - 7, mode })
   session.expect_page()
   page_model.expect_drawer(session.tab, session.song, session.names)
@@ -90,6 +96,7 @@ type Move =
   | play_any(Chord)
   | play_own_seventh(Degree)
   | play_neighbors_seventh(Degree)
+  | play_dominant(Bool)
   | flip_switch
   | next_step
   | chip(u8)
@@ -113,6 +120,7 @@ fn Session.make(edit self, move: Move) {
     :play_any(chord) => @play(chord)
     :play_own_seventh(degree) => @play(home.roles(has_seventh: true)[degree].chord())
     :play_neighbors_seventh(degree) => @play(neighbor.roles(has_seventh: true)[degree].chord())
+    :play_dominant(has_seventh) => @play(home.dominant(has_seventh).chord())
     :flip_switch => @tab.click("Sevenths")
     :next_step => if @song.cue() is some(step) {
       @tab.click(css(".route .cue"))

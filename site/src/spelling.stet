@@ -28,6 +28,12 @@ pub data Note { letter: Letter, accidental: Accidental }
 
 pub fn Note.name(self) -> Text { "{@letter.capital}{@accidental.sign}" }
 
+fn Note.pitch(self) -> Pitch {
+  claim result == sound_of(self)
+
+  (@letter.pitch + @accidental.semitones).floor_mod(12)
+}
+
 // The same letter, raised or lowered to a pitch, if that's within two semitones of its natural.
 fn Note.altered_to(self, pitch: Pitch) -> Note? {
   claim every note: Note {
@@ -160,19 +166,27 @@ fn WrittenChord.notes(self) -> List<Note> {
 
 pub fn WrittenChord.note_names(self) -> Text { @notes().map(note => note.name()).join(" ") }
 
+// Whether a note's sound is neither one of a key's seven, nor its raised note.
+spec fn lacks(key: Key, note: Note) -> Bool {
+  not is_note_of(key, sound_of(note))
+    and not (key.mode == :minor and sound_of(note) == (key.tonic() + 11) % 12)
+}
+
 // The notes whose sounds a key lacks.
 pub fn WrittenChord.notes_outside(self, key: Key) -> List<Note> {
-  claim result == @notes().filter(note => not is_note_of(key, sound_of(note)))
+  claim result == @notes().filter(note => lacks(key, note))
 
-  (notes, pitches) = (@notes(), @chord.pitches())
-  var outside = List<Note>()
-  for i, note in notes {
-    invariant outside == notes[..i].filter(it => not is_note_of(key, sound_of(it)))
+  // If there are none, then only the raised note can keep the chord out.
+  claim if result.is_empty() and not has_all_notes(key, @chord) { @raised_note_of(key) is not none }
 
-    if not key.has_note(pitches[i]) { outside.push(note) }
-  }
+  @notes().filter(note => not key.has_note(note.pitch()) and key.raised_pitch() != note.pitch())
+}
 
-  outside
+// The chord's own name for a key's raised note, if it has that sound.
+pub fn WrittenChord.raised_note_of(self, key: Key) -> Note? {
+  claim if result is some(note) { @notes().has(note) and key.raised_pitch() == note.pitch() }
+
+  @notes().first_where(note => key.raised_pitch() == note.pitch())
 }
 
 // A visitor takes the spelling of lowest rank. That's the one that alters the key's notes least,

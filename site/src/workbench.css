@@ -54,6 +54,9 @@ p, h2 { margin: 0; }
 
 .scale { display: flex; gap: 2px; width: min(100%, 11.5rem); margin: 0; padding: 0; list-style: none; }
 .scale li { flex: 1; margin: 0; border-radius: 5px; color: var(--faded); font-size: 0.8rem; }
+
+/* A minor key's raised note stands apart from the seven, since only V and V7 may use it. */
+.scale .raised { margin-left: 4px; padding-inline: 2px; outline: 1px dashed currentColor; outline-offset: -1px; }
 .scale .sounding { background: #f3c56b2e; color: var(--gold); font-weight: 700; }
 
 .others {

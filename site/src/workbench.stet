@@ -82,6 +82,15 @@ view Label(of: Key, shard: WrittenChord) {
           {@written.note(degree).name()}
         </li>
       }
+      if @written.raised_note() is some(raised) {
+        <li
+          class="raised"
+          class.sounding={shard.raised_note_of(of) is not none}
+          data-tip="Raised for V and V7 alone"
+        >
+          {raised.name()}
+        </li>
+      }
     </ol>
   </div>
 }
@@ -118,8 +127,21 @@ fn verdict(now: Bench, shard: WrittenChord, names: Spelling) -> Text {
     return "{subject} fits both pots, so it opens a way to {names.key_name(other)}."
   }
 
-  missing = shard.notes_outside(other).map(note => note.name()).join(" or ")
-  reason = "{names.key_name(other)} has no {missing}"
+  reason = why_not(other, shard, names)
   if held.key == now.home { return "{reason}, so {name} settles you in {home}." }
   "{reason}, so {name} is only a visitor."
+}
+
+// Why a shard doesn't fit a key.
+fn why_not(key: Key, shard: WrittenChord, names: Spelling) -> Text {
+  missing = shard.notes_outside(key).map(note => note.name())
+  if not missing.is_empty() { return "{names.key_name(key)} has no {missing.join(" or ")}" }
+
+  (some(own), some(raised)) = (shard.raised_note_of(key), names.written(key).raised_note()) else {
+    panic("nothing else keeps a chord out")
+  }
+
+  note = if own == raised { own.name() } else { "{own.name()} ({raised.name()})" }
+  dominant = names.chord_name(key.dominant())
+  "{names.key_name(key)} has {note} only in {dominant} and {dominant}7"
 }
