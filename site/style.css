@@ -45,6 +45,10 @@ svg { overflow: visible; user-select: none; }
 
 .studio:has(.everything) { --bars: 328px; }
 
+@media (min-height: 861px) {
+  .studio:has(.sevenths .everything) { --bars: 378px; }
+}
+
 @media (max-width: 960px) {
   .studio {
     grid-template: "header" "bench" "route" "wheel" 1fr "song" "tray" / minmax(0, 1fr);

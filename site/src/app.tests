@@ -1,4 +1,4 @@
-import test_tabs { css, open_tab }
+import test_tabs { BrowserTab, css, open_tab, wait }
 
 with test_tabs
 
@@ -25,6 +25,7 @@ test "in a narrow window, the tray never covers the control that Tab has reached
   tab.click("Go to F♯ major")
   tab.click("Play Am")
   tab.click(drawer)
+  if each(false, true) { tab.click("Sevenths") }
   tab.focus("Playing in")
   while not tab.is_focused("Go to D minor") {
     tab.press("tab")
@@ -39,6 +40,10 @@ test "a laptop shows everything at once" {
   tab.click("Go to D♯ minor")
   tab.click("Play Am")
   expect tab.bounding_box(css("main")).height <= 800.0
+  for button in ["Sevenths", "All 48"] {
+    tab.click(button)
+    expect tab.bounding_box(css("main")).height <= 800.0
+  }
 }
 
 test "a visitor's six chips fit a laptop with their other names, and don't move the tray" {
@@ -50,6 +55,35 @@ test "a visitor's six chips fit a laptop with their other names, and don't move 
   tab.click("Play G♯")
   expect tab.count(css(".chip")) == 6 and not tab.overflows_horizontally(css(".others"))
   expect tab.bounding_box(css(".tray")) == tray_box
+}
+
+// Each of these lies within the window, and clear of the others.
+fn expect_apart(tab: BrowserTab, selector: Str, width: Int) {
+  boxes = tab.bounding_boxes(css(selector))
+  expect boxes.size > 1
+  for i, box in boxes {
+    expect box.x >= 0.0 and box.x + box.width <= F64(width)
+    expect not boxes[..i].any(it => it.overlaps(box))
+  }
+}
+
+test "sixteen sevenths with the longest names can all be read in the tray, and one on the bench" {
+  set_time_limit(120s)
+  width = each(320, 390, 800, 1280)
+  tab = open_tab("/")
+  tab.resize(width, 800)
+  for key in ["E♭ minor", "A♯ minor"] { tab.type("Playing in", key) }
+  for button in ["Play F♯", "V in B minor", "Sevenths"] { tab.click(button) }
+  wait(1s)
+  expect tab.count(css(".nearby .shard")) == 16
+  for parts in [".shard-name", ":is(.numeral, .notes)", ":is(h2, .controls > *)"] {
+    expect_apart(tab, ".tray {parts}", width)
+  }
+
+  tab.press("3")
+  wait(1s)
+  expect_apart(tab, ".label .role b, .scale li, .verdict", width)
+  expect not tab.overflows_horizontally(css("html"))
 }
 
 test "nothing that she might press breaks the page" {

@@ -127,11 +127,14 @@ pub fn Bench.after(self, chord: Chord, next_key: Key? = none) -> Bench {
   // leads on through that chord.
   claim if is_minor_dominant(result.home, chord) {
     result.neighbor
-      == if result.home == @home and next_key is some(next) and next != @home and has_all_notes(next, chord) {
-        next
-      } else {
-        result.home.parallel()
-      }
+      == if result.home == @home
+          and next_key is some(next)
+          and next != @home
+          and has_all_notes(next, chord) {
+            next
+          } else {
+            result.home.parallel()
+          }
   }
 
   held = @hear(chord)

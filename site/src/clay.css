@@ -23,12 +23,17 @@
 
 .shard-name {
   fill: var(--ink);
-  font: 700 12px var(--font-heading);
+  stroke-width: 0;
+  font: 700 var(--name-size, 12px) var(--font-heading);
   text-anchor: middle;
   dominant-baseline: central;
 }
 
+/* A seventh's name may be wider than its shard, so it brings a rim of glaze to be read against. */
+.shard-name.long { paint-order: stroke; stroke-width: 0.28em; stroke-linejoin: round; letter-spacing: -0.03em; }
+
 .placed .shard-name { font-size: 10px; }
+.placed [transform] .shard-name { font-size: 12px; }
 .shard-icon { display: block; width: 100%; height: auto; transition: translate 0.12s, rotate 0.12s; }
 :global(button:hover:enabled) .shard-icon { translate: 0 -3px; rotate: -3deg; }
 :global(button:active:enabled) .shard-icon { translate: 0 2px; }

@@ -38,15 +38,24 @@ pub view Shard(chord: Chord) {
   <path d={@outline} fill="oklch({@glaze.lightness} {@glaze.chroma} {@glaze.hue})"/>
   <path class="painted" d={@outline} fill="url(#paint)"/>
   if chord.seventh is not none {
-    center = pottery.shape_of(chord).center
-    <circle class="mark" cx={center.x} cy={center.y - 9.5} r="3.2"/>
+    at = pottery.mark_of(chord)
+    <circle class="mark" cx={at.x} cy={at.y} r="3"/>
   }
 }
 
 view ShardName(shard: WrittenChord) {
   live center = pottery.shape_of(shard.chord).center
+  live glaze = pottery.glaze(shard.chord)
 
-  <text class="shard-name" x={@center.x} y={@center.y}>{shard.name()}</text>
+  <text
+    class="shard-name"
+    class.long={shard.chord.seventh is not none}
+    x={@center.x}
+    y={@center.y}
+    stroke="oklch({@glaze.lightness + 0.1} {@glaze.chroma} {@glaze.hue})"
+  >
+    {shard.name()}
+  </text>
 }
 
 // A shard by itself, around the origin, with its broken edge showing.

@@ -122,6 +122,12 @@ pub const cracks = shapes.map(it => it.outline).join("")
 
 pub fn shape_of(chord: Chord) -> Shape { shapes[place_of(chord)] }
 
+// A seventh's mark goes above its name, except in the neck, where the pot's mouth would hide it.
+pub fn mark_of(chord: Chord) -> Point {
+  center = shape_of(chord).center
+  Point { ..center, y: center.y + if chord.quality == :diminished { 9.5 } else { -10.0 } }
+}
+
 // Where the middle of each shoulder's shard goes when it's in the handle, clear of the wall.
 const handle_centers = [
   Point { x: 54.0, y: -47.0 },

@@ -23,7 +23,7 @@ live own_roles = studio.current.bench.home.roles(studio.plays_sevenths)
 pub view Tray() {
   var drawer = Drawer.nearby
 
-  <section class="tray" aria-label="Tray of shards">
+  <section class="tray" class.sevenths={studio.plays_sevenths} aria-label="Tray of shards">
     <div class="controls">
       <SpareCue/>
       <label>

@@ -73,6 +73,13 @@
   white-space: nowrap;
 }
 
+/* A seventh's numeral may be as wide as its pot, so it's set tight. */
+.numeral.long { padding-inline: 0.12em; border-radius: 0.5em; letter-spacing: -0.04em; }
+
+@container (max-width: 350px) {
+  .minor .numeral.long { padding-inline: 0; border: 0; font-size: 8.5px; }
+}
+
 .leg {
   fill: none;
   stroke: var(--gold);

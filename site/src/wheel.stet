@@ -109,7 +109,7 @@ view KeyPot(of: Key, is_on_route: Bool) {
     </svg>
     <span class="name">{studio.spelling.key_name(of)}</span>
     if studio.shown.bench.held is some(held) and of.role_of(held.chord()) is some(role) {
-      <span class="numeral">{numeral(role)}</span>
+      <span class="numeral" class.long={role.has_seventh}>{numeral(role)}</span>
     }
   </button>
 }

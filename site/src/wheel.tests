@@ -102,9 +102,11 @@ test "no numeral that a pot can have covers any name that a pot can have" {
   set_time_limit(240s)
   tab = open_tab("/")
   (width, height) = each((320, 640), (390, 800), (1000, 600), (1280, 800), (1920, 1200))
+  has_seventh = each(false, true)
   tab.resize(width, height)
 
-  // A name is widest while she's in its key. Each key's I, ii and vii° make up all 36 chords.
+  // A name is widest while she's in its key. Each key's I, ii and vii° make up all 36 triads, and
+  // the sevenths on those and on V make up all 48.
   var names = List<(Text, BoundingBox)>(), numerals = List<BoundingBox>()
   for mode in Mode.all {
     for signature in -7..=7 {
@@ -112,14 +114,15 @@ test "no numeral that a pot can have covers any name that a pot can have" {
       tab.type("Playing in", key)
       names.push((key, boxes_on_wheel(tab, ".home .name")[0]))
       if mode == :minor or signature > 4 { continue }
-      for digit in ["1", "2", "7"] {
+      helpers.set_sevenths(tab, has_seventh)
+      for digit in (if has_seventh { "1 2 5 7" } else { "1 2 7" }).words() {
         tab.press(digit)
         numerals += boxes_on_wheel(tab, ".numeral")
       }
     }
   }
 
-  expect numerals.size == 12 * 7 + 12 * 8
+  expect numerals.size == 12 * if has_seventh { 4 + 6 + 3 + 2 } else { 7 + 6 + 2 }
   covered = names.filter(((_, box)) => numerals.any(it => it.overlaps(box)))
   expect covered.map(((key, _)) => key) == []
 }

@@ -47,6 +47,7 @@ p, h2 { margin: 0; }
 .home h2 { background: var(--cream); color: var(--ink); }
 .role { height: 2rem; color: var(--faded); line-height: 2rem; }
 .role b { color: var(--gold); font: 600 1.6rem/2rem var(--font-heading); }
+.role.long b { font-size: min(1.35rem, 5vw); }
 
 /* A visitor's other name may take a second line, here and in a chip. Neither gets any taller, since
    that would move the tray while she's playing. */
@@ -108,11 +109,11 @@ p, h2 { margin: 0; }
 
 @media (max-width: 600px) {
   .bench { grid-template-columns: 1fr 1fr; }
-  .label { justify-self: end; width: 37vw; }
+  .label { justify-self: end; width: 42vw; }
   .scene + .label { justify-self: start; }
   .role { font-size: 0.8rem; }
   .scale { gap: 0; }
-  .scale li { font-size: 0.72rem; }
+  .scale li { font-size: min(0.72rem, 3.2vw); }
   .verdict { order: 1; grid-column: 1 / -1; align-content: center; min-height: 2.6em; margin-top: 6px; }
   .others { order: 2; margin-top: 2px; }
 }

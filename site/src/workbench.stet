@@ -67,7 +67,7 @@ view Label(of: Key, shard: WrittenChord) {
 
   <div class="label" class.home={of == studio.shown.bench.home}>
     <h2>{@written.name()}</h2>
-    <p class="role">
+    <p class="role" class.long={shard.chord.seventh is not none}>
       if of.role_of(shard.chord) is some(role) {
         <b>{numeral(role)}</b>
         " {role_name(role)}"
