@@ -112,6 +112,8 @@ pub fn Bench.after(self, chord: Chord, next_key: Key? = none) -> Bench {
       and not has_all_notes(@home, chord)
   }
 
+  claim result.home == @home or result.home == @neighbor
+
   // Such a chord does take the song through an open way.
   claim if @is_open() and has_all_notes(@neighbor, chord) and not has_all_notes(@home, chord) {
     result.home == @neighbor
@@ -120,7 +122,7 @@ pub fn Bench.after(self, chord: Chord, next_key: Key? = none) -> Bench {
   // A chord of the key hovers between two pots that it fits.
   claim result.neighbor != result.home
   claim if has_all_notes(@home, chord) {
-    has_all_notes(result.neighbor, chord) and result.is_open()
+    has_all_notes(result.neighbor, chord) and result.is_open() and result.held?.key == @home
   }
 
   // After a minor key's V or V7, the other pot is the major key of the same tonic, unless the route

@@ -205,6 +205,16 @@ pub fn Key.has(self, chord: Chord) -> Bool {
   @role_of(chord) is not none
 }
 
+// A minor key has its relative major's chords, and V and V7, and no others.
+pub proof fn the_raised_note_adds_two_chords(hour: Hour, chord: Chord) {
+  spec minor = Key { hour, mode: :minor }
+  spec five = Chord { root: (minor.tonic() + 7) % 12, quality: :major }
+  spec in_signature = chord.pitches().all(pitch => is_note_of(minor, pitch))
+  claim Key { hour, mode: :major }.has(chord) == in_signature
+  claim minor.has(chord)
+    == (in_signature or chord == five or chord == Chord { ..five, seventh: :minor })
+}
+
 // The shorter way round the circle to another key, in hours. Clockwise is positive.
 pub fn Key.hours_to(self, other: Key) -> Int { (other.hour - @hour + 17) % 12 - 5 }
 

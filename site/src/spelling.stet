@@ -134,9 +134,19 @@ pub type WrittenChord { pub readonly chord: Chord, triad: [Note; 3], seventh: No
       and letters_between(@triad[0], note) == 6
   }
 
+// Only the major triads of G♯♯, C♭♭ and F♭♭ have sevenths that would need three signs.
+spec fn has_room_for_seventh(triad: [Note; 3]) -> Bool {
+  not (triad[0].accidental == :double_flat and triad[0].letter is :c | :f)
+    and not (triad[1].accidental == :double_sharp
+      and triad[1].letter == :b
+      and triad[0].accidental == :double_sharp)
+}
+
 // Adds the chord's seventh, if it has one, to the notes of its triad.
 fn WrittenChord.new(chord: Chord, triad: [Note; 3]) -> WrittenChord {
-  proved require spells(triad, chord)
+  proved require spells(triad, chord) and has_room_for_seventh(triad)
+  claim result.chord == chord and result.triad == triad
+  claim never panics
 
   pitch = chord.seventh_pitch() else return WrittenChord { chord, triad, seventh: none }
   natural = Note { letter: Letter.all[(Int(triad[0].letter) + 6) % 7], accidental: :natural }
@@ -239,8 +249,41 @@ proof fn can_be_spelled(chord: Chord) {
   }
 }
 
+// A triad that has no room for a seventh always loses to the same one a letter away.
+proof fn the_best_has_room(signature: Signature, best: [Note; 3], chord: Chord) {
+  require spells(best, chord)
+  require every rival: [Note; 3] {
+    if spells(rival, chord) { rank_under(signature, best) <= rank_under(signature, rival) }
+  }
+
+  claim has_room_for_seventh(best)
+
+  if not has_room_for_seventh(best) {
+    rival = match best[0].letter {
+      :g => [
+        Note { letter: :a, accidental: :natural },
+        Note { letter: :c, accidental: :sharp },
+        Note { letter: :e, accidental: :natural },
+      ]
+      :c => [
+        Note { letter: :b, accidental: :flat },
+        Note { letter: :d, accidental: :natural },
+        Note { letter: :f, accidental: :natural },
+      ]
+      else => [
+        Note { letter: :e, accidental: :flat },
+        Note { letter: :g, accidental: :natural },
+        Note { letter: :b, accidental: :flat },
+      ]
+    }
+
+    prove spells(rival, chord)
+    prove rank_under(signature, rival) < rank_under(signature, best)
+  }
+}
+
 fn WrittenKey.spell_visitor(self, chord: Chord) -> [Note; 3] {
-  claim spells(result, chord)
+  claim spells(result, chord) and has_room_for_seventh(result)
 
   // Two signs on a note are always enough.
   claim never panics
@@ -269,7 +312,9 @@ fn WrittenKey.spell_visitor(self, chord: Chord) -> [Note; 3] {
   }
 
   proof can_be_spelled(chord)
-  candidates.min_by(it => it.rank)?.notes else panic("every chord can be spelled")
+  best = candidates.min_by(it => it.rank)?.notes else panic("every chord can be spelled")
+  proof the_best_has_room(@signature, best, chord)
+  best
 }
 
 // Which name is in use at each of the three hours of the circle that have two.
@@ -337,7 +382,7 @@ fn Spelling.notes(self, role: Role) -> [Note; 3] {
 
 // The root, third and fifth of a triad, whether it belongs to the key or is only a visitor.
 fn Spelling.triad_in(self, triad: Chord, key: Key) -> [Note; 3] {
-  claim spells(result, triad)
+  claim spells(result, triad) and has_room_for_seventh(result)
 
   role = key.role_of(triad) else return @written(key).spell_visitor(triad)
   @notes(role)
@@ -366,11 +411,16 @@ pub fn Spelling.chord_in(self, chord: Chord, key: Key) -> WrittenChord {
   // Two signs are enough for a seventh too.
   claim never panics
 
+  if key.role_of(chord) is some(role) { return @chord_as(role) }
   WrittenChord(chord, @triad_in(chord.triad(), key))
 }
 
 pub proof fn a_seventh_renames_nothing(names: Spelling, chord: Chord, key: Key) {
   claim names.chord_in(chord, key).triad == names.chord_in(chord.triad(), key).triad
+
+  if key.role_of(chord) is some(role) {
+    prove key.role_of(chord.triad()) == Role { ..role, has_seventh: false }
+  }
 }
 
 // A chord as it's written under this name of a key, whichever name the pot has.
