@@ -20,7 +20,12 @@ pub view Help() {
       <h2 tabindex="-1" autofocus>"How it works"</h2>
       <p>
         "Each pot is a key, broken into its seven chords. Your last {recent_count} chords join every pot "
-        "that has all three of their notes. Minor keys use the natural minor scale."
+        "that has all their notes. A minor key also raises its seventh note, for V and V7 alone, and "
+        "they go in its pot’s handle."
+      </p>
+      <p>
+        "Turn on Sevenths for chords of four notes. A seventh is its triad’s shard with a stud in it, "
+        "and the two share a piece of the pot."
       </p>
       <p>
         "A shard that fits two pots is a " <em>"pivot chord"</em>
@@ -28,9 +33,13 @@ pub view Help() {
       </p>
       <p>
         "To go further, choose a pot on the wheel. Play the lit shards in order, with as many of "
-        "the key’s other chords in between as you like. The last two make the new key feel like home."
+        "the key’s other chords in between as you like. A triad or its seventh will do for a step, "
+        "if it fits the keys under it. The last two make the new key feel like home."
       </p>
-      <p>"The number row of your keyboard plays the nearby shards, from left to right."</p>
+      <p>
+        "On your keyboard, 1 to 7 play the key’s own shards, and V a minor key’s V. The rest of the "
+        "number row, and then [, ] and \\, play those that cross over."
+      </p>
       <shortcuts.Sheet commands={keyboard.controls}/>
       <button class="primary" on.click={@is_open = false}>"Back to the pots"</button>
     </dialog.Dialog>
