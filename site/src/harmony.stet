@@ -142,7 +142,7 @@ pub spec fn key_with(chord: Chord, mode: Mode) -> Key {
 pub data Role { key: Key, degree: Degree, has_seventh: Bool = false, is_raised: Bool = false }
   where not is_raised or (key.mode == :minor and degree == 4)
 
-pub Role is Json
+pub Role is Json { omits_defaults = true }
 
 table quality_on(mode: Mode, degree: Degree) -> Quality {
   :major | 0 or 3 or 4 => :major
