@@ -1,6 +1,6 @@
 # Chords That Fit Twice
 
-A page for a songwriter who's stuck in one key. Every key is a pot, broken into its seven chords.
+A page for a songwriter who's stuck in one key. Every key is a pot, broken into its chords.
 A chord is the same shard, with the same shape and glaze, in every pot that it fits, so you can see
 the chords that lead from one key to another. The page synthesizes its own sound.
 
@@ -15,6 +15,8 @@ It's written in Stet, whose pages are experimental, and it has been tried only i
 
 - **Play shards** from the tray, or with the keyboard's number row. Your last eight chords assemble
   on every pot that they belong to. The newest hovers between two pots, with its role in each.
+- **Turn on Sevenths** to swap the triads for sevenths, in both drawers and on the keyboard. That's no
+  change to the song, and the switch is off again after a reload.
 - **Change key by ear.** After a chord that fits both pots, play one that only the other pot has.
 - **Or choose a pot** on the wheel, and play the lit shards in order. You can play the key's other
   chords in between, and if you cross into another key, the route starts again from there.
@@ -24,8 +26,9 @@ It's written in Stet, whose pages are experimental, and it has been tried only i
   exactly as it was. Any new change to the song ends what can be redone, even choosing a key.
 - **Clear** doesn't ask first. While the chart is empty, "Bring back the cleared song" returns it with
   its key, names and route, as one step of Undo, also after a reload and in another tab.
-- **The shortcuts** work in the pickers at the top too. N, R and S don't within a second of another
-  letter there, so that you can type "E minor".
+- **The shortcuts** are 1 to 7 for the key's degrees, V for a minor key's V, and `8 9 0 - = [ ] \` for
+  the shards that cross over. They work in the pickers at the top too. N, R, S and V don't within a
+  second of another letter there, so that you can type "E minor".
 
 ## The rules
 
@@ -45,37 +48,57 @@ It's written in Stet, whose pages are experimental, and it has been tried only i
 - After V or V7 in a minor key, the bench shows the major key of the same tonic, unless your route
   leads elsewhere.
 - V is a shared chord like any other, so no route needs more than two key changes.
+- V comes last in the tray, and the bench's scale has the raised note last, in a dashed box.
+- On a pot, V has the same shape as VII, so its piece is in the handle. A minor pot is whole with all
+  eight.
 
 ### Following a route
 
 - Suggested pivots are triads, and every route ends V7 I, or V7 i.
 - A step counts when you play its triad or a seventh on that triad, if what you play fits the step's
   key, or both keys of a pivot. The chart writes what you played. Any other chord is heard by ear.
+- The route's next step is always lit, and N plays it as shown. The tray lights its triad or seventh,
+  as the switch is set. If that seventh wouldn't count, the triad is offered beside the switch.
 - A song that was saved before there were sevenths keeps its chords, names, passages and key. Its
   numerals follow today's rules, and its route goes on to the same destination from where you are.
+
+Where several routes are as short:
+
+- Keys up to two hours apart on the wheel pivot on the first of these that they share: the new key's
+  ii, IV, vi or iii if it's major, and its iv, VI, III or v if it's minor.
+- Keys further apart that share a chord have only the one, a minor key's V.
+- Otherwise a route of three or four hours stops two hours along, in a key of the mode that it left.
+  These are the routes that the page had before minor keys had a V.
+- A longer one stops at the first minor key on the way that shares a chord with both ends. It looks
+  from the hour that it leaves, the shorter way round, or clockwise to the opposite hour. So C major
+  reaches B major through A minor, F♯ major through E minor, and D♭ major through C minor.
 
 ### A shard joins a pot only if all its notes belong to that key
 
 Proved, in `harmony.stet`, `song.stet`, `bench.stet` and `pottery.stet`:
 
-- A chord has a role in a key exactly when all three of its notes are in that key.
+- A chord has a role in a key exactly when all its notes, three or four, are in that key. The raised
+  note lets V and V7 into a minor key, no other chord, and nothing into its relative major.
 - Playing a chord adds that chord to the song, and keeps those before it.
 - The recent chords are the song's last eight, or all of them if it has fewer.
-- A pot gets each recent chord that fits it, once, and no others.
-- No two chords of a key take the same place in its pot.
+- A pot gets each recent chord that fits it, once, and no others. Of a triad and its seventh that
+  both fit, it gets just the newer.
+- No other two chords of a key take the same piece of its pot.
 - A chord of the key that's played by ear fits both pots on the bench, and they're different pots.
 
 The proofs stop at the list of a pot's shards. That each pot asks for its own list, and draws it, is
-only tested. A test plays all 36 chords, and knows each shard on the page by its shape and glaze.
+only tested. So is that the handle's piece lies clear of the others. A test plays all 84 chords, and
+knows each shard on the page by its shape, glaze and mark.
 
 ### Each route uses the fewest key changes available through shared chords
 
 Proved, in `route.stet`:
 
 - Between any two keys, the steps lead from the first to the second. Each is a chord of both the key
-  that it's played in and the key that it leaves you in, and the last two are the cadence.
-- No other chain of shared chords gets there in fewer key changes.
-- The steps have the same pivots as the route that's found for the wheel.
+  that it's played in and the key that it leaves you in, and the last two are V7 and the tonic.
+- That takes at most two key changes, and no other chain of shared chords takes fewer, even with
+  sevenths or a minor key's V.
+- The steps have the same pivots as the route that's found for the wheel, and those are triads.
 
 A song is *on course* if the steps played so far lead to the key that it's in, and any chord on the
 bench that has been played is its last. Proved, in `song.stet`:
@@ -84,16 +107,18 @@ bench that has been played is its last. Proved, in `song.stet`:
   the route away, put another pot on the bench, rewrite a passage, or clear it.
 - On course, what's left of the route is a shortest one from the key that you're in. Its next step
   is in that key, and it runs out only in the destination.
-- Playing the next step moves you on by one. Any other chord keeps your destination. It keeps your
-  place too, unless it changes the key, and then the route starts from there.
+- A chord that counts for the next step moves you on by one, and for a pivot it has to fit both
+  keys. Any other chord keeps your destination. It keeps your place too, unless it changes the key,
+  and then the route starts from there.
 - A chord changes the key only if it fits the new one, and it or the chord before it fits both.
 
 Checked at run time, on every change and load: that the page's song is on course. A saved song that
 isn't, which this page never writes, is mended. It's proved to keep its chords, key and spelling, and
 its destination unless it's in that key already.
 
-Which rule each button calls, what's lit, Undo and playback are only tested. Tests also compare all
-576 routes with a breadth-first search, and play the route between every two keys to its end.
+Which rule each button calls, what's lit, how ties are settled, Undo and playback are only tested.
+Tests also compare all 576 routes with a breadth-first search and with the earlier page's routes, and
+play the route between every two keys to its end.
 
 ### Note names are spelled correctly for the key in which they appear
 
@@ -102,9 +127,10 @@ it visits, which in the chart is the key of its passage:
 
 - Its notes take every other letter.
 - It takes the spelling that alters the key's notes least, adding up the semitones by which each
-  note differs from the key's note of the same letter. So C♯ minor's dominant is G♯ B♯ D♯.
+  note differs from the signature's note of the same letter. So E major is visited by G♯ B♯ D♯.
 - A tie goes to the spelling whose three notes have fewer sharp and flat signs, and then to the
   sharper one.
+- Only its triad is weighed. A seventh follows from that, so C major is visited by D♭ F A♭ C♭.
 - A double sharp is written ♯♯, and a double flat ♭♭.
 
 On a pot that it fits, a shard keeps that pot's spelling. Where the bench or a tip gives a visitor's
@@ -115,15 +141,18 @@ Proved, in `spelling.stet`, for all 30 written keys:
 
 - Each note of a scale or a chord stands for the right sound, in a visitor too.
 - A scale takes each letter in turn, and any chord takes every other letter.
-- A key's scale and its own chords have the sharps or flats that its signature gives them.
-- Every visitor has a spelling with at most two signs on a note, and gets the best of those by the
-  rule above.
+- A key's scale and its own chords have the sharps or flats that its signature gives them, apart
+  from the raised note in V and V7, which keeps the letter of the note that it raises.
+- Adding a seventh never renames a triad's notes.
+- Every visiting triad has a spelling with at most two signs on a note, and gets the best of those by
+  the rule above. Two signs are enough for its seventh too.
 - That spelling depends only on the chord and on the written name of the key that it visits.
 - Choosing a key's name renames that pot and its relative, and no others.
-- The notes that keep a chord out of a key are exactly those whose sounds the key lacks.
+- The notes that a key is said to lack are exactly those whose sounds it doesn't have, even as its
+  raised note. If a chord that doesn't fit has none of those, then it has the raised note.
 
 Turning those notes into text, the Roman numerals, and which key and spelling each view asks for are
-only tested. So is that a triple sharp or flat would never be better: a test compares all 36 chords
+only tested. So is that a triple sharp or flat would never be better: a test compares all 84 chords
 in all 30 keys with a slow model of the rule. Others compare the names on the wheel, the bench, the
 route, the tray, the chart and Copy with that model. They do so along a route from each of the 30
 keys, after generated sessions, and through playback under all eight ways of naming the pots.
@@ -150,15 +179,19 @@ Proved, in `song.stet`, `chart.stet` and `save.stet`:
   sound or key. The pot takes the name exactly when the rule above says.
 - The names that playback uses give the sounding chord's key the chart's name.
 - The record that's saved gives back the same song, and while the chart is empty, the same cleared
-  song. An earlier page's record gives each chord the name that it had there.
+  song. An earlier page's record gives each chord the sound, the key and the key's name that it had
+  there. A route that hadn't reached its last key keeps its destination.
 
 Only tested: that each chord is spelled for its heading, Copy's text, the name of the key that a pivot
-leads into, and writing that record as JSON. So are Undo, Redo, and which cleared song is on offer.
+leads into, and writing that record as JSON. So are Undo, Redo, which cleared song is on offer, and
+what's left of an earlier page's route, which a test tries from every point of every one.
 
 ### The rest
 
 It's proved that the notes chosen for the synthesizer are the chord's own, with the root in the bass.
 It's also proved that, by ear, the bench changes key only straight after a chord that both keys have.
+After a minor key's V or V7 it's proved to show the major key of the same tonic, unless the route has
+a key change to come. By ear it then shows the route's next key if the chord fits that.
 
 A chord that fits the key you're in is proved to be heard in that key, and any other that changes
 the key, in the new one. The chart is proved to have each chord once and in order, under the key
@@ -168,10 +201,11 @@ the key that you're in now.
 
 No proof covers what's drawn. Page tests read back the pots, the bench, the tray, the route and the
 chart, and try playback, Undo, Redo, saving, two tabs, the keyboard and a phone's screen. In five
-windows from 320 to 1920 wide, they check that no numeral on the wheel covers a name. They check the
-frequencies that are sent to the synthesizer, and that it runs in Chromium. No test checks how it
-sounds, or the colors and animations in the style sheets. Nor does one kill the browser: they only
-check that the song is saved in the area that outlasts a crash.
+windows from 320 to 1920 wide, they check that no numeral on the wheel covers a name, and in four, that
+the labels of a tray full of sevenths keep clear of each other. They check the frequencies that are
+sent to the synthesizer, and that it runs in Chromium. No test checks how it sounds, or the colors and
+animations in the style sheets. Nor does one kill the browser: they only check that the song is saved
+in the area that outlasts a crash.
 
 ## Choices that the brief left open
 
@@ -180,8 +214,11 @@ check that the song is saved in the area that outlasts a crash.
 - A route's last two chords make the new key sound like home. They're the destination's own, and
   needn't be shared.
 - A visitor joins the pots that it fits, and doesn't change the key. The bench names the notes whose
-  sounds the key lacks. For E♯° in C major that's only G♯, since E♯ sounds as F.
-- "Fewer signs" counts all three of a visitor's notes, and the rare names that the rule gives in far
+  sounds the key lacks. For E♯° in C major that's only G♯, since E♯ sounds as F. If it lacks none, the
+  bench says that the raised note is for V and V7 alone.
+- A route "leads elsewhere" after V only if its next key has that chord too. So the major key of the
+  same tonic is also shown after a cadence's V7, and after you cross into the minor key by ear on V.
+- "Fewer signs" counts all three notes of a visitor's triad, and the rare names that the rule gives in far
   keys stand, such as B♭♭ in D♭ major.
 - The bench may show a pot that the chord doesn't fit, and then says why. It does for a visitor, a
   chord that crosses over and some of a cadence. The wheel and the chips have its other roles.
@@ -201,14 +238,17 @@ check that the song is saved in the area that outlasts a crash.
   that song. This page never writes such a save.
 - If a save fails, the page says so and keeps your chords. If you then play in another tab too, the
   last tab to save wins.
-- An earlier page can read this one's save. If it saves over it, the passages take their pots' names
-  again, and the cleared song goes.
+- An earlier page can read this one's save, but takes each seventh for its triad, and a minor key's V
+  for v. If it saves over it, they stay so. With a page from before "Write as", the passages also take
+  their pots' names again, and the cleared song goes.
+- On some keyboards `[`, `]` and `\` need AltGr or Option, and they haven't been tried there.
 
 ## The code
 
-It's all in `site/src`, with each file's tests and styles beside it. `visitors.tests` follows
-visitors through the whole page, and `sessions.tests` plays whole sessions. `page_model.tests` says
-what the page should show for a song, and `spelling_model.tests` how each chord should be written.
+It's all in `site/src`, with each file's tests and styles beside it. `visitors.tests`,
+`sevenths.tests` and `dominant.tests` follow those chords through the whole page, and `sessions.tests`
+plays whole sessions. `page_model.tests` says what the page should show for a song,
+`spelling_model.tests` how each chord should be written, and `route_model.tests` what the routes were.
 
 | | |
 |-|-|

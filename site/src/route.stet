@@ -111,6 +111,7 @@ proof fn needs_fewest_changes(pivots: [Pivot], from: Key, to: Key) {
   claim pivots.size >= fewest_changes(from, to)
 
   if pivots.first() is some(first) {
+    // One pivot can only follow one link, so it can't save more than one change.
     keys_that_share_are_linked(from, first.to.key, first.to.chord())
     needs_fewest_changes(pivots[1..], first.to.key, to)
   }
