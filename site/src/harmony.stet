@@ -55,6 +55,8 @@ pub fn Chord.seventh_pitch(self) -> Pitch? {
 }
 
 pub fn Chord.pitches(self) -> List<Pitch> {
+  claim result[..3] == @triad_pitches() and result.get(3) == @seventh_pitch() and result.size <= 4
+
   [root, third, fifth] = @triad_pitches()
   seventh = @seventh_pitch() else return [root, third, fifth]
   [root, third, fifth, seventh]

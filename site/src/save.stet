@@ -3,7 +3,7 @@
 import format { Flat }
 import json { Json }
 import ./bench { Bench }
-import ./harmony { Key, Role, has_all_notes }
+import ./harmony { Key, Role, has_all_notes, is_minor_dominant }
 import ./route
 import ./song { Bar, Song, Trip }
 import ./spelling { Spelling }
@@ -43,21 +43,18 @@ fn SavedBar.bar(self, names: Spelling) -> Bar {
 }
 
 // Earlier pages took a minor key's V for a visitor, and heard it in some other key.
-fn heard_again(role: Role, home: Key) -> Role {
-  if role.chord() == home.dominant().chord() and home.mode == :minor {
-    home.dominant()
-  } else {
-    role
-  }
+fn was_misheard(role: Role, home: Key) -> Bool {
+  home.mode == :minor and role.chord() == home.dominant().chord()
 }
 
 fn with_dominant(bench: Bench, next_key: Key? = none) -> Bench {
   held = bench.held else return bench
-  if heard_again(held, bench.home).is_raised { bench.after(held.chord(), next_key) } else { bench }
+  if was_misheard(held, bench.home) { bench.after(held.chord(), next_key) } else { bench }
 }
 
 fn SavedBar.with_dominant(self) -> SavedBar {
-  SavedBar { ..self, role: heard_again(@role, @bench.home), bench: with_dominant(@bench) }
+  if not was_misheard(@role, @bench.home) { return self }
+  SavedBar { ..self, role: @bench.home.dominant(), bench: with_dominant(@bench) }
 }
 
 // Earlier pages' routes went round the circle two hours at a time.
@@ -97,6 +94,13 @@ fn SavedSong.song(self) -> Song {
     bar.role.chord() == saved.role.chord()
       and bar.has_flats == (saved.has_flats else @spelling.written(bar.key()).has_flats())
       and if not @has_dominants and not saved.role.has_seventh { bar.key() == earlier_key(saved) }
+  }
+
+  // Only a minor key's V is heard anew.
+  claim every i, saved in @bars {
+    if not is_minor_dominant(saved.bench.home, saved.role.chord()) {
+      result.bars[i].role == saved.role and result.bars[i].bench == saved.bench
+    }
   }
 
   // Its route, if that was under way, has the same destination.

@@ -169,6 +169,8 @@ pub fn WrittenChord.name(self) -> Text {
 }
 
 fn WrittenChord.notes(self) -> List<Note> {
+  claim result[..3] == @triad and result.get(3) == @seventh and result.size <= 4
+
   [root, third, fifth] = @triad
   seventh = @seventh else return [root, third, fifth]
   [root, third, fifth, seventh]
