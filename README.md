@@ -11,6 +11,13 @@ It's written in Stet, whose pages are experimental, and it has been tried only i
     stet test
     stet release        # writes the site to site/dist
 
+## An open question
+
+**Should "Not this chord" offer a longer route once the shortest ones have run out?** It doesn't. The
+brief says that each route uses the fewest key changes, and the ticket for the button doesn't lift
+that. So from C major to D major she's offered Em and then G, and then told that no other way is as
+short, though she could get there in two changes through G major.
+
 ## Using it
 
 - **Play shards** from the tray, or with the keyboard's number row. Your last eight chords assemble
@@ -20,6 +27,7 @@ It's written in Stet, whose pages are experimental, and it has been tried only i
 - **Change key by ear.** After a chord that fits both pots, play one that only the other pot has.
 - **Or choose a pot** on the wheel, and play the lit shards in order. You can play the key's other
   chords in between, and if you cross into another key, the route starts again from there.
+- **Press "Not this chord"** under the route's next pivot for another way to the same key.
 - **Your song** is written along the bottom, to hear, copy or clear. The browser keeps it, even
   through a crash, and all its tabs share it.
 - **Undo and Redo** are on Ctrl+Z and Ctrl+Shift+Z, or Cmd on a Mac. Undo and then Redo leave the song
@@ -72,6 +80,27 @@ Where several routes are as short:
 - A longer one stops at the first minor key on the way that shares a chord with both ends. It looks
   from the hour that it leaves, the shorter way round, or clockwise to the opposite hour. So C major
   reaches B major through A minor, F♯ major through E minor, and D♭ major through C minor.
+
+### Turning down a pivot
+
+- Turning down a chord never changes the chart, your key or your destination, and nothing sounds.
+- A chord that you've turned down is never again a pivot of that route. It may still be in the
+  cadence, and if you play it out of turn it's heard by ear.
+- Only the next step can be turned down, and only if it's a pivot. The steps that you've played stay.
+- The new route has as few key changes as the old. If there's no such route, the page says so until
+  the song next changes. That chord then isn't turned down, and there's nothing to undo.
+- The bench puts down any chord that it holds, and offers the new pivot, as it does for a new route.
+- Each change is one step of Undo, and is saved. A new route starts with nothing turned down. Choosing
+  the destination that you already have isn't a new route.
+
+The other ways are offered in this order:
+
+- First come the other triads that lead into the same next key, with the later steps kept. For a major
+  key the order is its ii, IV, vi, iii, I, V and vii°, and for a minor key its iv, VI, III, v, i, VII,
+  ii° and V.
+- Then a route with two changes to go stops in another key. It takes the one that makes the way round
+  the wheel shortest, then the nearest to the key that it leaves, then one of that key's mode, and then
+  the clockwise one. So C major reaches E major through D major, and then through A minor.
 
 ### A shard joins a pot only if all its notes belong to that key
 
