@@ -1,5 +1,5 @@
 // Finds the way from one key to another with the fewest key changes.
-import ./harmony { Chord, Degree, Key, Mode, Role, has_all_notes }
+import ./harmony { Chord, Degree, Key, Mode, Role, all_keys, has_all_notes }
 
 // One key change. `from` and `to` are the same chord, in the old key and in the new one.
 pub data Pivot { from: Role, to: Role }
@@ -22,12 +22,10 @@ pub fn fewest_changes(from: Key, to: Key) -> Int {
   if from == to { 0 } else if are_linked(from, to) { 1 } else { 2 }
 }
 
-fn next_key(from: Key, to: Key) -> Key {
-  require from != to
-  claim are_linked(from, result)
-  claim fewest_changes(result, to) == fewest_changes(from, to) - 1
-
-  if are_linked(from, to) { return to }
+// The key that a route of two changes stops in, until its chords are turned down.
+fn usual_stop(from: Key, to: Key) -> Key {
+  require not are_linked(from, to)
+  claim are_linked(from, result) and are_linked(result, to)
 
   // Beyond four hours, the stop is the first minor key on the way that's linked to both.
   match from.hours_to(to) {
@@ -40,40 +38,46 @@ fn next_key(from: Key, to: Key) -> Key {
 }
 
 // The best pivot is one that leads on to the new key's cadence, as ii and IV do in a major key.
-fn pivot_degrees(mode: Mode) -> [Degree; 4] {
-  if mode == :major { [1, 3, 5, 2] } else { [3, 5, 2, 4] }
+// The cadence's own chords come late.
+fn pivot_degrees(mode: Mode) -> [Degree; 7] {
+  if mode == :major { [1, 3, 5, 2, 0, 4, 6] } else { [3, 5, 2, 4, 0, 6, 1] }
 }
 
-spec fn fits(from: Key, to: Key, degree: Degree) -> Bool {
-  has_all_notes(from, to.role(degree).chord())
+fn pivot_on(new_role: Role, from: Key, turned_down: [Chord]) -> Pivot? {
+  if turned_down.has(new_role.chord()) { return none }
+  Pivot { from: try from.role_of(new_role.chord()), to: new_role }
 }
 
-fn pivot_between(from: Key, to: Key) -> Pivot {
-  require are_linked(from, to)
-  claim result.from.key == from and result.to.key == to
-  claim result.from.chord() == result.to.chord()
-  claim result.from.chord().seventh is none
-  claim never panics
-
-  if hours_apart(from, to) > 2 {
-    chord = (if lends_dominant(from, to) { from } else { to }).dominant().chord()
-    (some(old_role), some(new_role)) = (from.role_of(chord), to.role_of(chord)) else {
-      panic("both keys have the V that links them")
-    }
-
-    return Pivot { from: old_role, to: new_role }
+// The best triad that two keys share, of those that haven't been turned down.
+fn pivot_between(from: Key, to: Key, turned_down: [Chord]) -> Pivot? {
+  for degree in pivot_degrees(to.mode) {
+    if pivot_on(to.role(degree), from, turned_down) is some(pivot) { return pivot }
   }
 
-  degrees = pivot_degrees(to.mode)
-  prove fits(from, to, degrees[0]) or fits(from, to, degrees[3])
-  for degree in degrees {
-    new_role = to.role(degree)
-    if from.role_of(new_role.chord()) is some(old_role) {
-      return Pivot { from: old_role, to: new_role }
-    }
-  }
+  pivot_on(to.dominant(), from, turned_down)
+}
 
-  panic("keys within two hours of each other share a chord")
+fn way_through(stop: Key, from: Key, to: Key, turned_down: [Chord]) -> List<Pivot>? {
+  [try pivot_between(from, stop, turned_down), try pivot_between(stop, to, turned_down)]
+}
+
+// The best of the shortest ways that have none of these chords as a pivot.
+fn way_without(from: Key, to: Key, turned_down: [Chord]) -> List<Pivot>? {
+  if from == to { return [] }
+  if are_linked(from, to) { return [try pivot_between(from, to, turned_down)] }
+  if way_through(usual_stop(from, to), from, to, turned_down) is some(way) { return way }
+
+  stop = try all_keys
+    .filter(stop => way_through(stop, from, to, turned_down) is not none)
+    .min_by(
+      stop => (
+        hours_apart(from, stop) + hours_apart(stop, to),
+        hours_apart(from, stop),
+        stop.mode != from.mode,
+        from.hours_to(stop) < 0,
+      )
+    )
+  way_through(stop, from, to, turned_down)
 }
 
 // Each pivot leaves the key that the one before it reached, by a chord that both of its keys have.
@@ -84,7 +88,8 @@ spec fn leads(pivots: [Pivot], from: Key, to: Key) -> Bool {
     and leads(pivots[1..], first.to.key, to)
 }
 
-pub fn shortest(from: Key, to: Key) -> List<Pivot> {
+// It avoids the chords that were turned down if it can, but never by taking more key changes.
+pub fn shortest(from: Key, to: Key, turned_down: [Chord] = []) -> List<Pivot> {
   claim leads(result, from, to)
   claim result.size == fewest_changes(from, to)
   claim every i, pivot in result {
@@ -94,11 +99,9 @@ pub fn shortest(from: Key, to: Key) -> List<Pivot> {
       and fewest_changes(pivot.from.key, to) == result.size - i
   }
 
-  decreases fewest_changes(from, to)
-
-  if from == to { return [] }
-  next = next_key(from, to)
-  [pivot_between(from, next)] + shortest(next, to)
+  way_without(from, to, turned_down)
+    else way_without(from, to, [])
+    else panic("linked keys share a triad")
 }
 
 proof fn keys_that_share_are_linked(a: Key, b: Key, chord: Chord) {
@@ -118,9 +121,9 @@ proof fn needs_fewest_changes(pivots: [Pivot], from: Key, to: Key) {
 }
 
 // No way through shared chords has fewer key changes than the one that's suggested.
-pub proof fn nothing_is_shorter(other: [Pivot], from: Key, to: Key) {
+pub proof fn nothing_is_shorter(other: [Pivot], from: Key, to: Key, turned_down: [Chord]) {
   require leads(other, from, to)
-  claim shortest(from, to).size <= other.size
+  claim shortest(from, to, turned_down).size <= other.size
 
   needs_fewest_changes(other, from, to)
 }
@@ -161,7 +164,7 @@ pub spec fn walks(way: [Step], from: Key, to: Key) -> Bool {
 
 // The pivots, and then a cadence, without which the ear wouldn't know that it had arrived.
 // That's V7 I in a major key, and V7 i in a minor one.
-pub fn steps(from: Key, to: Key) -> List<Step> {
+pub fn steps(from: Key, to: Key, turned_down: [Chord] = []) -> List<Step> {
   spec changes = fewest_changes(from, to)
   claim walks(result, from, to)
   claim count_pivots(result) == changes and result.size == changes + 2
@@ -173,7 +176,7 @@ pub fn steps(from: Key, to: Key) -> List<Step> {
   }
 
   // They're the pivots that the wheel draws.
-  claim every i, pivot in shortest(from, to) {
+  claim every i, pivot in shortest(from, to, turned_down) {
     result[i].role == pivot.from and result[i].next_role == pivot.to
   }
 
@@ -183,19 +186,20 @@ pub fn steps(from: Key, to: Key) -> List<Step> {
   claim result[changes + 1].role.chord()
     == Chord { root: to.tonic(), quality: if to.mode == :major { :major } else { :minor } }
 
-  var chords = shortest(from, to).map(pivot => Step { role: pivot.from, next_role: pivot.to })
+  var chords =
+    shortest(from, to, turned_down).map(pivot => Step { role: pivot.from, next_role: pivot.to })
   chords.push(Step { role: to.dominant(has_seventh: true) })
   chords.push(Step { role: to.role(0) })
   chords
 }
 
 // No chords that she could play get there in fewer key changes than the route says that it takes.
-pub proof fn no_walk_is_shorter(other: [Step], from: Key, to: Key) {
+pub proof fn no_walk_is_shorter(other: [Step], from: Key, to: Key, turned_down: [Chord]) {
   require walks(other, from, to)
-  claim count_pivots(steps(from, to)) <= other.count(step => step.changes_key())
+  claim count_pivots(steps(from, to, turned_down)) <= other.count(step => step.changes_key())
 
   if other.first() is some(first) {
     keys_that_share_are_linked(from, first.key_after(), first.role.chord())
-    no_walk_is_shorter(other[1..], first.key_after(), to)
+    no_walk_is_shorter(other[1..], first.key_after(), to, turned_down)
   }
 }

@@ -1,5 +1,5 @@
 import ./harmony { all_keys }
-import ./route_model { earlier_route }
+import ./route_model { earlier_route, shortest_ways }
 import ./spelling { Spelling }
 
 fn chords_from_c(hour: harmony.Hour, mode: Mode) -> Text {
@@ -53,4 +53,43 @@ test "an earlier route that's still shortest stays, and others stop at the first
       }
     }
   }
+}
+
+// Each way that's offered from C major as its first pivot is turned down, and the key it enters.
+fn offers_from_c(hour: harmony.Hour, mode: Mode) -> Text {
+  var turned_down = List<Chord>(), offers = List<Text>()
+  while way_without(Key { hour: 0, mode: :major }, Key { hour, mode }, turned_down) is some(way) {
+    offers.push("{Spelling {}.chord_name(way[0].from)} to {Spelling {}.key_name(way[0].to.key)}")
+    turned_down.push(way[0].from.chord())
+  }
+
+  offers.join(", ")
+}
+
+expect offers_from_c(1, :major) == "Am to G major, C to G major, Em to G major, G to G major"
+expect offers_from_c(2, :major) == "Em to D major, G to D major"
+expect offers_from_c(9, :minor) == "G to C minor"
+expect offers_from_c(0, :minor).replace(" to A minor", "") == "Dm, F, C, Em, Am, G, B°"
+
+expect offers_from_c(4, :major)
+  == "Em to D major, G to D major, Dm to A minor, F to A minor, C to A minor, Am to A minor, "
+    + "B° to A minor"
+
+test "the route is the first of the shortest that has no chord that was turned down" (
+  from: Key,
+  to: Key,
+  own: [Bool; 8],
+  theirs: [Bool; 8],
+) {
+  if from == to { return }
+  var turned_down = List<Chord>()
+  for (key, picks) in [(from, own), (to, theirs)] {
+    for i, role in key.roles() {
+      if picks[i] { turned_down.push(role.chord()) }
+    }
+  }
+
+  ways = shortest_ways(from, to, first_stop: shortest(from, to)[0].to.key)
+  expect shortest(from, to, turned_down).map(pivot => (pivot.from.chord(), pivot.to.key))
+    == (ways.first_where(way => way.all(((chord, _)) => not turned_down.has(chord))) else ways[0])
 }
