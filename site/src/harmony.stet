@@ -21,16 +21,22 @@ pub table Quality | third: Pitch | fifth: Pitch {
   diminished      | 3            | 6
 }
 
+pub Quality is Json
+
 // A fourth note, so many semitones above the root.
 pub table Seventh | semitones: Pitch {
   minor           | 10
   major           | 11
 }
 
+pub Seventh is Json
+
 // `quality` is that of the triad. Only a major one takes a major seventh, so there are four kinds
 // of seventh chord, as in G7, Cmaj7, Am7 and Bø7.
 pub data Chord { root: Pitch, quality: Quality, seventh: Seventh? = none }
   where seventh != :major or quality == :major
+
+pub Chord is Json
 
 pub fn Chord.triad(self) -> Chord { Chord { root: @root, quality: @quality } }
 

@@ -2,16 +2,23 @@
 import json { Json }
 import ./bench { Bench }
 import ./harmony { Chord, Key, Role, has_all_notes, is_minor_dominant }
-import ./route { Step }
+import ./route { Pivot, Step }
 import ./spelling { Spelling, WrittenKey }
 
 pub const recent_count = 8
 
-// A route, of which `done` steps have been played.
-pub data Trip { from: Key, to: Key, done: Size = 0 }
+// A route, of which `done` steps have been played. `turned_down` has the chords that she doesn't
+// want as its pivots.
+pub data Trip { from: Key, to: Key, done: Size = 0, turned_down: List<Chord> = [] }
 pub Trip is Json
 
-pub fn Trip.steps(self) -> List<Step> { route.steps(@from, @to) }
+pub fn Trip.pivots(self) -> List<Pivot> { route.shortest(@from, @to, @turned_down) }
+
+pub fn Trip.steps(self) -> List<Step> { route.steps(@from, @to, @turned_down) }
+
+fn Trip.avoids_turned_down(self) -> Bool {
+  @turned_down.is_empty() or @pivots().all(pivot => not @turned_down.has(pivot.from.chord()))
+}
 
 // Whether the steps that have been played lead to this key.
 fn Trip.has_reached(self, key: Key) -> Bool {
@@ -54,7 +61,7 @@ pub fn Song.cue(self) -> Step? {
 
   // It's the first that's left, it's in her key, and there's none only once she has arrived.
   claim if @is_on_course() and @trip is some(trip) {
-    result == route.steps(trip.from, trip.to)[trip.done..].first()
+    result == route.steps(trip.from, trip.to, trip.turned_down)[trip.done..].first()
       and @bench.home == (result?.role.key else trip.to)
   }
 
@@ -69,24 +76,32 @@ pub fn Song.is_cue(self, chord: Chord) -> Bool {
   @cue() is some(step) and step.accepts(chord)
 }
 
+// The chord of the next step, if that's a pivot.
+pub fn Song.next_pivot(self) -> Chord? {
+  step = try @cue()
+  if step.next_role is none { none } else { step.role.chord() }
+}
+
 pub fn Song.destination(self) -> Key? {
   // It's the trip's end, until the last chord of the cadence has been played.
   claim result
-    == if @trip is some(trip) and trip.done < route.steps(trip.from, trip.to).size {
-      some(trip.to)
-    } else {
-      none
-    }
+    == if @trip is some(trip)
+        and trip.done < route.steps(trip.from, trip.to, trip.turned_down).size {
+          some(trip.to)
+        } else {
+          none
+        }
 
   if @cue() is none { none } else { @trip?.to }
 }
 
-// The route has got as far as the key that the song is in, and any chord in hand is the last one
-// that was played. Everything that changes a song keeps this true.
+// The route has got as far as the key that the song is in, none of its pivots has been turned down,
+// and any chord in hand is the last one that was played. Everything that changes a song keeps this
+// true.
 pub fn Song.is_on_course(self) -> Bool {
   if @bench.held is some(held) and @bars.last()?.role.chord() != held.chord() { return false }
   trip = @trip else return true
-  trip.has_reached(@bench.home)
+  trip.has_reached(@bench.home) and trip.avoids_turned_down()
 }
 
 pub type SongOnCourse = Song where it.is_on_course()
@@ -244,6 +259,21 @@ pub fn Song.head_for(edit self, to: Key) {
 
   @trip = Trip { from, to }
   @bench = Bench { home: from, neighbor: first.to.key }
+}
+
+// Finds another way that's as short, without the next pivot. It does nothing if there's none, or if
+// another tab has changed the song so that `chord` isn't the next pivot any more.
+pub fn Song.turn_down(edit self, chord: Chord) {
+  if @next_pivot() != chord { return }
+  var trip = @trip else panic("a pivot is a step of a trip")
+  trip.turned_down.push(chord)
+  if not trip.avoids_turned_down() { return }
+
+  // After the first pivot, another way may only be had by stopping in a key that she isn't in.
+  if not trip.has_reached(@bench.home) { return }
+
+  @bench = Bench { home: @bench.home, neighbor: trip.pivots()[trip.done].to.key }
+  @trip = trip
 }
 
 pub fn Song.end_trip(edit self) {

@@ -1,4 +1,5 @@
 import ./harmony { all_keys }
+import ./route_model { shortest_ways }
 
 fn key_named(name: Str) -> Key {
   all_keys.first_where(key => Spelling {}.key_name(key) == name) else panic("no such key")
@@ -87,7 +88,64 @@ test "between any two keys, playing the lit shards arrives in the fewest changes
   }
 }
 
-type Move = play(Chord) | follow | head_for(Key) | jump_to(Key) | compare_with(Key)
+fn pivots_of(song: Song) -> List<(Chord, Key)> {
+  (song.trip?.pivots() else []).map(pivot => (pivot.from.chord(), pivot.to.key))
+}
+
+// Turns down the next pivot until no way is left, and does the same after playing each on offer.
+// `ways` are those that are still open, best first.
+fn expect_offers(take song: Song, take ways: List<List<(Chord, Key)>>) {
+  while song.next_pivot() is some(chord) {
+    at = song.trip?.done else panic("there's no trip")
+    expect pivots_of(song) == ways[0]
+
+    var played = copy song
+    played.play(chord)
+    expect_offers(played, ways.filter(way => way[at] == ways[0][at]))
+
+    before = copy song
+    song.turn_down(chord)
+    ways.retain(way => way[at].0 != chord)
+    if ways.is_empty() {
+      expect song == before
+      return
+    }
+
+    expect song.is_on_course() and song.bars == before.bars and song.trip?.done == at
+    expect song.bench == Bench { home: before.bench.home, neighbor: ways[0][at].1 }
+  }
+}
+
+test "from every point of every route, turning down pivots offers each way that's as short in turn" {
+  set_time_limit(120s)
+  from = each(all_keys)
+  for to in all_keys.filter(key => key != from) {
+    var song = Song {}
+    song.jump_to(from)
+    song.head_for(to)
+    ways = shortest_ways(from, to, first_stop: song.bench.neighbor)
+    expect_offers(song, ways)
+  }
+}
+
+test "only the next step can be turned down, and only if it's a pivot" {
+  (played, root, quality) = each(
+    ("", 6, harmony.Quality.minor),
+    ("Em", 4, harmony.Quality.minor),
+    ("Em F♯m B", 4, harmony.Quality.major),
+  )
+  var song = song_of(played, heading_for: "E major")
+  song.turn_down(Chord { root, quality })
+  expect song == song_of(played, heading_for: "E major")
+}
+
+test "a saved route with no way left starts afresh, to the same destination" {
+  fresh = song_of("", heading_for: "C minor")
+  trip = fresh.trip.map(it => Trip { ..it, turned_down: [Chord { root: 7, quality: :major }] })
+  expect Song { ..fresh, trip }.resumed() == fresh
+}
+
+type Move = play(Chord) | follow | turn_down | head_for(Key) | jump_to(Key) | compare_with(Key)
 
 test "whatever is done, the rest of the route starts at home and is a shortest one" (
   moves: List<Move>,
@@ -100,6 +158,7 @@ test "whatever is done, the rest of the route starts at home and is a shortest o
         expect song.recent_chords().last() == chord
       }
       :follow => if song.cue() is some(step) { song.play(step.role.chord()) }
+      :turn_down => if song.next_pivot() is some(chord) { song.turn_down(chord) }
       :head_for(key) => song.head_for(key)
       :jump_to(key) => song.jump_to(key)
       :compare_with(key) => song.compare_with(key)
@@ -110,5 +169,6 @@ test "whatever is done, the rest of the route starts at home and is a shortest o
     changes = trip.steps()[trip.done..].count(step => step.next_role is not none)
     expect changes == route.fewest_changes(song.bench.home, trip.to)
     expect (song.cue()?.role.key else trip.to) == song.bench.home
+    expect not pivots_of(song).any(((chord, _)) => trip.turned_down.has(chord))
   }
 }

@@ -36,7 +36,7 @@ fn leg_path(from: Key, to: Key) -> Text {
 }
 
 pub view Wheel() {
-  live pivots = studio.shown.trip.map(trip => route.shortest(trip.from, trip.to)) else []
+  live pivots = studio.shown.trip?.pivots() else []
 
   <section class="wheel" aria-label="All keys">
     <svg class="dial" viewBox="{-size / 2.0} {-size / 2.0} {size} {size}" aria-hidden="true">
