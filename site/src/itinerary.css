@@ -41,6 +41,9 @@ li + li::before {
 .step:disabled { opacity: 1; }
 .piece { position: relative; width: min(76px, 85%); }
 
+.turn-down { display: flex; width: 100%; min-height: 24px; color: var(--gold); font-size: 0.78rem; }
+.dead-end { color: var(--cream); font-size: 0.78rem; line-height: 1.3; text-align: center; }
+
 .done .piece::after {
   content: "✓";
   position: absolute;
@@ -58,6 +61,10 @@ li + li::before {
   ol { margin: 0; }
   li + li::before { top: 22px; }
   .piece { width: 56px; }
+}
+
+@media (max-width: 960px), (pointer: coarse) {
+  .turn-down { min-height: 44px; }
 }
 
 @media (max-width: 600px) {

@@ -1,7 +1,7 @@
 // The route to the destination, as a row of shards to play.
 import icons { Icon }
 import ./clay { ShardIcon }
-import ./harmony { Key }
+import ./harmony { Chord, Key }
 import ./listen { ListenButton }
 import ./role_text { RoleText }
 import ./route { Step }
@@ -67,9 +67,24 @@ view Steps(trip: Trip) {
   </header>
   <ol>
     for i, step in @steps key i {
-      <li class.done={i < trip.done}><StepButton step={step} is_next={i == trip.done}/></li>
+      <li class.done={i < trip.done}>
+        <StepButton step={step} is_next={i == trip.done}/>
+        if i == trip.done and studio.shown.next_pivot() is some(chord) { <TurnDown chord={chord}/> }
+      </li>
     }
   </ol>
+}
+
+view TurnDown(chord: Chord) {
+  // While the route is being heard, the lit step runs ahead of the one that she's at.
+  live is_ahead = studio.performing == :route
+
+  <button class="link turn-down" disabled={@is_ahead} on.click={studio.turn_down(chord)}>
+    "Not this chord"
+  </button>
+  <p class="dead-end" role="status">
+    if studio.has_no_other_way and not @is_ahead { "No other way is as short." }
+  </p>
 }
 
 // Only the next step goes into the song. The others can be listened to without losing one's place.

@@ -222,7 +222,7 @@ fn expect_route(tab: BrowserTab, song: Song, names: Names) {
   trip = song.trip else {
     expect listed(tab, ".route h2") == "Stuck in {names.of(song.bench.home)}?"
     for it in tab.texts(css(".suggestion b")) { expect all_keys.any(key => names.of(key) == it) }
-    expect tab.count(css(".step, .leg, .pivot, .on-route")) == 0
+    expect tab.count(css(".step, .turn-down, .leg, .pivot, .on-route")) == 0
     return
   }
 
@@ -242,6 +242,7 @@ fn expect_route(tab: BrowserTab, song: Song, names: Names) {
   expect tab.texts(css(".route .shard-name")) == shards and tab.texts(css(".role-line")) == lines
   expect tab.texts(css(".route .done .shard-name")) == shards[..trip.done]
   expect listed(tab, ".route .cue .shard-name") == (shards.get(trip.done) else "")
+  expect listed(tab, ".route li:has(.turn-down) .shard-name") == (tags.get(trip.done) else "")
   expect tab.texts(css(".wheel .pivot")) == tags and tab.count(css(".leg")) == tags.size
   expect tab.texts(css(".on-route .name"))
     == all_keys.filter(key => passed.has(key)).map(key => names.of(key))

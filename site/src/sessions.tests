@@ -99,6 +99,7 @@ type Move =
   | play_dominant(Bool)
   | flip_switch
   | next_step
+  | turn_down
   | chip(u8)
   | go_to(Key)
   | choose_home(WrittenKey)
@@ -125,6 +126,11 @@ fn Session.make(edit self, move: Move) {
     :next_step => if @song.cue() is some(step) {
       @tab.click(css(".route .cue"))
       @note_played(step.role.chord())
+    }
+    :turn_down => if @song.next_pivot() is some(chord) {
+      @tab.click("Not this chord")
+      @song.turn_down(chord)
+      expect @tab.is_visible("No other way is as short.") == (@song == before.0)
     }
     :chip(choice) => if @song.bench.held is some(held) {
       others = all_keys.filter(key => key.has(held.chord()) and key != home and key != neighbor)
@@ -222,6 +228,26 @@ fn Session.expect_performances(self) {
   @expect_page()
 }
 
+test "the whole page and its performances follow a route whose pivots are turned down" {
+  set_time_limit(120s)
+  (home, to) = each((0, 4), (6, 2), (-7, 10))
+  mode = each(Mode.major, Mode.minor)
+  var session = Session { tab: open_tab("/") }
+  session.make(:choose_home(WrittenKey { signature: home, mode }))
+  session.make(:go_to(Key { hour: to, mode: :major }))
+  session.make(:play_own(0))
+  for move in [Move.turn_down, :turn_down, :flip_switch, :reload] {
+    session.make(move)
+    session.expect_page()
+  }
+
+  session.expect_performances()
+  for move in [Move.next_step, :turn_down, :next_step] {
+    session.make(move)
+    session.expect_page()
+  }
+}
+
 type Moves = List<Move> where 4 <= it.size <= 12
 
 test "whatever she does, the whole page shows her song by the names that she chose" (moves: Moves) {
@@ -272,6 +298,7 @@ test "Undo and then Redo leave the song exactly as it was, whatever the step" {
     :play_own(0),
     :chip(0),
     :choose_destination(e_flat),
+    :turn_down,
     :next_step,
     :rewrite(0),
     :go_to(Key { hour: 1, mode: :major }),

@@ -33,6 +33,9 @@ pub var instrument: Instrument = @saved_instrument.value
 
 // Whether the tray and the keyboard play sevenths. It's no part of the song.
 pub var plays_sevenths = false
+
+// Whether she has asked for another way, and there was none. It lasts until the song changes.
+pub var has_no_other_way = false
 var performance: Performance? = none
 var history = undo.History<SongOnCourse>.new(max_steps: 200)
 
@@ -74,7 +77,10 @@ fn go_on_to(take next: SongOnCourse) {
   save()
 }
 
-fn save() { @saved_song.set(Save.of(@current, cleared: @last_cleared)) }
+fn save() {
+  @has_no_other_way = false
+  @saved_song.set(Save.of(@current, cleared: @last_cleared))
+}
 
 // A save replaces the whole song, so first take in any from another tab that hasn't been heard of.
 fn get_ready_to_save() {
@@ -86,6 +92,7 @@ fn follow_other_tab() {
   stop()
   @current = @saved_song.value.current_song().resumed()
   @last_cleared = @saved_song.value.cleared_song()
+  @has_no_other_way = false
   @history.clear()
 }
 
@@ -108,6 +115,11 @@ pub fn switch_sevenths(is_on: Bool) { @plays_sevenths = is_on }
 pub fn compare_with(neighbor: Key) { change(it => it.compare_with(neighbor)) }
 
 pub fn head_for(to: Key) { change(it => it.head_for(to)) }
+
+pub fn turn_down(chord: Chord) {
+  change(it => it.turn_down(chord))
+  @has_no_other_way = @current.next_pivot() == chord
+}
 
 pub fn end_trip() { change(it => it.end_trip()) }
 
