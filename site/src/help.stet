@@ -37,6 +37,10 @@ pub view Help() {
         "if it fits the keys under it. The last two make the new key feel like home."
       </p>
       <p>
+        "If a pivot doesn’t suit you, press “Not this chord” under it. The route then finds another way "
+        "that’s as short, if there is one."
+      </p>
+      <p>
         "On your keyboard, 1 to 7 play the key’s own shards, and V a minor key’s V. The rest of the "
         "number row, and then [, ] and \\, play those that cross over."
       </p>
