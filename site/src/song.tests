@@ -99,6 +99,10 @@ fn expect_offers(take song: Song, take ways: List<List<(Chord, Key)>>) {
     at = song.trip?.done else panic("there's no trip")
     expect pivots_of(song) == ways[0]
 
+    // The wheel would draw one tag on the other if a route turned back on itself.
+    turns = (song.trip?.pivots() else []).map(pivot => pivot.from.key.hours_to(pivot.to.key))
+    expect turns.all(hours => hours >= 0) or turns.all(hours => hours <= 0)
+
     var played = copy song
     played.play(chord)
     expect_offers(played, ways.filter(way => way[at] == ways[0][at]))
