@@ -37,47 +37,144 @@ fn usual_stop(from: Key, to: Key) -> Key {
   }
 }
 
+// Every key, in the order that they're tried as a stop after the usual one.
+fn other_stops(from: Key, to: Key) -> List<Key> {
+  claim every key: Key { result.has(key) }
+
+  all_keys.sorted_by(
+    stop => (
+      hours_apart(from, stop) + hours_apart(stop, to),
+      hours_apart(from, stop),
+      stop.mode != from.mode,
+      from.hours_to(stop) < 0,
+    )
+  )
+}
+
 // The best pivot is one that leads on to the new key's cadence, as ii and IV do in a major key.
 // The cadence's own chords come late.
-fn pivot_degrees(mode: Mode) -> [Degree; 7] {
-  if mode == :major { [1, 3, 5, 2, 0, 4, 6] } else { [3, 5, 2, 4, 0, 6, 1] }
-}
-
-fn pivot_on(new_role: Role, from: Key, turned_down: [Chord]) -> Pivot? {
-  if turned_down.has(new_role.chord()) { return none }
-  Pivot { from: try from.role_of(new_role.chord()), to: new_role }
-}
-
-// The best triad that two keys share, of those that haven't been turned down.
-fn pivot_between(from: Key, to: Key, turned_down: [Chord]) -> Pivot? {
-  for degree in pivot_degrees(to.mode) {
-    if pivot_on(to.role(degree), from, turned_down) is some(pivot) { return pivot }
+fn pivot_roles(key: Key) -> List<Role> {
+  claim every role: Role {
+    result.has(role) == (role.key == key and not role.has_seventh)
   }
 
-  pivot_on(to.dominant(), from, turned_down)
+  degrees: [Degree; 7] = if key.mode == :major {
+    [1, 3, 5, 2, 0, 4, 6]
+  } else {
+    [3, 5, 2, 4, 0, 6, 1]
+  }
+
+  var roles = degrees.map(degree => key.role(degree))
+  if key.mode == :minor { roles.push(key.dominant()) }
+  roles
 }
 
-fn way_through(stop: Key, from: Key, to: Key, turned_down: [Chord]) -> List<Pivot>? {
-  [try pivot_between(from, stop, turned_down), try pivot_between(stop, to, turned_down)]
+// Whether two keys share a triad that hasn't been turned down.
+pub spec fn can_pivot(from: Key, to: Key, turned_down: [Chord]) -> Bool {
+  opaque
+
+  any chord: Chord {
+    chord.seventh is none
+      and has_all_notes(from, chord)
+      and has_all_notes(to, chord)
+      and not turned_down.has(chord)
+  }
+}
+
+// Whether such triads lead from one key to the other in the fewest changes.
+pub spec fn has_way(from: Key, to: Key, turned_down: [Chord]) -> Bool {
+  match fewest_changes(from, to) {
+    0 => true
+    1 => can_pivot(from, to, turned_down)
+    else => any stop: Key {
+      can_pivot(from, stop, turned_down) and can_pivot(stop, to, turned_down)
+    }
+  }
+}
+
+// The best of the new key's triads that the old key has too, and that hasn't been turned down.
+fn way_in(from: Key, to: Key, turned_down: [Chord]) -> Role? {
+  claim (result is not none) == can_pivot(from, to, turned_down)
+  claim result == pivot_roles(to)
+    .first_where(role => has_all_notes(from, role.chord()) and not turned_down.has(role.chord()))
+
+  prove every chord: Chord {
+    if chord.seventh is none and to.role_of(chord) is some(role) { pivot_roles(to).has(role) }
+  }
+
+  pivot_roles(to).first_where(role => from.has(role.chord()) and not turned_down.has(role.chord()))
+}
+
+fn pivot_between(from: Key, to: Key, turned_down: [Chord]) -> Pivot? {
+  claim (result is not none) == can_pivot(from, to, turned_down)
+  claim if result is some(pivot) {
+    pivot.from.key == from
+      and pivot.to.key == to
+      and pivot.from.chord() == pivot.to.chord()
+      and pivot.from.chord().seventh is none
+      and not turned_down.has(pivot.from.chord())
+      and pivot.to == way_in(from, to, turned_down)
+      and pivot.from == from.role_of(pivot.to.chord())
+  }
+
+  claim if result is not none { are_linked(from, to) }
+
+  new_role = try way_in(from, to, turned_down)
+  proof keys_that_share_are_linked(from, to, new_role.chord())
+  Pivot { from: from.role_of(new_role.chord()) else panic("both keys have it"), to: new_role }
+}
+
+fn can_stop_in(stop: Key, from: Key, to: Key, turned_down: [Chord]) -> Bool {
+  claim result == (can_pivot(from, stop, turned_down) and can_pivot(stop, to, turned_down))
+
+  way_in(from, stop, turned_down) is not none and way_in(stop, to, turned_down) is not none
+}
+
+fn stop_between(from: Key, to: Key, turned_down: [Chord]) -> Key? {
+  require not are_linked(from, to)
+
+  usual = usual_stop(from, to)
+  if can_stop_in(usual, from, to, turned_down) { return usual }
+  other_stops(from, to).first_where(stop => can_stop_in(stop, from, to, turned_down))
 }
 
 // The best of the shortest ways that have none of these chords as a pivot.
 fn way_without(from: Key, to: Key, turned_down: [Chord]) -> List<Pivot>? {
+  claim (result is not none) == has_way(from, to, turned_down)
+  claim if result is some(way) {
+    way.size == fewest_changes(from, to)
+      and (if way.size == 1 { way[0] == pivot_between(from, to, turned_down) })
+      and if way.size == 2 {
+        stop_between(from, to, turned_down) is some(stop)
+          and way[0] == pivot_between(from, stop, turned_down)
+          and way[1] == pivot_between(stop, to, turned_down)
+      }
+  }
+
   if from == to { return [] }
   if are_linked(from, to) { return [try pivot_between(from, to, turned_down)] }
-  if way_through(usual_stop(from, to), from, to, turned_down) is some(way) { return way }
+  stop = try stop_between(from, to, turned_down)
+  [try pivot_between(from, stop, turned_down), try pivot_between(stop, to, turned_down)]
+}
 
-  stop = try all_keys
-    .filter(stop => way_through(stop, from, to, turned_down) is not none)
-    .min_by(
-      stop => (
-        hours_apart(from, stop) + hours_apart(stop, to),
-        hours_apart(from, stop),
-        stop.mode != from.mode,
-        from.hours_to(stop) < 0,
-      )
-    )
-  way_through(stop, from, to, turned_down)
+proof fn linked_keys_share_a_triad(from: Key, to: Key) {
+  require are_linked(from, to)
+  claim can_pivot(from, to, [])
+
+  prove [to.role(2), to.role(1), to.role(3), to.role(4), from.dominant(), to.dominant()].any(
+    role => has_all_notes(from, role.chord()) and has_all_notes(to, role.chord())
+  )
+}
+
+proof fn there_is_a_way(from: Key, to: Key) {
+  claim has_way(from, to, [])
+
+  if are_linked(from, to) {
+    linked_keys_share_a_triad(from, to)
+  } else {
+    linked_keys_share_a_triad(from, usual_stop(from, to))
+    linked_keys_share_a_triad(usual_stop(from, to), to)
+  }
 }
 
 // Each pivot leaves the key that the one before it reached, by a chord that both of its keys have.
@@ -99,9 +196,19 @@ pub fn shortest(from: Key, to: Key, turned_down: [Chord] = []) -> List<Pivot> {
       and fewest_changes(pivot.from.key, to) == result.size - i
   }
 
-  way_without(from, to, turned_down)
-    else way_without(from, to, [])
-    else panic("linked keys share a triad")
+  claim has_way(from, to, turned_down)
+    == every pivot in result { not turned_down.has(pivot.from.chord()) }
+  claim if has_way(from, to, turned_down) { result == way_without(from, to, turned_down) }
+  claim never panics
+
+  proof there_is_a_way(from, to)
+  if way_without(from, to, turned_down) is some(way) { return way }
+  usual = way_without(from, to, []) else panic("linked keys share a triad")
+  prove every pivot in usual {
+    turned_down.has(pivot.from.chord()) or can_pivot(pivot.from.key, pivot.to.key, turned_down)
+  }
+
+  usual
 }
 
 proof fn keys_that_share_are_linked(a: Key, b: Key, chord: Chord) {
@@ -126,6 +233,40 @@ pub proof fn nothing_is_shorter(other: [Pivot], from: Key, to: Key, turned_down:
   claim shortest(from, to, turned_down).size <= other.size
 
   needs_fewest_changes(other, from, to)
+}
+
+// Turning down the second pivot leaves the first alone, so long as a triad is left to take its
+// place.
+pub proof fn the_first_pivot_stays(
+  from: Key,
+  to: Key,
+  before: [Chord],
+  chord: Chord,
+  after: [Chord],
+) {
+  require fewest_changes(from, to) == 2 and has_way(from, to, before)
+  require has_all_notes(to, chord) and after == before + [chord]
+
+  spec first = shortest(from, to, before)[0]
+  claim if can_pivot(first.to.key, to, after) {
+    has_way(from, to, after) and shortest(from, to, after)[0] == first
+  }
+
+  if has_all_notes(from, chord) { keys_that_share_are_linked(from, to, chord) }
+  prove every stop: Key {
+    can_pivot(from, stop, after) == can_pivot(from, stop, before)
+  }
+
+  prove every stop: Key {
+    if can_pivot(stop, to, after) { can_pivot(stop, to, before) }
+  }
+
+  prove way_in(from, first.to.key, after) == way_in(from, first.to.key, before)
+  prove pivot_between(from, first.to.key, after) == first
+  if can_pivot(first.to.key, to, after) {
+    prove has_way(from, to, after)
+    prove stop_between(from, to, after) == stop_between(from, to, before)
+  }
 }
 
 // One chord to play. `next_role` is the same chord in the next key, if this step changes key.

@@ -78,6 +78,8 @@ pub fn Song.is_cue(self, chord: Chord) -> Bool {
 
 // The chord of the next step, if that's a pivot.
 pub fn Song.next_pivot(self) -> Chord? {
+  claim result == if @cue()?.next_role is none { none } else { @cue()?.role.chord() }
+
   step = try @cue()
   if step.next_role is none { none } else { step.role.chord() }
 }
@@ -108,12 +110,22 @@ pub type SongOnCourse = Song where it.is_on_course()
 
 claim Song {}.is_on_course()
 
+// No step of the route, played or still to come, pivots on a chord that she has turned down.
+pub proof fn turned_down_chords_stay_out(song: Song) {
+  require song.is_on_course()
+  claim if song.trip is some(trip) {
+    every step in trip.steps() {
+      step.next_role is none or not trip.turned_down.has(step.role.chord())
+    }
+  }
+}
+
 // A saved song may have been edited by hand, or have followed another version's routes.
 pub fn Song.resumed(self) -> SongOnCourse {
   claim if @is_on_course() { result == self }
   claim result.bars == @bars and result.spelling == @spelling and result.bench.home == @bench.home
   claim if @destination() != @bench.home { result.destination() == @destination() }
-  claim never panics except ["deep recursion"]
+  claim never panics
 
   if @is_on_course() { return self }
   var mended = Song { ..self, bench: Bench(@bench.home), trip: none }
@@ -127,7 +139,7 @@ pub fn Song.play(edit self, chord: Chord) {
   spec before = old self
   claim if before.is_on_course() { @is_on_course() }
   claim @spelling == before.spelling
-  claim never panics except ["deep recursion"]
+  claim never panics
 
   // The song gains this chord, with the bench as it left it, and keeps all those before it.
   claim @bars.last() is some(bar) and bar.role.chord() == chord and @bars == old @bars + [bar]
@@ -155,7 +167,7 @@ pub fn Song.play(edit self, chord: Chord) {
     } else if @bench.home == before.bench.home {
       @trip == trip
     } else {
-      @trip?.from == @bench.home and @destination() == trip.to
+      @trip?.from == @bench.home and @destination() == trip.to and @is_afresh()
     }
   }
 
@@ -219,6 +231,7 @@ fn Song.wander(edit self, chord: Chord) {
   } else {
     @trip is some(trip)
       and trip.from == @bench.home
+      and trip.turned_down.is_empty()
       and trip.has_reached(@bench.home)
       and @destination() == before.destination()
   }
@@ -244,11 +257,17 @@ spec fn Song.keeps_to(self, before: Song) -> Bool {
     and if before.is_on_course() { @is_on_course() }
 }
 
+// Nothing is turned down.
+spec fn Song.is_afresh(self) -> Bool {
+  if @trip is some(trip) { trip.turned_down.is_empty() }
+}
+
 // Heading for the key that the song is already in just ends the trip.
 pub fn Song.head_for(edit self, to: Key) {
   claim @keeps_to(old self) and @bench.home == old @bench.home
   claim @destination()
     == if to != @bench.home or old @destination() == to { some(to) } else { none }
+  claim if old @destination() == to { @trip == old @trip } else { @is_afresh() }
 
   if @destination() == to { return }
   from = @bench.home
@@ -264,9 +283,40 @@ pub fn Song.head_for(edit self, to: Key) {
 // Finds another way that's as short, without the next pivot. It does nothing if there's none, or if
 // another tab has changed the song so that `chord` isn't the next pivot any more.
 pub fn Song.turn_down(edit self, chord: Chord) {
+  spec before = old self
+  claim @keeps_to(before) and @bench.home == before.bench.home
+  claim @destination() == before.destination()
+  claim never panics
+
+  // The chord joins those that are turned down, unless that would leave no way from where she is.
+  claim if before.is_on_course() {
+    if before.next_pivot() == chord
+        and before.trip is some(trip)
+        and route.has_way(@bench.home, trip.to, trip.turned_down + [chord]) {
+      @trip == Trip { ..trip, turned_down: trip.turned_down + [chord] }
+    } else {
+      self == before
+    }
+  }
+
+  // The bench then offers the new pivot.
+  claim if before.is_on_course() and self != before {
+    @bench.held is none and @bench.neighbor == @cue()?.next_role?.key
+  }
+
+  // The steps that she has played stay as they were.
+  claim if before.is_on_course() and before.trip is some(was) and @trip is some(now) {
+    now.steps()[..now.done] == was.steps()[..was.done]
+  }
+
   if @next_pivot() != chord { return }
   var trip = @trip else panic("a pivot is a step of a trip")
+  spec was = trip
   trip.turned_down.push(chord)
+  proof if before.is_on_course() and trip.done == 1 {
+    route.the_first_pivot_stays(trip.from, trip.to, was.turned_down, chord, trip.turned_down)
+  }
+
   if not trip.avoids_turned_down() { return }
 
   // After the first pivot, another way may only be had by stopping in a key that she isn't in.
@@ -289,6 +339,7 @@ pub fn Song.end_trip(edit self) {
 pub fn Song.jump_to(edit self, home: Key) {
   claim @keeps_to(old self) and @bench.home == home
   claim if old @destination() != home { @destination() == old @destination() }
+  claim if home == old @bench.home { @trip == old @trip } else { @is_afresh() }
 
   if home == @bench.home { return }
   to = @destination() else home
@@ -360,6 +411,7 @@ pub fn Song.rewrite(edit self, position: Int, name: WrittenKey) {
   var start = position, end = position + 1
   while start > 0 and @bars[start - 1].written_key() == heading { start -= 1 }
   while end < @bars.size and @bars[end].written_key() == heading { end += 1 }
+  prove every i in 0..@bars.size { share_passage(@bars, position, i) == (start <= i < end) }
   for i in start..end { @bars[i].has_flats = name.has_flats() }
   if end == @bars.size and @bench.home == name.key() { @spelling.adopt(name) }
 }
