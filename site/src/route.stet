@@ -264,7 +264,6 @@ pub proof fn the_first_pivot_stays(
   prove way_in(from, first.to.key, after) == way_in(from, first.to.key, before)
   prove pivot_between(from, first.to.key, after) == first
   if can_pivot(first.to.key, to, after) {
-    prove has_way(from, to, after)
     prove stop_between(from, to, after) == stop_between(from, to, before)
   }
 }
