@@ -70,7 +70,7 @@ short, though she could get there in two changes through G major.
 - A song that was saved before there were sevenths keeps its chords, names, passages and key. Its
   numerals follow today's rules, and its route goes on to the same destination from where you are.
 
-Where several routes are as short:
+Where several routes are as short, the first that's offered is chosen like this:
 
 - Keys up to two hours apart on the wheel pivot on the first of these that they share: the new key's
   ii, IV, vi or iii if it's major, and its iv, VI, III or v if it's minor.
@@ -102,6 +102,20 @@ The other ways are offered in this order:
   the wheel shortest, then the nearest to the key that it leaves, then one of that key's mode, and then
   the clockwise one. So C major reaches E major through D major, and then through A minor.
 
+Proved, in `song.stet` and `route.stet`:
+
+- Turning down a chord keeps the song's chords, their names, your key and your destination.
+- On course (see below), no pivot of the route is a chord that's been turned down.
+- The next pivot joins those that are turned down exactly when the triads that are left can still take
+  you from your key to the destination in the fewest changes. Otherwise the song is unchanged.
+- The steps that you've played stay as they were, and the bench shows the new pivot's two keys.
+- What's turned down is kept while you follow the route or play within the key. It's forgotten when you
+  choose another destination or key, or cross by ear.
+
+The order of the other ways, and so that the later steps are kept, is only tested. A test turns down
+every pivot on offer, from every point of every route, and compares each with a slow model. The button,
+its message, and that nothing sounds are only tested too.
+
 ### A shard joins a pot only if all its notes belong to that key
 
 Proved, in `harmony.stet`, `song.stet`, `bench.stet` and `pottery.stet`:
@@ -128,12 +142,14 @@ Proved, in `route.stet`:
 - That takes at most two key changes, and no other chain of shared chords takes fewer, even with
   sevenths or a minor key's V.
 - The steps have the same pivots as the route that's found for the wheel, and those are triads.
+- All of that holds whatever has been turned down.
 
-A song is *on course* if the steps played so far lead to the key that it's in, and any chord on the
-bench that has been played is its last. Proved, in `song.stet`:
+A song is *on course* if the steps played so far lead to the key that it's in, no pivot of its route
+has been turned down, and any chord on the bench that has been played is its last. Proved, in
+`song.stet`:
 
-- A new song is on course. It stays so when you play any chord, choose a key or a destination, put
-  the route away, put another pot on the bench, rewrite a passage, or clear it.
+- A new song is on course. It stays so when you play any chord, choose a key or a destination, turn
+  down a pivot, put the route away, put another pot on the bench, rewrite a passage, or clear it.
 - On course, what's left of the route is a shortest one from the key that you're in. Its next step
   is in that key, and it runs out only in the destination.
 - A chord that counts for the next step moves you on by one, and for a pivot it has to fit both
@@ -270,14 +286,17 @@ in the area that outlasts a crash.
 - An earlier page can read this one's save, but takes each seventh for its triad, and a minor key's V
   for v. If it saves over it, they stay so. With a page from before "Write as", the passages also take
   their pots' names again, and the cleared song goes.
+- A page from before "Not this chord" shows the route with nothing turned down, and if it saves, those
+  chords are forgotten.
 - On some keyboards `[`, `]` and `\` need AltGr or Option, and they haven't been tried there.
 
 ## The code
 
 It's all in `site/src`, with each file's tests and styles beside it. `visitors.tests`,
-`sevenths.tests` and `dominant.tests` follow those chords through the whole page, and `sessions.tests`
-plays whole sessions. `page_model.tests` says what the page should show for a song,
-`spelling_model.tests` how each chord should be written, and `route_model.tests` what the routes were.
+`sevenths.tests`, `dominant.tests` and `turning_down.tests` follow those through the whole page, and
+`sessions.tests` plays whole sessions. `page_model.tests` says what the page should show for a song,
+`spelling_model.tests` how each chord should be written, and `route_model.tests` what the routes were,
+and in what order the other ways come.
 
 | | |
 |-|-|
@@ -289,3 +308,4 @@ plays whole sessions. `page_model.tests` says what the page should show for a so
 Of Stet's parts it uses the look, icons, dialog, tabs, toasts, tooltips, shortcuts and undo. It leaves
 out menus, because the key pickers are plain text, which the browser's own select suits. It leaves out
 sortable, because each chord's key follows from those before it, so the chart isn't for rearranging.
+"No other way is as short" isn't a toast, because it belongs beside the route.
