@@ -40,6 +40,14 @@ short, though she could get there in two changes through G major.
 
 ## The rules
 
+Where a rule below is called proved, that covers working out the answer. These are only tested:
+
+- What's drawn, lit, written out as text or copied, and which key's names each view uses.
+- What each button, picker and shortcut does. As you type or arrow in a closed picker, each key that you
+  pass counts as chosen, which can rename a pot or end your route. [REVIEWS.md](REVIEWS.md) has cases.
+- Undo, Redo, playback, and which cleared song is on offer.
+- Writing a save to the browser as text, and reading it back.
+
 ### Sevenths
 
 - There are four kinds on every root, written G7, Cmaj7, Am7 and Bø7, with numerals such as V7, Imaj7,
@@ -105,16 +113,16 @@ The other ways are offered in this order:
 Proved, in `song.stet` and `route.stet`:
 
 - Turning down a chord keeps the song's chords, their names, your key and your destination.
-- On course (see below), no pivot of the route is a chord that's been turned down.
-- The next pivot joins those that are turned down exactly when the triads that are left can still take
-  you from your key to the destination in the fewest changes. Otherwise the song is unchanged.
+- No pivot of the route is a chord that you've turned down.
+- The next pivot can be turned down exactly when the triads that are left can still take you to the
+  destination in as few key changes. Otherwise the song is unchanged.
 - The steps that you've played stay as they were, and the bench shows the new pivot's two keys.
 - What's turned down is kept while you follow the route or play within the key. It's forgotten when you
   choose another destination or key, or cross by ear.
 
-The order of the other ways, and so that the later steps are kept, is only tested. A test turns down
-every pivot on offer, from every point of every route, and compares each with a slow model. The button,
-its message, and that nothing sounds are only tested too.
+Only tested: the order of the other ways, that the later steps are kept, and that nothing sounds. A
+test turns down every pivot on offer, from every point of every route, and compares each with a slow
+model.
 
 ### A shard joins a pot only if all its notes belong to that key
 
@@ -129,9 +137,8 @@ Proved, in `harmony.stet`, `song.stet`, `bench.stet` and `pottery.stet`:
 - No other two chords of a key take the same piece of its pot.
 - A chord of the key that's played by ear fits both pots on the bench, and they're different pots.
 
-The proofs stop at the list of a pot's shards. That each pot asks for its own list, and draws it, is
-only tested. So is that the handle's piece lies clear of the others. A test plays all 84 chords, and
-knows each shard on the page by its shape, glaze and mark.
+Only tested: that the handle's piece lies clear of the others. A test plays all 84 chords, and knows
+each shard on the page by its shape, glaze and mark.
 
 ### Each route uses the fewest key changes available through shared chords
 
@@ -141,29 +148,25 @@ Proved, in `route.stet`:
   that it's played in and the key that it leaves you in, and the last two are V7 and the tonic.
 - That takes at most two key changes, and no other chain of shared chords takes fewer, even with
   sevenths or a minor key's V.
-- The steps have the same pivots as the route that's found for the wheel, and those are triads.
+- The steps and the wheel's route have the same pivots, and those are triads.
 - All of that holds whatever has been turned down.
 
-A song is *on course* if the steps played so far lead to the key that it's in, no pivot of its route
-has been turned down, and any chord on the bench that has been played is its last. Proved, in
-`song.stet`:
+Proved, in `song.stet`:
 
-- A new song is on course. It stays so when you play any chord, choose a key or a destination, turn
-  down a pivot, put the route away, put another pot on the bench, rewrite a passage, or clear it.
-- On course, what's left of the route is a shortest one from the key that you're in. Its next step
-  is in that key, and it runs out only in the destination.
+- What's left of the route is always a shortest one from the key that you're in. Its next step is in
+  that key, and it runs out only in the destination. That stays so when you play any chord, choose a
+  key or a destination, turn down a pivot, put another pot on the bench or rewrite a passage.
 - A chord that counts for the next step moves you on by one, and for a pivot it has to fit both
   keys. Any other chord keeps your destination. It keeps your place too, unless it changes the key,
   and then the route starts from there.
 - A chord changes the key only if it fits the new one, and it or the chord before it fits both.
 
-Checked at run time, on every change and load: that the page's song is on course. A saved song that
-isn't, which this page never writes, is mended. It's proved to keep its chords, key and spelling, and
-its destination unless it's in that key already.
+The page also checks, on every change and load, that the route and the bench agree with the song. A
+saved song where they don't, which this page never writes, gets a fresh route. It's proved to keep its
+chords, key and spelling, and its destination unless it's in that key already.
 
-Which rule each button calls, what's lit, how ties are settled, Undo and playback are only tested.
-Tests also compare all 576 routes with a breadth-first search and with the earlier page's routes, and
-play the route between every two keys to its end.
+Only tested: which route is offered where several are as short. Tests also compare all 576 routes with
+a breadth-first search and with the earlier page's routes, and play each to its end.
 
 ### Note names are spelled correctly for the key in which they appear
 
@@ -193,14 +196,13 @@ Proved, in `spelling.stet`, for all 30 written keys:
   the rule above. Two signs are enough for its seventh too.
 - That spelling depends only on the chord and on the written name of the key that it visits.
 - Choosing a key's name renames that pot and its relative, and no others.
-- The notes that a key is said to lack are exactly those whose sounds it doesn't have, even as its
-  raised note. If a chord that doesn't fit has none of those, then it has the raised note.
+- When a chord doesn't fit a key, the notes that are named as missing are exactly those whose sounds
+  the key lacks. Its raised note is never one of them. If none is missing, the chord has that note.
 
-Turning those notes into text, the Roman numerals, and which key and spelling each view asks for are
-only tested. So is that a triple sharp or flat would never be better: a test compares all 84 chords
-in all 30 keys with a slow model of the rule. Others compare the names on the wheel, the bench, the
-route, the tray, the chart and Copy with that model. They do so along a route from each of the 30
-keys, after generated sessions, and through playback under all eight ways of naming the pots.
+Only tested: the Roman numerals, and that a triple sharp or flat would never be better. A test compares
+all 84 chords in all 30 keys with a slow model of the rule. Others compare the names on the wheel, the
+bench, the route, the tray, the chart and Copy with that model. They do so along a route from each of
+the 30 keys, after generated sessions, and through playback under all eight ways of naming the pots.
 
 ### The chart stays as you wrote it
 
@@ -217,40 +219,41 @@ keys, after generated sessions, and through playback under all eight ways of nam
 Proved, in `song.stet`, `chart.stet` and `save.stet`:
 
 - A chord that's played goes under the name that its key has then. Playing, choosing a key or a
-  destination, putting the route away and changing the bench leave the earlier chords as they are.
-- The chart has each chord under that name. No passage is empty, and two in a row never have the
-  same heading.
-- Rewriting gives the new name to the chords of that passage and no others, and changes no chord's
+  destination, putting the route away and changing the bench keep the earlier chords and their names.
+- The chart has each chord once and in order, under that name. No passage is empty, and two in a row
+  never have the same heading.
+- A chord's passage is in the key that you played it in. If it took you into a new key and doesn't fit
+  the old one, it's in the new one.
+- A chord is marked as a pivot, with its role in the next key, exactly when another key follows it and
+  it fits both. The last chord is followed by the key that you're in now, so its mark can still change.
+- "Write as" gives the new name to the chords of that passage and no others, and changes no chord's
   sound or key. The pot takes the name exactly when the rule above says.
-- The names that playback uses give the sounding chord's key the chart's name.
-- The record that's saved gives back the same song, and while the chart is empty, the same cleared
-  song. An earlier page's record gives each chord the sound, the key and the key's name that it had
+- The name that's chosen for a chord's key in playback is the chart's.
+- A save holds the whole song, and while the chart is empty, the whole cleared song too.
+- In a song from an earlier page, each chord has the sound, the key and the key's name that it had
   there. A route that hadn't reached its last key keeps its destination.
 
-Only tested: that each chord is spelled for its heading, Copy's text, the name of the key that a pivot
-leads into, and writing that record as JSON. So are Undo, Redo, which cleared song is on offer, and
-what's left of an earlier page's route, which a test tries from every point of every one.
+Only tested: that each chord is spelled for its heading, the name that playback gives the key that a
+pivot leads into, and which steps are left of an earlier page's route. A test tries that from every
+point of every one.
 
 ### The rest
 
-It's proved that the notes chosen for the synthesizer are the chord's own, with the root in the bass.
-It's also proved that, by ear, the bench changes key only straight after a chord that both keys have.
-After a minor key's V or V7 it's proved to show the major key of the same tonic, unless the route has
-a key change to come. By ear it then shows the route's next key if the chord fits that.
+Proved, in `voicing.stet`, `bench.stet` and `song.stet`:
 
-A chord that fits the key you're in is proved to be heard in that key, and any other that changes
-the key, in the new one. The chart is proved to have each chord once and in order, under the key
-that it was heard in or that it visits. It's proved to mark a chord as a pivot exactly when another
-key follows it and it fits both, and to give its role in that key. What follows the last chord is
-the key that you're in now.
+- The notes chosen for the synthesizer are the chord's own, with the root in the bass.
+- By ear, you change key only straight after a chord that both keys have.
+- After a minor key's V or V7, the bench shows the major key of the same tonic. If you play it by ear
+  and the route's next key has it too, the bench shows that key instead. This doesn't cover a route's
+  pivot: after E on the way from E major to A minor, the bench shows those two keys.
 
-No proof covers what's drawn. Page tests read back the pots, the bench, the tray, the route and the
-chart, and try playback, Undo, Redo, saving, two tabs, the keyboard and a phone's screen. In five
-windows from 320 to 1920 wide, they check that no numeral on the wheel covers a name, and in four, that
-the labels of a tray full of sevenths keep clear of each other. They check the frequencies that are
-sent to the synthesizer, and that it runs in Chromium. No test checks how it sounds, or the colors and
-animations in the style sheets. Nor does one kill the browser: they only check that the song is saved
-in the area that outlasts a crash.
+Page tests read back the pots, the bench, the tray, the route and the chart, and try playback, Undo,
+Redo, saving, two tabs, the keyboard and a phone's screen. In five windows from 320 to 1920 wide, they
+check that no numeral on the wheel covers a name, and in four, that the labels of a tray full of
+sevenths keep clear of each other. They check the frequencies that are sent to the synthesizer, and
+that it runs in Chromium. No test checks how it sounds, or the colors and animations in the style
+sheets. Nor does one kill the browser: they only check that the song is saved in the area that outlasts
+a crash.
 
 ## Choices that the brief left open
 
