@@ -1,5 +1,68 @@
 # Reviews
 
+## 2027-01-08, at 09c4e6f
+
+A second look at the same code, where the review below didn't look. Its two bugs haven't been mended.
+Everything here was seen on the release build, in Chromium on Linux, and each case begins on a fresh page.
+
+### Bugs
+
+**1. Playback shows a pivot leading into the wrong key.**
+
+- Input: play C and Am, choose "iii in F major" on the bench, and play B♭. The chart is
+  "C major: C (I) | Am (vi = iii)" / "F major: B♭ (IV)". Press "Hear the song".
+  - Right: while Am sounds, it hovers between C major and F major, as vi and iii. That's the way that she
+    chose and took, and README.md says that in playback the key that a pivot leads into agrees with the
+    chart.
+  - Seen: it hovers between C major and G major, as vi and ii, with "Am fits both pots, so it opens a way
+    to G major." The chart's lit chord says "vi = iii" at the same moment. The song never goes to G major.
+    It's the same after a reload.
+- So it is if she plays C and Am, chooses F major in "Playing in", and plays F.
+
+**2. Playback calls the key that a pivot leads into by a name that the chart doesn't use.**
+
+- Input: choose F♯ major in "Playing in", choose D♯ minor on the wheel, and press N three times. Press
+  "Write as E♭ minor". The chart is "F♯ major: G♯m (ii = iv)" / "E♭ minor: B♭7 (V7) | E♭m (i)". Press
+  "Hear the song".
+  - Right: G♯m leads from F♯ major into E♭ minor, by the same sentence of README.md.
+  - Seen: the second pot is D♯ minor, with "You’ve crossed into D♯ minor." At the next chord it's E♭ minor.
+
+**3. The route's tag on the wheel hides a pot's name.**
+
+- Input: choose G major in "Playing in", and E minor on the wheel, at 1280 by 720 or 390 by 844.
+  - Right: "G major" can be read whole. The owner had this mended where a numeral covered a name.
+  - Seen: the tag "Am" covers most of the G of "G major", the key that she's in.
+- A tag overlaps a name in 12 of the 552 routes at 1280 wide, 20 at 390 and 123 at 320. Others are
+  F major to D minor, and at 320, E major to C♯ minor.
+
+### For the owner to decide
+
+- **After a crash, a very quick chord loses the chords just before the crash.** Play C F G, wait 8 s, play
+  Am Dm Am Dm, and kill the browser 2 s later. The page reopens with C F G, and the rest comes back within
+  about 0.3 s. If 3 is pressed before that, the song is C F G Em, also after a reload. A script lost them
+  three times out of three, and lost nothing when it waited 0.2 s, so she would seldom be quick enough.
+- **Typing "Nowhere yet" in a closed "Heading for" writes a chord.** Head for G major, and type it. The N
+  plays Am, she's in G major, and the route is still there. README.md spares N only after another letter.
+- **During playback, the suggestions are for the key that's sounding, but start from the key that she's
+  in.** Play C and F, choose E major in "Playing in", play E and A, and press "Hear the song". "Lift it a
+  whole step" then offers D major, and heads there from E major, a whole step down. If she's in D major
+  already, it only stops the playback.
+
+### Tried, with nothing wrong
+
+- All 84 chords in all 30 written keys, against a separate model of the tickets' rules: the names, notes
+  and numerals in the drawer, tips, bench, chips, wheel and chart, and the notes that a visitor's key lacks.
+- The synthesizer's output, measured for four chords on each sound. The loudest pitches are the chord's,
+  nothing clips, and it wakes after being suspended. It keeps up with six sevenths a second, though not
+  with a script that presses keys every few hundredths of a second.
+- Back, with and without the browser's page cache, after another tab changed the song. Undo in a tab that
+  had been frozen. Two tabs opened at once after a crash that followed Clear. Storage that's blocked.
+- Double clicks and double taps on the suggestions, the route, Clear and bringing a song back.
+- Shortcuts with Ctrl, Alt, Cmd, Caps Lock and the number pad, and typing in a picker whose list is open.
+- The chart following playback at four widths from 320 to 1280.
+
+I didn't hear the sound, or try another browser or a real phone.
+
 ## 2027-01-08, at 172b379
 
 Everything here was seen on the built page, in Chromium on Linux.
