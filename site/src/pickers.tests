@@ -1,6 +1,10 @@
 // Typing and arrowing in the key pickers while their lists are closed.
-import test_tabs { BrowserTab, open_tab, wait }
+import json
+import test_tabs { BrowserTab, open_blank_tab, open_tab, wait }
 import ./helpers { QuietSpeaker, copied, listed, play }
+import ./save { Save }
+import ./song { Song }
+import ./spelling { WrittenKey }
 import ./synth { Speaker }
 
 with test_tabs, Speaker = QuietSpeaker {}
@@ -67,4 +71,57 @@ test "arrowing past the destination keeps the route, and is one step of Undo" {
   expect tab.value("Playing in") == "E major" and steps(tab) == "F♯m, A7, D"
   tab.click("Undo")
   expect tab.value("Playing in") == "C major" and steps(tab) == "Em, A7, D"
+}
+
+type Arrow = up | down
+type Arrows = List<Arrow> where 2 <= it.size <= 6
+
+fn open_song(song: Song, browser: Str) -> BrowserTab {
+  tab = open_blank_tab(browser)
+  tab.store(:local, "song", json.encode(Save.of(song)))
+  tab.visit("/")
+  tab
+}
+
+// All that a choice can leave behind.
+fn traces(tab: BrowserTab) -> (Text?, List<Bool>) {
+  (
+    tab.stored(:unsent, "song"),
+    [tab.is_disabled("Undo"), tab.is_disabled("Redo"), tab.is_visible("No other way is as short.")],
+  )
+}
+
+test "wherever the arrows stop, it's as if she had chosen that key directly" (
+  home: WrittenKey,
+  to: WrittenKey,
+  steps_played: u8,
+  is_destination: Bool,
+  arrows: Arrows,
+) {
+  set_time_limit(6m)
+  var song = Song {}
+  song.jump_to(home.key())
+  song.head_for(to.key())
+  for name in [to, home] { song.spelling.adopt(name) }
+  for _ in 0..steps_played % 4 {
+    if song.cue() is some(step) { song.play(step.role.chord()) }
+  }
+
+  (arrowed, direct) = (open_song(song, "arrowed"), open_song(song, "direct"))
+  for tab in [arrowed, direct] {
+    // This leaves her something to redo, or else a pivot that's turned down.
+    for key in ["1", "ctrl+z"] { tab.press(key) }
+    if song.next_pivot() is not none { tab.click("Not this chord") }
+  }
+
+  picker: Str = if is_destination { "Heading for" } else { "Playing in" }
+  press_keys(arrowed, picker, arrows.map(it => Text(it.name)).join(" "), pause: 900ms)
+  stop = arrowed.value(picker)
+  if stop != direct.value(picker) {
+    direct.type(picker, if stop == "" { "Nowhere yet" } else { stop })
+  }
+
+  expect traces(arrowed) == traces(direct)
+  for tab in [arrowed, direct] { tab.press("ctrl+z") }
+  expect traces(arrowed) == traces(direct)
 }
