@@ -43,10 +43,23 @@ short, though she could get there in two changes through G major.
 Where a rule below is called proved, that covers working out the answer. These are only tested:
 
 - What's drawn, lit, written out as text or copied, and which key's names each view uses.
-- What each button, picker and shortcut does. As you type or arrow in a closed picker, each key that you
-  pass counts as chosen, which can rename a pot or end your route. [REVIEWS.md](REVIEWS.md) has cases.
+- What each button, picker and shortcut does.
 - Undo, Redo, playback, and which cleared song is on offer.
 - Writing a save to the browser as text, and reading it back.
+
+### Typing or arrowing to a key
+
+- Keys that you press in a closed picker, letters or arrows, each within one second of the last, are one
+  choice. It gives the same song, names and route as choosing directly the key where you stop. The page
+  shows the keys that you pass, but they leave no trace.
+- That's one step of Undo. If you stop where you began it's none, and Redo still has what it had.
+- Playing a chord, any other change to the song, or leaving the picker ends the choice at once, and comes
+  after it. A pick from the open list is a choice by itself.
+- "Heading for" skips the key that you're in, unless that's your destination and its cadence is still
+  to play. So in C major, typing "C major" there stops at C minor.
+
+All of that is only tested. A test arrows at random in one browser, chooses the same key directly in
+another, and compares their saves, Undo and Redo. Others type names in Chromium.
 
 ### Sevenths
 
@@ -277,7 +290,8 @@ a crash.
 
 ## Limits
 
-- Undo and Redo reach 200 steps, and last until a reload or a change in another tab.
+- Undo and Redo reach 200 steps, and last until a reload or a change in another tab. Each key that you
+  pass in a picker is saved at once, so other tabs take it for a change, even if you stop where you began.
 - Only the song that was last cleared is kept. That's so even if that Clear was then undone, and
   redoing a Clear counts as clearing again.
 - The cleared song is offered only on an empty chart. So if you play a chord after Clear and then
@@ -296,8 +310,8 @@ a crash.
 ## The code
 
 It's all in `site/src`, with each file's tests and styles beside it. `visitors.tests`,
-`sevenths.tests`, `dominant.tests` and `turning_down.tests` follow those through the whole page, and
-`sessions.tests` plays whole sessions. `page_model.tests` says what the page should show for a song,
+`sevenths.tests`, `dominant.tests`, `turning_down.tests` and `pickers.tests` follow those through the
+whole page, and `sessions.tests` plays whole sessions. `page_model.tests` says what the page should show for a song,
 `spelling_model.tests` how each chord should be written, and `route_model.tests` what the routes were,
 and in what order the other ways come.
 

@@ -1,11 +1,16 @@
 // The title, and the settings beside it.
 import ./harmony { Key, Mode }
 import ./help { Help }
+import ./keyboard
 import ./spelling { WrittenKey }
 import ./studio
 import ./synth { Instrument }
 
 pub view Header() {
+  // She may have crossed into it already, and has to be able to arrow or type her way back to it.
+  live destination =
+    studio.before_choice.destination().map(it => studio.before_choice.spelling.written(it))
+
   <header>
     <hgroup>
       <h1>"Chords That Fit " <em>"Twice"</em></h1>
@@ -21,7 +26,8 @@ pub view Header() {
       chosen={studio.current.destination()}
       blank="Nowhere yet"
       barred={studio.current.bench.home}
-      on.choose={if value is some(to) { studio.choose_destination(to) } else { studio.end_trip() }}
+      spared={@destination}
+      on.choose={studio.choose_destination(value)}
     />
     <label>
       "Sound"
@@ -49,18 +55,34 @@ view KeyPicker(
   chosen: Key?,
   blank: Str = "",
   barred: Key? = none,
+  spared: WrittenKey? = none,
   on.choose: WrittenKey?,
 ) {
   live name = chosen.map(it => studio.current.spelling.key_name(it)) else ""
 
+  // An option that's picked with no key down comes from the open list, and is a choice by itself.
+  var is_key_down = false
+
   <label>
     {label}
-    <select value={@name} on.change={on.choose(key_named(value))}>
+    <select
+      value={@name}
+      on.keydown={
+        @is_key_down = keyboard.picks_option(event)
+        if @is_key_down { studio.keep_choice_open(keyboard.pause_after_name) }
+      }
+      on.keyup={@is_key_down = false}
+      on.blur={studio.finish_choice()}
+      on.change={
+        if not @is_key_down { studio.finish_choice() }
+        on.choose(key_named(value))
+      }
+    >
       if not blank.is_empty() { <option value="">{blank}</option> }
       for mode in Mode.all {
         <optgroup label={mode.name}>
           for it in written_keys(mode) key it {
-            <option value={it.name()} disabled={barred == it.key()}>{it.name()}</option>
+            <option value={it.name()} disabled={barred == it.key() and spared != it}>{it.name()}</option>
           }
         </optgroup>
       }

@@ -12,7 +12,7 @@ pub const crossing_keys: List<Keys> = ["8", "9", "0", "-", "=", "[", "]", "\\"]
 pub type Deed = play(Chord) | next_step | perform(Piece) | undo | redo
 
 // A browser takes the letters that are typed in a select for one name, until a pause this long.
-const pause_after_name = 1s
+pub const pause_after_name = 1s
 
 var listener = shortcuts.Listener()
 
@@ -39,13 +39,29 @@ fn shard_commands(roles: [Role], keys: [Keys]) -> List<Command<Deed>> {
   })
 }
 
+fn is_within_name() -> Bool {
+  @last_typed is some(last) and Clock.monotonic() - last < pause_after_name
+}
+
+// Whether a key moves through the options of a closed select. A space opens its list instead,
+// unless it's part of a name.
+pub fn picks_option(event: KeyEvent) -> Bool {
+  if event.ctrl or event.alt or event.meta { return false }
+  match event.key {
+    "ArrowUp" | "ArrowDown" | "ArrowLeft" | "ArrowRight" => true
+    "Home" | "End" | "PageUp" | "PageDown" => true
+    " " => is_within_name()
+    else => event.key.char_count() == 1
+  }
+}
+
 // The only fields are selects, and she'll want to play as soon as she has picked a key in one. So a
 // shortcut works there too, unless it's a letter of a name that she's typing, as N is of "E minor".
 fn is_typing_name(event: KeyEvent) -> Bool {
   letter = event.key.lower_ascii()
   if not event.in_text_field or letter.size != 1 or letter[0] is not 'a'..='z' { return false }
   if own_keys.any(it => it == letter) or controls.any(it => it.keys == letter) {
-    return @last_typed is some(last) and Clock.monotonic() - last < pause_after_name
+    return is_within_name()
   }
 
   @last_typed = Clock.monotonic()

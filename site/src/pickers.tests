@@ -73,6 +73,48 @@ test "arrowing past the destination keeps the route, and is one step of Undo" {
   expect tab.value("Playing in") == "C major" and steps(tab) == "Em, A7, D"
 }
 
+fn undo(tab: BrowserTab, picker: Str) -> Text {
+  tab.press("ctrl+z")
+  tab.value(picker)
+}
+
+test "keys that are more than a second apart are separate choices" {
+  tab = open_tab("/")
+  press_keys(tab, "Playing in", "down down down", pause: 1100ms)
+  for key in ["D♭ major", "C♯ major", "C major"] { expect undo(tab, "Playing in") == key }
+}
+
+test "a chord, the open list or the other picker ends a choice at once" {
+  tab = open_tab("/")
+  press_keys(tab, "Playing in", "down down 1 down down")
+  tab.type("Playing in", "A major")
+  press_keys(tab, "Playing in", "up up")
+  press_keys(tab, "Heading for", "down down")
+  expect tab.value("Heading for") == "C major" and undo(tab, "Heading for") == ""
+  for key in ["A major", "E♭ major", "D♭ major"] { expect undo(tab, "Playing in") == key }
+  expect listed(tab, ".song b") == "D♭"
+  expect undo(tab, "Playing in") == "D♭ major" and listed(tab, ".song b") == ""
+  expect undo(tab, "Playing in") == "C major" and tab.is_disabled("Undo")
+}
+
+test "coming back to “Nowhere yet” leaves a route that she has finished on show" {
+  tab = open_tab("/")
+  tab.click("Go to G major")
+  play(tab, "Am D G")
+  press_keys(tab, "Heading for", "down up")
+  expect listed(tab, ".route h2") == "You’ve arrived in G major"
+}
+
+test "a chord that another tab plays between two arrows isn't lost" {
+  tab = open_tab("/")
+  press_keys(tab, "Playing in", "down")
+  var other = Song {}
+  other.play(other.bench.home.role(3).chord())
+  tab.store(:unsent, "song", json.encode(Save.of(other)), is_heard: each(false, true))
+  for key in ["down", "ctrl+z", "ctrl+z"] { tab.press(key) }
+  expect listed(tab, ".song b") == "F" and tab.value("Playing in") == "C major"
+}
+
 type Arrow = up | down
 type Arrows = List<Arrow> where 2 <= it.size <= 6
 
@@ -98,7 +140,7 @@ test "wherever the arrows stop, it's as if she had chosen that key directly" (
   is_destination: Bool,
   arrows: Arrows,
 ) {
-  set_time_limit(6m)
+  set_time_limit(120s)
   var song = Song {}
   song.jump_to(home.key())
   song.head_for(to.key())

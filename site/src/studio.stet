@@ -17,6 +17,9 @@ pub type Piece = whole_song | route
 // A piece that the page is playing by itself, and the song as it stands at this moment of it.
 data Performance { piece: Piece, scene: Song }
 
+// How things stood before a change. Each key that she presses in a picker starts from here again.
+data Outset { song: SongOnCourse, has_no_other_way: Bool }
+
 // Only the :unsent area outlasts a browser's crash. Earlier versions kept the song in :local, and
 // that one stands in until the first save.
 live earlier_song = storage.slot("song", Save {})
@@ -39,32 +42,62 @@ pub var has_no_other_way = false
 var performance: Performance? = none
 var history = undo.History<SongOnCourse>.new(max_steps: 200)
 
+// The history learns of a change only once it's finished, since she may yet stop where she began.
+var outset: Outset? = none
+pub live before_choice = @outset?.song else @current
+live has_unfinished_step = @outset is some(it) and it.song != @current
+
 pub live performing = @performance?.piece
 pub live shown = @performance?.scene else @current
 pub live spelling = @shown.spelling
 pub live recent = @shown.recent_chords()
-pub live can_undo = @history.can_undo()
-pub live can_redo = @history.can_redo()
+pub live can_undo = @has_unfinished_step or @history.can_undo()
+pub live can_redo = not @has_unfinished_step and @history.can_redo()
 pub live can_bring_back = @current.bars.is_empty() and @last_cleared is not none
 
-// Every change to the song goes through here, so that it can be undone.
 fn change(make_change: fn(edit Song)) {
+  finish_choice()
+  choose(make_change)
+}
+
+// Every change to the song goes through here, so that it can be undone. While a picker's choice is
+// open, each takes the place of the one before.
+fn choose(make_change: fn(edit Song)) {
   get_ready_to_save()
-  var changed = @current
+  if @outset is none { @outset = Outset { song: @current, has_no_other_way: @has_no_other_way } }
+  var changed: Song = @before_choice
   make_change(edit changed)
-  if changed == @current { return }
-  @history.record(@current)
 
   // allow(slow-guard): this checks that the song is on course, and a route has at most four steps.
-  go_on_to(changed)
+  if changed != @current { go_on_to(changed) }
+  @has_no_other_way = @outset?.has_no_other_way == true and not @has_unfinished_step
+  if not keep_choice_open.running { record_step() }
+}
+
+pub action keep_choice_open(time: Duration) {
+  restart if running
+
+  await sleep(time)
+  record_step()
+}
+
+pub fn finish_choice() {
+  keep_choice_open.stop()
+  record_step()
+}
+
+fn record_step() {
+  if @outset.take() is some(it) and it.song != @current { @history.record(it.song) }
 }
 
 pub fn take_back() {
+  finish_choice()
   get_ready_to_save()
   if @history.undo(edit @current) { save() }
 }
 
 pub fn redo() {
+  finish_choice()
   get_ready_to_save()
   var redone: SongOnCourse = @current
   if @history.redo(edit redone) { go_on_to(redone) }
@@ -93,6 +126,7 @@ fn follow_other_tab() {
   @current = @saved_song.value.current_song().resumed()
   @last_cleared = @saved_song.value.cleared_song()
   @has_no_other_way = false
+  @outset = none
   @history.clear()
 }
 
@@ -123,15 +157,19 @@ pub fn turn_down(chord: Chord) {
 
 pub fn end_trip() { change(it => it.end_trip()) }
 
-pub fn choose_destination(to: WrittenKey) {
-  change(it => {
-    it.head_for(to.key())
-    it.spelling.adopt(to)
+pub fn choose_destination(chosen: WrittenKey?) {
+  choose(it => {
+    if chosen is some(to) {
+      it.head_for(to.key())
+      it.spelling.adopt(to)
+    } else if it.destination() is not none {
+      it.end_trip()
+    }
   })
 }
 
 pub fn choose_home(home: WrittenKey) {
-  change(it => {
+  choose(it => {
     it.jump_to(home.key())
     it.spelling.adopt(home)
   })
