@@ -15,6 +15,11 @@ pub Bench is Json
 
 pub fn Bench.new(home: Key) -> Bench { Bench { home, neighbor: home.turned(1) } }
 
+// The song always travels from left to right.
+pub fn Bench.pots(self) -> (Key, Key) {
+  if @has_crossed { (@neighbor, @home) } else { (@home, @neighbor) }
+}
+
 // The way to the neighbor is open while the held chord fits both keys.
 pub fn Bench.is_open(self) -> Bool {
   claim result

@@ -1,4 +1,5 @@
 // The song as a chord chart, with a new passage wherever the key or its name changes.
+import ./bench { Bench }
 import ./harmony { Key, Role, has_all_notes }
 import ./song { Bar, Song }
 import ./spelling { Spelling, WrittenKey, numeral }
@@ -105,11 +106,43 @@ pub fn as_text(bars: [Bar], home: Key) -> Text {
   passages(bars, home).map(passage => passage.line()).join("\n")
 }
 
+// The bench while playback sounds a chord.
+pub fn bench_at(song: Song, position: Int) -> Bench {
+  require 0 <= position < song.bars.size
+
+  // A pivot hovers between the two keys of its mark, in that order, and has its roles in them. Any
+  // other chord shows the bench that it left.
+  claim every passage in passages(song.bars, song.bench.home) {
+    every entry in passage.entries {
+      if entry.position == position {
+        if entry.next_role is some(next) {
+          result.pots() == (passage.heading.key(), next.key)
+            and result.held == entry.role
+            and result.is_open()
+        } else {
+          result == song.bars[position].bench
+        }
+      }
+    }
+  }
+
+  song.bars[position].bench
+}
+
 // The names of the pots while playback sounds a chord. Its key has the chart's name, and so has the
 // one that follows if it's a pivot.
 pub fn names_at(song: Song, position: Int) -> Spelling {
   require 0 <= position < song.bars.size
   claim result.written(song.bars[position].key()) == song.bars[position].written_key()
+
+  // After the last chord comes the key that she's in, under the name that she'd play on in.
+  spec following =
+    song.bars.get(position + 1)?.written_key() else song.spelling.written(song.bench.home)
+  claim every entry in entries_of(passages(song.bars, song.bench.home)) {
+    if entry.position == position and entry.next_role is some(next) {
+      result.written(next.key) == following
+    }
+  }
 
   bar = song.bars[position]
   var names = song.spelling

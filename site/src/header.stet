@@ -82,7 +82,9 @@ view KeyPicker(
       for mode in Mode.all {
         <optgroup label={mode.name}>
           for it in written_keys(mode) key it {
-            <option value={it.name()} disabled={barred == it.key() and spared != it}>{it.name()}</option>
+            <option value={it.name()} disabled={barred == it.key() and spared != it}>
+              {it.name()}
+            </option>
           }
         </optgroup>
       }

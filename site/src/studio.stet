@@ -64,7 +64,10 @@ fn change(make_change: fn(edit Song)) {
 // open, each takes the place of the one before.
 fn choose(make_change: fn(edit Song)) {
   get_ready_to_save()
-  if @outset is none { @outset = Outset { song: @current, has_no_other_way: @has_no_other_way } }
+  if @outset is none {
+    @outset = Outset { song: @current, has_no_other_way: @has_no_other_way }
+  }
+
   var changed: Song = @before_choice
   make_change(edit changed)
 
@@ -213,8 +216,8 @@ fn advance(edit scene: Song, piece: Piece) -> Chord? {
     :whole_song => {
       bar = try @current.bars.get(scene.bars.size)
       scene.spelling = chart.names_at(@current, scene.bars.size)
+      scene.bench = chart.bench_at(@current, scene.bars.size)
       scene.bars.push(bar)
-      scene.bench = bar.bench
     }
   }
 

@@ -13,10 +13,8 @@ const pot_offset = 140.0
 
 pub view Workbench() {
   live now = studio.shown.bench
-
-  // The song always travels from left to right.
-  live left = if @now.has_crossed { @now.neighbor } else { @now.home }
-  live right = if @now.has_crossed { @now.home } else { @now.neighbor }
+  live left = @now.pots().0
+  live right = @now.pots().1
 
   // Until a shard is played, the bench offers one.
   live heard = @now.held else studio.shown.cue()?.role else @now.home.role(0)
