@@ -225,8 +225,12 @@ the 30 keys, after generated sessions, and through playback under all eight ways
   respells this passage alone, visitors included, and joins it to any beside it of the same name. If
   it's the last passage and you're still in its key, the pot takes that name too. It's one step of
   Undo, and nothing else renames a chord in the chart.
-- Copy agrees with the chart. So do the sounding chord and its key during playback, and the key that
-  a pivot leads into. The pickers and the tray keep the names that you'd play on in.
+- Copy agrees with the chart. So do the sounding chord and its key during playback. The pickers and the
+  tray keep the names that you'd play on in.
+- In playback, a chord that the chart marks as a pivot hovers between the two keys of that mark, with
+  those roles and under the chart's names, however you changed key. After the last chord, the second key
+  is the one that you're in, as "Playing in" names it. The two may be relatives with different
+  signatures, such as F♯ major and E♭ minor. Any other chord shows the bench as it left it.
 - A song from an earlier page opens written as that page wrote it.
 
 Proved, in `song.stet`, `chart.stet` and `save.stet`:
@@ -241,14 +245,16 @@ Proved, in `song.stet`, `chart.stet` and `save.stet`:
   it fits both. The last chord is followed by the key that you're in now, so its mark can still change.
 - "Write as" gives the new name to the chords of that passage and no others, and changes no chord's
   sound or key. The pot takes the name exactly when the rule above says.
-- The name that's chosen for a chord's key in playback is the chart's.
+- The name that's chosen for a chord's key in playback is the chart's. So is the name for the key that a
+  pivot leads into, or after the last chord, it's the one that you'd play on in.
+- The bench that's chosen for a pivot in playback has the two keys of its mark, in order, and it fits
+  both. For any other chord it's the bench that the chord left.
 - A save holds the whole song, and while the chart is empty, the whole cleared song too.
 - In a song from an earlier page, each chord has the sound, the key and the key's name that it had
   there. A route that hadn't reached its last key keeps its destination.
 
-Only tested: that each chord is spelled for its heading, the name that playback gives the key that a
-pivot leads into, and which steps are left of an earlier page's route. A test tries that from every
-point of every one.
+Only tested: that each chord is spelled for its heading, and which steps are left of an earlier page's
+route. A test tries that from every point of every one.
 
 ### The rest
 
@@ -310,8 +316,8 @@ a crash.
 ## The code
 
 It's all in `site/src`, with each file's tests and styles beside it. `visitors.tests`,
-`sevenths.tests`, `dominant.tests`, `turning_down.tests` and `pickers.tests` follow those through the
-whole page, and `sessions.tests` plays whole sessions. `page_model.tests` says what the page should show for a song,
+`sevenths.tests`, `dominant.tests`, `turning_down.tests`, `pickers.tests` and `playback.tests` follow
+those through the whole page, and `sessions.tests` plays whole sessions. `page_model.tests` says what the page should show for a song,
 `spelling_model.tests` how each chord should be written, and `route_model.tests` what the routes were,
 and in what order the other ways come.
 

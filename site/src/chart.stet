@@ -2,7 +2,7 @@
 import ./bench { Bench }
 import ./harmony { Key, Role, has_all_notes }
 import ./song { Bar, Song }
-import ./spelling { Spelling, WrittenKey, numeral }
+import ./spelling { PotNames, WrittenKey, numeral }
 
 // `next_role` is what a pivot becomes in the key that it leads to.
 pub data Entry { key position: Int, role: Role, next_role: Role? }
@@ -106,6 +106,10 @@ pub fn as_text(bars: [Bar], home: Key) -> Text {
   passages(bars, home).map(passage => passage.line()).join("\n")
 }
 
+fn key_after(song: Song, position: Size) -> WrittenKey {
+  song.bars.get(position + 1)?.written_key() else song.spelling.written(song.bench.home)
+}
+
 // The bench while playback sounds a chord.
 pub fn bench_at(song: Song, position: Int) -> Bench {
   require 0 <= position < song.bars.size
@@ -126,12 +130,17 @@ pub fn bench_at(song: Song, position: Int) -> Bench {
     }
   }
 
-  song.bars[position].bench
+  bar = song.bars[position]
+  next = next_role(bar, key_after(song, position).key()) else return bar.bench
+  way = Bench { home: bar.key(), neighbor: next.key, held: bar.role }
+
+  // A route's pivot takes her across at once.
+  if bar.bench.home == next.key { way.cross(next.key, bar.role) } else { way }
 }
 
 // The names of the pots while playback sounds a chord. Its key has the chart's name, and so has the
 // one that follows if it's a pivot.
-pub fn names_at(song: Song, position: Int) -> Spelling {
+pub fn names_at(song: Song, position: Int) -> PotNames {
   require 0 <= position < song.bars.size
   claim result.written(song.bars[position].key()) == song.bars[position].written_key()
 
@@ -145,11 +154,13 @@ pub fn names_at(song: Song, position: Int) -> Spelling {
   }
 
   bar = song.bars[position]
-  var names = song.spelling
-  if song.bars.get(position + 1) is some(next) and next_role(bar, next.key()) is not none {
-    names.adopt(next.written_key())
+  next = key_after(song, position)
+  var names = PotNames { spelling: song.spelling }
+  if next_role(bar, next.key()) is not none {
+    names.spelling.adopt(next)
+    names.apart = next
   }
 
-  names.adopt(bar.written_key())
+  names.spelling.adopt(bar.written_key())
   names
 }

@@ -2,6 +2,7 @@
 // The song, its route and its pivots come from the proved rules. Every name, and which chord fits
 // which pot, comes from spelling_model.tests, so a view that asks for the wrong key is caught.
 import test_tabs { BrowserTab, css }
+import ./bench { Bench }
 import ./chart { Entry }
 import ./harmony { Chord, Key, all_keys }
 import ./helpers {
@@ -25,6 +26,8 @@ pub data Names {
   signatures: List<Int> = [0, 1, 2, 3, 4, 5, 6, -5, -4, -3, -2, -1],
   // The key that each chord of the chart is written under.
   headings: List<WrittenKey> = [],
+  // In playback, the key that the sounding chord pivots into.
+  entered: WrittenKey? = none,
 }
 
 pub fn Names.choose(edit self, key: WrittenKey) {
@@ -32,6 +35,7 @@ pub fn Names.choose(edit self, key: WrittenKey) {
 }
 
 fn Names.written(self, key: Key) -> WrittenKey {
+  if @entered is some(entered) and entered.key() == key { return entered }
   WrittenKey { signature: @signatures[key.hour], mode: key.mode }
 }
 
@@ -71,13 +75,21 @@ fn entries_of(song: Song) -> List<Entry> {
 // In playback, the sounding chord's key has the chart's name, and so has one that it pivots into.
 pub fn Names.while_sounding(self, song: Song, position: Int) -> Names {
   var names = copy self
-  if entries_of(song)[position].next_role is not none
-      and @headings.get(position + 1) is some(next) {
+  if entries_of(song)[position].next_role is not none {
+    next = @headings.get(position + 1) else @written(song.bench.home)
     names.choose(next)
+    names.entered = next
   }
 
   names.choose(@headings[position])
   names
+}
+
+// A pivot hovers between the keys of its mark, and she's across if playing it took her there.
+pub fn bench_while_sounding(song: Song, position: Int) -> Bench {
+  (entry, played) = (entries_of(song)[position], song.bars[position].bench)
+  to = entry.next_role?.key else return played
+  if played.home == to { played } else { Bench { home: entry.role.key, neighbor: to, held: entry.role } }
 }
 
 fn other_name(chord: Chord, key: Str, painted: Str) -> Text {

@@ -1,10 +1,10 @@
 import ./harmony { Role }
-import ./spelling { Spelling, WrittenChord, numeral }
+import ./spelling { PotNames, WrittenChord, numeral }
 import ./studio
 
 // This follows a shard's role in some key, as in ", as E♭m". It's empty if that key uses the name
 // that's painted on the shard.
-pub fn other_name(role: Role, shard: WrittenChord, names: Spelling) -> Text {
+pub fn other_name(role: Role, shard: WrittenChord, names: PotNames) -> Text {
   name = names.chord_name(role)
   if name == shard.name() { "" } else { ", as {name}" }
 }

@@ -206,7 +206,8 @@ fn Session.expect_performances(self) {
     @tab.click("Hear the song")
     wait(600ms)
     for position, bar in @song.bars {
-      scene = Song { ..scene, bars: scene.bars + [bar], bench: bar.bench }
+      bench = page_model.bench_while_sounding(@song, position)
+      scene = Song { ..scene, bars: scene.bars + [bar], bench }
       expect_heard(bar.role.chord())
       page_model.expect_scene(@tab, scene, @names.while_sounding(@song, position))
       wait(1200ms)
@@ -246,6 +247,18 @@ test "the whole page and its performances follow a route whose pivots are turned
     session.make(move)
     session.expect_page()
   }
+}
+
+test "the whole page follows pivots between relative keys that are named with sharps and flats" {
+  set_time_limit(120s)
+  (sharps, flats) = each((5, -7), (6, -6), (7, -5))
+  var session = Session { tab: open_tab("/") }
+  session.choose_home(WrittenKey { signature: sharps, mode: :major })
+  session.make(:play_own(1))
+  session.choose_home(WrittenKey { signature: flats, mode: :minor })
+  session.make(:play_own(0))
+  session.choose_home(WrittenKey { signature: sharps, mode: :major })
+  session.expect_performances()
 }
 
 type Moves = List<Move> where 4 <= it.size <= 12

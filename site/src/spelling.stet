@@ -441,6 +441,22 @@ pub fn Spelling.chord_name(self, role: Role) -> Text { @chord_as(role).name() }
 
 pub fn Spelling.key_name(self, key: Key) -> Text { @written(key).name() }
 
+// The names that the pots are shown under. A key shares its signature with its relative, unless it's
+// named `apart`, as E♭ minor is while playback pivots into it from F♯ major.
+pub data PotNames { spelling: Spelling, apart: WrittenKey? = none }
+
+pub fn PotNames.written(self, key: Key) -> WrittenKey {
+  if @apart is some(name) and name.key() == key { name } else { @spelling.written(key) }
+}
+
+pub fn PotNames.key_name(self, key: Key) -> Text { @written(key).name() }
+
+pub fn PotNames.chord_in(self, chord: Chord, key: Key) -> WrittenChord { @written(key).spell(chord) }
+
+pub fn PotNames.chord_as(self, role: Role) -> WrittenChord { @chord_in(role.chord(), role.key) }
+
+pub fn PotNames.chord_name(self, role: Role) -> Text { @chord_as(role).name() }
+
 const numerals: List<Text> = ["I", "II", "III", "IV", "V", "VI", "VII"]
 
 pub fn numeral(role: Role) -> Text {

@@ -6,7 +6,7 @@ import ./chart
 import ./harmony { Chord, Key }
 import ./save { Save }
 import ./song { Song, SongOnCourse }
-import ./spelling { WrittenKey }
+import ./spelling { PotNames, WrittenKey }
 import ./synth { Instrument, Speaker }
 import ./voicing
 
@@ -15,7 +15,7 @@ const bar_length = 1200ms
 pub type Piece = whole_song | route
 
 // A piece that the page is playing by itself, and the song as it stands at this moment of it.
-data Performance { piece: Piece, scene: Song }
+data Performance { piece: Piece, scene: Song, names: PotNames }
 
 // How things stood before a change. Each key that she presses in a picker starts from here again.
 data Outset { song: SongOnCourse, has_no_other_way: Bool }
@@ -49,7 +49,7 @@ live has_unfinished_step = @outset is some(it) and it.song != @current
 
 pub live performing = @performance?.piece
 pub live shown = @performance?.scene else @current
-pub live spelling = @shown.spelling
+pub live spelling = @performance?.names else PotNames { spelling: @current.spelling }
 pub live recent = @shown.recent_chords()
 pub live can_undo = @has_unfinished_step or @history.can_undo()
 pub live can_redo = not @has_unfinished_step and @history.can_redo()
@@ -201,7 +201,12 @@ action perform(piece: Piece) {
 
   var scene = if piece == :route { @current } else { Song { ..@current, bars: [] } }
   while advance(edit scene, piece) is some(chord) {
-    @performance = Performance { piece, scene }
+    names = match piece {
+      :route => PotNames { spelling: scene.spelling }
+      :whole_song => chart.names_at(@current, scene.bars.size - 1)
+    }
+
+    @performance = Performance { piece, scene, names }
     sound(chord)
     await sleep(bar_length)
   }
@@ -215,7 +220,6 @@ fn advance(edit scene: Song, piece: Piece) -> Chord? {
     :route => scene.play(try scene.cue()?.role.chord())
     :whole_song => {
       bar = try @current.bars.get(scene.bars.size)
-      scene.spelling = chart.names_at(@current, scene.bars.size)
       scene.bench = chart.bench_at(@current, scene.bars.size)
       scene.bars.push(bar)
     }

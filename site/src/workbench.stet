@@ -5,7 +5,7 @@ import ./harmony { Key }
 import ./pottery
 import ./role_text { RoleText, other_name }
 import ./song
-import ./spelling { Spelling, WrittenChord, numeral, role_name }
+import ./spelling { PotNames, WrittenChord, numeral, role_name }
 import ./studio
 
 // How far each pot stands from the middle of the drawing.
@@ -109,7 +109,7 @@ view OtherFits(now: Bench, shard: WrittenChord) {
   }
 }
 
-fn verdict(now: Bench, shard: WrittenChord, names: Spelling) -> Text {
+fn verdict(now: Bench, shard: WrittenChord, names: PotNames) -> Text {
   name = shard.name()
   home = names.key_name(now.home)
   held = now.held else return "Play {name}, and watch it fit both pots."
@@ -131,7 +131,7 @@ fn verdict(now: Bench, shard: WrittenChord, names: Spelling) -> Text {
 }
 
 // Why a shard doesn't fit a key.
-fn why_not(key: Key, shard: WrittenChord, names: Spelling) -> Text {
+fn why_not(key: Key, shard: WrittenChord, names: PotNames) -> Text {
   missing = shard.notes_outside(key).map(note => note.name())
   if not missing.is_empty() { return "{names.key_name(key)} has no {missing.join(" or ")}" }
 
