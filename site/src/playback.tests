@@ -53,3 +53,14 @@ test "a last chord leads into the key that she's in, as the picker names it" {
   tab.click("Hear the song")
   expect on_bench(tab) == "G♯m, F♯ major, ii, E♭ minor, iv"
 }
+
+test "the suggestions are for the key that she's in, and not the one that's sounding" {
+  tab = open_tab("/")
+  play(tab, "C F")
+  tab.type("Playing in", "E major")
+  play(tab, "E A")
+  tab.click("Hear the song")
+  expect listed(tab, ".hovering") == "C" and listed(tab, ".route h2") == "Stuck in E major?"
+  tab.click("Lift it a whole step: F♯ major")
+  expect listed(tab, ".route .shard-name") == "G♯m, C♯7, F♯"
+}
