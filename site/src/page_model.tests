@@ -232,8 +232,6 @@ fn expect_verdict(tab: BrowserTab, song: Song, names: Names) {
 // The route is shown twice, as a row of shards and on the wheel.
 fn expect_route(tab: BrowserTab, song: Song, names: Names) {
   trip = song.trip else {
-    expect listed(tab, ".route h2") == "Stuck in {names.of(song.bench.home)}?"
-    for it in tab.texts(css(".suggestion b")) { expect all_keys.any(key => names.of(key) == it) }
     expect tab.count(css(".step, .turn-down, .leg, .pivot, .on-route")) == 0
     return
   }
@@ -266,6 +264,17 @@ fn expect_route(tab: BrowserTab, song: Song, names: Names) {
     expect listed(tab, ".route hgroup p")
       == "{changes} from {names.of(trip.from)}, the fewest possible"
   }
+}
+
+// Each is so many semitones above her key, and the third is in the other mode.
+fn expect_suggestions(tab: BrowserTab, song: Song, names: Names) {
+  if song.trip is not none { return }
+  home = song.bench.home
+  offered = [2, 1, 0, 6].flat_map(
+    up => all_keys.filter(key => key.tonic() == (home.tonic() + up) % 12 and (key.mode == home.mode) == (up > 0))
+  )
+  expect listed(tab, ".route h2") == "Stuck in {names.of(home)}?"
+  expect tab.texts(css(".suggestion b")) == offered.map(key => names.of(key))
 }
 
 fn expect_shards(tab: BrowserTab, row: Str, chords: [Chord], key: Str) {
@@ -365,10 +374,16 @@ pub fn expect_scene(tab: BrowserTab, scene: Song, names: Names) {
   expect_route(tab, scene, names)
 }
 
-pub fn expect_page(tab: BrowserTab, song: Song, names: Names) {
+// The parts that she plays on from, which a performance leaves as they are.
+pub fn expect_choices(tab: BrowserTab, song: Song, names: Names) {
   expect tab.value("Playing in") == names.of(song.bench.home)
   expect tab.value("Heading for") == (song.destination().map(key => names.of(key)) else "")
-  expect_scene(tab, song, names)
+  expect_suggestions(tab, song, names)
   expect_tray(tab, song, names)
+}
+
+pub fn expect_page(tab: BrowserTab, song: Song, names: Names) {
+  expect_choices(tab, song, names)
+  expect_scene(tab, song, names)
   expect_chart(tab, song, names)
 }

@@ -210,6 +210,7 @@ fn Session.expect_performances(self) {
       scene = Song { ..scene, bars: scene.bars + [bar], bench }
       expect_heard(bar.role.chord())
       page_model.expect_scene(@tab, scene, @names.while_sounding(@song, position))
+      page_model.expect_choices(@tab, @song, @names)
       wait(1200ms)
     }
   }
