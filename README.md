@@ -225,8 +225,9 @@ the 30 keys, after generated sessions, and through playback under all eight ways
   respells this passage alone, visitors included, and joins it to any beside it of the same name. If
   it's the last passage and you're still in its key, the pot takes that name too. It's one step of
   Undo, and nothing else renames a chord in the chart.
-- Copy agrees with the chart. So do the sounding chord and its key during playback. The pickers and the
-  tray keep the names that you'd play on in.
+- Copy agrees with the chart. So do the sounding chord and its key during playback. The pickers, the
+  tray, and the suggestions with their heading stay with the key that you're in, and keep the names that
+  you'd play on in.
 - In playback, a chord that the chart marks as a pivot hovers between the two keys of that mark, with
   those roles and under the chart's names, however you changed key. After the last chord, the second key
   is the one that you're in, as "Playing in" names it. The two may be relatives with different

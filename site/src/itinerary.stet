@@ -24,20 +24,22 @@ fn suggestions(home: Key) -> List<(Text, Key)> {
   ]
 }
 
+// A route starts from the key that she's in, so these don't follow a performance.
 view Suggestions() {
-  live home = studio.shown.bench.home
+  live home = studio.current.bench.home
+  live names = studio.current.spelling
 
-  <h2>"Stuck in {studio.spelling.key_name(@home)}?"</h2>
+  <h2>"Stuck in {@names.key_name(@home)}?"</h2>
   <p>"Choose any pot on the wheel, and the shortest way there lights up. Or try one of these."</p>
   <div class="suggestions">
     for (reason, to) in suggestions(@home) key to {
       <button
         class="plain suggestion"
-        aria-label="{reason}: {studio.spelling.key_name(to)}"
+        aria-label="{reason}: {@names.key_name(to)}"
         on.click={studio.head_for(to)}
       >
         <small>{reason}</small>
-        <b>{studio.spelling.key_name(to)}</b>
+        <b>{@names.key_name(to)}</b>
       </button>
     }
   </div>
