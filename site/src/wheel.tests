@@ -126,3 +126,15 @@ test "no numeral that a pot can have covers any name that a pot can have" {
   covered = names.filter(((_, box)) => numerals.any(it => it.overlaps(box)))
   expect covered.map(((key, _)) => key) == []
 }
+
+test "the tag between a key and its relative leaves every name to be read" {
+  set_time_limit(120s)
+  tab = open_tab("/")
+  tab.resize(each(320, 390, 1280), 720)
+  for (from, to) in [("G major", "E minor"), ("E major", "C♯ minor")] {
+    tab.type("Playing in", from)
+    tab.type("Heading for", to)
+    [tag] = boxes_on_wheel(tab, ".pivot") else panic("the route has one leg")
+    expect not boxes_on_wheel(tab, ".name").any(name => name.overlaps(tag))
+  }
+}
