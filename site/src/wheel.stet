@@ -26,6 +26,11 @@ fn position(key: Key) -> Point {
 
 fn percent(coordinate: F64) -> F64 { 50.0 + 100.0 * coordinate / size }
 
+// Half an hour along, there are no pots in the way.
+fn tag_place(from: Key, to: Key) -> Point {
+  on_dial(F64(from.hour) + F64(from.hours_to(to).clamp(-1, 1)) / 2.0, lane_radius)
+}
+
 // Out of one pot, along the lane, and into the next.
 fn leg_path(from: Key, to: Key) -> Text {
   enter = on_dial(F64(from.hour), lane_radius).text()
@@ -65,11 +70,7 @@ pub view Wheel() {
 }
 
 view PivotTag(pivot: Pivot) {
-  live from = pivot.from.key
-
-  // Half an hour along, there are no pots in the way.
-  live at =
-    on_dial(F64(@from.hour) + F64(@from.hours_to(pivot.to.key).clamp(-1, 1)) / 2.0, lane_radius)
+  live at = tag_place(pivot.from.key, pivot.to.key)
 
   <span class="pivot" style.left="{percent(@at.x)}%" style.top="{percent(@at.y)}%">
     {studio.spelling.chord_name(pivot.from)}

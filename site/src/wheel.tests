@@ -1,6 +1,7 @@
 import test_tabs { BoundingBox, BrowserTab, css, open_tab }
 import ./harmony { Mode }
 import ./helpers { QuietSpeaker, listed, play, shards_on }
+import ./route
 import ./spelling { WrittenKey }
 import ./synth { Speaker }
 
@@ -136,5 +137,56 @@ test "the tag between a key and its relative leaves every name to be read" {
     tab.type("Heading for", to)
     [tag] = boxes_on_wheel(tab, ".pivot") else panic("the route has one leg")
     expect not boxes_on_wheel(tab, ".name").any(name => name.overlaps(tag))
+  }
+}
+
+fn tag_box(from: Key, to: Key, tag: BoundingBox, wheel_width: F64) -> BoundingBox {
+  at = tag_place(from, to)
+  BoundingBox {
+    ..tag,
+    x: percent(at.x) * wheel_width / 100.0 - tag.width / 2.0,
+    y: percent(at.y) * wheel_width / 100.0 - tag.height / 2.0,
+  }
+}
+
+fn one_change_from(key: Key) -> List<Key> {
+  all_keys.filter(other => route.fewest_changes(key, other) == 1)
+}
+
+// At 305, the page is as narrow as a window of 320 with a scroll bar leaves it.
+test "on no leg of any route does the widest tag cover a name, or the other leg's tag" {
+  set_time_limit(240s)
+  tab = open_tab("/")
+  (width, height) = each((305, 640), (390, 800), (1000, 600), (1280, 720), (1920, 1200))
+  tab.resize(width, height)
+  wheel_width = tab.bounding_box(css(".wheel")).width
+
+  // A name is widest while she's in its key, and a tag when it's a minor chord with a sign.
+  var names = List<(Text, BoundingBox)>(), tags = List<BoundingBox>()
+  for mode in Mode.all {
+    for signature in -7..=7 {
+      key = WrittenKey { signature, mode }
+      tab.type("Playing in", key.name())
+      names.push((key.name(), boxes_on_wheel(tab, ".home .name")[0]))
+      if mode == :minor or signature.abs() < 4 { continue }
+      next = key.key().turned(1)
+      tab.click(css(".wheel .key:nth-of-type({next.hour + 1})"))
+      [drawn] = boxes_on_wheel(tab, ".pivot") else panic("the route has one leg")
+      placed = tag_box(key.key(), next, drawn, wheel_width)
+      expect (drawn.x - placed.x).abs() < 0.5 and (drawn.y - placed.y).abs() < 0.5
+      tags.push(drawn)
+    }
+  }
+
+  widest = tags.max_by(it => it.width) else panic("there were tags")
+  for from in all_keys {
+    for stop in one_change_from(from) {
+      first = tag_box(from, stop, widest, wheel_width)
+      expect names.filter(((_, box)) => box.overlaps(first)).map(((name, _)) => name) == []
+      for to in one_change_from(stop) {
+        if route.fewest_changes(from, to) < 2 { continue }
+        expect not first.overlaps(tag_box(stop, to, widest, wheel_width))
+      }
+    }
   }
 }
