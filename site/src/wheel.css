@@ -92,12 +92,12 @@
 
 .pivot {
   position: absolute;
-  padding: 0 0.5em;
+  padding: 0 0.35em;
   translate: -50% -50%;
   border-radius: 1em;
   background: var(--gold);
   color: var(--ink);
-  font: 700 max(10px, 2.4cqw) / 1.3 var(--font-heading);
+  font: 700 max(10px, 2.4cqw) / 1.2 var(--font-heading);
   pointer-events: none;
   animation: appear 0.7s;
 }

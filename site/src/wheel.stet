@@ -26,13 +26,57 @@ fn position(key: Key) -> Point {
 
 fn percent(coordinate: F64) -> F64 { 50.0 + 100.0 * coordinate / size }
 
-// Half an hour along, there are no pots in the way.
-fn tag_place(from: Key, to: Key) -> Point {
-  on_dial(F64(from.hour) + F64(from.hours_to(to).clamp(-1, 1)) / 2.0, lane_radius)
+// The nearest place to each half hour, from the top to the bottom of the right side, where a tag
+// keeps clear of the names. They're for the smallest wheel, where text takes up the most room.
+// Those between two hours are on the lane.
+const clearings: List<Point> = [
+  Point { x: 57.0, y: -214.0 },
+  Point { x: 57.0, y: -214.0 },
+  Point { x: 148.0, y: -176.0 },
+  Point { x: 161.0, y: -161.0 },
+  Point { x: 176.0, y: -141.0 },
+  Point { x: 227.0, y: -26.0 },
+  Point { x: 227.0, y: -26.0 },
+  Point { x: 216.0, y: 72.0 },
+  Point { x: 212.0, y: 78.0 },
+  Point { x: 171.0, y: 150.0 },
+  Point { x: 88.0, y: 211.0 },
+  Point { x: 88.0, y: 211.0 },
+  Point { x: 56.0, y: 236.0 },
+]
+
+fn clearing(half_hour: Int) -> Point {
+  on_right = half_hour.floor_mod(24)
+  if on_right <= 12 { return clearings[on_right] }
+  opposite = clearings[24 - on_right]
+  Point { ..opposite, x: -opposite.x }
 }
 
-// Out of one pot, along the lane, and into the next.
-fn leg_path(from: Key, to: Key) -> Text {
+// A key change of the route, and where its chord's name goes.
+data Leg { key pivot: Pivot, tag: Point }
+
+fn hours_of(pivot: Pivot) -> Int { pivot.from.key.hours_to(pivot.to.key) }
+
+// A tag goes halfway along its leg. If that's on the hour, it moves half an hour toward its own end
+// of the route, so that it can't be taken for the other leg's.
+fn legs_of(pivots: [Pivot]) -> List<Leg> {
+  onward = pivots.sum(hours_of).clamp(-1, 1)
+  List.filled_by(pivots.size, i => {
+    pivot = pivots[i]
+    halfway = 2 * pivot.from.key.hour + hours_of(pivot)
+    shift = if halfway % 2 != 0 { 0 } else if i == 0 { -onward } else { onward }
+    Leg { pivot, tag: clearing(halfway + shift) }
+  })
+}
+
+// Out of one pot, along the lane, and into the next. Between relatives a name is often in the way,
+// so the leg bends to pass through its tag.
+fn Leg.path(self) -> Text {
+  (from, to) = (@pivot.from.key, @pivot.to.key)
+  if from.hour == to.hour {
+    return "M{position(from).text()}L{@tag.text()}L{position(to).text()}"
+  }
+
   enter = on_dial(F64(from.hour), lane_radius).text()
   leave = on_dial(F64(to.hour), lane_radius).text()
   radii = Point { x: lane_radius, y: lane_radius }.text()
@@ -42,6 +86,7 @@ fn leg_path(from: Key, to: Key) -> Text {
 
 pub view Wheel() {
   live pivots = studio.shown.trip?.pivots() else []
+  live legs = legs_of(@pivots)
 
   <section class="wheel" aria-label="All keys">
     <svg class="dial" viewBox="{-size / 2.0} {-size / 2.0} {size} {size}" aria-hidden="true">
@@ -54,9 +99,7 @@ pub view Wheel() {
         <text class="hint" y="20">"to travel to"</text>
       }
       <g>
-        for pivot in @pivots key pivot {
-          <path class="leg" d={leg_path(pivot.from.key, pivot.to.key)} pathLength="1"/>
-        }
+        for leg in @legs { <path class="leg" d={leg.path()} pathLength="1"/> }
       </g>
     </svg>
     for it in all_keys key it {
@@ -65,15 +108,13 @@ pub view Wheel() {
         is_on_route={@pivots.any(pivot => pivot.from.key == it or pivot.to.key == it)}
       />
     }
-    for pivot in @pivots key pivot { <PivotTag pivot={pivot}/> }
+    for leg in @legs { <PivotTag leg={leg}/> }
   </section>
 }
 
-view PivotTag(pivot: Pivot) {
-  live at = tag_place(pivot.from.key, pivot.to.key)
-
-  <span class="pivot" style.left="{percent(@at.x)}%" style.top="{percent(@at.y)}%">
-    {studio.spelling.chord_name(pivot.from)}
+view PivotTag(leg: Leg) {
+  <span class="pivot" style.left="{percent(leg.tag.x)}%" style.top="{percent(leg.tag.y)}%">
+    {studio.spelling.chord_name(leg.pivot.from)}
   </span>
 }
 

@@ -1,5 +1,5 @@
 import test_tabs { BoundingBox, BrowserTab, css, open_tab }
-import ./harmony { Mode }
+import ./harmony { Chord, Mode }
 import ./helpers { QuietSpeaker, listed, play, shards_on }
 import ./route
 import ./spelling { WrittenKey }
@@ -69,7 +69,7 @@ test "the pots stand round the clock, and a thread runs to each one that the cho
   }
 }
 
-test "each leg of a route joins its two pots, with its tag half an hour along" {
+test "each leg of a route joins its two pots, with its tag on the way" {
   set_time_limit(120s)
   tab = open_tab("/")
   tab.click("Go to E major")
@@ -79,8 +79,8 @@ test "each leg of a route joins its two pots, with its tag half an hour along" {
     expect leg.starts_with("M{stops[i]}L") and leg.ends_with("L{stops[i + 1]}")
   }
 
-  expect place_of(tab, css(".pivot", text: "Em")) == "59.0 -220.2"
-  expect place_of(tab, css(".pivot", text: "F♯m")) == "220.2 -59.0"
+  expect place_of(tab, css(".pivot", text: "Em")) == "57.0 -214.0"
+  expect place_of(tab, css(".pivot", text: "F♯m")) == "216.0 72.0"
 }
 
 test "on a phone, G minor's numeral leaves D minor's name to be read" {
@@ -140,17 +140,56 @@ test "the tag between a key and its relative leaves every name to be read" {
   }
 }
 
-fn tag_box(from: Key, to: Key, tag: BoundingBox, wheel_width: F64) -> BoundingBox {
-  at = tag_place(from, to)
+fn tag_box(leg: Leg, tag: BoundingBox, wheel_width: F64) -> BoundingBox {
   BoundingBox {
     ..tag,
-    x: percent(at.x) * wheel_width / 100.0 - tag.width / 2.0,
-    y: percent(at.y) * wheel_width / 100.0 - tag.height / 2.0,
+    x: percent(leg.tag.x) * wheel_width / 100.0 - tag.width / 2.0,
+    y: percent(leg.tag.y) * wheel_width / 100.0 - tag.height / 2.0,
   }
 }
 
-fn one_change_from(key: Key) -> List<Key> {
-  all_keys.filter(other => route.fewest_changes(key, other) == 1)
+// The legs of every route that's on offer, as one pivot after another is turned down.
+fn all_routes() -> List<List<Leg>> {
+  var routes = List<List<Leg>>()
+  for from in all_keys {
+    for to in all_keys {
+      var turned_down = List<Chord>()
+      loop {
+        pivots = route.shortest(from, to, turned_down)
+        first = pivots.first()?.from.chord() else break
+        if turned_down.has(first) { break }
+        routes.push(legs_of(pivots))
+        turned_down.push(first)
+      }
+    }
+  }
+
+  routes
+}
+
+// Whether a point is clockwise of one end of a leg, and counterclockwise of the other.
+fn spans(leg: Leg, at: Point) -> Bool {
+  hours = hours_of(leg.pivot)
+  [(leg.pivot.from.key, hours), (leg.pivot.to.key, -hours)].all(
+    ((end, turn)) => (position(end).x * at.y - position(end).y * at.x) * F64(turn) > 0.0
+  )
+}
+
+test "every tag is on its own leg, and not on the other" {
+  set_time_limit(120s)
+  for legs in all_routes() {
+    for leg in legs {
+      if hours_of(leg.pivot) == 0 {
+        expect leg.path().contains("L{leg.tag.text()}L")
+      } else {
+        // No tag is less than 19 high, so the lane runs through it.
+        radius = (leg.tag.x * leg.tag.x + leg.tag.y * leg.tag.y).sqrt()
+        expect spans(leg, leg.tag) and (radius - lane_radius).abs() < 8.0
+      }
+
+      expect not legs.any(other => other != leg and spans(other, leg.tag))
+    }
+  }
 }
 
 // At 305, the page is as narrow as a window of 320 with a scroll bar leaves it.
@@ -172,21 +211,17 @@ test "on no leg of any route does the widest tag cover a name, or the other leg'
       next = key.key().turned(1)
       tab.click(css(".wheel .key:nth-of-type({next.hour + 1})"))
       [drawn] = boxes_on_wheel(tab, ".pivot") else panic("the route has one leg")
-      placed = tag_box(key.key(), next, drawn, wheel_width)
+      placed = tag_box(legs_of(route.shortest(key.key(), next))[0], drawn, wheel_width)
       expect (drawn.x - placed.x).abs() < 0.5 and (drawn.y - placed.y).abs() < 0.5
       tags.push(drawn)
     }
   }
 
   widest = tags.max_by(it => it.width) else panic("there were tags")
-  for from in all_keys {
-    for stop in one_change_from(from) {
-      first = tag_box(from, stop, widest, wheel_width)
-      expect names.filter(((_, box)) => box.overlaps(first)).map(((name, _)) => name) == []
-      for to in one_change_from(stop) {
-        if route.fewest_changes(from, to) < 2 { continue }
-        expect not first.overlaps(tag_box(stop, to, widest, wheel_width))
-      }
-    }
+  for legs in all_routes() {
+    boxes = legs.map(leg => tag_box(leg, widest, wheel_width))
+    covered = names.filter(((_, name)) => boxes.any(it => it.overlaps(name)))
+    expect covered.map(((key, _)) => key) == []
+    if boxes is [first, second] { expect not first.overlaps(second) }
   }
 }
