@@ -89,7 +89,11 @@ pub fn Names.while_sounding(self, song: Song, position: Int) -> Names {
 pub fn bench_while_sounding(song: Song, position: Int) -> Bench {
   (entry, played) = (entries_of(song)[position], song.bars[position].bench)
   to = entry.next_role?.key else return played
-  if played.home == to { played } else { Bench { home: entry.role.key, neighbor: to, held: entry.role } }
+  if played.home == to {
+    played
+  } else {
+    Bench { home: entry.role.key, neighbor: to, held: entry.role }
+  }
 }
 
 fn other_name(chord: Chord, key: Str, painted: Str) -> Text {
@@ -271,7 +275,9 @@ fn expect_suggestions(tab: BrowserTab, song: Song, names: Names) {
   if song.trip is not none { return }
   home = song.bench.home
   offered = [2, 1, 0, 6].flat_map(
-    up => all_keys.filter(key => key.tonic() == (home.tonic() + up) % 12 and (key.mode == home.mode) == (up > 0))
+    up => all_keys.filter(
+      key => key.tonic() == (home.tonic() + up) % 12 and (key.mode == home.mode) == (up > 0)
+    )
   )
   expect listed(tab, ".route h2") == "Stuck in {names.of(home)}?"
   expect tab.texts(css(".suggestion b")) == offered.map(key => names.of(key))

@@ -1,4 +1,4 @@
-import test_tabs { css, open_tab }
+import test_tabs { BoundingBox, BrowserTab, css, open_tab, wait }
 import ./helpers { QuietSpeaker, listed, play, shards_on }
 import ./synth { Speaker }
 
@@ -125,4 +125,24 @@ test "a long chart scrolls to its newest chord, and to the one that's sounding" 
   expect tab.bounding_box(css("#chord-23")).x < frame.x + frame.width
   tab.click("Hear the song")
   expect tab.bounding_box(css("#chord-0")).x > frame.x
+}
+
+const copied_notice = "Copied the chord chart."
+
+fn notice_box(tab: BrowserTab) -> BoundingBox {
+  tab.bounding_box(css("main :not(:has(*))", text: copied_notice))
+}
+
+test "on a laptop, Undo can be seen and pressed while the notice of a copy shows" {
+  set_time_limit(120s)
+  tab = open_tab("/")
+  tab.resize(1280, 720)
+  play(tab, "C")
+  tab.click("Copy")
+  wait(1s)
+  expect not notice_box(tab).overlaps(tab.bounding_box("Undo"))
+  tab.click("Undo")
+  expect listed(tab, ".song b") == "" and tab.is_visible(copied_notice)
+  wait(5s)
+  expect not tab.is_visible(copied_notice)
 }

@@ -441,8 +441,8 @@ pub fn Spelling.chord_name(self, role: Role) -> Text { @chord_as(role).name() }
 
 pub fn Spelling.key_name(self, key: Key) -> Text { @written(key).name() }
 
-// The names that the pots are shown under. A key shares its signature with its relative, unless it's
-// named `apart`, as E♭ minor is while playback pivots into it from F♯ major.
+// The names that the pots are shown under. A key shares its signature with its relative, unless
+// it's named `apart`, as E♭ minor is while playback pivots into it from F♯ major.
 pub data PotNames { spelling: Spelling, apart: WrittenKey? = none }
 
 pub fn PotNames.written(self, key: Key) -> WrittenKey {
@@ -451,7 +451,9 @@ pub fn PotNames.written(self, key: Key) -> WrittenKey {
 
 pub fn PotNames.key_name(self, key: Key) -> Text { @written(key).name() }
 
-pub fn PotNames.chord_in(self, chord: Chord, key: Key) -> WrittenChord { @written(key).spell(chord) }
+pub fn PotNames.chord_in(self, chord: Chord, key: Key) -> WrittenChord {
+  @written(key).spell(chord)
+}
 
 pub fn PotNames.chord_as(self, role: Role) -> WrittenChord { @chord_in(role.chord(), role.key) }
 
