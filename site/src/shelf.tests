@@ -146,3 +146,23 @@ test "on a laptop, Undo can be seen and pressed while the notice of a copy shows
   wait(5s)
   expect not tab.is_visible(copied_notice)
 }
+
+test "in any window, that notice is in sight, and neither covers a control nor moves one" {
+  set_time_limit(120s)
+  (width, height) = each((320, 640), (390, 844), (800, 600), (1000, 600), (1280, 720), (1920, 1200))
+  tab = open_tab("/")
+  tab.resize(width, height)
+  tab.type("Playing in", "F♯ major")
+  tab.click("Go to C major")
+  play(tab, "F♯")
+  tab.focus("Copy")
+  wait(1s)
+  controls = tab.bounding_boxes(css("button:not(.hovering), select, input"))
+  tab.press("enter")
+  wait(1s)
+  notice = notice_box(tab)
+  expect controls.filter(it => it.overlaps(notice)) == []
+  expect tab.bounding_boxes(css("button:not(.hovering), select, input")) == controls
+  expect notice.x >= 0.0 and notice.x + notice.width <= F64(width)
+  expect notice.y >= 0.0 and notice.y + notice.height <= F64(height)
+}
