@@ -331,7 +331,9 @@ and in what order the other ways come.
 | Views | `app`, `header`, `wheel`, `workbench`, `itinerary`, `tray`, `shelf`, `help` |
 | Pieces that the views share | `clay`, `listen`, `role_text` |
 
-Of Stet's parts it uses the look, icons, dialog, tabs, toasts, tooltips, shortcuts and undo. It leaves
+Of Stet's parts it uses the look, icons, dialog, tabs, tooltips, shortcuts and undo. It leaves
 out menus, because the key pickers are plain text, which the browser's own select suits. It leaves out
 sortable, because each chord's key follows from those before it, so the chart isn't for rearranging.
-"No other way is as short" isn't a toast, because it belongs beside the route.
+It leaves out toasts, because the page scrolls on a phone and is full of buttons, so one would cover some
+wherever it was put. "No other way is as short" is beside the route, and Copy's notice has a line of its
+own above that button.

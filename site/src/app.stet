@@ -1,4 +1,3 @@
-import widgets/toasts
 import widgets/tooltips
 import ./clay { Paints }
 import ./header { Header }
@@ -21,7 +20,6 @@ view Page() {
     <Tray/>
     <Shelf/>
     <Wheel/>
-    <toasts.ToastList/>
     <tooltips.Tooltips/>
   </main>
 }

@@ -36,7 +36,10 @@ b { font: 600 0.95rem/1.2 var(--font-heading); }
 small { color: var(--faded); font-size: 0.72rem; line-height: 1.2; }
 .turning { border-color: var(--gold); }
 .turning small { color: var(--gold); }
-.tools { display: flex; flex-wrap: wrap; justify-content: center; }
+
+/* A line above the buttons is kept for the notice, so that it covers nothing and moves nothing. */
+.tools { position: relative; display: flex; flex-wrap: wrap; align-self: start; justify-content: center; padding-top: 1rem; }
+.notice { position: absolute; inset: 0 0 auto; color: var(--gold); font-size: 0.85rem; line-height: 1rem; text-align: center; }
 
 /* During playback the chart has one place to snap to, so it follows the chord that's sounding. */
 .song:has([aria-current="true"]) { scroll-snap-type: x mandatory; }

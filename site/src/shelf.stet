@@ -1,6 +1,5 @@
 // The song so far, and the buttons that act on it.
 import icons { Icon }
-import widgets/toasts
 import ./chart { Passage }
 import ./listen { ListenButton }
 import ./studio
@@ -12,14 +11,24 @@ live sounding: Int? = if studio.performing == :whole_song {
   none
 }
 
+var notice = ""
+
+action show_notice(text: Text) {
+  restart if running
+
+  @notice = text
+  await sleep(5s)
+  @notice = ""
+}
+
 action copy_chart() {
   skip if running
 
   text = chart.as_text(studio.current.bars, studio.current.bench.home)
   if await Clipboard.write(text) {
-    toasts.show("Copied the chord chart.")
+    show_notice("Copied the chord chart.")
   } else {
-    toasts.show("This browser wouldn’t copy it.", kind: :error)
+    show_notice("This browser wouldn’t copy it.")
   }
 }
 
@@ -47,6 +56,7 @@ pub view Shelf() {
       for i, passage in @passages key i { <PassageRow passage={passage}/> }
     </div>
     <div class="tools">
+      <p class="notice" role="status">{@notice}</p>
       <ListenButton piece={:whole_song} label="Hear the song" disabled={@bars.is_empty()}/>
       <button class="ghost small" disabled={not studio.can_undo} on.click={studio.take_back()}>
         <Icon name={icons.undo_2}/>

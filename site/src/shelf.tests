@@ -160,9 +160,9 @@ test "in any window, that notice is in sight, and neither covers a control nor m
   controls = tab.bounding_boxes(css("button:not(.hovering), select, input"))
   tab.press("enter")
   wait(1s)
-  notice = notice_box(tab)
-  expect controls.filter(it => it.overlaps(notice)) == []
+  box = notice_box(tab)
+  expect controls.filter(it => it.overlaps(box)) == []
   expect tab.bounding_boxes(css("button:not(.hovering), select, input")) == controls
-  expect notice.x >= 0.0 and notice.x + notice.width <= F64(width)
-  expect notice.y >= 0.0 and notice.y + notice.height <= F64(height)
+  expect box.x >= 0.0 and box.x + box.width <= F64(width)
+  expect box.y >= 0.0 and box.y + box.height <= F64(height)
 }
