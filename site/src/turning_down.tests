@@ -196,3 +196,15 @@ test "on a phone, the button is as big as a fingertip, and its answer fits benea
   expect not button.overlaps(step) and not button.overlaps(answer)
   expect not tab.overflows_horizontally(css(".route"))
 }
+
+test "on a phone, the last step doesn't look like another way for the pivot" {
+  set_time_limit(120s)
+  tab = open_tab("/")
+  tab.resize(390, 800)
+  tab.click("Go to E major")
+  play(tab, "Em")
+  turn_down(tab, "F♯m A")
+  expect steps(tab) == "Em, A, B7, E" and tab.is_visible(no_other_way)
+  [_, pivot, _, last] = tab.bounding_boxes(css(".route li")) else panic("there are four steps")
+  expect last.x >= pivot.x + pivot.width
+}
