@@ -104,3 +104,29 @@ test "a route toward the flats is drawn counterclockwise, and ends on the inner 
   expect tab.attribute(css(".leg"), "d")
     == "M0.0 -286.0L0.0 -228.0A228.0 228.0 0 0 0 -114.0 -197.5L-87.0 -150.7"
 }
+
+test "at any width the steps are in one row, in order, and each keeps its words to itself" {
+  set_time_limit(120s)
+  tab = open_tab("/")
+  tab.resize(each(305, 390, 600, 800, 1000, 1920), 800)
+
+  // This route has the longest labels, with a second name for its pivots.
+  tab.type("Playing in", "C♯ major")
+  tab.type("Heading for", "G major")
+  for step in 1..=2 {
+    while not tab.is_visible("No other way is as short.") { tab.click("Not this chord") }
+    columns = tab.bounding_boxes(css(".route li"))
+    expect columns.size == 4
+    for i in 1..4 {
+      expect columns[i].y == columns[0].y
+        and columns[i].x + 0.1 >= columns[i - 1].x + columns[i - 1].width
+    }
+
+    for i in 1..=4 {
+      expect not tab.overflows_horizontally(css(".route li:nth-child({i}) .step"))
+    }
+
+    expect not tab.overflows_horizontally(css(".route"))
+    if step == 1 { tab.press("n") }
+  }
+}
