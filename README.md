@@ -271,7 +271,8 @@ Page tests read back the pots, the bench, the tray, the route and the chart, and
 Redo, saving, two tabs, the keyboard and a phone's screen. In five windows from 320 to 1920 wide, they
 check that no numeral on the wheel covers a name, and that no route's tag covers a name or another tag.
 Each tag is on its own leg and not the other. In four windows, they check that the labels of a tray full
-of sevenths keep clear of each other. All that is with the fonts that Chromium has on Linux.
+of sevenths keep clear of each other. At six widths, the route's steps
+are in one row, and in six windows, Copy's notice covers no control. All that is with the fonts that Chromium has on Linux.
 They check the frequencies that are sent to the synthesizer, and
 that it runs in Chromium. No test checks how it sounds, or the colors and animations in the style
 sheets. Nor does one kill the browser: they only check that the song is saved in the area that outlasts

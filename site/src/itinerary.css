@@ -41,7 +41,7 @@ li + li::before {
 .step:disabled { opacity: 1; }
 .piece { position: relative; width: min(76px, 85%); }
 
-.turn-down { display: flex; width: 100%; min-height: 24px; color: var(--gold); font-size: 0.78rem; }
+.turn-down { display: flex; width: 100%; min-height: 24px; color: var(--gold); font-size: 0.78rem; text-align: center; }
 .dead-end { color: var(--cream); font-size: 0.78rem; line-height: 1.3; text-align: center; }
 
 .done .piece::after {
@@ -70,7 +70,11 @@ li + li::before {
 @media (max-width: 600px) {
   .route { padding: 10px; }
   .suggestions { grid-template-columns: 1fr 1fr; }
-  ol { flex-wrap: wrap; row-gap: 8px; }
-  li { flex-basis: 33%; }
-  li:nth-child(4)::before { content: none; }
+
+  /* The steps stay in one row, since one that wrapped would look like another way for a pivot. */
+  ol { margin-inline: -8px; }
+  li { padding-inline: 4px; }
+  li + li::before { top: 26px; left: -12%; width: 24%; }
+  .piece { width: min(64px, 80%); }
+  .step small { margin-top: 3px; font-size: 0.74rem; line-height: 1.15; }
 }

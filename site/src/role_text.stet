@@ -13,7 +13,8 @@ pub fn other_name(role: Role, shard: WrittenChord, names: PotNames) -> Text {
 pub view RoleText(role: Role, shard: WrittenChord) {
   <span>
     <b style.color="var(--gold)">{numeral(role)}</b>
-    " in {studio.spelling.key_name(role.key)}"
+    " in "
+    <span style.white-space="nowrap">{studio.spelling.key_name(role.key)}</span>
   </span>
   {other_name(role, shard, studio.spelling)}
 }
