@@ -11,13 +11,6 @@ It's written in Stet, whose pages are experimental, and it has been tried only i
     stet test
     stet release        # writes the site to site/dist
 
-## An open question
-
-**Should "Not this chord" offer a longer route once the shortest ones have run out?** It doesn't. The
-brief says that each route uses the fewest key changes, and the ticket for the button doesn't lift
-that. So from C major to D major she's offered Em and then G, and then told that no other way is as
-short, though she could get there in two changes through G major.
-
 ## Using it
 
 - **Play shards** from the tray, or with the keyboard's number row. Your last eight chords assemble
@@ -271,12 +264,11 @@ Page tests read back the pots, the bench, the tray, the route and the chart, and
 Redo, saving, two tabs, the keyboard and a phone's screen. In five windows from 320 to 1920 wide, they
 check that no numeral on the wheel covers a name, and that no route's tag covers a name or another tag.
 Each tag is on its own leg and not the other. In four windows, they check that the labels of a tray full
-of sevenths keep clear of each other. At six widths, the route's steps
-are in one row, and in six windows, Copy's notice covers no control. All that is with the fonts that Chromium has on Linux.
-They check the frequencies that are sent to the synthesizer, and
-that it runs in Chromium. No test checks how it sounds, or the colors and animations in the style
-sheets. Nor does one kill the browser: they only check that the song is saved in the area that outlasts
-a crash.
+of sevenths keep clear of each other. At six widths, the route's steps are in one row, and in six
+windows, Copy's notice covers no control. All that is with the fonts that Chromium has on Linux. They
+check the frequencies that are sent to the synthesizer, and that it runs in Chromium. No test checks how
+it sounds, or the colors and animations in the style sheets. Nor does one kill the browser: they only
+check that the song is saved in the area that outlasts a crash.
 
 ## Choices that the brief left open
 
@@ -293,6 +285,10 @@ a crash.
   keys stand, such as B♭♭ in D♭ major.
 - The bench may show a pot that the chord doesn't fit, and then says why. It does for a visitor, a
   chord that crosses over and some of a cadence. The wheel and the chips have its other roles.
+- "Not this chord" never offers a longer route. From C major to D major you're offered Em and then G,
+  and then told that no other way is as short, though two changes through G major would get there.
+- A new route, or turning down a pivot, closes a way that was open by ear.
+- N as the first letter in a picker plays the route's next step, even if you meant to type "Nowhere yet".
 - The chart marks a chord as a pivot whenever it fits both its own key and the one that follows,
   however you got there. So picking a key that the last chord fits marks that chord at once.
 - Six pots have two names, such as F♯ and G♭ major. Choosing a name at the top of the page renames
@@ -308,6 +304,8 @@ a crash.
   reload, it's out of reach.
 - A save that can't be read is set aside silently, under "song.unread", and the page opens without
   that song. This page never writes such a save.
+- A chord that's played the instant that the page reopens after a crash can lose those that were played
+  just before the crash.
 - If a save fails, the page says so and keeps your chords. If you then play in another tab too, the
   last tab to save wins.
 - An earlier page can read this one's save, but takes each seventh for its triad, and a minor key's V
@@ -319,11 +317,11 @@ a crash.
 
 ## The code
 
-It's all in `site/src`, with each file's tests and styles beside it. `visitors.tests`,
-`sevenths.tests`, `dominant.tests`, `turning_down.tests`, `pickers.tests` and `playback.tests` follow
-those through the whole page, and `sessions.tests` plays whole sessions. `page_model.tests` says what the page should show for a song,
-`spelling_model.tests` how each chord should be written, and `route_model.tests` what the routes were,
-and in what order the other ways come.
+It's all in `site/src`, with each file's tests and styles beside it. `visitors.tests`, `sevenths.tests`,
+`dominant.tests`, `turning_down.tests`, `pickers.tests` and `playback.tests` follow those through the
+whole page, and `sessions.tests` plays whole sessions. `page_model.tests` says what the page should show
+for a song, `spelling_model.tests` how each chord should be written, and `route_model.tests` what the
+routes were, and in what order the other ways come.
 
 | | |
 |-|-|
@@ -332,9 +330,9 @@ and in what order the other ways come.
 | Views | `app`, `header`, `wheel`, `workbench`, `itinerary`, `tray`, `shelf`, `help` |
 | Pieces that the views share | `clay`, `listen`, `role_text` |
 
-Of Stet's parts it uses the look, icons, dialog, tabs, tooltips, shortcuts and undo. It leaves
-out menus, because the key pickers are plain text, which the browser's own select suits. It leaves out
-sortable, because each chord's key follows from those before it, so the chart isn't for rearranging.
-It leaves out toasts, because the page scrolls on a phone and is full of buttons, so one would cover some
+Of Stet's parts it uses the look, icons, dialog, tabs, tooltips, shortcuts and undo. It leaves out
+menus, because the key pickers are plain text, which the browser's own select suits. It leaves out
+sortable, because each chord's key follows from those before it, so the chart isn't for rearranging. It
+leaves out toasts, because the page scrolls on a phone and is full of buttons, so one would cover some
 wherever it was put. "No other way is as short" is beside the route, and Copy's notice has a line of its
 own above that button.

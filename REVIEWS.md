@@ -1,5 +1,7 @@
 # Reviews
 
+The five bugs in these two reviews have since been mended. README.md gives what the owner decided.
+
 ## 2027-01-08, at 09c4e6f
 
 A second look at the same code, where the review below didn't look. Its two bugs haven't been mended.
