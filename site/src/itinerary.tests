@@ -1,5 +1,5 @@
 import test_tabs { css, open_tab }
-import ./helpers { QuietSpeaker, listed, play }
+import ./helpers { QuietSpeaker, copied, listed, play }
 import ./synth { Speaker }
 
 with test_tabs, Speaker = QuietSpeaker {}
@@ -96,6 +96,14 @@ test "reaching the destination by ear leaves only the cadence" {
   play(tab, "C Bm")
   expect listed(tab, ".route hgroup p") == "You’re through. Now make it feel like home."
   expect listed(tab, ".route .shard-name") == "D7, G"
+}
+
+test "a new route closes a way that was open by ear" {
+  tab = open_tab("/")
+  play(tab, "C Am")
+  for button in ["Go to G major", "All 36", "Play D"] { tab.click(button) }
+  expect copied(tab) == "C major: C (I) | Am (vi) | D (visitor)"
+  expect tab.value("Playing in") == "C major" and listed(tab, ".route .shard-name") == "Am, D7, G"
 }
 
 test "a route toward the flats is drawn counterclockwise, and ends on the inner ring" {

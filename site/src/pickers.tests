@@ -73,6 +73,34 @@ test "arrowing past the destination keeps the route, and is one step of Undo" {
   expect tab.value("Playing in") == "C major" and steps(tab) == "Em, A7, D"
 }
 
+test "Home and then End are one choice, and the key that she passed renames no pot" {
+  set_time_limit(120s)
+  tab = open_tab("/")
+  tab.press_in("Playing in", "home")
+  expect tab.value("Playing in") == "C♭ major"
+  tab.press("end")
+  expect tab.value("Playing in") == "B minor" and tab.is_visible("Go to B major")
+  tab.click("Undo")
+  expect tab.value("Playing in") == "C major" and tab.is_disabled("Undo")
+}
+
+test "“Heading for” skips the key that she's in" {
+  set_time_limit(120s)
+  tab = open_tab("/")
+  press_keys(tab, "Heading for", "shift+c space m a j o r")
+  expect tab.value("Playing in") == "C major" and tab.value("Heading for") == "C minor"
+  expect steps(tab) == "G, G7, Cm"
+}
+
+test "picking “Nowhere yet” puts a route away halfway, as one step of Undo" {
+  tab = open_tab("/")
+  for button in ["Go to E major", "Play Em"] { tab.click(button) }
+  tab.type("Heading for", "Nowhere yet")
+  expect listed(tab, ".route h2") == "Stuck in D major?" and copied(tab) == "C major: Em (iii = ii)"
+  tab.click("Undo")
+  expect listed(tab, ".route .cue .shard-name") == "F♯m"
+}
+
 fn undo(tab: BrowserTab, picker: Str) -> Text {
   tab.press("ctrl+z")
   tab.value(picker)
@@ -95,6 +123,15 @@ test "a chord, the open list or the other picker ends a choice at once" {
   expect listed(tab, ".song b") == "D♭"
   expect undo(tab, "Playing in") == "D♭ major" and listed(tab, ".song b") == ""
   expect undo(tab, "Playing in") == "C major" and tab.is_disabled("Undo")
+}
+
+test "a pick from the open list is a choice by itself, even while a chord's key is still down" {
+  tab = open_tab("/")
+  tab.focus("Playing in")
+  tab.key_down("1")
+  tab.type("Playing in", "A major")
+  tab.press("down")
+  expect undo(tab, "Playing in") == "A major"
 }
 
 test "coming back to “Nowhere yet” leaves a route that she has finished on show" {

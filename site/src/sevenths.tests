@@ -65,6 +65,14 @@ test "the switch is no step of Undo, and ends neither Redo nor playback" {
   expect listed(tab, ".song b") == "C" and tab.is_checked("Sevenths")
 }
 
+test "a reload keeps a seventh, but neither the switch nor the steps of Undo" {
+  tab = open_tab("/")
+  for button in ["Go to E major", "Sevenths", "Play Fmaj7"] { tab.click(button) }
+  tab.reload()
+  expect not tab.is_checked("Sevenths") and tab.is_disabled("Undo")
+  expect copied(tab) == "C major: Fmaj7 (IVmaj7)"
+}
+
 test "a seventh is rewritten with its passage" {
   tab = open_tab("/")
   tab.type("Playing in", "G♭ major")

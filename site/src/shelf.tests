@@ -93,6 +93,17 @@ test "a pivot that's redone is saved, with its key and its place on the route" {
   expect tab.value("Playing in") == "D major" and tab.is_visible("Play the next step, A7")
 }
 
+test "Undo reaches 200 steps" {
+  set_time_limit(240s)
+  tab = open_tab("/")
+  play(tab, "F")
+  for key in ["1", "ctrl+z"] {
+    for _ in 0..200 { tab.press(key) }
+  }
+
+  expect helpers.copied(tab) == "C major: F (IV)" and tab.is_disabled("Undo")
+}
+
 test "clearing empties the pots and keeps the key, and can be undone" {
   tab = open_tab("/")
   play(tab, "Am D")

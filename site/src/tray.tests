@@ -39,3 +39,13 @@ test "the notes under the shards follow the chosen name of the key" {
   expect listed(tab, ".own .notes")
     == "F♯ A♯ C♯, G♯ B D♯, A♯ C♯ E♯, B D♯ F♯, C♯ E♯ G♯, D♯ F♯ A♯, E♯ G♯ B"
 }
+
+test "a relative key has no shards to cross over on, so the tray sends her to its pot" {
+  tab = open_tab("/")
+  tab.type("Playing in", "A minor")
+  play(tab, "B°")
+  expect listed(tab, ".through") == "C major has no other shards. Choose its pot to move there."
+  tab.click("Go to C major")
+  expect listed(tab, ".step .shard-name, .step small:not(.role-line)")
+    == "Dm, G7, leads home, C, home"
+}
