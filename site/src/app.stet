@@ -3,13 +3,13 @@ import ./clay { Paints }
 import ./header { Header }
 import ./itinerary { Itinerary }
 import ./keyboard
-import ./shelf { Shelf }
+import ./shelf { BrowserCopier, Copier, Shelf }
 import ./synth { Speaker, Synth }
 import ./tray { Tray }
 import ./wheel { Wheel }
 import ./workbench { Workbench }
 
-with Speaker = Synth {}
+with Speaker = Synth {}, Copier = BrowserCopier {}
 
 view Page() {
   <main class="studio dark" on.keydown={keyboard.press(event)}>

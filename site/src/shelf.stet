@@ -11,6 +11,19 @@ live sounding: Int? = if studio.performing == :whole_song {
   none
 }
 
+// It's a port so that a test can be a browser that refuses.
+pub port Copier {
+  write(text: Str) within forever -> copied | refused
+}
+
+pub data BrowserCopier {}
+
+pub BrowserCopier is Copier {
+  fn write(self, text: Str) -> Copier.write {
+    if await Clipboard.write(text) { :copied } else { :refused }
+  }
+}
+
 var notice = ""
 
 action show_notice(text: Text) {
@@ -25,7 +38,7 @@ action copy_chart() {
   skip if running
 
   text = chart.as_text(studio.current.bars, studio.current.bench.home)
-  if await Clipboard.write(text) {
+  if await Copier.write(text) is :copied {
     show_notice("Copied the chord chart.")
   } else {
     show_notice("This browser wouldn’t copy it.")

@@ -138,6 +138,22 @@ test "a long chart scrolls to its newest chord, and to the one that's sounding" 
   expect tab.bounding_box(css("#chord-0")).x > frame.x
 }
 
+data RefusingCopier {}
+
+RefusingCopier is Copier {
+  fn write(self, _text: Str) -> Copier.write { :refused }
+}
+
+test "if the browser won't copy, a notice says so for five seconds"
+    with Copier = RefusingCopier {} {
+  tab = open_tab("/")
+  for button in ["Play C", "Copy"] { tab.click(button) }
+  wait(4900ms)
+  expect listed(tab, ".notice") == "This browser wouldn’t copy it."
+  wait(100ms)
+  expect listed(tab, ".notice") == ""
+}
+
 const copied_notice = "Copied the chord chart."
 
 fn notice_box(tab: BrowserTab) -> BoundingBox {
