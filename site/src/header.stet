@@ -2,6 +2,7 @@
 import ./harmony { Key, Mode }
 import ./help { Help }
 import ./keyboard
+import ./sound
 import ./spelling { WrittenKey }
 import ./studio
 import ./synth { Instrument }
@@ -31,7 +32,7 @@ pub view Header() {
     />
     <label>
       "Sound"
-      <select value={studio.instrument} on.change={studio.choose_instrument(value)}>
+      <select value={sound.instrument} on.change={sound.choose_instrument(value)}>
         for it in Instrument.all { <option value={it.name}>{it.label}</option> }
       </select>
     </label>

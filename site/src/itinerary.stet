@@ -6,6 +6,7 @@ import ./listen { ListenButton }
 import ./role_text { RoleText }
 import ./route { Step }
 import ./song { Trip }
+import ./sound
 import ./studio
 
 pub view Itinerary() {
@@ -100,7 +101,7 @@ view StepButton(step: Step, is_next: Bool) {
     disabled={studio.performing == :route}
     aria-label={if is_next { "Play the next step, {@name}" } else { "Listen to {@name}" }}
     on.click={
-      if is_next { studio.play(step.role.chord()) } else { studio.sound(step.role.chord()) }
+      if is_next { studio.play(step.role.chord()) } else { sound.strike(step.role.chord()) }
     }
   >
     <span class="piece"><ShardIcon shard={@shard}/></span>

@@ -6,9 +6,8 @@ import ./chart
 import ./harmony { Chord, Key }
 import ./save { Save }
 import ./song { Song, SongOnCourse }
+import ./sound
 import ./spelling { PotNames, WrittenKey }
-import ./synth { Instrument, Speaker }
-import ./voicing
 
 const bar_length = 1200ms
 
@@ -27,12 +26,9 @@ live earlier_song = storage.slot("song", Save {})
 live saved_song =
   storage.slot("song", @earlier_song.value, area: :unsent, on.outside_change: follow_other_tab())
 
-live saved_instrument = storage.slot("instrument", Instrument.piano)
-
 // This is a copy of what's saved, so that the page still works where nothing can be saved.
 pub var current: SongOnCourse = @saved_song.value.current_song().resumed()
 var last_cleared: Song? = @saved_song.value.cleared_song()
-pub var instrument: Instrument = @saved_instrument.value
 
 // Whether the tray and the keyboard play sevenths. It's no part of the song.
 pub var plays_sevenths = false
@@ -135,16 +131,7 @@ fn follow_other_tab() {
 
 pub fn play(chord: Chord) {
   change(it => it.play(chord))
-  sound(chord)
-}
-
-pub fn sound(chord: Chord) {
-  Speaker.sound(voicing.voice(chord).sorted().map(voicing.hertz), @instrument)
-}
-
-pub fn choose_instrument(chosen: Instrument) {
-  @instrument = chosen
-  @saved_instrument.set(chosen)
+  sound.strike(chord)
 }
 
 pub fn switch_sevenths(is_on: Bool) { @plays_sevenths = is_on }
@@ -207,7 +194,7 @@ action perform(piece: Piece) {
     }
 
     @performance = Performance { piece, scene, names }
-    sound(chord)
+    sound.strike(chord)
     await sleep(bar_length)
   }
 

@@ -2,6 +2,7 @@ import json
 import test_tabs { BrowserTab, css, open_blank_tab, open_tab }
 import ./helpers { QuietSpeaker, listed }
 import ./song { Trip }
+import ./synth { Speaker }
 
 with test_tabs, Speaker = QuietSpeaker {}
 
