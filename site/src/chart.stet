@@ -1,20 +1,20 @@
 // The song as a chord chart, with a new passage wherever the key or its name changes.
-import ./bench { Bench }
 import ./harmony { Key, Role, has_all_notes }
-import ./song { Bar, Song }
-import ./spelling { PotNames, WrittenKey, numeral }
+import ./song { Bar }
+import ./spelling { WrittenKey, numeral }
 
 // `next_role` is what a pivot becomes in the key that it leads to.
 pub data Entry { key position: Int, role: Role, next_role: Role? }
 
 pub data Passage { heading: WrittenKey, entries: List<Entry> }
 
-fn next_role(bar: Bar, next_key: Key) -> Role? {
+// A chord's role in the key that follows it, if that makes it a pivot.
+pub fn next_role(bar: Bar, next_key: Key) -> Role? {
   chord = bar.role.chord()
   if next_key != bar.key() and bar.key().has(chord) { next_key.role_of(chord) } else { none }
 }
 
-spec fn entries_of(chart: [Passage]) -> [Entry] { chart.flat_map(passage => passage.entries) }
+pub spec fn entries_of(chart: [Passage]) -> [Entry] { chart.flat_map(passage => passage.entries) }
 
 // The key that a chord was heard in, or for a visitor, the one that the song was in.
 spec fn passage_key(bar: Bar) -> Key {
@@ -104,63 +104,4 @@ fn Passage.line(self) -> Text {
 
 pub fn as_text(bars: [Bar], home: Key) -> Text {
   passages(bars, home).map(passage => passage.line()).join("\n")
-}
-
-fn key_after(song: Song, position: Size) -> WrittenKey {
-  song.bars.get(position + 1)?.written_key() else song.spelling.written(song.bench.home)
-}
-
-// The bench while playback sounds a chord.
-pub fn bench_at(song: Song, position: Int) -> Bench {
-  require 0 <= position < song.bars.size
-
-  // A pivot hovers between the two keys of its mark, in that order, and has its roles in them. Any
-  // other chord shows the bench that it left.
-  claim every passage in passages(song.bars, song.bench.home) {
-    every entry in passage.entries {
-      if entry.position == position {
-        if entry.next_role is some(next) {
-          result.pots() == (passage.heading.key(), next.key)
-            and result.held == entry.role
-            and result.is_open()
-        } else {
-          result == song.bars[position].bench
-        }
-      }
-    }
-  }
-
-  bar = song.bars[position]
-  next = next_role(bar, key_after(song, position).key()) else return bar.bench
-  way = Bench { home: bar.key(), neighbor: next.key, held: bar.role }
-
-  // A route's pivot takes her across at once.
-  if bar.bench.home == next.key { way.cross(next.key, bar.role) } else { way }
-}
-
-// The names of the pots while playback sounds a chord. Its key has the chart's name, and so has the
-// one that follows if it's a pivot.
-pub fn names_at(song: Song, position: Int) -> PotNames {
-  require 0 <= position < song.bars.size
-  claim result.written(song.bars[position].key()) == song.bars[position].written_key()
-
-  // After the last chord comes the key that she's in, under the name that she'd play on in.
-  spec following =
-    song.bars.get(position + 1)?.written_key() else song.spelling.written(song.bench.home)
-  claim every entry in entries_of(passages(song.bars, song.bench.home)) {
-    if entry.position == position and entry.next_role is some(next) {
-      result.written(next.key) == following
-    }
-  }
-
-  bar = song.bars[position]
-  next = key_after(song, position)
-  var names = PotNames { spelling: song.spelling }
-  if next_role(bar, next.key()) is not none {
-    names.spelling.adopt(next)
-    names.apart = next
-  }
-
-  names.spelling.adopt(bar.written_key())
-  names
 }

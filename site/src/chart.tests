@@ -3,6 +3,7 @@ import json
 import test_tabs { BrowserTab, css, open_tab, wait }
 import ./helpers { QuietSpeaker, listed, play }
 import ./save { Save }
+import ./song { Song }
 import ./synth { Speaker }
 
 with test_tabs, Speaker = QuietSpeaker {}

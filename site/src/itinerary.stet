@@ -3,6 +3,7 @@ import icons { Icon }
 import ./clay { ShardIcon }
 import ./harmony { Chord, Key }
 import ./listen { ListenButton }
+import ./playback
 import ./role_text { RoleText }
 import ./route { Step }
 import ./song { Trip }
@@ -80,7 +81,7 @@ view Steps(trip: Trip) {
 
 view TurnDown(chord: Chord) {
   // While the route is being heard, the lit step runs ahead of the one that she's at.
-  live is_ahead = studio.performing == :route
+  live is_ahead = playback.piece == :route
 
   <button class="link turn-down" disabled={@is_ahead} on.click={studio.turn_down(chord)}>
     "Not this chord"
@@ -98,7 +99,7 @@ view StepButton(step: Step, is_next: Bool) {
   <button
     class="plain step"
     class.cue={is_next}
-    disabled={studio.performing == :route}
+    disabled={playback.piece == :route}
     aria-label={if is_next { "Play the next step, {@name}" } else { "Listen to {@name}" }}
     on.click={
       if is_next { studio.play(step.role.chord()) } else { sound.strike(step.role.chord()) }

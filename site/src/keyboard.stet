@@ -1,7 +1,9 @@
 // Playing from the computer's keyboard, whose top row is the tray from left to right.
 import widgets/shortcuts { Command, Keys }
 import ./harmony { Chord, Role }
-import ./studio { Piece }
+import ./performance { Piece }
+import ./playback
+import ./studio
 
 // The last is for a minor key's V.
 pub const own_keys: List<Keys> = ["1", "2", "3", "4", "5", "6", "7", "v"]
@@ -75,7 +77,7 @@ pub fn press(event: KeyEvent) {
   match deed {
     :play(chord) => studio.play(chord)
     :next_step => if studio.current.cue() is some(step) { studio.play(step.role.chord()) }
-    :perform(piece) => studio.start_or_stop(piece)
+    :perform(piece) => playback.start_or_stop(piece, studio.current)
     :undo => studio.take_back()
     :redo => studio.redo()
   }

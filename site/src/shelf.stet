@@ -2,14 +2,8 @@
 import icons { Icon }
 import ./chart { Passage }
 import ./listen { ListenButton }
+import ./playback
 import ./studio
-
-// The position of the chord that playback has reached.
-live sounding: Int? = if studio.performing == :whole_song {
-  studio.shown.bars.size - 1
-} else {
-  none
-}
 
 // It's a port so that a test can be a browser that refuses.
 pub port Copier {
@@ -50,7 +44,7 @@ pub view Shelf() {
   live passages = chart.passages(@bars, studio.current.bench.home)
 
   task show_newest_chord {
-    restart on @bars.size, studio.performing
+    restart on @bars.size, playback.piece
 
     await next_draw()
     Window.scroll("song", 1_000_000, 0)
@@ -106,7 +100,7 @@ view PassageRow(passage: Passage) {
         <li
           id="chord-{entry.position}"
           class.turning={entry.next_role is not none}
-          aria-current={@sounding == entry.position}
+          aria-current={playback.position == entry.position}
         >
           <b>{passage.chord_name(entry)}</b>
           <small>{passage.analysis(entry)}</small>

@@ -34,8 +34,8 @@ fn Trip.has_reached(self, key: Key) -> Bool {
   @done <= way.size and (way.get(@done)?.role.key else @to) == key
 }
 
-// A chord that was played, and the bench as it left it, so that playback can show it again.
-// `has_flats` says which name of its key it's written under.
+// A chord that was played, and the bench as it left it. Playback shows that bench, unless the chart
+// marks the chord as a pivot. `has_flats` says which name of its key it's written under.
 pub data Bar { role: Role, bench: Bench, has_flats: Bool }
 
 pub fn Bar.new(role: Role, bench: Bench, names: Spelling) -> Bar {

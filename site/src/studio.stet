@@ -1,20 +1,12 @@
 // The page's state, and everything that changes it.
 import storage
 import extra/undo
-import ./bench { Bench }
-import ./chart
 import ./harmony { Chord, Key }
+import ./playback
 import ./save { Save }
 import ./song { Song, SongOnCourse }
 import ./sound
 import ./spelling { PotNames, WrittenKey }
-
-const bar_length = 1200ms
-
-pub type Piece = whole_song | route
-
-// A piece that the page is playing by itself, and the song as it stands at this moment of it.
-data Performance { piece: Piece, scene: Song, names: PotNames }
 
 // How things stood before a change. Each key that she presses in a picker starts from here again.
 data Outset { song: SongOnCourse, has_no_other_way: Bool }
@@ -35,7 +27,6 @@ pub var plays_sevenths = false
 
 // Whether she has asked for another way, and there was none. It lasts until the song changes.
 pub var has_no_other_way = false
-var performance: Performance? = none
 var history = undo.History<SongOnCourse>.new(max_steps: 200)
 
 // The history learns of a change only once it's finished, since she may yet stop where she began.
@@ -43,9 +34,8 @@ var outset: Outset? = none
 pub live before_choice = @outset?.song else @current
 live has_unfinished_step = @outset is some(it) and it.song != @current
 
-pub live performing = @performance?.piece
-pub live shown = @performance?.scene else @current
-pub live spelling = @performance?.names else PotNames { spelling: @current.spelling }
+pub live shown = playback.now?.scene else @current
+pub live spelling = playback.now?.names else PotNames { spelling: @current.spelling }
 pub live recent = @shown.recent_chords()
 pub live can_undo = @has_unfinished_step or @history.can_undo()
 pub live can_redo = not @has_unfinished_step and @history.can_redo()
@@ -116,12 +106,12 @@ fn save() {
 
 // A save replaces the whole song, so first take in any from another tab that hasn't been heard of.
 fn get_ready_to_save() {
-  stop()
+  playback.stop()
   @saved_song.read_again()
 }
 
 fn follow_other_tab() {
-  stop()
+  playback.stop()
   @current = @saved_song.value.current_song().resumed()
   @last_cleared = @saved_song.value.cleared_song()
   @has_no_other_way = false
@@ -171,46 +161,4 @@ pub fn clear() { change(it => it.clear()) }
 
 pub fn bring_back() {
   change(it => if it.bars.is_empty() and @last_cleared is some(cleared) { it = cleared.resumed() })
-}
-
-pub fn start_or_stop(piece: Piece) {
-  if @performing == piece { stop() } else { perform(piece) }
-}
-
-fn stop() {
-  perform.stop()
-  @performance = none
-}
-
-// The pots and the bench follow a performance, but the song itself isn't changed.
-action perform(piece: Piece) {
-  restart if running
-
-  var scene = if piece == :route { @current } else { Song { ..@current, bars: [] } }
-  while advance(edit scene, piece) is some(chord) {
-    names = match piece {
-      :route => PotNames { spelling: scene.spelling }
-      :whole_song => chart.names_at(@current, scene.bars.size - 1)
-    }
-
-    @performance = Performance { piece, scene, names }
-    sound.strike(chord)
-    await sleep(bar_length)
-  }
-
-  @performance = none
-}
-
-// Moves a scene on by one chord, and returns that chord, or none at the end of the piece.
-fn advance(edit scene: Song, piece: Piece) -> Chord? {
-  match piece {
-    :route => scene.play(try scene.cue()?.role.chord())
-    :whole_song => {
-      bar = try @current.bars.get(scene.bars.size)
-      scene.bench = chart.bench_at(@current, scene.bars.size)
-      scene.bars.push(bar)
-    }
-  }
-
-  scene.bench.held?.chord()
 }

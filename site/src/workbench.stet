@@ -2,6 +2,7 @@
 import ./bench { Bench }
 import ./clay { Pot, ShardIcon }
 import ./harmony { Key }
+import ./playback
 import ./pottery
 import ./role_text { RoleText, other_name }
 import ./song
@@ -28,7 +29,7 @@ pub view Workbench() {
       </svg>
       <button
         class="plain hovering"
-        disabled={studio.performing is not none}
+        disabled={playback.piece is not none}
         class.twice={@left.has(@shard.chord) and @right.has(@shard.chord)}
         aria-label="Play the hovering {@shard.name()}"
         on.click={studio.play(@shard.chord)}
@@ -101,7 +102,7 @@ view OtherFits(now: Bench, shard: WrittenChord) {
   for role in @others key role.key {
     <button
       class="chip"
-      disabled={studio.performing is not none}
+      disabled={playback.piece is not none}
       on.click={studio.compare_with(role.key)}
     >
       <RoleText role={role} shard={shard}/>
