@@ -87,7 +87,7 @@ view TurnDown(chord: Chord) {
     "Not this chord"
   </button>
   <p class="dead-end" role="status">
-    if studio.has_no_other_way and not @is_ahead { "No other way is as short." }
+    if studio.has_no_other_route and not @is_ahead { "No other way is as short." }
   </p>
 }
 

@@ -1,9 +1,11 @@
 // Playing from the computer's keyboard, whose top row is the tray from left to right.
 import widgets/shortcuts { Command, Keys }
 import ./harmony { Chord, Role }
+import ./key_picker
 import ./performance { Piece }
 import ./playback
 import ./studio
+import ./typeahead
 
 // The last is for a minor key's V.
 pub const own_keys: List<Keys> = ["1", "2", "3", "4", "5", "6", "7", "v"]
@@ -13,13 +15,7 @@ pub const crossing_keys: List<Keys> = ["8", "9", "0", "-", "=", "[", "]", "\\"]
 
 pub type Deed = play(Chord) | next_step | perform(Piece) | undo | redo
 
-// A browser takes the letters that are typed in a select for one name, until a pause this long.
-pub const pause_after_name = 1s
-
 var listener = shortcuts.Listener()
-
-// When she last typed a letter in a select, other than a shortcut's.
-var last_typed: MonotonicTime? = none
 
 pub const controls: List<Command<Deed>> = [
   Command { id: :next_step, label: "Play the route’s next step", keys: "n" },
@@ -41,33 +37,23 @@ fn shard_commands(roles: [Role], keys: [Keys]) -> List<Command<Deed>> {
   })
 }
 
-fn is_within_name() -> Bool {
-  @last_typed is some(last) and Clock.monotonic() - last < pause_after_name
-}
-
-// Whether a key moves through the options of a closed select. A space opens its list instead,
-// unless it's part of a name.
-pub fn picks_option(event: KeyEvent) -> Bool {
-  if event.ctrl or event.alt or event.meta { return false }
-  match event.key {
-    "ArrowUp" | "ArrowDown" | "ArrowLeft" | "ArrowRight" => true
-    "Home" | "End" | "PageUp" | "PageDown" => true
-    " " => is_within_name()
-    else => event.key.char_count() == 1
-  }
-}
-
 // The only fields are selects, and she'll want to play as soon as she has picked a key in one. So a
 // shortcut works there too, unless it's a letter of a name that she's typing, as N is of "E minor".
 fn is_typing_name(event: KeyEvent) -> Bool {
   letter = event.key.lower_ascii()
   if not event.in_text_field or letter.size != 1 or letter[0] is not 'a'..='z' { return false }
   if own_keys.any(it => it == letter) or controls.any(it => it.keys == letter) {
-    return is_within_name()
+    return typeahead.is_within_name()
   }
 
-  @last_typed = Clock.monotonic()
+  typeahead.note_letter()
   true
+}
+
+// A picker that has the focus has heard this key too, and mustn't take it for part of a choice.
+fn play(chord: Chord) {
+  key_picker.end_choice()
+  studio.play(chord)
 }
 
 pub fn press(event: KeyEvent) {
@@ -75,10 +61,10 @@ pub fn press(event: KeyEvent) {
   deed = @listener.press(KeyEvent { ..event, in_text_field: false }, @commands) else return
   if event.repeat and deed is not :undo | :redo { return }
   match deed {
-    :play(chord) => studio.play(chord)
-    :next_step => if studio.current.cue() is some(step) { studio.play(step.role.chord()) }
+    :play(chord) => play(chord)
+    :next_step => if studio.current.cue() is some(step) { play(step.role.chord()) }
     :perform(piece) => playback.start_or_stop(piece, studio.current)
-    :undo => studio.take_back()
+    :undo => studio.undo()
     :redo => studio.redo()
   }
 }

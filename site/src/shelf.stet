@@ -65,7 +65,7 @@ pub view Shelf() {
     <div class="tools">
       <p class="notice" role="status">{@notice}</p>
       <ListenButton piece={:whole_song} label="Hear the song" disabled={@bars.is_empty()}/>
-      <button class="ghost small" disabled={not studio.can_undo} on.click={studio.take_back()}>
+      <button class="ghost small" disabled={not studio.can_undo} on.click={studio.undo()}>
         <Icon name={icons.undo_2}/>
         "Undo"
       </button>

@@ -1,7 +1,8 @@
 import json
 import test_tabs { BrowserTab, css, open_blank_tab, open_tab }
+import ./harmony { Chord, Key }
 import ./helpers { QuietSpeaker, listed }
-import ./song { Trip }
+import ./song { Song, Trip }
 import ./synth { Speaker }
 
 with test_tabs, Speaker = QuietSpeaker {}
