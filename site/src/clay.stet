@@ -95,10 +95,10 @@ pub view Pot(of: Key, shards: [Role], has_names: Bool = false) {
     <path class="bare" d={pottery.silhouette}/>
     <path class="cracks" d={pottery.cracks}/>
     for role in shards key role.chord() {
-      <g class="placed" data-chord={studio.spelling.chord_name(role)}>
+      <g class="placed" data-chord={studio.shown_names.chord_name(role)}>
         <g transform={pottery.setting(role)}>
           <Shard chord={role.chord()}/>
-          if has_names { <ShardName shard={studio.spelling.chord_as(role)}/> }
+          if has_names { <ShardName shard={studio.shown_names.chord_as(role)}/> }
         </g>
       </g>
     }

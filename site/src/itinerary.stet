@@ -29,7 +29,7 @@ fn suggestions(home: Key) -> List<(Text, Key)> {
 // A route starts from the key that she's in, so these don't follow a performance.
 view Suggestions() {
   live home = studio.current.bench.home
-  live names = studio.current.spelling
+  live names = studio.current_names
 
   <h2>"Stuck in {@names.key_name(@home)}?"</h2>
   <p>"Choose any pot on the wheel, and the shortest way there lights up. Or try one of these."</p>
@@ -50,7 +50,7 @@ view Suggestions() {
 view Steps(trip: Trip) {
   live steps = trip.steps()
   live changes = route.count_pivots(@steps).with_noun("key change", "key changes")
-  live to = studio.spelling.key_name(trip.to)
+  live to = studio.shown_names.key_name(trip.to)
   live has_arrived = trip.done >= @steps.size
 
   <header>
@@ -61,7 +61,7 @@ view Steps(trip: Trip) {
       if trip.from == trip.to {
         <p>"You’re through. Now make it feel like home."</p>
       } else {
-        <p>"{@changes} from {studio.spelling.key_name(trip.from)}, the fewest possible"</p>
+        <p>"{@changes} from {studio.shown_names.key_name(trip.from)}, the fewest possible"</p>
       }
     </hgroup>
     <ListenButton piece={:route} label="Hear the route" disabled={studio.current.cue() is none}/>
@@ -93,7 +93,7 @@ view TurnDown(chord: Chord) {
 
 // Only the next step goes into the song. The others can be listened to without losing one's place.
 view StepButton(step: Step, is_next: Bool) {
-  live shard = studio.spelling.chord_as(step.role)
+  live shard = studio.shown_names.chord_as(step.role)
   live name = @shard.name()
 
   <button

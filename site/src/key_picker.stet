@@ -79,7 +79,7 @@ fn key_named(name: Str) -> WrittenKey? {
 }
 
 pub view KeyPicker(sets: Setting) {
-  live name = sets.key_in(studio.current).map(it => studio.current.spelling.key_name(it)) else ""
+  live name = sets.key_in(studio.current).map(it => studio.current_names.key_name(it)) else ""
   live barred = sets.barred_keys(studio.current, before_choice: studio.settled)
 
   <label>

@@ -2,8 +2,8 @@
 import ./bench { Bench }
 import ./chart { entries_of, passages }
 import ./harmony { Chord, Key }
+import ./pot_names { PotNames }
 import ./song { Bar, Song }
-import ./spelling { PotNames }
 
 pub type Piece = whole_song | route
 
@@ -18,7 +18,7 @@ pub data Performance {
 
 // A performance that's about to begin.
 pub fn Performance.new(piece: Piece, song: Song) -> Performance {
-  Performance { piece, scene: song, names: PotNames { spelling: song.spelling } }
+  Performance { piece, scene: song, names: song.names() }
 }
 
 // Moves on by one chord, and returns that chord, or none at the end of the piece.
@@ -75,7 +75,7 @@ fn staging_at(song: Song, position: Int) -> Staging {
 
   bar = song.bars[position]
   next = song.bars.get(position + 1)?.written_key() else song.spelling.written(song.bench.home)
-  var bench = bar.bench, names = PotNames { spelling: song.spelling }
+  var bench = bar.bench, names = song.names()
   if chart.next_role(bar, next.key()) is not none {
     bench = pivot_bench(bar, next.key())
     names.spelling.adopt(next)

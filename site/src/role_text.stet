@@ -1,5 +1,6 @@
 import ./harmony { Role }
-import ./spelling { PotNames, WrittenChord, numeral }
+import ./pot_names { PotNames }
+import ./spelling { WrittenChord, numeral }
 import ./studio
 
 // This follows a shard's role in some key, as in ", as E♭m". It's empty if that key uses the name
@@ -14,7 +15,7 @@ pub view RoleText(role: Role, shard: WrittenChord) {
   <span>
     <b style.color="var(--gold)">{numeral(role)}</b>
     " in "
-    <span style.white-space="nowrap">{studio.spelling.key_name(role.key)}</span>
+    <span style.white-space="nowrap">{studio.shown_names.key_name(role.key)}</span>
   </span>
-  {other_name(role, shard, studio.spelling)}
+  {other_name(role, shard, studio.shown_names)}
 }

@@ -1,10 +1,10 @@
 import ./harmony { all_keys }
+import ./pot_names { PotNames }
 import ./route_model { earlier_route, shortest_ways }
-import ./spelling { Spelling }
 
 fn chords_from_c(hour: harmony.Hour, mode: Mode) -> Text {
   steps(Key { hour: 0, mode: :major }, Key { hour, mode })
-    .map(step => Spelling {}.chord_name(step.role))
+    .map(step => PotNames {}.chord_name(step.role))
     .join(" ")
 }
 
@@ -59,7 +59,7 @@ test "an earlier route that's still shortest stays, and others stop at the first
 fn offers_from_c(hour: harmony.Hour, mode: Mode) -> Text {
   var turned_down = List<Chord>(), offers = List<Text>()
   while way_without(Key { hour: 0, mode: :major }, Key { hour, mode }, turned_down) is some(way) {
-    offers.push("{Spelling {}.chord_name(way[0].from)} to {Spelling {}.key_name(way[0].to.key)}")
+    offers.push("{PotNames {}.chord_name(way[0].from)} to {PotNames {}.key_name(way[0].to.key)}")
     turned_down.push(way[0].from.chord())
   }
 

@@ -4,9 +4,9 @@ import format { Flat }
 import json { Json }
 import ./bench { Bench }
 import ./harmony { Key, Role, has_all_notes, is_minor_dominant }
+import ./pot_names { Spelling }
 import ./route
 import ./song { Bar, Song, Trip }
-import ./spelling { Spelling }
 
 // Earlier pages saved no `has_flats`, and wrote the whole chart in the song's spelling.
 pub data SavedBar { role: Role, bench: Bench, has_flats: Bool? = none }

@@ -2,8 +2,9 @@
 import json { Json }
 import ./bench { Bench }
 import ./harmony { Chord, Key, Role, has_all_notes, is_minor_dominant }
+import ./pot_names { PotNames, Spelling }
 import ./route { Pivot, Step }
-import ./spelling { Spelling, WrittenKey }
+import ./spelling { WrittenKey }
 
 pub const recent_count = 8
 
@@ -54,6 +55,8 @@ pub data Song {
   // The names of the pots, and of the chords that are played from now on.
   spelling: Spelling = Spelling {},
 }
+
+pub fn Song.names(self) -> PotNames { PotNames { spelling: @spelling } }
 
 // The step of the route that's to be played next.
 pub fn Song.cue(self) -> Step? {

@@ -2,13 +2,13 @@ import ./harmony { all_keys }
 import ./route_model { shortest_ways }
 
 fn key_named(name: Str) -> Key {
-  all_keys.first_where(key => Spelling {}.key_name(key) == name) else panic("no such key")
+  all_keys.first_where(key => PotNames {}.key_name(key) == name) else panic("no such key")
 }
 
 fn play_all(edit song: Song, names: Str) {
   roles = all_keys.flat_map(key => key.roles())
   for name in names.words() {
-    role = roles.first_where(it => Spelling {}.chord_name(it) == name) else panic("no such chord")
+    role = roles.first_where(it => PotNames {}.chord_name(it) == name) else panic("no such chord")
     song.play(role.chord())
   }
 }
@@ -22,10 +22,10 @@ fn song_of(names: Str, heading_for: Str = "C major") -> Song {
 
 fn keys_after(names: Str) -> Text {
   after = song_of(names).bench
-  "{Spelling {}.key_name(after.home)}, {Spelling {}.key_name(after.neighbor)}"
+  "{PotNames {}.key_name(after.home)}, {PotNames {}.key_name(after.neighbor)}"
 }
 
-fn names_of(roles: [Role]) -> Text { roles.map(role => Spelling {}.chord_name(role)).join(" ") }
+fn names_of(roles: [Role]) -> Text { roles.map(role => PotNames {}.chord_name(role)).join(" ") }
 
 fn still_to_play(song: Song) -> Text {
   trip = song.trip else return "no trip"

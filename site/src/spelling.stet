@@ -1,8 +1,7 @@
 // How keys, notes and chords are written. A note or a chord has no name of its own here: the only
 // way to get one is to say which key it appears in.
-import json { Json }
 import ./harmony {
-  Chord, Degree, Hour, Key, Mode, Pitch, Quality, Role, Seventh, has_all_notes, is_note_of,
+  Chord, Degree, Key, Mode, Pitch, Quality, Role, Seventh, has_all_notes, is_note_of,
 }
 
 // `sharp_order` is the letter's place in a key signature's sharps. Flats come in the reverse order.
@@ -247,7 +246,7 @@ proof fn can_be_spelled(chord: Chord) {
   claim any notes: [Note; 3] { spells(notes, chord) }
 
   if harmony.key_with(chord, :major).role_of(chord) is some(role) {
-    prove spells(Spelling {}.notes(role), chord)
+    prove spells(WrittenKey.of(role.key, false).own_triad(role), chord)
   }
 }
 
@@ -319,145 +318,69 @@ fn WrittenKey.spell_visitor(self, chord: Chord) -> [Note; 3] {
   best
 }
 
-// Which name is in use at each of the three hours of the circle that have two.
-pub data Spelling { has_c_flat: Bool = false, has_g_flat: Bool = false, has_d_flat: Bool = true }
-pub Spelling is Json
-
-fn Spelling.uses_flats(self, hour: Hour) -> Bool {
-  match hour {
-    5 => @has_c_flat
-    6 => @has_g_flat
-    7 => @has_d_flat
-    else => hour > 7
-  }
-}
-
-pub fn Spelling.written(self, key: Key) -> WrittenKey {
-  claim result.key() == key
-
-  WrittenKey.of(key, @uses_flats(key.hour))
-}
-
-// From now on, this key goes by this name.
-pub fn Spelling.adopt(edit self, chosen: WrittenKey) {
-  claim @written(chosen.key()) == chosen
-
-  // Its relative takes the same signature, and no other key is renamed.
-  claim every key: Key {
-    @written(key).signature
-      == if key.hour == chosen.key().hour {
-        chosen.signature
-      } else {
-        (old self).written(key).signature
-      }
-  }
-
-  match chosen.key().hour {
-    5 => @has_c_flat = chosen.signature < 0
-    6 => @has_g_flat = chosen.signature < 0
-    7 => @has_d_flat = chosen.signature < 0
-    else => {}
-  }
-}
-
-// The root, third and fifth of a chord, as its key writes them.
-fn Spelling.notes(self, role: Role) -> [Note; 3] {
+// The root, third and fifth of one of the key's own chords.
+fn WrittenKey.own_triad(self, role: Role) -> [Note; 3] {
+  proved require role.key == @key()
   claim every i in 0..3 { sound_of(result[i]) == role.chord().triad_pitches()[i] }
   claim every i in 0..3 { letters_between(result[0], result[i]) == 2 * i }
   claim every i, note in result {
     if role.is_raised and i == 1 {
-      note == @written(role.key).raised_note()
+      note == @raised_note()
     } else {
-      note.accidental == accidental_under(@written(role.key).signature, note.letter)
+      note.accidental == accidental_under(@signature, note.letter)
     }
   }
 
-  scale = @written(role.key)
   third = if role.is_raised {
-    scale.raised_note() else panic("only a minor key has a raised chord")
+    @raised_note() else panic("only a minor key has a raised chord")
   } else {
-    scale.note((role.degree + 2) % 7)
+    @note((role.degree + 2) % 7)
   }
 
-  [scale.note(role.degree), third, scale.note((role.degree + 4) % 7)]
+  [@note(role.degree), third, @note((role.degree + 4) % 7)]
 }
 
-// The root, third and fifth of a triad, whether it belongs to the key or is only a visitor.
-fn Spelling.triad_in(self, triad: Chord, key: Key) -> [Note; 3] {
+fn WrittenKey.spell_own(self, role: Role) -> WrittenChord {
+  proved require role.key == @key()
+  claim result.chord == role.chord() and result.triad == @own_triad(role)
+  claim if result.seventh is some(note) {
+    note.accidental == accidental_under(@signature, note.letter)
+  }
+
+  WrittenChord(role.chord(), @own_triad(role))
+}
+
+// A triad may belong to the key though its seventh is a visitor.
+fn WrittenKey.spell_triad(self, triad: Chord) -> [Note; 3] {
   claim spells(result, triad) and has_room_for_seventh(result)
 
-  role = key.role_of(triad) else return @written(key).spell_visitor(triad)
-  @notes(role)
+  role = @key().role_of(triad) else return @spell_visitor(triad)
+  @own_triad(role)
 }
 
-// A chord as it's written in the key where it has this role.
-pub fn Spelling.chord_as(self, role: Role) -> WrittenChord {
-  claim result.chord == role.chord() and result.triad == @notes(role)
-  claim if result.seventh is some(note) {
-    note.accidental == accidental_under(@written(role.key).signature, note.letter)
-  }
-
-  WrittenChord(role.chord(), @notes(role))
-}
-
-// A chord as it's written in any key, whether it belongs there or is only a visitor.
-pub fn Spelling.chord_in(self, chord: Chord, key: Key) -> WrittenChord {
+// A chord as this key writes it, whether it belongs here or is only a visitor. Every chord's name
+// on the page comes from here, so it depends only on the chord and the written key.
+pub fn WrittenKey.spell(self, chord: Chord) -> WrittenChord {
   claim result.chord == chord
-  claim if key.role_of(chord) is some(role) { result == @chord_as(role) }
-
-  // A visitor's spelling depends only on the chord, and on the written key that it visits.
-  claim if not has_all_notes(key, chord.triad()) {
-    result.triad == @written(key).spell_visitor(chord.triad())
+  claim if @key().role_of(chord) is some(role) { result == @spell_own(role) }
+  claim if not has_all_notes(@key(), chord.triad()) {
+    result.triad == @spell_visitor(chord.triad())
   }
 
   // Two signs are enough for a seventh too.
   claim never panics
 
-  if key.role_of(chord) is some(role) { return @chord_as(role) }
-  WrittenChord(chord, @triad_in(chord.triad(), key))
+  if @key().role_of(chord) is some(role) { return @spell_own(role) }
+  WrittenChord(chord, @spell_triad(chord.triad()))
 }
 
-pub proof fn a_seventh_renames_nothing(names: Spelling, chord: Chord, key: Key) {
-  claim names.chord_in(chord, key).triad == names.chord_in(chord.triad(), key).triad
+pub proof fn a_seventh_renames_nothing(name: WrittenKey, chord: Chord) {
+  claim name.spell(chord).triad == name.spell(chord.triad()).triad
 
-  if key.role_of(chord) is some(role) {
-    prove key.role_of(chord.triad()) == Role { ..role, has_seventh: false }
+  if name.key().role_of(chord) is some(role) {
+    prove name.key().role_of(chord.triad()) == Role { ..role, has_seventh: false }
   }
 }
-
-// A chord as it's written under this name of a key, whichever name the pot has.
-pub fn WrittenKey.spell(self, chord: Chord) -> WrittenChord {
-  claim result.chord == chord
-  claim every names: Spelling {
-    if names.written(@key()) == self { result == names.chord_in(chord, @key()) }
-  }
-
-  var only_this = Spelling {}
-  only_this.adopt(self)
-  only_this.chord_in(chord, @key())
-}
-
-pub fn Spelling.chord_name(self, role: Role) -> Text { @chord_as(role).name() }
-
-pub fn Spelling.key_name(self, key: Key) -> Text { @written(key).name() }
-
-// The names that the pots are shown under. A key shares its signature with its relative, unless
-// it's named `apart`, as E♭ minor is while playback pivots into it from F♯ major.
-pub data PotNames { spelling: Spelling, apart: WrittenKey? = none }
-
-pub fn PotNames.written(self, key: Key) -> WrittenKey {
-  if @apart is some(name) and name.key() == key { name } else { @spelling.written(key) }
-}
-
-pub fn PotNames.key_name(self, key: Key) -> Text { @written(key).name() }
-
-pub fn PotNames.chord_in(self, chord: Chord, key: Key) -> WrittenChord {
-  @written(key).spell(chord)
-}
-
-pub fn PotNames.chord_as(self, role: Role) -> WrittenChord { @chord_in(role.chord(), role.key) }
-
-pub fn PotNames.chord_name(self, role: Role) -> Text { @chord_as(role).name() }
 
 const numerals: List<Text> = ["I", "II", "III", "IV", "V", "VI", "VII"]
 

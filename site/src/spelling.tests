@@ -1,4 +1,5 @@
 import ./helpers { all_chords }
+import ./pot_names { PotNames }
 import ./spelling_model
 
 fn scale(signature: Signature, mode: Mode) -> Text {
@@ -21,11 +22,11 @@ expect tonics(:minor) == "A♭ E♭ B♭ F C G D A E B F♯ C♯ G♯ D♯ A♯"
 
 test "a key's chords have their usual names and numerals" {
   d_major = Key { hour: 2, mode: :major }.roles()
-  expect d_major.map(role => Spelling {}.chord_name(role)).join(" ") == "D Em F♯m G A Bm C♯°"
+  expect d_major.map(role => PotNames {}.chord_name(role)).join(" ") == "D Em F♯m G A Bm C♯°"
   expect d_major.map(numeral).join(" ") == "I ii iii IV V vi vii°"
 
   c_minor = Key { hour: 9, mode: :minor }.roles()
-  expect c_minor.map(role => Spelling {}.chord_name(role)).join(" ") == "Cm D° E♭ Fm Gm A♭ B♭ G"
+  expect c_minor.map(role => PotNames {}.chord_name(role)).join(" ") == "Cm D° E♭ Fm Gm A♭ B♭ G"
   expect c_minor.map(numeral).join(" ") == "i ii° III iv v VI VII V"
 }
 
@@ -33,19 +34,19 @@ test "one chord is spelled two ways where the sharp keys meet the flat keys" {
   in_b = Key { hour: 5, mode: :major }.role(4)
   in_d_flat = Key { hour: 7, mode: :major }.role(3)
   expect in_b.chord() == in_d_flat.chord()
-  expect Spelling {}.chord_as(in_b).note_names() == "F♯ A♯ C♯"
-  expect Spelling {}.chord_as(in_d_flat).note_names() == "G♭ B♭ D♭"
+  expect PotNames {}.chord_as(in_b).note_names() == "F♯ A♯ C♯"
+  expect PotNames {}.chord_as(in_d_flat).note_names() == "G♭ B♭ D♭"
 }
 
 test "the notes that keep a chord out of a key are named" {
   b_chord = Key { hour: 4, mode: :major }.role(4)
-  outside = Spelling {}.chord_as(b_chord).notes_outside(Key { hour: 0, mode: :major })
+  outside = PotNames {}.chord_as(b_chord).notes_outside(Key { hour: 0, mode: :major })
   expect outside.map(note => note.name()) == ["D♯", "F♯"]
 }
 
 test "a key's sevenths have their usual names and numerals" {
   c_major = Key { hour: 0, mode: :major }.roles(has_seventh: true)
-  expect c_major.map(role => Spelling {}.chord_name(role)).join(" ")
+  expect c_major.map(role => PotNames {}.chord_name(role)).join(" ")
     == "Cmaj7 Dm7 Em7 Fmaj7 G7 Am7 Bø7"
   expect c_major.map(numeral).join(" ") == "Imaj7 ii7 iii7 IVmaj7 V7 vi7 viiø7"
 }

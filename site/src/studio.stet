@@ -5,11 +5,15 @@ import ./harmony { Chord, Key }
 import ./playback
 import ./song { Song }
 import ./sound
-import ./spelling { PotNames, WrittenKey }
+import ./spelling { WrittenKey }
 
+// The song that she plays on from, and its pots' names. Playback leaves these alone.
 pub live current = autosave.open_draft.song()
+pub live current_names = @current.names()
+
+// These follow playback, and are otherwise the same.
 pub live shown = playback.now?.scene else @current
-pub live spelling = playback.now?.names else PotNames { spelling: @current.spelling }
+pub live shown_names = playback.now?.names else @current_names
 pub live recent = @shown.recent_chords()
 
 // The song without any choice that she has yet to finish in a picker.

@@ -5,7 +5,7 @@ import ./harmony { Chord, Key, Quality, Role }
 import ./keyboard { crossing_keys, own_keys }
 import ./pottery
 import ./role_text { other_name }
-import ./spelling { PotNames, numeral }
+import ./spelling { numeral }
 import ./studio
 
 type Drawer = nearby | everything
@@ -17,7 +17,7 @@ table title(drawer: Drawer, plays_sevenths: Bool) -> Str {
 }
 
 // The tray is for playing on, so it doesn't follow a performance.
-live names = PotNames { spelling: studio.current.spelling }
+live names = studio.current_names
 live own_roles = studio.current.bench.home.roles(studio.plays_sevenths)
 
 pub view Tray() {

@@ -194,7 +194,7 @@ fn key_after(tab: BrowserTab, chord: Chord) -> Text {
   }
 
   song.play(chord)
-  song.spelling.key_name(song.bench.home)
+  song.names().key_name(song.bench.home)
 }
 
 // A chord to play, perhaps after choosing a key, or after putting another pot on the bench.

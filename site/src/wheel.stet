@@ -114,13 +114,13 @@ pub view Wheel() {
 
 view PivotTag(leg: Leg) {
   <span class="pivot" style.left="{percent(leg.tag.x)}%" style.top="{percent(leg.tag.y)}%">
-    {studio.spelling.chord_name(leg.pivot.from)}
+    {studio.shown_names.chord_name(leg.pivot.from)}
   </span>
 }
 
 // The chord that was just played, with a thread to each pot that it fits.
 view Threads(held: Role) {
-  live shard = studio.spelling.chord_in(held.chord(), studio.shown.bench.key_of(held))
+  live shard = studio.shown_names.chord_in(held.chord(), studio.shown.bench.key_of(held))
 
   for role in bench.all_roles(held.chord()) key role {
     <path class="thread" d="M0 0L{position(role.key).text()}" pathLength="1"/>
@@ -136,7 +136,7 @@ view KeyPot(of: Key, is_on_route: Bool) {
     class="plain key {of.mode.name}"
     class.home={@is_home}
     class.on-route={is_on_route}
-    aria-label="Go to {studio.spelling.key_name(of)}"
+    aria-label="Go to {studio.shown_names.key_name(of)}"
     aria-current={@is_home}
     on.click={studio.head_for(of)}
     style.left="{percent(@at.x)}%"
@@ -149,7 +149,7 @@ view KeyPot(of: Key, is_on_route: Bool) {
       if @is_home { <circle r="105" fill="url(#lamplight)"/> }
       <Pot of={of} shards={song.assemble(of, studio.recent)}/>
     </svg>
-    <span class="name">{studio.spelling.key_name(of)}</span>
+    <span class="name">{studio.shown_names.key_name(of)}</span>
     if studio.shown.bench.held is some(held) and of.role_of(held.chord()) is some(role) {
       <span class="numeral" class.long={role.has_seventh}>{numeral(role)}</span>
     }

@@ -3,10 +3,11 @@ import ./bench { Bench }
 import ./clay { Pot, ShardIcon }
 import ./harmony { Key }
 import ./playback
+import ./pot_names { PotNames }
 import ./pottery
 import ./role_text { RoleText, other_name }
 import ./song
-import ./spelling { PotNames, WrittenChord, numeral, role_name }
+import ./spelling { WrittenChord, numeral, role_name }
 import ./studio
 
 // How far each pot stands from the middle of the drawing.
@@ -19,7 +20,7 @@ pub view Workbench() {
 
   // Until a shard is played, the bench offers one.
   live heard = @now.held else studio.shown.cue()?.role else @now.home.role(0)
-  live shard = studio.spelling.chord_in(@heard.chord(), @now.key_of(@heard))
+  live shard = studio.shown_names.chord_in(@heard.chord(), @now.key_of(@heard))
 
   <section class="bench" aria-label="Workbench">
     <div class="scene">
@@ -38,7 +39,7 @@ pub view Workbench() {
       </button>
     </div>
     <Label of={@left} shard={@shard}/>
-    <p class="verdict" role="status">{verdict(@now, @shard, studio.spelling)}</p>
+    <p class="verdict" role="status">{verdict(@now, @shard, studio.shown_names)}</p>
     <Label of={@right} shard={@shard}/>
     <div class="others" tabindex="-1">
       if @now.held is not none { <OtherFits now={@now} shard={@shard}/> }
@@ -61,7 +62,7 @@ view StandingPot(of: Key, x: F64, shard: WrittenChord) {
 
 // A key's name, the shard's role in it, and its scale with the shard's notes picked out.
 view Label(of: Key, shard: WrittenChord) {
-  live written = studio.spelling.written(of)
+  live written = studio.shown_names.written(of)
   live is_visitor = not studio.shown.bench.home.has(shard.chord)
 
   <div class="label" class.home={of == studio.shown.bench.home}>
@@ -70,7 +71,7 @@ view Label(of: Key, shard: WrittenChord) {
       if of.role_of(shard.chord) is some(role) {
         <b>{numeral(role)}</b>
         " {role_name(role)}"
-        if @is_visitor { {other_name(role, shard, studio.spelling)} }
+        if @is_visitor { {other_name(role, shard, studio.shown_names)} }
       } else {
         "doesn’t fit"
       }
