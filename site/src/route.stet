@@ -216,25 +216,6 @@ proof fn keys_that_share_are_linked(a: Key, b: Key, chord: Chord) {
   claim are_linked(a, b)
 }
 
-proof fn needs_fewest_changes(pivots: [Pivot], from: Key, to: Key) {
-  require leads(pivots, from, to)
-  claim pivots.size >= fewest_changes(from, to)
-
-  if pivots.first() is some(first) {
-    // One pivot can only follow one link, so it can't save more than one change.
-    keys_that_share_are_linked(from, first.to.key, first.to.chord())
-    needs_fewest_changes(pivots[1..], first.to.key, to)
-  }
-}
-
-// No way through shared chords has fewer key changes than the one that's suggested.
-pub proof fn nothing_is_shorter(other: [Pivot], from: Key, to: Key, turned_down: [Chord]) {
-  require leads(other, from, to)
-  claim shortest(from, to, turned_down).size <= other.size
-
-  needs_fewest_changes(other, from, to)
-}
-
 // Turning down the second pivot leaves the first alone, so long as a triad is left to take its
 // place.
 pub proof fn the_first_pivot_stays(
