@@ -1,6 +1,6 @@
 import ./harmony { all_keys }
 import ./pot_names { PotNames }
-import ./route_model { earlier_route, shortest_ways }
+import ./route_model { earlier_route, shortest_routes }
 
 fn chords_from_c(hour: harmony.Hour, mode: Mode) -> Text {
   steps(Key { hour: 0, mode: :major }, Key { hour, mode })
@@ -46,21 +46,27 @@ test "an earlier route that's still shortest stays, and others stop at the first
       if earlier_route(from, to).size == found.size {
         expect found == earlier_route(from, to)
       } else if found.size == 2 {
-        way = if from.hours_to(to) > 0 { 1 } else { -1 }
-        stops =
-          List.filled_by(6, i => Key { hour: (from.hour + way * i).floor_mod(12), mode: :minor })
+        direction = if from.hours_to(to) > 0 { 1 } else { -1 }
+        stops = List.filled_by(6, i => Key {
+          hour: (from.hour + direction * i).floor_mod(12),
+          mode: :minor,
+        })
+
         expect found[0].1 == stops.first_where(it => search(from, it) == 1 and search(it, to) == 1)
       }
     }
   }
 }
 
-// Each way that's offered from C major as its first pivot is turned down, and the key it enters.
+// Each route that's offered from C major as its first pivot is turned down, and the key it enters.
 fn offers_from_c(hour: harmony.Hour, mode: Mode) -> Text {
   var turned_down = List<Chord>(), offers = List<Text>()
-  while way_without(Key { hour: 0, mode: :major }, Key { hour, mode }, turned_down) is some(way) {
-    offers.push("{PotNames {}.chord_name(way[0].from)} to {PotNames {}.key_name(way[0].to.key)}")
-    turned_down.push(way[0].from.chord())
+  while shortest_without(Key { hour: 0, mode: :major }, Key { hour, mode }, turned_down)
+      is some(pivots) {
+    offers.push(
+      "{PotNames {}.chord_name(pivots[0].from)} to {PotNames {}.key_name(pivots[0].to.key)}"
+    )
+    turned_down.push(pivots[0].from.chord())
   }
 
   offers.join(", ")
@@ -89,7 +95,8 @@ test "the route is the first of the shortest that has no chord that was turned d
     }
   }
 
-  ways = shortest_ways(from, to, first_stop: shortest(from, to)[0].to.key)
+  routes = shortest_routes(from, to, first_stop: shortest(from, to)[0].to.key)
   expect shortest(from, to, turned_down).map(pivot => (pivot.from.chord(), pivot.to.key))
-    == (ways.first_where(way => way.all(((chord, _)) => not turned_down.has(chord))) else ways[0])
+    == (routes.first_where(pivots => pivots.all(((chord, _)) => not turned_down.has(chord)))
+      else routes[0])
 }

@@ -31,10 +31,11 @@ fn shared_triads(from: Key, to: Key) -> List<Chord> {
     .filter(chord => from.has(chord))
 }
 
-// Every way in the fewest changes, in the order that they're offered, given where the first stops.
-pub fn shortest_ways(from: Key, to: Key, first_stop: Key) -> List<List<(Chord, Key)>> {
-  var ways: List<List<(Chord, Key)>> = shared_triads(from, to).map(chord => [(chord, to)])
-  if not ways.is_empty() { return ways }
+// Every route in the fewest changes, in the order that they're offered, given where the first
+// stops.
+pub fn shortest_routes(from: Key, to: Key, first_stop: Key) -> List<List<(Chord, Key)>> {
+  var routes: List<List<(Chord, Key)>> = shared_triads(from, to).map(chord => [(chord, to)])
+  if not routes.is_empty() { return routes }
 
   // Each sort is stable, so the last one counts for most.
   stops = all_keys
@@ -45,9 +46,9 @@ pub fn shortest_ways(from: Key, to: Key, first_stop: Key) -> List<List<(Chord, K
     .sorted_by(stop => stop != first_stop)
   for stop in stops {
     for first in shared_triads(from, stop) {
-      for second in shared_triads(stop, to) { ways.push([(first, stop), (second, to)]) }
+      for second in shared_triads(stop, to) { routes.push([(first, stop), (second, to)]) }
     }
   }
 
-  ways
+  routes
 }

@@ -31,8 +31,8 @@ fn Trip.has_reached(self, key: Key) -> Bool {
 
   claim if @done == 0 { result == (key == @from) }
 
-  way = @steps()
-  @done <= way.size and (way.get(@done)?.role.key else @to) == key
+  steps = @steps()
+  @done <= steps.size and (steps.get(@done)?.role.key else @to) == key
 }
 
 // A chord that was played, and the bench as it left it. Playback shows that bench, unless the chart
@@ -283,19 +283,19 @@ pub fn Song.head_for(edit self, to: Key) {
   @bench = Bench { home: from, neighbor: first.to.key }
 }
 
-// Finds another way that's as short, without the next pivot. It does nothing if there's none, or if
-// another tab has changed the song so that `chord` isn't the next pivot any more.
+// Finds another route that's as short, without the next pivot. It does nothing if there's none, or
+// if another tab has changed the song so that `chord` isn't the next pivot any more.
 pub fn Song.turn_down(edit self, chord: Chord) {
   spec before = old self
   claim @keeps_to(before) and @bench.home == before.bench.home
   claim @destination() == before.destination()
   claim never panics
 
-  // The chord joins those that are turned down, unless that would leave no way from where she is.
+  // The chord joins those that are turned down, unless that leaves no route from where she is.
   claim if before.is_on_course() {
     if before.next_pivot() == chord
         and before.trip is some(trip)
-        and route.has_way(@bench.home, trip.to, trip.turned_down + [chord]) {
+        and route.has_route(@bench.home, trip.to, trip.turned_down + [chord]) {
       @trip == Trip { ..trip, turned_down: trip.turned_down + [chord] }
     } else {
       self == before
@@ -322,7 +322,7 @@ pub fn Song.turn_down(edit self, chord: Chord) {
 
   if not trip.avoids_turned_down() { return }
 
-  // After the first pivot, another way may only be had by stopping in a key that she isn't in.
+  // After the first pivot, another route may only be had by stopping in a key that she isn't in.
   if not trip.has_reached(@bench.home) { return }
 
   @bench = Bench { home: @bench.home, neighbor: trip.pivots()[trip.done].to.key }

@@ -1,5 +1,5 @@
 import ./harmony { all_keys }
-import ./route_model { shortest_ways }
+import ./route_model { shortest_routes }
 
 fn key_named(name: Str) -> Key {
   all_keys.first_where(key => PotNames {}.key_name(key) == name) else panic("no such key")
@@ -92,12 +92,12 @@ fn pivots_of(song: Song) -> List<(Chord, Key)> {
   (song.trip?.pivots() else []).map(pivot => (pivot.from.chord(), pivot.to.key))
 }
 
-// Turns down the next pivot until no way is left, and does the same after playing each on offer.
-// `ways` are those that are still open, best first.
-fn expect_offers(take song: Song, take ways: List<List<(Chord, Key)>>) {
+// Turns down the next pivot until no route is left, and does the same after playing each on offer.
+// `routes` are those that are still open, best first.
+fn expect_offers(take song: Song, take routes: List<List<(Chord, Key)>>) {
   while song.next_pivot() is some(chord) {
     at = song.trip?.done else panic("there's no trip")
-    expect pivots_of(song) == ways[0]
+    expect pivots_of(song) == routes[0]
 
     // The wheel would draw one tag on the other if a route turned back on itself.
     turns = (song.trip?.pivots() else []).map(pivot => pivot.from.key.hours_to(pivot.to.key))
@@ -105,18 +105,18 @@ fn expect_offers(take song: Song, take ways: List<List<(Chord, Key)>>) {
 
     var played = copy song
     played.play(chord)
-    expect_offers(played, ways.filter(way => way[at] == ways[0][at]))
+    expect_offers(played, routes.filter(pivots => pivots[at] == routes[0][at]))
 
     before = copy song
     song.turn_down(chord)
-    ways.retain(way => way[at].0 != chord)
-    if ways.is_empty() {
+    routes.retain(pivots => pivots[at].0 != chord)
+    if routes.is_empty() {
       expect song == before
       return
     }
 
     expect song.is_on_course() and song.bars == before.bars and song.trip?.done == at
-    expect song.bench == Bench { home: before.bench.home, neighbor: ways[0][at].1 }
+    expect song.bench == Bench { home: before.bench.home, neighbor: routes[0][at].1 }
   }
 }
 
@@ -127,8 +127,8 @@ test "from every point of every route, turning down pivots offers each way that'
     var song = Song {}
     song.jump_to(from)
     song.head_for(to)
-    ways = shortest_ways(from, to, first_stop: song.bench.neighbor)
-    expect_offers(song, ways)
+    routes = shortest_routes(from, to, first_stop: song.bench.neighbor)
+    expect_offers(song, routes)
   }
 }
 
