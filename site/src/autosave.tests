@@ -2,8 +2,9 @@ import json
 import test_tabs { BrowserTab, css, open_blank_tab, open_tab }
 import ./harmony { Chord, Key }
 import ./helpers { QuietSpeaker, listed }
-import ./song { Song, Trip }
+import ./song { Song }
 import ./synth { Speaker }
+import ./trip { Trip }
 
 with test_tabs, Speaker = QuietSpeaker {}
 

@@ -6,9 +6,9 @@ import ./listen { ListenButton }
 import ./playback
 import ./role_text { RoleText }
 import ./route { Step }
-import ./song { Trip }
 import ./sound
 import ./studio
+import ./trip { Trip }
 
 pub view Itinerary() {
   <section id="route" class="route" aria-label="Route" tabindex="-1">

@@ -1,6 +1,6 @@
-// The shape of a pot, the seven pieces that it breaks into, and their glazes.
+// Which shards are on a pot and where, the shapes of the pot and its pieces, and their glazes.
 // A pot is drawn around the origin, about 104 units wide and 112 high.
-import ./harmony { Chord, Hour, Role }
+import ./harmony { Chord, Hour, Key, Role, has_all_notes }
 
 pub data Point { x: F64, y: F64 }
 
@@ -23,6 +23,43 @@ pub proof fn no_shard_hides_another(a: Role, b: Role) {
 }
 
 fn is_in_handle(role: Role) -> Bool { role.is_raised }
+
+spec fn is_replaced(key: Key, recent: [Chord], at: Int) -> Bool {
+  any later in at + 1..recent.size {
+    has_all_notes(key, recent[later]) and recent[later].triad() == recent[at].triad()
+  }
+}
+
+// The shards on a key's pot. A triad and its seventh share a piece, which shows the newer.
+pub fn assemble(key: Key, recent: [Chord]) -> List<Role> {
+  // Nothing joins a pot unless it was played, and all its notes belong to the key.
+  claim every role in result {
+    role.key == key and has_all_notes(key, role.chord()) and recent.has(role.chord())
+  }
+
+  // A recent chord is on each pot that it belongs to, unless a newer one there has the same triad.
+  claim every i, chord in recent {
+    if key.role_of(chord) is some(role) and not is_replaced(key, recent, i) { result.has(role) }
+  }
+
+  // No piece has two shards, so a pot with as many shards as pieces is whole.
+  claim every later in 0..result.size {
+    every earlier in 0..later {
+      result[earlier].chord().triad() != result[later].chord().triad()
+    }
+  }
+
+  var shards = List<Role>()
+  for chord in recent {
+    role = key.role_of(chord) else continue
+    match shards.find_where(it => it.chord().triad() == chord.triad()) {
+      some(at) => shards[at] = role
+      none => shards.push(role)
+    }
+  }
+
+  shards
+}
 
 const top = -56
 const bottom = 56

@@ -6,7 +6,8 @@ import ./bench { Bench }
 import ./harmony { Key, Role, has_all_notes, is_minor_dominant }
 import ./pot_names { Spelling }
 import ./route
-import ./song { Bar, Song, Trip }
+import ./song { Bar, Song }
+import ./trip { Trip }
 
 // Earlier pages saved no `has_flats`, and wrote the whole chart in the song's spelling.
 pub data SavedBar { role: Role, bench: Bench, has_flats: Bool? = none }

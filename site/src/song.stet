@@ -1,39 +1,12 @@
 // The chords that have been played, the key that they've led to, and the route being followed.
-import json { Json }
 import ./bench { Bench }
 import ./harmony { Chord, Key, Role, has_all_notes, is_minor_dominant }
 import ./pot_names { PotNames, Spelling }
-import ./route { Pivot, Step }
+import ./route { Step }
 import ./spelling { WrittenKey }
+import ./trip { Trip }
 
 pub const recent_count = 8
-
-// A route, of which `done` steps have been played. `turned_down` has the chords that she doesn't
-// want as its pivots.
-pub data Trip { from: Key, to: Key, done: Size = 0, turned_down: List<Chord> = [] }
-pub Trip is Json
-
-pub fn Trip.pivots(self) -> List<Pivot> { route.shortest(@from, @to, @turned_down) }
-
-pub fn Trip.steps(self) -> List<Step> { route.steps(@from, @to, @turned_down) }
-
-fn Trip.avoids_turned_down(self) -> Bool {
-  @turned_down.is_empty() or @pivots().all(pivot => not @turned_down.has(pivot.from.chord()))
-}
-
-// Whether the steps that have been played lead to this key.
-fn Trip.has_reached(self, key: Key) -> Bool {
-  // What's left then leads from there to the end through shared chords, in the fewest changes.
-  claim if result {
-    rest = @steps()[@done..]
-    route.walks(rest, key, @to) and route.count_pivots(rest) == route.fewest_changes(key, @to)
-  }
-
-  claim if @done == 0 { result == (key == @from) }
-
-  steps = @steps()
-  @done <= steps.size and (steps.get(@done)?.role.key else @to) == key
-}
 
 // A chord that was played, and the bench as it left it. Playback shows that bench, unless the chart
 // marks the chord as a pivot. `has_flats` says which name of its key it's written under.
@@ -368,57 +341,6 @@ pub fn Song.compare_with(edit self, neighbor: Key) {
   }
 }
 
-// Whether two chords, and all those between them, are written under the same name.
-spec fn share_passage(bars: [Bar], one: Int, other: Int) -> Bool {
-  every i in min(one, other)..=max(one, other) { bars[i].written_key() == bars[one].written_key() }
-}
-
-// Writes the passage that has the chord at `position` under a name of its key. Another tab may have
-// changed the song since the offer was drawn, so it does nothing if that chord isn't in that key.
-pub fn Song.rewrite(edit self, position: Int, name: WrittenKey) {
-  spec before = old self
-  spec applies = before.bars.get(position)?.key() == name.key()
-  claim if before.is_on_course() { @is_on_course() }
-  claim @bench == before.bench and @trip == before.trip and @bars.size == before.bars.size
-
-  // No chord changes its sound or its key, and those of the other passages keep their names.
-  claim every i, bar in before.bars {
-    @bars[i].role == bar.role
-      and @bars[i].bench == bar.bench
-      and @bars[i].written_key()
-        == if applies and share_passage(before.bars, position, i) {
-          name
-        } else {
-          bar.written_key()
-        }
-  }
-
-  // The pot takes the name just if it's the last passage, and she's still in its key.
-  claim if applies
-      and share_passage(before.bars, position, before.bars.size - 1)
-      and @bench.home == name.key() {
-    every key: Key {
-      @spelling.written(key).signature
-        == if key.hour == @bench.home.hour {
-          name.signature
-        } else {
-          before.spelling.written(key).signature
-        }
-    }
-  } else {
-    @spelling == before.spelling
-  }
-
-  heading = @bars.get(position)?.written_key() else return
-  if heading.key() != name.key() { return }
-  var start = position, end = position + 1
-  while start > 0 and @bars[start - 1].written_key() == heading { start -= 1 }
-  while end < @bars.size and @bars[end].written_key() == heading { end += 1 }
-  prove every i in 0..@bars.size { share_passage(@bars, position, i) == (start <= i < end) }
-  for i in start..end { @bars[i].has_flats = name.has_flats() }
-  if end == @bars.size and @bench.home == name.key() { @spelling.adopt(name) }
-}
-
 pub fn Song.clear(edit self) {
   claim @bars.is_empty() and @is_on_course()
   claim @bench.home == old @bench.home and @spelling == old @spelling
@@ -434,41 +356,4 @@ pub fn Song.recent_chords(self) -> List<Chord> {
   }
 
   @bars[max(0, @bars.size - recent_count)..].map(bar => bar.role.chord())
-}
-
-spec fn is_replaced(key: Key, recent: [Chord], at: Int) -> Bool {
-  any later in at + 1..recent.size {
-    has_all_notes(key, recent[later]) and recent[later].triad() == recent[at].triad()
-  }
-}
-
-// The shards on a key's pot. A triad and its seventh share a piece, which shows the newer.
-pub fn assemble(key: Key, recent: [Chord]) -> List<Role> {
-  // Nothing joins a pot unless it was played, and all its notes belong to the key.
-  claim every role in result {
-    role.key == key and has_all_notes(key, role.chord()) and recent.has(role.chord())
-  }
-
-  // A recent chord is on each pot that it belongs to, unless a newer one there has the same triad.
-  claim every i, chord in recent {
-    if key.role_of(chord) is some(role) and not is_replaced(key, recent, i) { result.has(role) }
-  }
-
-  // No piece has two shards, so a pot with as many shards as pieces is whole.
-  claim every later in 0..result.size {
-    every earlier in 0..later {
-      result[earlier].chord().triad() != result[later].chord().triad()
-    }
-  }
-
-  var shards = List<Role>()
-  for chord in recent {
-    role = key.role_of(chord) else continue
-    match shards.find_where(it => it.chord().triad() == chord.triad()) {
-      some(at) => shards[at] = role
-      none => shards.push(role)
-    }
-  }
-
-  shards
 }

@@ -1,4 +1,5 @@
 import ./harmony { all_keys }
+import ./pottery { assemble }
 import ./route_model { shortest_routes }
 
 fn key_named(name: Str) -> Key {

@@ -6,6 +6,7 @@ import ./playback
 import ./song { Song }
 import ./sound
 import ./spelling { WrittenKey }
+import ./write_as
 
 // The song that she plays on from, and its pots' names. Playback leaves these alone.
 pub live current = autosave.open_draft.song()
@@ -59,6 +60,8 @@ pub fn head_for(to: Key) { change(it => it.head_for(to)) }
 
 pub fn end_trip() { change(it => it.end_trip()) }
 
-pub fn rewrite(position: Int, name: WrittenKey) { change(it => it.rewrite(position, name)) }
+pub fn rewrite(position: Int, name: WrittenKey) {
+  change(it => write_as.rewrite(edit it, position, name))
+}
 
 pub fn clear() { change(it => it.clear()) }

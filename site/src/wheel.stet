@@ -5,7 +5,6 @@ import ./clay { LooseShard, Pot }
 import ./harmony { Key, Role, all_keys }
 import ./pottery { Point }
 import ./route { Pivot }
-import ./song
 import ./spelling { numeral }
 import ./studio
 
@@ -147,7 +146,7 @@ view KeyPot(of: Key, is_on_route: Bool) {
   >
     <svg viewBox="-60 -62 120 124" aria-hidden="true">
       if @is_home { <circle r="105" fill="url(#lamplight)"/> }
-      <Pot of={of} shards={song.assemble(of, studio.recent)}/>
+      <Pot of={of} shards={pottery.assemble(of, studio.recent)}/>
     </svg>
     <span class="name">{studio.shown_names.key_name(of)}</span>
     if studio.shown.bench.held is some(held) and of.role_of(held.chord()) is some(role) {

@@ -6,7 +6,6 @@ import ./playback
 import ./pot_names { PotNames }
 import ./pottery
 import ./role_text { RoleText, other_name }
-import ./song
 import ./spelling { WrittenChord, numeral, role_name }
 import ./studio
 
@@ -52,7 +51,7 @@ view StandingPot(of: Key, x: F64, shard: WrittenChord) {
 
   <g class="standing" transform="translate({x} 0)" style.--from-x="{-x}px">
     if of == studio.shown.bench.home { <circle r="82" fill="url(#lamplight)"/> }
-    <Pot of={of} shards={song.assemble(of, studio.recent)} has_names={true}/>
+    <Pot of={of} shards={pottery.assemble(of, studio.recent)} has_names={true}/>
     if of.role_of(shard.chord) is some(role) {
       <path class="way" d="M{-x * 0.72} -2Q{-x * 0.56} -12 {-x * 0.4} -2"/>
       <path class="socket" d={@shape.outline} transform={pottery.setting(role)} key={shard.chord}/>
