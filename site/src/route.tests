@@ -1,6 +1,6 @@
 import ./harmony { all_keys }
 import ./pot_names { PotNames }
-import ./route_model { earlier_route, shortest_routes }
+import ./route_model { route_before_dominants, shortest_routes }
 
 fn chords_from_c(hour: harmony.Hour, mode: Mode) -> Text {
   steps(Key { hour: 0, mode: :major }, Key { hour, mode })
@@ -43,8 +43,8 @@ test "an earlier route that's still shortest stays, and others stop at the first
   for from in all_keys {
     for to in all_keys {
       found = shortest(from, to).map(pivot => (pivot.from.chord(), pivot.to.key))
-      if earlier_route(from, to).size == found.size {
-        expect found == earlier_route(from, to)
+      if route_before_dominants(from, to).size == found.size {
+        expect found == route_before_dominants(from, to)
       } else if found.size == 2 {
         direction = if from.hours_to(to) > 0 { 1 } else { -1 }
         stops = List.filled_by(6, i => Key {

@@ -2,9 +2,8 @@ import ./harmony { Chord, Degree, Key, all_keys }
 import ./spelling { numeral }
 
 // The route as it was before minor keys had a V: two hours at a time, through the signatures'
-// chords.
-// It gives each pivot, and the key that it leads to.
-pub fn earlier_route(from: Key, to: Key) -> List<(Chord, Key)> {
+// chords. It gives each pivot, and the key that it leads to.
+pub fn route_before_dominants(from: Key, to: Key) -> List<(Chord, Key)> {
   if from == to { return [] }
   hours = from.hours_to(to)
   next = if hours.abs() <= 2 {
@@ -18,7 +17,7 @@ pub fn earlier_route(from: Key, to: Key) -> List<(Chord, Key)> {
       .map(degree => next.role(degree).chord())
       .first_where(chord => chord.pitches().all(pitch => from.has_note(pitch)))
     else panic("near keys share a chord")
-  [(chord, next)] + earlier_route(next, to)
+  [(chord, next)] + route_before_dominants(next, to)
 }
 
 // The triads that two keys share, in the order that README.md gives.

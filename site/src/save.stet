@@ -1,15 +1,15 @@
 // The song as the browser keeps it. Fields are only ever added, with no new version number, so that
-// a tab that still has an earlier page open can read it too.
+// a tab that still has an older page open can read it too. old_saves.stet has the upgrades.
 import format { Flat }
 import json { Json }
 import ./bench { Bench }
-import ./harmony { Key, Role, has_all_notes, is_minor_dominant }
+import ./harmony { Role }
+import ./old_saves
 import ./pot_names { Spelling }
-import ./route
 import ./song { Bar, Song }
 import ./trip { Trip }
 
-// Earlier pages saved no `has_flats`, and wrote the whole chart in the song's spelling.
+// This page always saves `has_flats`.
 pub data SavedBar { role: Role, bench: Bench, has_flats: Bool? = none }
 pub SavedBar is Json
 
@@ -18,7 +18,7 @@ pub data SavedSong {
   bench: Bench = Song {}.bench,
   trip: Trip? = none,
   spelling: Spelling = Spelling {},
-  // It's false in the saves of pages whose minor keys had no V.
+  // Whether minor keys had a V on the page that saved it.
   has_dominants: Bool = false,
 }
 
@@ -38,90 +38,17 @@ fn SavedSong.of(song: Song) -> SavedSong {
   }
 }
 
-fn SavedBar.bar(self, names: Spelling) -> Bar {
-  has_flats = @has_flats else return Bar(@role, @bench, names)
+pub fn SavedBar.bar(self, spelling: Spelling) -> Bar {
+  has_flats = @has_flats else return old_saves.bar_from_before_write_as(self, spelling)
   Bar { role: @role, bench: @bench, has_flats }
 }
 
-// Earlier pages took a minor key's V for a visitor, and heard it in some other key.
-fn was_misheard(role: Role, home: Key) -> Bool {
-  home.mode == :minor and role.chord() == home.dominant().chord()
-}
-
-fn with_dominant(bench: Bench, next_key: Key? = none) -> Bench {
-  held = bench.held else return bench
-  if was_misheard(held, bench.home) { bench.after(held.chord(), next_key) } else { bench }
-}
-
-fn SavedBar.with_dominant(self) -> SavedBar {
-  if not was_misheard(@role, @bench.home) { return self }
-  SavedBar { ..self, role: @bench.home.dominant(), bench: with_dominant(@bench) }
-}
-
-// Earlier pages' routes went round the circle two hours at a time.
-fn earlier_changes(trip: Trip) -> Int {
-  if trip.from == trip.to { 0 } else { max(1, (trip.from.hours_to(trip.to).abs() + 1) / 2) }
-}
-
-// Takes up an earlier page's trip. If there's now a shorter route, the steps that were done are
-// another route's, so it starts again from where she is, and keeps her place in the cadence.
-fn go_on(edit song: Song, trip: Trip) {
-  (changes, to) = (earlier_changes(trip), trip.to)
-  if changes == route.fewest_changes(trip.from, to) {
-    song.trip = trip
-  } else if trip.done >= changes {
-    song.trip = Trip { from: to, to, done: trip.done - changes }
-  } else if song.bench.held is none {
-    // The bench is offering the first pivot, so it has to show the new first stop.
-    song.head_for(to)
-  } else {
-    song.trip = Trip { from: song.bench.home, to }
-  }
-}
-
-// The key that an earlier page wrote a chord under, when only a signature's notes made a chord fit.
-spec fn earlier_key(saved: SavedBar) -> Key {
-  signature = Key { ..saved.bench.home, mode: :major }
-  if has_all_notes(signature, saved.role.chord()) { saved.role.key } else { saved.bench.home }
-}
-
-fn SavedSong.song(self) -> Song {
+pub fn SavedSong.song(self) -> Song {
   claim result.bars.size == @bars.size and result.bench.home == @bench.home
   claim result.spelling == @spelling
 
-  // An earlier page's song opens with its chords, in the same passages and under the same names.
-  claim every i, saved in @bars {
-    bar = result.bars[i]
-    bar.role.chord() == saved.role.chord()
-      and bar.has_flats == (saved.has_flats else @spelling.written(bar.key()).has_flats())
-      and if not @has_dominants and not saved.role.has_seventh { bar.key() == earlier_key(saved) }
-  }
-
-  // Only a minor key's V is heard anew.
-  claim every i, saved in @bars {
-    if not is_minor_dominant(saved.bench.home, saved.role.chord()) {
-      result.bars[i].role == saved.role and result.bars[i].bench == saved.bench
-    }
-  }
-
-  // Its route, if that was under way, has the same destination.
-  claim if not @has_dominants
-      and @trip is some(trip)
-      and trip.done < earlier_changes(trip) + 2
-      and trip.to != @bench.home {
-    result.destination() == trip.to
-  }
-
-  if @has_dominants {
-    bars = @bars.map(it => it.bar(@spelling))
-    return Song { bars, bench: @bench, trip: @trip, spelling: @spelling }
-  }
-
-  bars = @bars.map(it => it.with_dominant().bar(@spelling))
-  var song = Song { bars, bench: @bench, spelling: @spelling }
-  if @trip is some(trip) { go_on(edit song, trip) }
-  song.bench = with_dominant(song.bench, song.cue()?.next_role?.key)
-  song
+  if not @has_dominants { return old_saves.song_from_before_dominants(self) }
+  Song { bars: @bars.map(it => it.bar(@spelling)), bench: @bench, trip: @trip, spelling: @spelling }
 }
 
 // The cleared song is in the same save as the empty chart, so neither is written without the other.

@@ -12,8 +12,8 @@ pub const recent_count = 8
 // marks the chord as a pivot. `has_flats` says which name of its key it's written under.
 pub data Bar { role: Role, bench: Bench, has_flats: Bool }
 
-pub fn Bar.new(role: Role, bench: Bench, names: Spelling) -> Bar {
-  Bar { role, bench, has_flats: names.written(bench.key_of(role)).has_flats() }
+pub fn Bar.new(role: Role, bench: Bench, spelling: Spelling) -> Bar {
+  Bar { role, bench, has_flats: spelling.written(bench.key_of(role)).has_flats() }
 }
 
 // A pivot is written under the key that it leaves, and a visitor under the one that it interrupts.

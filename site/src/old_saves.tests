@@ -1,13 +1,13 @@
 import test_tabs { BrowserTab, css, open_tab }
 import ./harmony { all_keys }
 import ./helpers { QuietSpeaker, copied, listed, play }
-import ./route_model { earlier_route }
+import ./route_model { route_before_dominants }
 import ./synth { Speaker }
 
 with test_tabs, Speaker = QuietSpeaker {}
 
 // The tonic of a major key, as the pages before `has_flats` saved it.
-fn earlier_bar(hour: Int) -> Text {
+fn bar_without_flats(hour: Int) -> Text {
   key = `{"hour":HOUR,"mode":"major"}`.replace("HOUR", "{hour}")
   role = `{"key":KEY,"degree":0}`.replace("KEY", key)
   `{"role":ROLE,"bench":{"home":KEY,"neighbor":{"hour":0,"mode":"major"},"held":ROLE}}`
@@ -20,7 +20,7 @@ test "an earlier page's song opens as that page wrote it, and stays so" {
     (`{"has_c_flat":false,"has_g_flat":false,"has_d_flat":true}`, "B major, F♯ major, D♭ major"),
     (`{"has_c_flat":true,"has_g_flat":true,"has_d_flat":false}`, "C♭ major, G♭ major, C♯ major"),
   )
-  bars = [5, 6, 7].map(earlier_bar).join(",")
+  bars = [5, 6, 7].map(bar_without_flats).join(",")
   tab = open_tab("/")
   tab.store(
     each(:unsent, :local),
@@ -96,7 +96,7 @@ test "a route that's no longer the shortest goes on from where she is" {
 test "from every point of every earlier route, what's left is a shortest way, with its cadence" {
   for from in all_keys {
     for to in all_keys.filter(key => key != from) {
-      stops = [from] + earlier_route(from, to).map(((_, key)) => key)
+      stops = [from] + route_before_dominants(from, to).map(((_, key)) => key)
       for done in 0..=stops.size + 1 {
         home = stops.get(done) else to
         held = if done == 0 { none } else { some(home.role(0)) }
