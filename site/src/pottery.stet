@@ -8,6 +8,11 @@ pub fn Point.text(self) -> Text { "{@x.to_fixed(1)} {@y.to_fixed(1)}" }
 
 // Major chords make the shoulders, minor ones the belly and foot, and a diminished one the neck.
 // The place depends on the triad alone, so it's the very same shard in every pot that it fits.
+//
+// A key's three major chords have roots a fifth apart, as F, C and G do, and so have its three
+// minor ones. A fifth is 7 semitones and an octave 12, so each fifth adds 1 to `root % 3`, and the
+// three get three places. The `+ 1` only puts C major's in order from the left: F, C, G, and Dm,
+// Am, Em.
 fn place_of(chord: Chord) -> Int {
   match chord.quality {
     :major => (chord.root + 1) % 3

@@ -25,23 +25,29 @@ fn position(key: Key) -> Point {
 
 fn percent(coordinate: F64) -> F64 { 50.0 + 100.0 * coordinate / size }
 
-// The nearest place to each half hour, from the top to the bottom of the right side, where a tag
-// keeps clear of the names. They're for the smallest wheel, where text takes up the most room.
-// Those between two hours are on the lane.
+// Where a tag goes for each half hour of the right side, which the left side mirrors. The pots'
+// names hang across the lane, and each point is in a gap between them. There are fewer gaps than
+// half hours, so some neighbors share a point.
+//
+// No formula gives them. To find one again, use a window 305 wide, where text takes up the most
+// room. Start at `on_dial(hour, lane_radius)`, and move along the lane until the widest tag, such
+// as G♯m, clears every name on both sides. A point between two hours has to stay within 8 of the
+// lane. One on the hour needn't, since only a leg between relatives uses it, and that bends through
+// it. The last two tests in wheel.tests check both things, and list any names that a tag covers.
 const clearings: List<Point> = [
-  Point { x: 57.0, y: -214.0 },
-  Point { x: 57.0, y: -214.0 },
-  Point { x: 148.0, y: -176.0 },
-  Point { x: 161.0, y: -161.0 },
-  Point { x: 176.0, y: -141.0 },
-  Point { x: 227.0, y: -26.0 },
-  Point { x: 227.0, y: -26.0 },
-  Point { x: 216.0, y: 72.0 },
-  Point { x: 212.0, y: 78.0 },
-  Point { x: 171.0, y: 150.0 },
-  Point { x: 88.0, y: 211.0 },
-  Point { x: 88.0, y: 211.0 },
-  Point { x: 56.0, y: 236.0 },
+  Point { x: 57.0, y: -214.0 },   // 12:00
+  Point { x: 57.0, y: -214.0 },   // 12:30
+  Point { x: 148.0, y: -176.0 },  // 1:00
+  Point { x: 161.0, y: -161.0 },  // 1:30
+  Point { x: 176.0, y: -141.0 },  // 2:00
+  Point { x: 227.0, y: -26.0 },   // 2:30
+  Point { x: 227.0, y: -26.0 },   // 3:00
+  Point { x: 216.0, y: 72.0 },    // 3:30
+  Point { x: 212.0, y: 78.0 },    // 4:00
+  Point { x: 171.0, y: 150.0 },   // 4:30
+  Point { x: 88.0, y: 211.0 },    // 5:00
+  Point { x: 88.0, y: 211.0 },    // 5:30
+  Point { x: 56.0, y: 236.0 },    // 6:00
 ]
 
 fn clearing(half_hour: Int) -> Point {
