@@ -1,7 +1,6 @@
-import json
-import test_tabs { BrowserTab, css, open_blank_tab, open_tab }
+import test_tabs { css, open_tab }
 import ./harmony { Chord, Key }
-import ./helpers { QuietSpeaker, listed }
+import ./helpers { QuietSpeaker, listed, open_saved, save_in_other_tab, save_text }
 import ./song { Song }
 import ./synth { Speaker }
 import ./trip { Trip }
@@ -24,13 +23,11 @@ test "the song, the route and the spelling outlast a reload" {
 test "the song is kept where a browser's crash can't take it" {
   tab = open_tab("/")
   helpers.play(tab, "C F G")
-  expect tab.stored(:unsent, "song") == json.encode(Save.of(song_of_c_f_g()))
+  expect tab.stored(:unsent, "song") == save_text(song_of_c_f_g())
 }
 
 test "a song that an earlier version saved is carried on, and doesn't come back once it's cleared" {
-  tab = open_blank_tab()
-  tab.store(:local, "song", json.encode(Save.of(song_of_c_f_g())))
-  tab.visit("/")
+  tab = open_saved(save_text(song_of_c_f_g()), :local)
   helpers.play(tab, "Am")
   tab.reload()
   expect listed(tab, ".song b") == "C, F, G, Am"
@@ -86,7 +83,7 @@ test "a saved route that doesn't pass through the song's key starts again, and n
 
   is_from_another_tab = each(false, true)
   tab = open_tab("/")
-  tab.store(:unsent, "song", json.encode(Save.of(saved)), is_heard: is_from_another_tab)
+  save_in_other_tab(tab, saved, is_heard: is_from_another_tab)
   if not is_from_another_tab { tab.reload() }
   expect listed(tab, ".route hgroup p") == "2 key changes from C major, the fewest possible"
   expect listed(tab, ".tray .cue .shard-name") == "Em" and listed(tab, ".song b") == "F"
@@ -94,15 +91,8 @@ test "a saved route that doesn't pass through the song's key starts again, and n
 
 test "a saved route can't say that she has arrived in a key that she isn't in" {
   trip = Trip { from: Song {}.bench.home, to: Key { hour: 4, mode: :major }, done: each(4, 99) }
-  tab = open_tab("/")
-  tab.store(each(:unsent, :local), "song", json.encode(Save.of(Song { trip })), is_heard: false)
-  tab.reload()
+  tab = open_saved(save_text(Song { trip }), each(:unsent, :local))
   expect listed(tab, ".route h2") == "Stuck in C major?"
-}
-
-// Another tab's song, which this tab isn't told of.
-fn save_unheard(tab: BrowserTab, song: Song) {
-  tab.store(:unsent, "song", json.encode(Save.of(song)), is_heard: false)
 }
 
 fn song_of_c_f_g() -> Song {
@@ -114,7 +104,7 @@ fn song_of_c_f_g() -> Song {
 test "a tab that missed another's chords plays on after them" {
   tab = open_tab("/")
   helpers.play(tab, "C")
-  save_unheard(tab, song_of_c_f_g())
+  save_in_other_tab(tab, song_of_c_f_g(), is_heard: false)
   helpers.play(tab, "Am")
   expect listed(tab, ".song b") == "C, F, G, Am"
   tab.reload()
@@ -125,7 +115,7 @@ test "Redo can't write over another tab's chords, whether or not this tab has he
   tab = open_tab("/")
   helpers.play(tab, "Am")
   tab.click("Undo")
-  tab.store(:unsent, "song", json.encode(Save.of(song_of_c_f_g())), is_heard: each(false, true))
+  save_in_other_tab(tab, song_of_c_f_g(), is_heard: each(false, true))
   tab.press("ctrl+shift+z")
   expect listed(tab, ".song b") == "C, F, G" and tab.is_disabled("Redo")
 }
@@ -155,7 +145,7 @@ test "the cleared song isn't brought back over chords that this tab hasn't heard
   tab = open_tab("/")
   helpers.play(tab, "Am")
   tab.click("Clear")
-  save_unheard(tab, song_of_c_f_g())
+  save_in_other_tab(tab, song_of_c_f_g(), is_heard: false)
   tab.click("Bring back the cleared song")
   expect listed(tab, ".song b") == "C, F, G"
 }
@@ -166,7 +156,7 @@ test "whichever control she uses in a tab that missed a save, that song isn't lo
   tab = open_tab("/")
   tab.click("Go to E major")
   helpers.play(tab, "C")
-  save_unheard(tab, song_of_c_f_g())
+  save_in_other_tab(tab, song_of_c_f_g(), is_heard: false)
 
   // The 24 pots come last, and are all alike, so the first few will do.
   most_controls = 38

@@ -1,19 +1,12 @@
 // Follows a minor key's V through the whole page.
-import test_tabs { BrowserTab, css, open_tab }
-import ./helpers { QuietSpeaker, copied, listed, play, shards_on }
+import test_tabs { css, open_tab }
+import ./helpers { QuietSpeaker, copied, listed, open_page, play, route_steps, shards_on }
 import ./synth { Speaker }
 
 with test_tabs, Speaker = QuietSpeaker {}
 
-fn open_in(key: Str) -> BrowserTab {
-  tab = open_tab("/")
-  tab.type("Playing in", key)
-  tab
-}
-
 test "V and V7 belong to a minor key, and join its pot beside VII" {
-  tab = open_in("A minor")
-  tab.click("All 36")
+  tab = open_page(playing_in: "A minor", shows_all: true)
   play(tab, "Am G F E E7 Am Fm")
   expect copied(tab)
     == "A minor: Am (i) | G (VII) | F (VI) | E (V) | E7 (V7) | Am (i) | Fm (visitor)"
@@ -24,7 +17,7 @@ test "V and V7 belong to a minor key, and join its pot beside VII" {
 }
 
 test "V has its own place and key in the tray, and 5 still plays v" {
-  tab = open_in("A minor")
+  tab = open_page(playing_in: "A minor")
   expect listed(tab, ".own .numeral") == "i, ii°, III, iv, v, VI, VII, V"
   for key in ["5", "v"] { tab.press_in("Playing in", key) }
   tab.click("Sevenths")
@@ -34,7 +27,7 @@ test "V has its own place and key in the tray, and 5 still plays v" {
 
 test "V7 is spelled with the raised note, even where that needs two sharps" {
   (key, notes) = each(("G♯ minor", "D♯ F♯♯ A♯ C♯"), ("A♯ minor", "E♯ G♯♯ B♯ D♯"))
-  tab = open_in(key)
+  tab = open_page(playing_in: key)
   tab.click("Sevenths")
   expect tab.texts(css(".own .notes")).last() == notes
 }
@@ -63,7 +56,7 @@ test "V leads from a major key to the minor one of the same tonic, and N plays V
   tab = open_tab("/")
   tab.click("Go to C minor")
   expect listed(tab, ".route hgroup p") == "1 key change from C major, the fewest possible"
-  expect listed(tab, ".route .shard-name") == "G, G7, Cm"
+  expect route_steps(tab) == "G, G7, Cm"
   tab.click("All 36")
   play(tab, "Gmaj7")
   expect copied(tab) == "C major: Gmaj7 (visitor)" and listed(tab, ".route .cue .shard-name") == "G"
@@ -74,14 +67,14 @@ test "V leads from a major key to the minor one of the same tonic, and N plays V
 }
 
 test "V leads out of a minor key too" {
-  tab = open_in("A minor")
+  tab = open_page(playing_in: "A minor")
   tab.click("Go to A major")
-  expect listed(tab, ".route .shard-name") == "E, E7, A"
+  expect route_steps(tab) == "E, E7, A"
 }
 
 test "after V or V7, the major key of the same tonic is one chord away" {
   (chord, numerals) = each(("E", "V = V"), ("E7", "V7 = V7"))
-  tab = open_in("A minor")
+  tab = open_page(playing_in: "A minor")
   play(tab, "Am {chord}")
   expect listed(tab, ".label h2") == "A minor, A major"
   play(tab, "A")
@@ -107,7 +100,7 @@ test "a route that leads on through V keeps its own key on the bench" {
     // E doesn't fit B minor, the way to which is through other chords.
     ("B minor", "E", "A minor, A major"),
   )
-  tab = open_in("A minor")
+  tab = open_page(playing_in: "A minor")
   tab.click("Go to {destination}")
   play(tab, chord)
   expect listed(tab, ".label h2") == pots and tab.value("Heading for") == destination
@@ -120,15 +113,14 @@ test "the raised note lets in no other chord, and the bench says why" {
     ("Emaj7", "no D♯"),
     ("C♯m", "no C♯"),
   )
-  tab = open_in("A minor")
-  tab.click("All 36")
+  tab = open_page(playing_in: "A minor", shows_all: true)
   play(tab, chord)
   expect listed(tab, ".verdict") == "A minor has {reason}, so {chord} is only a visitor."
   expect shards_on(tab, "A minor") == ""
 }
 
 test "a minor key's scale has its raised note at the end, and its relative's doesn't" {
-  tab = open_in("G♯ minor")
+  tab = open_page(playing_in: "G♯ minor")
   play(tab, "A♯°")
   expect listed(tab, ".scale") == "G♯ A♯ B C♯ D♯ E F♯ F♯♯, B C♯ D♯ E F♯ G♯ A♯"
   expect listed(tab, ".raised") == "F♯♯" and tab.count(css(".raised.sounding")) == 0

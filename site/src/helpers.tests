@@ -1,6 +1,10 @@
-import test_tabs { BrowserTab, css }
-import ./harmony { Chord, Quality }
+import json
+import test_tabs { BrowserTab, TabStorageArea, css, open_blank_tab, open_tab }
+import ./harmony { Chord, Mode, Quality }
 import ./pottery
+import ./save { Save }
+import ./song { Song }
+import ./spelling { WrittenKey }
 import ./synth { Instrument, Speaker }
 
 pub const all_triads: List<Chord> =
@@ -11,10 +15,49 @@ pub const all_sevenths: List<Chord> = all_triads.map(triad => Chord { ..triad, s
 
 pub const all_chords: List<Chord> = all_triads + all_sevenths
 
+// The major keys and then the minor ones, each from seven flats to seven sharps.
+pub const all_written_keys: List<WrittenKey> =
+  Mode.all.flat_map(mode => List.filled_by(15, i => WrittenKey { signature: i - 7, mode }))
+
 pub data QuietSpeaker {}
 
 pub QuietSpeaker is Speaker {
   fn sound(self, _frequencies: [F64], _instrument: Instrument) {}
+}
+
+// A fresh page, on which she has picked a key, chosen a pot on the wheel, or opened "All 36".
+pub fn open_page(
+  playing_in: Str? = none,
+  heading_for: Str? = none,
+  shows_all: Bool = false,
+) -> BrowserTab {
+  tab = open_tab("/")
+  if shows_all { open_all(tab) }
+  if playing_in is some(key) { tab.type("Playing in", key) }
+  if heading_for is some(key) { tab.click("Go to {key}") }
+  tab
+}
+
+pub fn save_text(song: Song) -> Text { json.encode(Save.of(song)) }
+
+// A page that finds this save in the browser as it opens.
+pub fn open_saved(save: Str, area: TabStorageArea = :unsent, browser: Str = "tab") -> BrowserTab {
+  tab = open_blank_tab(browser)
+
+  // The test browser finds the :unsent area only through the page.
+  if area == :unsent { tab.visit("/") }
+  tab.store(area, "song", save, is_heard: false)
+  tab.visit("/")
+  tab
+}
+
+// A tab that's frozen doesn't hear of such a save.
+pub fn save_in_other_tab(tab: BrowserTab, song: Song, is_heard: Bool) {
+  tab.store(:unsent, "song", save_text(song), is_heard)
+}
+
+pub fn stored_song(tab: BrowserTab) -> Song {
+  json.decode<Save>(tab.stored(:unsent, "song") else panic("nothing was saved")).current_song()
 }
 
 pub fn set_sevenths(tab: BrowserTab, is_on: Bool) {
@@ -26,6 +69,14 @@ pub fn play(tab: BrowserTab, chords: Str) {
   for name in chords.words() {
     set_sevenths(tab, name.ends_with("7"))
     tab.click("Play {name}")
+  }
+}
+
+// Each passage is a key to pick, and the chords to play in it.
+pub fn play_passages(tab: BrowserTab, passages: [(Str, Str)]) {
+  for (key, chords) in passages {
+    tab.type("Playing in", key)
+    play(tab, chords)
   }
 }
 
@@ -51,6 +102,8 @@ pub fn shards_on(tab: BrowserTab, key: Str) -> Text {
 
 // The text of everything that a selector matches.
 pub fn listed(tab: BrowserTab, selector: Str) -> Text { tab.texts(css(selector)).join(", ") }
+
+pub fn route_steps(tab: BrowserTab) -> Text { listed(tab, ".route .shard-name") }
 
 // A shard's outline and fill, which a seventh has from its triad.
 pub fn look_of(chord: Chord) -> (Text, Text) {

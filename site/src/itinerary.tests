@@ -1,5 +1,5 @@
 import test_tabs { css, open_tab }
-import ./helpers { QuietSpeaker, copied, listed, play }
+import ./helpers { QuietSpeaker, copied, listed, play, route_steps }
 import ./synth { Speaker }
 
 with test_tabs, Speaker = QuietSpeaker {}
@@ -9,7 +9,7 @@ test "choosing a distant pot lights a route, and playing it arrives there" {
   tab.click("Go to E major")
   expect listed(tab, ".route hgroup")
     == "The way to E major 2 key changes from C major, the fewest possible"
-  expect listed(tab, ".route .shard-name") == "Em, F♯m, B7, E"
+  expect route_steps(tab) == "Em, F♯m, B7, E"
   expect listed(tab, ".role-line")
     == "iii in C major, ii in D major, iii in D major, ii in E major, V7 in E major, I in E major"
   expect listed(tab, ".wheel .on-route .name") == "C major, D major, E major"
@@ -66,7 +66,7 @@ test "a route can be changed or put away halfway" {
   tab.click("Go to E major")
   expect listed(tab, ".route .done .shard-name") == "Em"
   tab.click("Go to F major")
-  expect listed(tab, ".route .shard-name") == "Em, Dm, C7, F"
+  expect route_steps(tab) == "Em, Dm, C7, F"
   expect tab.value("Heading for") == "F major"
   tab.click("Put the route away")
   expect listed(tab, ".route h2") == "Stuck in D major?" and tab.count(css(".leg")) == 0
@@ -76,7 +76,7 @@ test "picking another key to play in finds the route from there" {
   tab = open_tab("/")
   tab.click("Go to E major")
   tab.type("Playing in", "A major")
-  expect listed(tab, ".route .shard-name") == "F♯m, B7, E"
+  expect route_steps(tab) == "F♯m, B7, E"
   tab.type("Playing in", "E major")
   expect listed(tab, ".route h2") == "Stuck in E major?"
 }
@@ -95,7 +95,7 @@ test "reaching the destination by ear leaves only the cadence" {
   tab.click("Go to G major")
   play(tab, "C Bm")
   expect listed(tab, ".route hgroup p") == "You’re through. Now make it feel like home."
-  expect listed(tab, ".route .shard-name") == "D7, G"
+  expect route_steps(tab) == "D7, G"
 }
 
 test "a new route closes a way that was open by ear" {
@@ -103,7 +103,7 @@ test "a new route closes a way that was open by ear" {
   play(tab, "C Am")
   for button in ["Go to G major", "All 36", "Play D"] { tab.click(button) }
   expect copied(tab) == "C major: C (I) | Am (vi) | D (visitor)"
-  expect tab.value("Playing in") == "C major" and listed(tab, ".route .shard-name") == "Am, D7, G"
+  expect tab.value("Playing in") == "C major" and route_steps(tab) == "Am, D7, G"
 }
 
 test "a route toward the flats is drawn counterclockwise, and ends on the inner ring" {

@@ -1,8 +1,8 @@
 // Typing and arrowing in the key pickers while their lists are closed.
-import json
-import test_tabs { BrowserTab, open_blank_tab, open_tab, wait }
-import ./helpers { QuietSpeaker, copied, listed, play }
-import ./save { Save }
+import test_tabs { BrowserTab, open_tab, wait }
+import ./helpers {
+  QuietSpeaker, copied, listed, open_saved, play, route_steps, save_in_other_tab, save_text,
+}
 import ./song { Song }
 import ./spelling { WrittenKey }
 import ./synth { Speaker }
@@ -18,8 +18,6 @@ fn press_keys(tab: BrowserTab, picker: Str, keys: Str, pause: Duration = 200ms) 
   }
 }
 
-fn steps(tab: BrowserTab) -> Text { listed(tab, ".route .shard-name") }
-
 test "typing a key to play in keeps the route, and is one step of Undo" {
   set_time_limit(120s)
   tab = open_tab("/")
@@ -28,9 +26,9 @@ test "typing a key to play in keeps the route, and is one step of Undo" {
   // The M picks nothing new, so at the slower pace over a second passes between two options.
   press_keys(tab, "Playing in", "shift+e space m i n o r", pause: each(200ms, 900ms))
   expect tab.value("Playing in") == "E minor" and tab.value("Heading for") == "E major"
-  expect steps(tab) == "B, B7, E"
+  expect route_steps(tab) == "B, B7, E"
   tab.click("Undo")
-  expect tab.value("Playing in") == "C major" and steps(tab) == "Em, F♯m, B7, E"
+  expect tab.value("Playing in") == "C major" and route_steps(tab) == "Em, F♯m, B7, E"
 }
 
 test "typing the destination that she has keeps what's turned down, and is no step of Undo" {
@@ -38,9 +36,9 @@ test "typing the destination that she has keeps what's turned down, and is no st
   tab = open_tab("/")
   for button in ["Go to D major", "Not this chord"] { tab.click(button) }
   press_keys(tab, "Heading for", "shift+d space m a j o r")
-  expect steps(tab) == "G, A7, D"
+  expect route_steps(tab) == "G, A7, D"
   tab.click("Undo")
-  expect steps(tab) == "Em, A7, D"
+  expect route_steps(tab) == "Em, A7, D"
 }
 
 test "so it is once she has crossed into it, and only its cadence is left" {
@@ -48,7 +46,7 @@ test "so it is once she has crossed into it, and only its cadence is left" {
   tab = open_tab("/")
   for button in ["Go to D major", "Play Em"] { tab.click(button) }
   press_keys(tab, "Heading for", each("shift+d space m a j o r", "down up"))
-  expect tab.value("Heading for") == "D major" and steps(tab) == "Em, A7, D"
+  expect tab.value("Heading for") == "D major" and route_steps(tab) == "Em, A7, D"
   tab.click("Undo")
   expect listed(tab, ".song b") == ""
 }
@@ -68,9 +66,9 @@ test "arrowing past the destination keeps the route, and is one step of Undo" {
   tab = open_tab("/")
   tab.click("Go to D major")
   press_keys(tab, "Playing in", "down down down down down")
-  expect tab.value("Playing in") == "E major" and steps(tab) == "F♯m, A7, D"
+  expect tab.value("Playing in") == "E major" and route_steps(tab) == "F♯m, A7, D"
   tab.click("Undo")
-  expect tab.value("Playing in") == "C major" and steps(tab) == "Em, A7, D"
+  expect tab.value("Playing in") == "C major" and route_steps(tab) == "Em, A7, D"
 }
 
 test "Home and then End are one choice, and the key that she passed renames no pot" {
@@ -89,7 +87,7 @@ test "“Heading for” skips the key that she's in" {
   tab = open_tab("/")
   press_keys(tab, "Heading for", "shift+c space m a j o r")
   expect tab.value("Playing in") == "C major" and tab.value("Heading for") == "C minor"
-  expect steps(tab) == "G, G7, Cm"
+  expect route_steps(tab) == "G, G7, Cm"
 }
 
 test "picking “Nowhere yet” puts a route away halfway, as one step of Undo" {
@@ -147,20 +145,13 @@ test "a chord that another tab plays between two arrows isn't lost" {
   press_keys(tab, "Playing in", "down")
   var other = Song {}
   other.play(other.bench.home.role(3).chord())
-  tab.store(:unsent, "song", json.encode(Save.of(other)), is_heard: each(false, true))
+  save_in_other_tab(tab, other, is_heard: each(false, true))
   for key in ["down", "ctrl+z", "ctrl+z"] { tab.press(key) }
   expect listed(tab, ".song b") == "F" and tab.value("Playing in") == "C major"
 }
 
 type Arrow = up | down
 type Arrows = List<Arrow> where 2 <= it.size <= 6
-
-fn open_song(song: Song, browser: Str) -> BrowserTab {
-  tab = open_blank_tab(browser)
-  tab.store(:local, "song", json.encode(Save.of(song)))
-  tab.visit("/")
-  tab
-}
 
 // All that a choice can leave behind.
 fn traces(tab: BrowserTab) -> (Text?, List<Bool>) {
@@ -186,7 +177,8 @@ test "wherever the arrows stop, it's as if she had chosen that key directly" (
     if song.cue() is some(step) { song.play(step.role.chord()) }
   }
 
-  (arrowed, direct) = (open_song(song, "arrowed"), open_song(song, "direct"))
+  save = save_text(song)
+  (arrowed, direct) = (open_saved(save, :local, "arrowed"), open_saved(save, :local, "direct"))
   for tab in [arrowed, direct] {
     // This leaves her something to redo, or else a pivot that's turned down.
     for key in ["1", "ctrl+z"] { tab.press(key) }

@@ -1,8 +1,7 @@
 import test_tabs { BrowserTab, css, open_tab, role, wait }
 import ./bench { Bench }
-import ./harmony { Mode, all_keys }
-import ./helpers { QuietSpeaker, listed }
-import ./spelling { WrittenKey }
+import ./harmony { all_keys }
+import ./helpers { QuietSpeaker, all_written_keys, listed }
 import ./synth { Instrument, Speaker }
 
 with test_tabs, Speaker = QuietSpeaker {}
@@ -46,8 +45,7 @@ test "typing a key's name in a picker chooses it, and plays nothing" {
 
 test "no name in any picker sets off a shortcut as it's typed, and the shortcuts work afterward" {
   set_time_limit(120s)
-  keys =
-    Mode.all.flat_map(mode => List.filled_by(15, i => WrittenKey { signature: i - 7, mode }.name()))
+  keys = all_written_keys.map(key => key.name())
   sounds = Instrument.all.map(it => Text(it.label))
   (picker, names) = each(("Playing in", keys), ("Heading for", keys), ("Sound", sounds))
 

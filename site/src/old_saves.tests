@@ -1,6 +1,6 @@
-import test_tabs { BrowserTab, css, open_tab }
+import test_tabs { BrowserTab, css }
 import ./harmony { all_keys }
-import ./helpers { QuietSpeaker, copied, listed, play }
+import ./helpers { QuietSpeaker, copied, listed, open_saved, play, route_steps }
 import ./route_model { route_before_dominants }
 import ./synth { Speaker }
 
@@ -21,14 +21,7 @@ test "an earlier page's song opens as that page wrote it, and stays so" {
     (`{"has_c_flat":true,"has_g_flat":true,"has_d_flat":false}`, "C♭ major, G♭ major, C♯ major"),
   )
   bars = [5, 6, 7].map(bar_without_flats).join(",")
-  tab = open_tab("/")
-  tab.store(
-    each(:unsent, :local),
-    "song",
-    `{"bars":[` + bars + `],"spelling":` + spelling + "}",
-    is_heard: false,
-  )
-  tab.reload()
+  tab = open_saved(`{"bars":[` + bars + `],"spelling":` + spelling + "}", each(:unsent, :local))
   expect listed(tab, ".song h2") == headings
 
   for key in ["C♭ major", "F♯ major", "C♯ major", "C major"] { tab.type("Playing in", key) }
@@ -66,10 +59,7 @@ const dm_on_the_way_to_c_minor = `{"bars":[`
 
 // A song is read from the save itself, or as its cleared song.
 fn open_with(song: Str, was_cleared: Bool) -> BrowserTab {
-  tab = open_tab("/")
-  save = if was_cleared { `{"cleared":` + song + "}" } else { Text(song) }
-  tab.store(:unsent, "song", save, is_heard: false)
-  tab.reload()
+  tab = open_saved(if was_cleared { `{"cleared":` + song + "}" } else { Text(song) })
   if was_cleared { tab.click("Bring back the cleared song") }
   tab
 }
@@ -86,7 +76,7 @@ test "a V that was saved as a visitor opens as V, and stays so" {
 test "a route that's no longer the shortest goes on from where she is" {
   tab = open_with(dm_on_the_way_to_c_minor, each(false, true))
   expect tab.value("Playing in") == "B♭ major" and copied(tab) == "C major: Dm (ii = iii)"
-  expect listed(tab, ".route .shard-name") == "E♭, G7, Cm" and tab.count(css(".done")) == 0
+  expect route_steps(tab) == "E♭, G7, Cm" and tab.count(css(".done")) == 0
   expect listed(tab, ".hovering") == "Dm"
   tab.press("n")
   tab.reload()

@@ -6,7 +6,7 @@ import ./bench { Bench }
 import ./chart { Entry }
 import ./harmony { Chord, Key, all_keys }
 import ./helpers {
-  all_sevenths, all_triads, chord_drawn, chords_drawn_on, drawing_of, listed, shards_on,
+  all_sevenths, all_triads, chord_drawn, chords_drawn_on, copied, drawing_of, listed, shards_on,
 }
 import ./song { Bar, Song }
 import ./spelling { WrittenKey }
@@ -343,14 +343,14 @@ pub fn expect_drawer(tab: BrowserTab, song: Song, names: Names) {
 }
 
 pub fn expect_chart(tab: BrowserTab, song: Song, names: Names) {
-  var shown = List<Text>(), copied = "", pivots = List<Text>()
+  var shown = List<Text>(), written = "", pivots = List<Text>()
   for i, entry in entries_of(song) {
     (chord, key) = (entry.role.chord(), name_of(names.headings[i]))
     if i == 0 or names.headings[i - 1] != names.headings[i] {
       shown.push(key)
-      copied += "\n{key}: "
+      written += "\n{key}: "
     } else {
-      copied += " | "
+      written += " | "
     }
 
     var analysis = if fits(chord, key) { numeral(chord, key) } else { "visitor" }
@@ -360,7 +360,7 @@ pub fn expect_chart(tab: BrowserTab, song: Song, names: Names) {
     }
 
     shown += [name(chord, key), analysis]
-    copied += "{name(chord, key)} ({analysis})"
+    written += "{name(chord, key)} ({analysis})"
   }
 
   expect tab.texts(css(".song h2, .song b, .song small")) == shown
@@ -368,8 +368,7 @@ pub fn expect_chart(tab: BrowserTab, song: Song, names: Names) {
   expect tab.texts(css(".heading button"))
     == names.offers().map(((_, other)) => "Write as {name_of(other)}")
   if song.bars.is_empty() { return }
-  tab.click("Copy")
-  expect tab.copied() == copied.strip_prefix("\n")
+  expect copied(tab) == written.strip_prefix("\n")
 }
 
 // The parts that follow a performance.

@@ -1,6 +1,6 @@
 // What the page says about keys while she hears the song.
 import test_tabs { BrowserTab, css, open_tab, wait }
-import ./helpers { QuietSpeaker, listed, play }
+import ./helpers { QuietSpeaker, listed, play, route_steps }
 import ./synth { Speaker }
 
 with test_tabs, Speaker = QuietSpeaker {}
@@ -62,5 +62,5 @@ test "the suggestions are for the key that she's in, and not the one that's soun
   tab.click("Hear the song")
   expect listed(tab, ".hovering") == "C" and listed(tab, ".route h2") == "Stuck in E major?"
   tab.click("Lift it a whole step: F♯ major")
-  expect listed(tab, ".route .shard-name") == "G♯m, C♯7, F♯"
+  expect route_steps(tab) == "G♯m, C♯7, F♯"
 }

@@ -1,10 +1,8 @@
 // Whole sessions, with the entire page read back along the way.
-import json
 import test_tabs { BrowserTab, css, open_tab, wait }
 import ./harmony { Chord, Degree, Key, Mode, all_keys }
-import ./helpers { QuietSpeaker }
+import ./helpers { QuietSpeaker, all_written_keys, stored_song }
 import ./page_model { Names, name_of }
-import ./save { Save }
 import ./song { Song }
 import ./spelling { WrittenKey }
 import ./spelling_model
@@ -64,8 +62,8 @@ fn Session.expect_page(self) {
 // Each of the 30 keys is also the destination once, and some routes cross from sharps to flats.
 test "from each of the 30 keys, every name on the page is right all along a route" {
   set_time_limit(120s)
-  (signature, mode) = (each(-7..=7), each(Mode.major, Mode.minor))
-  home = WrittenKey { signature, mode }
+  home = each(all_written_keys)
+  (signature, mode) = (home.signature, home.mode)
   var session = Session { tab: open_tab("/") }
   session.choose_home(home)
   session.play(home.key().role(0).chord())
@@ -299,10 +297,6 @@ test "whatever she does among the keys with two names, the chart stays as she wr
   expect session.tab.value("Playing in") == session.names.of(session.song.bench.home)
 }
 
-fn Session.saved_song(self) -> Song {
-  json.decode<Save>(@tab.stored(:unsent, "song") else panic("nothing was saved")).current_song()
-}
-
 test "Undo and then Redo leave the song exactly as it was, whatever the step" {
   set_time_limit(120s)
   (f_sharp, e_flat) =
@@ -323,7 +317,7 @@ test "Undo and then Redo leave the song exactly as it was, whatever the step" {
   var session = Session { tab: open_tab("/") }, saves = List<Song>()
   for move in moves {
     session.make(move)
-    saves.push(session.saved_song())
+    saves.push(stored_song(session.tab))
   }
 
   expect session.history.size == moves.size
@@ -331,7 +325,7 @@ test "Undo and then Redo leave the song exactly as it was, whatever the step" {
   for save in saves {
     session.make(:redo)
     session.expect_page()
-    expect session.saved_song() == save
+    expect stored_song(session.tab) == save
   }
 
   expect session.tab.is_disabled("Redo")

@@ -1,5 +1,5 @@
 import test_tabs { BoundingBox, BrowserTab, css, open_tab, wait }
-import ./helpers { QuietSpeaker, listed, play, shards_on }
+import ./helpers { QuietSpeaker, copied, listed, play, shards_on }
 import ./synth { Speaker }
 
 with test_tabs, Speaker = QuietSpeaker {}
@@ -12,8 +12,7 @@ test "the chart marks each pivot, whether it was found by ear or by a route" {
   expect listed(tab, ".song h2") == "C major, G major, A major"
   expect listed(tab, ".song b") == "C, Am, D, G, Bm, E, A"
   expect listed(tab, ".song small") == "I, vi = ii, V, I, iii = ii, V, I"
-  tab.click("Copy")
-  expect tab.copied() == """
+  expect copied(tab) == """
     C major: C (I) | Am (vi = ii)
     G major: D (V) | G (I) | Bm (iii = ii)
     A major: E (V) | A (I)
@@ -36,7 +35,7 @@ test "a route's pivot gives its role in the key that she goes on in, wherever th
   play(tab, "Em")
   expect listed(tab, ".song small") == "iii = ii"
 
-  (key, chord, copied) = each(
+  (key, chord, written) = each(
     ("A major", "A", "C major: Em (iii)\nA major: A (I)"),
     ("A major", "", "C major: Em (iii)"),
     ("G major", "C", "C major: Em (iii = vi)\nG major: C (IV)"),
@@ -44,8 +43,7 @@ test "a route's pivot gives its role in the key that she goes on in, wherever th
   )
   tab.type("Playing in", key)
   play(tab, chord)
-  tab.click("Copy")
-  expect tab.copied() == copied
+  expect copied(tab) == written
 }
 
 test "a route's pivot gives its role in a key that she then crosses into by ear" {
@@ -101,7 +99,7 @@ test "Undo reaches 200 steps" {
     for _ in 0..200 { tab.press(key) }
   }
 
-  expect helpers.copied(tab) == "C major: F (IV)" and tab.is_disabled("Undo")
+  expect copied(tab) == "C major: F (IV)" and tab.is_disabled("Undo")
 }
 
 test "clearing empties the pots and keeps the key, and can be undone" {

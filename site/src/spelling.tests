@@ -1,4 +1,4 @@
-import ./helpers { all_chords }
+import ./helpers { all_chords, all_written_keys }
 import ./pot_names { PotNames }
 import ./spelling_model
 
@@ -14,7 +14,7 @@ expect scale(7, :minor) == "A♯ B♯ C♯ D♯ E♯ F♯ G♯"
 expect scale(-7, :minor) == "A♭ B♭ C♭ D♭ E♭ F♭ G♭"
 
 fn tonics(mode: Mode) -> Text {
-  List.filled_by(15, i => WrittenKey { signature: i - 7, mode }.note(0).name()).join(" ")
+  all_written_keys.filter(key => key.mode == mode).map(key => key.note(0).name()).join(" ")
 }
 
 expect tonics(:major) == "C♭ G♭ D♭ A♭ E♭ B♭ F C G D A E B F♯ C♯"
@@ -63,7 +63,7 @@ test "a visitor's seventh takes the seventh letter, whatever signs that needs" {
 }
 
 test "in each of the 30 keys, all 84 chords are spelled and numbered as the model does it" {
-  written = WrittenKey { signature: each(-7..=7), mode: each(Mode.major, Mode.minor) }
+  written = each(all_written_keys)
   key = written.name()
   for chord in all_chords {
     expect written.spell(chord).note_names() == spelling_model.notes(chord, key).join(" ")

@@ -1,8 +1,10 @@
 // How the page spells a chord from outside the key.
 import json
-import test_tabs { BrowserTab, css, open_blank_tab, open_tab, wait }
-import ./harmony { Chord, Mode, Quality }
-import ./helpers { QuietSpeaker, listed, play, shards_on }
+import test_tabs { BrowserTab, css, open_blank_tab, wait }
+import ./harmony { Chord }
+import ./helpers {
+  QuietSpeaker, all_triads, all_written_keys, copied, listed, open_page, play, shards_on,
+}
 import ./save { Save }
 import ./song { Song }
 import ./spelling { WrittenKey }
@@ -12,21 +14,13 @@ import ./voicing
 
 with test_tabs, Speaker = QuietSpeaker {}
 
-fn open_drawer(key: Str) -> BrowserTab {
-  tab = open_tab("/")
-  tab.click("All 36")
-  tab.type("Playing in", key)
-  tab
-}
-
 fn tip(tab: BrowserTab, chord: Str) -> Text? { tab.attribute("Play {chord}", "data-tip") }
 
 fn expect_dominant_of_c_sharp_minor(tab: BrowserTab) {
   expect listed(tab, ".hovering") == "G♯" and listed(tab, ".wheel .shard-name") == "G♯"
   expect tab.is_visible("Play the hovering G♯")
   expect listed(tab, ".song b") == "C♯m, B, A, G♯"
-  tab.click("Copy")
-  expect tab.copied() == "C♯ minor: C♯m (i) | B (VII) | A (VI) | G♯ (V)"
+  expect copied(tab) == "C♯ minor: C♯m (i) | B (VII) | A (VI) | G♯ (V)"
   expect shards_on(tab, "C♯ minor") == "C♯m B A G♯" and shards_on(tab, "B♭ minor") == "A♭"
   expect listed(tab, ".standing .shard-name") == "C♯m, B, A, G♯, A♭"
   expect listed(tab, ".label h2") == "C♯ minor, D♭ major"
@@ -37,12 +31,12 @@ fn expect_dominant_of_c_sharp_minor(tab: BrowserTab) {
 }
 
 test "G♯ visits E major under that name, though most pots that it fits call it A♭" {
-  tab = open_drawer("E major")
+  tab = open_page(playing_in: "E major", shows_all: true)
   play(tab, "C♯m B A G♯")
   expect listed(tab, ".verdict") == "E major has no B♯, so G♯ is only a visitor."
   expect listed(tab, ".hovering") == "G♯" and listed(tab, ".wheel .shard-name") == "G♯"
   expect tab.is_visible("Play the hovering G♯")
-  expect helpers.copied(tab) == "E major: C♯m (vi) | B (V) | A (IV) | G♯ (visitor)"
+  expect copied(tab) == "E major: C♯m (vi) | B (V) | A (IV) | G♯ (visitor)"
   expect shards_on(tab, "E major") == "C♯m B A" and shards_on(tab, "B♭ minor") == "A♭"
   expect listed(tab, ".standing .shard-name") == "C♯m, B, A, A♭"
   expect listed(tab, ".label h2") == "E major, D♭ major"
@@ -52,13 +46,13 @@ test "G♯ visits E major under that name, though most pots that it fits call it
 }
 
 test "C♯ minor's dominant is G♯, though the other pots that it fits call it A♭" {
-  tab = open_drawer("C♯ minor")
+  tab = open_page(playing_in: "C♯ minor", shows_all: true)
   play(tab, "C♯m B A G♯")
   expect_dominant_of_c_sharp_minor(tab)
 }
 
 test "a visitor keeps the spelling of its passage after the song has moved on" {
-  tab = open_drawer("E♭ major")
+  tab = open_page(playing_in: "E♭ major", shows_all: true)
   play(tab, "E♭ A♭ A♭m")
   expect tip(tab, "A♭m") == "A♭ C♭ E♭: ii in F♯ major, as G♯m"
   expect listed(tab, ".verdict") == "E♭ major has no C♭, so A♭m is only a visitor."
@@ -73,13 +67,13 @@ test "a visitor keeps the spelling of its passage after the song has moved on" {
 }
 
 test "a visitor may need a double sharp" {
-  tab = open_drawer("B major")
+  tab = open_page(playing_in: "B major", shows_all: true)
   play(tab, "G♯m D♯")
   expect listed(tab, ".verdict") == "B major has no F♯♯, so D♯ is only a visitor."
 }
 
 test "a visitor may need double flats, and is respelled in the chart only with its passage" {
-  tab = open_drawer("D♭ major")
+  tab = open_page(playing_in: "D♭ major", shows_all: true)
   play(tab, "D♭ G♭m B♭♭")
   expect tip(tab, "G♭m") == "G♭ B♭♭ D♭: ii in E major, as F♯m"
   expect tip(tab, "B♭♭") == "B♭♭ D♭ F♭: IV in E major, as A"
@@ -92,26 +86,25 @@ test "a visitor may need double flats, and is respelled in the chart only with i
 test "a tie goes to fewer signs, and then to the sharper spelling" {
   (key, chosen, other) =
     each(("E major", "B♭", "A♯"), ("B♭ major", "E", "F♭"), ("C major", "F♯", "G♭"))
-  tab = open_drawer(key)
+  tab = open_page(playing_in: key, shows_all: true)
   expect tab.is_visible("Play {chosen}") and not tab.is_visible("Play {other}")
 }
 
 test "C major's drawer has the everyday names" {
-  expect open_drawer("C major").texts(css(".everything .shard")).join(" ")
+  expect open_page(shows_all: true).texts(css(".everything .shard")).join(" ")
     == "D♭ A♭ E♭ B♭ F C G D A E B F♯ "
       + "B♭m Fm Cm Gm Dm Am Em Bm F♯m C♯m G♯m D♯m "
       + "C° G° D° A° E° B° F♯° C♯° G♯° D♯° A♯° E♯°"
 }
 
 test "a chord that would cross through an open way is spelled for the key that it enters" {
-  tab = open_drawer("B major")
+  tab = open_page(playing_in: "B major", shows_all: true)
   expect tab.is_visible("Play G♯")
   play(tab, "F♯")
   tab.click("IV in D♭ major, as G♭")
   expect tip(tab, "A♭") == "A♭ C E♭: V in D♭ major" and not tab.is_visible("Play G♯")
   play(tab, "A♭")
-  tab.click("Copy")
-  expect tab.copied() == "B major: F♯ (V = IV)\nD♭ major: A♭ (V)"
+  expect copied(tab) == "B major: F♯ (V = IV)\nD♭ major: A♭ (V)"
 }
 
 // C♯m, B, A and G♯ in C♯ minor, as the page's first version saved them.
@@ -142,17 +135,13 @@ test "a song that's already saved has its dominant spelled for its passage" {
 
 test "in each of the 30 keys, the drawer spells all 36 chords as the model does" {
   set_time_limit(120s)
-  tab = open_drawer("C major")
-  chords = Quality.all.flat_map(quality => List.filled_by(12, root => Chord { root, quality }))
-  for mode in Mode.all {
-    for signature in -7..=7 {
-      key = WrittenKey { signature, mode }.name()
-      tab.type("Playing in", key)
-      names = chords.map(chord => spelling_model.name(chord, key))
-      expect tab.texts(css(".everything .shard")).sorted() == names.sorted()
-      for i, chord in chords {
-        expect tip(tab, names[i])?.cut(':').0 == spelling_model.notes(chord, key).join(" ")
-      }
+  tab = open_page(shows_all: true)
+  for key in all_written_keys.map(it => it.name()) {
+    tab.type("Playing in", key)
+    names = all_triads.map(chord => spelling_model.name(chord, key))
+    expect tab.texts(css(".everything .shard")).sorted() == names.sorted()
+    for i, chord in all_triads {
+      expect tip(tab, names[i])?.cut(':').0 == spelling_model.notes(chord, key).join(" ")
     }
   }
 }
@@ -205,7 +194,7 @@ test "whatever is played, each chord is named for the key that the song is then 
   turns: Session,
 ) {
   set_time_limit(6m)
-  tab = open_drawer("C major")
+  tab = open_page(shows_all: true)
   for turn in turns {
     if turn.key is some(key) { tab.type("Playing in", key.name()) }
     chips = tab.texts(css(".chip"))

@@ -1,8 +1,7 @@
 import test_tabs { BoundingBox, BrowserTab, css, open_tab }
-import ./harmony { Chord, Mode }
-import ./helpers { QuietSpeaker, listed, play, shards_on }
+import ./harmony { Chord }
+import ./helpers { QuietSpeaker, all_written_keys, listed, play, shards_on }
 import ./route
-import ./spelling { WrittenKey }
 import ./synth { Speaker }
 
 with test_tabs, Speaker = QuietSpeaker {}
@@ -109,17 +108,14 @@ test "no numeral that a pot can have covers any name that a pot can have" {
   // A name is widest while she's in its key. Each key's I, ii and vii° make up all 36 triads, and
   // the sevenths on those and on V make up all 48.
   var names = List<(Text, BoundingBox)>(), numerals = List<BoundingBox>()
-  for mode in Mode.all {
-    for signature in -7..=7 {
-      key = WrittenKey { signature, mode }.name()
-      tab.type("Playing in", key)
-      names.push((key, boxes_on_wheel(tab, ".home .name")[0]))
-      if mode == :minor or signature > 4 { continue }
-      helpers.set_sevenths(tab, has_seventh)
-      for digit in (if has_seventh { "1 2 5 7" } else { "1 2 7" }).words() {
-        tab.press(digit)
-        numerals += boxes_on_wheel(tab, ".numeral")
-      }
+  for key in all_written_keys {
+    tab.type("Playing in", key.name())
+    names.push((key.name(), boxes_on_wheel(tab, ".home .name")[0]))
+    if key.mode == :minor or key.signature > 4 { continue }
+    helpers.set_sevenths(tab, has_seventh)
+    for digit in (if has_seventh { "1 2 5 7" } else { "1 2 7" }).words() {
+      tab.press(digit)
+      numerals += boxes_on_wheel(tab, ".numeral")
     }
   }
 
@@ -202,19 +198,16 @@ test "on no leg of any route does the widest tag cover a name, or the other leg'
 
   // A name is widest while she's in its key, and a tag when it's a minor chord with a sign.
   var names = List<(Text, BoundingBox)>(), tags = List<BoundingBox>()
-  for mode in Mode.all {
-    for signature in -7..=7 {
-      key = WrittenKey { signature, mode }
-      tab.type("Playing in", key.name())
-      names.push((key.name(), boxes_on_wheel(tab, ".home .name")[0]))
-      if mode == :minor or signature.abs() < 4 { continue }
-      next = key.key().turned(1)
-      tab.click(css(".wheel .key:nth-of-type({next.hour + 1})"))
-      [drawn] = boxes_on_wheel(tab, ".pivot") else panic("the route has one leg")
-      placed = tag_box(legs_of(route.shortest(key.key(), next))[0], drawn, wheel_width)
-      expect (drawn.x - placed.x).abs() < 0.5 and (drawn.y - placed.y).abs() < 0.5
-      tags.push(drawn)
-    }
+  for key in all_written_keys {
+    tab.type("Playing in", key.name())
+    names.push((key.name(), boxes_on_wheel(tab, ".home .name")[0]))
+    if key.mode == :minor or key.signature.abs() < 4 { continue }
+    next = key.key().turned(1)
+    tab.click(css(".wheel .key:nth-of-type({next.hour + 1})"))
+    [drawn] = boxes_on_wheel(tab, ".pivot") else panic("the route has one leg")
+    placed = tag_box(legs_of(route.shortest(key.key(), next))[0], drawn, wheel_width)
+    expect (drawn.x - placed.x).abs() < 0.5 and (drawn.y - placed.y).abs() < 0.5
+    tags.push(drawn)
   }
 
   widest = tags.max_by(it => it.width) else panic("there were tags")
