@@ -1,6 +1,6 @@
 // Follows a minor key's V through the whole page.
-import test_tabs { css, open_tab }
-import ./helpers { QuietSpeaker, copied, listed, open_page, play, route_steps, shards_on }
+import test_tabs { BrowserTab, css, open_tab }
+import ./helpers { QuietSpeaker, copied, listed, open_page, play, route_steps, shards_on, tip }
 import ./synth { Speaker }
 
 with test_tabs, Speaker = QuietSpeaker {}
@@ -126,4 +126,25 @@ test "a minor key's scale has its raised note at the end, and its relative's doe
   expect listed(tab, ".raised") == "F♯♯" and tab.count(css(".raised.sounding")) == 0
   play(tab, "D♯")
   expect listed(tab, ".label.home .sounding") == "A♯, D♯, F♯♯"
+}
+
+// The page after C♯m, B, A and G♯ in C♯ minor, with "All 36" open.
+pub fn expect_dominant_of_c_sharp_minor(tab: BrowserTab) {
+  expect listed(tab, ".hovering") == "G♯" and listed(tab, ".wheel .shard-name") == "G♯"
+  expect tab.is_visible("Play the hovering G♯")
+  expect listed(tab, ".song b") == "C♯m, B, A, G♯"
+  expect copied(tab) == "C♯ minor: C♯m (i) | B (VII) | A (VI) | G♯ (V)"
+  expect shards_on(tab, "C♯ minor") == "C♯m B A G♯" and shards_on(tab, "B♭ minor") == "A♭"
+  expect listed(tab, ".standing .shard-name") == "C♯m, B, A, G♯, A♭"
+  expect listed(tab, ".label h2") == "C♯ minor, D♭ major"
+  expect listed(tab, ".verdict")
+    == "G♯, also written A♭, fits both pots, so it opens a way to D♭ major."
+  expect tab.is_visible("III in F minor, as A♭")
+  expect tip(tab, "G♯") == "G♯ B♯ D♯: V in C♯ minor"
+}
+
+test "C♯ minor's dominant is G♯, though the other pots that it fits call it A♭" {
+  tab = open_page(playing_in: "C♯ minor", shows_all: true)
+  play(tab, "C♯m B A G♯")
+  expect_dominant_of_c_sharp_minor(tab)
 }

@@ -105,6 +105,8 @@ pub fn listed(tab: BrowserTab, selector: Str) -> Text { tab.texts(css(selector))
 
 pub fn route_steps(tab: BrowserTab) -> Text { listed(tab, ".route .shard-name") }
 
+pub fn tip(tab: BrowserTab, chord: Str) -> Text? { tab.attribute("Play {chord}", "data-tip") }
+
 // A shard's outline and fill, which a seventh has from its triad.
 pub fn look_of(chord: Chord) -> (Text, Text) {
   glaze = pottery.glaze(chord)

@@ -1,4 +1,5 @@
 import test_tabs { BrowserTab, css }
+import ./dominant { expect_dominant_of_c_sharp_minor }
 import ./harmony { all_keys }
 import ./helpers { QuietSpeaker, copied, listed, open_saved, play, route_steps }
 import ./route_model { route_before_dominants }
@@ -71,6 +72,30 @@ test "a V that was saved as a visitor opens as V, and stays so" {
   play(tab, "Am")
   tab.reload()
   expect copied(tab) == "A minor: Am (i) | G (VII) | F (VI) | E (V) | Am (i)"
+}
+
+// C♯m, B, A and G♯ in C♯ minor, as the page's first version saved them.
+const descent_in_c_sharp_minor = `{"bars":[`
+  + `{"role":{"key":{"hour":4,"mode":"minor"},"degree":0},`
+  + `"bench":{"home":{"hour":4,"mode":"minor"},"neighbor":{"hour":5,"mode":"minor"},`
+  + `"has_crossed":false,"held":{"key":{"hour":4,"mode":"minor"},"degree":0}}},`
+  + `{"role":{"key":{"hour":4,"mode":"minor"},"degree":6},`
+  + `"bench":{"home":{"hour":4,"mode":"minor"},"neighbor":{"hour":5,"mode":"minor"},`
+  + `"has_crossed":false,"held":{"key":{"hour":4,"mode":"minor"},"degree":6}}},`
+  + `{"role":{"key":{"hour":4,"mode":"minor"},"degree":5},`
+  + `"bench":{"home":{"hour":4,"mode":"minor"},"neighbor":{"hour":3,"mode":"minor"},`
+  + `"has_crossed":false,"held":{"key":{"hour":4,"mode":"minor"},"degree":5}}},`
+  + `{"role":{"key":{"hour":7,"mode":"minor"},"degree":6},`
+  + `"bench":{"home":{"hour":4,"mode":"minor"},"neighbor":{"hour":7,"mode":"minor"},`
+  + `"has_crossed":false,"held":{"key":{"hour":7,"mode":"minor"},"degree":6}}}],`
+  + `"bench":{"home":{"hour":4,"mode":"minor"},"neighbor":{"hour":7,"mode":"minor"},`
+  + `"has_crossed":false,"held":{"key":{"hour":7,"mode":"minor"},"degree":6}},`
+  + `"spelling":{"has_c_flat":false,"has_g_flat":false,"has_d_flat":true}}`
+
+test "a song that's already saved has its dominant spelled for its passage" {
+  tab = open_saved(descent_in_c_sharp_minor, :local)
+  tab.click("All 36")
+  expect_dominant_of_c_sharp_minor(tab)
 }
 
 test "a route that's no longer the shortest goes on from where she is" {

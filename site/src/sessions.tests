@@ -1,7 +1,7 @@
 // Whole sessions, with the entire page read back along the way.
 import test_tabs { BrowserTab, css, open_tab, wait }
 import ./harmony { Chord, Degree, Key, Mode, all_keys }
-import ./helpers { QuietSpeaker, all_written_keys, stored_song }
+import ./helpers { QuietSpeaker, all_written_keys, listed, open_page, stored_song }
 import ./page_model { Names, name_of }
 import ./song { Song }
 import ./spelling { WrittenKey }
@@ -44,13 +44,19 @@ fn Session.note_played(edit self, chord: Chord) {
   expect_heard(chord)
 }
 
-fn Session.play(edit self, chord: Chord) {
-  key = @names.of(@song.bench.after(chord).home)
-  is_nearby = spelling_model.fits(chord, key)
-  if not is_nearby { helpers.open_all(@tab) }
-  helpers.play(@tab, spelling_model.name(chord, key))
-  if not is_nearby { @tab.click("Nearby") }
+// The key that the tray spells a chord for.
+fn Session.key_after(self, chord: Chord) -> Text { @names.of(@song.bench.after(chord).home) }
+
+fn Session.play_from_open_drawer(edit self, chord: Chord) {
+  helpers.play(@tab, spelling_model.name(chord, @key_after(chord)))
   @note_played(chord)
+}
+
+fn Session.play(edit self, chord: Chord) {
+  is_nearby = spelling_model.fits(chord, @key_after(chord))
+  if not is_nearby { helpers.open_all(@tab) }
+  @play_from_open_drawer(chord)
+  if not is_nearby { @tab.click("Nearby") }
 }
 
 fn Session.expect_page(self) {
@@ -295,6 +301,41 @@ test "whatever she does among the keys with two names, the chart stays as she wr
 
   page_model.expect_chart(session.tab, session.song, session.names)
   expect session.tab.value("Playing in") == session.names.of(session.song.bench.home)
+}
+
+fn expect_loose_shard(tab: BrowserTab, chord: Chord) {
+  name = spelling_model.name(chord, listed(tab, ".label.home h2"))
+  expect listed(tab, ".hovering") == name and listed(tab, ".wheel .shard-name") == name
+  expect tab.name_of(css(".hovering")) == "Play the hovering {name}"
+  if listed(tab, ".label.home .role") == "doesn’t fit" {
+    expect listed(tab, ".verdict").ends_with(", so {name} is only a visitor.")
+  }
+
+  expect_heard(chord)
+}
+
+// A chord to play, perhaps after choosing a key, or after putting another pot on the bench.
+data Turn { key: WrittenKey?, chip: u8?, chord: Chord }
+type Turns = List<Turn> where 1 <= it.size <= 8
+
+test "whatever is played, each chord is named for the key that the song is then in" (turns: Turns) {
+  set_time_limit(6m)
+  var session = Session { tab: open_page(shows_all: true) }
+  for turn in turns {
+    if turn.key is some(key) { session.choose_home(key) }
+    if turn.chip is some(chip) { session.make(:chip(chip)) }
+    session.play_from_open_drawer(turn.chord)
+    expect_loose_shard(session.tab, turn.chord)
+    expect stored_song(session.tab).bench == session.song.bench
+  }
+
+  page_model.expect_chart(session.tab, session.song, session.names)
+  session.tab.click("Hear the song")
+  wait(600ms)
+  for turn in turns {
+    expect_loose_shard(session.tab, turn.chord)
+    wait(1200ms)
+  }
 }
 
 test "Undo and then Redo leave the song exactly as it was, whatever the step" {
