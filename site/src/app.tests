@@ -46,6 +46,12 @@ test "a laptop shows everything at once" {
   }
 }
 
+test "on a laptop, the header's three settings are laid out alike" {
+  set_time_limit(120s)
+  boxes = open_tab("/").bounding_boxes(css("main > header label"))
+  expect boxes.size == 3 and boxes.all(it => it.y == boxes[0].y and it.height == boxes[0].height)
+}
+
 test "a visitor's six chips fit a laptop with their other names, and don't move the tray" {
   set_time_limit(120s)
   tab = open_tab("/")
