@@ -1,8 +1,27 @@
 import test_tabs { BoundingBox, BrowserTab, css, open_tab, wait }
-import ./helpers { QuietSpeaker, copied, listed, play, shards_on }
+import ./helpers { QuietSpeaker, copied, listed, play, route_steps, shards_on }
 import ./synth { Speaker }
 
 with test_tabs, Speaker = QuietSpeaker {}
+
+test "README.md's first song goes as it says" {
+  tab = open_tab("/")
+  play(tab, "C Am")
+  expect listed(tab, ".label h2, .role b") == "C major, vi, G major, ii"
+  play(tab, "D")
+  tab.click("Go to A major")
+  expect route_steps(tab) == "Bm, E7, A"
+  uses_keyboard = each(false, true)
+  for _ in 0..3 {
+    if uses_keyboard { tab.press("n") } else { tab.click(css(".route .cue")) }
+  }
+
+  expect copied(tab) == """
+    C major: C (I) | Am (vi = ii)
+    G major: D (V) | Bm (iii = ii)
+    A major: E7 (V7) | A (I)
+    """
+}
 
 test "the chart marks each pivot, whether it was found by ear or by a route" {
   tab = open_tab("/")
