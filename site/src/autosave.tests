@@ -26,7 +26,7 @@ test "the song is kept where a browser's crash can't take it" {
   expect tab.stored(:unsent, "song") == save_text(song_of_c_f_g())
 }
 
-test "a song that an earlier version saved is carried on, and doesn't come back once it's cleared" {
+test "a song that's saved in :local is carried on, and doesn't come back once it's cleared" {
   tab = open_saved(save_text(song_of_c_f_g()), :local)
   helpers.play(tab, "Am")
   tab.reload()

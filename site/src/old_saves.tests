@@ -16,7 +16,7 @@ fn bar_without_flats(hour: Int) -> Text {
     .replace("KEY", key)
 }
 
-test "an earlier page's song opens as that page wrote it, and stays so" {
+test "a song from before “Write as” opens as its page wrote it, and stays so" {
   (spelling, headings) = each(
     (`{"has_c_flat":false,"has_g_flat":false,"has_d_flat":true}`, "B major, F♯ major, D♭ major"),
     (`{"has_c_flat":true,"has_g_flat":true,"has_d_flat":false}`, "C♭ major, G♭ major, C♯ major"),
@@ -108,7 +108,7 @@ test "a route that's no longer the shortest goes on from where she is" {
   expect listed(tab, ".route .cue .shard-name") == "G7"
 }
 
-test "from every point of every earlier route, what's left is a shortest way, with its cadence" {
+test "from every point of every route from before dominants, the rest is shortest, with its cadence" {
   for from in all_keys {
     for to in all_keys.filter(key => key != from) {
       stops = [from] + route_before_dominants(from, to).map(((_, key)) => key)
