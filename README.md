@@ -30,7 +30,9 @@ chord between them. The *chart* along the bottom is your song, with a *passage* 
        G major: D (V) | Bm (iii = ii)
        A major: E7 (V7) | A (I)
 
-"Hear the song" plays it back, and "How it works", at the top right, lists the keyboard's shortcuts.
+"Hear the song" plays it back, and the Sevenths switch swaps the tray's triads for sevenths. On the
+keyboard, 1 to 7 play the key's chords, V plays a minor key's V, and `8 9 0 - = [ ] \` play those that
+cross over. "How it works", at the top right, lists the other shortcuts.
 
 ## What's proved, and what's only tested
 
@@ -44,8 +46,8 @@ These are proved for every input:
 - A pivot can be turned down exactly when a route as short remains. It stays out of that route, and your
   chords, key, destination and played steps are kept.
 - A chord changes the key only if it fits the new one, and it or the chord before it fits both. A chord
-  of the key that's played by ear fits both pots on the bench, and a minor key's V brings the pot given
-  below.
+  of the key that's played by ear fits both pots on the bench. After a minor key's V, the other pot is
+  the major key of the same tonic, unless the route leads elsewhere.
 - Under all 30 names of keys, scales and chords have the right sounds, letters and signs. An outside chord
   gets the best spelling with at most two signs on a note, and the notes that keep it out are the right
   ones.
@@ -101,8 +103,8 @@ Among routes that are as short, the order is this:
   other letter, and adding a seventh never renames its triad.
 - A chord from outside your key is a *visitor*, unless it would take you into another key, which then
   spells it. A visitor takes the spelling whose triad is fewest semitones from the signature's notes of
-  the same letters. A tie goes to fewer signs, and then to the sharper. So E major is visited by
-  G♯ B♯ D♯, and D♭ major by B♭♭.
+  the same letters. A tie goes to the triad with fewer signs, and then to the sharper. So E major is
+  visited by G♯ B♯ D♯, and D♭ major by B♭♭.
 - On each pot, a shard has that pot's spelling, and where its role in another key is given, so is any
   other name. The bench says which of a chord's sounds a key lacks, or else that its raised note is for V
   and V7 alone.
